@@ -1,0 +1,55 @@
+// Places on the Earth, and the straight lines between them.
+
+// 100,000 km is more than twice around the Earth, so no real route is longer.
+pub const max_meters = 100_000_000
+
+pub type Meters = Int where 0 <= it <= max_meters
+pub type Latitude = F64 where -90.0 <= it <= 90.0, "must be from -90 to 90"
+pub type Longitude = F64 where -180.0 <= it <= 180.0, "must be from -180 to 180"
+
+// Six places of a degree are about 10 cm.
+type Degrees = Decimal(6)
+
+// Two places with the same coordinates share their routes.
+pub data Coordinates { lat: Degrees, lon: Degrees }
+
+Coordinates is Shown {
+  fn text(self) -> Text { "{@lat},{@lon}" }
+}
+
+// `x`, `y` and `z` are meters from the center of the Earth. They're worked out once, so that
+// measuring millions of pairs takes no trigonometry.
+pub type Place { pub readonly coordinates: Coordinates, x: Int, y: Int, z: Int }
+
+// The shape of the Earth in WGS 84, which is what GPS uses.
+const equator_radius = 6_378_137.0
+const eccentricity_squared = 0.00669437999014
+
+pub fn Place.new(lat: Latitude, lon: Longitude) -> Place {
+  north = lat.to_radians()
+  east = lon.to_radians()
+  radius = equator_radius / (1.0 - eccentricity_squared * north.sin() * north.sin()).sqrt()
+  Place {
+    coordinates: Coordinates { lat: to_degrees(lat), lon: to_degrees(lon) },
+    x: whole_meters(radius * north.cos() * east.cos()),
+    y: whole_meters(radius * north.cos() * east.sin()),
+    z: whole_meters(radius * (1.0 - eccentricity_squared) * north.sin()),
+  }
+}
+
+fn to_degrees(angle: F64) -> Degrees {
+  Degrees.from_float(angle, :half_even) else panic("an angle is at most 180 degrees")
+}
+
+fn whole_meters(length: F64) -> Int {
+  length.round().to_int() else panic("a length is at most the Earth's radius")
+}
+
+// The line goes through the ground, so no path over it is shorter, in any direction or latitude. A
+// great circle on a round Earth wouldn't do, since it can be 0.5% too long.
+pub fn straight_line(from: Place, to: Place) -> Meters {
+  (x, y, z) = (from.x - to.x, from.y - to.y, from.z - to.z)
+  (x * x + y * y + z * z).isqrt()
+}
+
+pub fn format_miles(meters: Int) -> Text { (F64(meters) / 1609.344).to_fixed(1) }
