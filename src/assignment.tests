@@ -1,0 +1,48 @@
+import random
+
+fn pair(truck: Size, load: Size, meters: Meters) -> Pair { Pair { truck, load, meters } }
+
+test "a truck gives up its nearest load if that's shorter in all" {
+  candidates = [pair(0, 0, 10), pair(0, 1, 20), pair(1, 0, 15), pair(1, 1, 100)]
+  expect solve(candidates, 2, 2) == [pair(0, 1, 20), pair(1, 0, 15)]
+}
+
+test "one more load is worth any distance" {
+  candidates = [pair(0, 0, 0), pair(0, 1, max_meters), pair(1, 0, max_meters)]
+  expect solve(candidates, 2, 2) == [pair(0, 1, max_meters), pair(1, 0, max_meters)]
+}
+
+test "a nearer truck leaves an earlier one idle" {
+  expect solve([pair(0, 0, 9), pair(1, 0, 5), pair(2, 0, 7)], 3, 1) == [pair(1, 0, 5)]
+}
+
+expect solve([], each(0, 2), each(0, 2)).is_empty()
+
+// Tries every assignment, and returns the best one's number of pairs and its meters.
+fn best_by_trying_all(candidates: [Pair]) -> (Int, Int) {
+  first = candidates.first() else return (0, 0)
+  others = candidates[1..]
+  without = best_by_trying_all(others)
+  rest = best_by_trying_all(others.filter(p => p.truck != first.truck and p.load != first.load))
+  including = (rest.0 + 1, rest.1 + first.meters)
+  if (-including.0, including.1) < (-without.0, without.1) { including } else { without }
+}
+
+type Side = Int where 0 <= it <= 6
+
+test "it matches a search of every assignment" (trucks: Side, loads: Side, seed: u32) {
+  var rng = random.new(seed), candidates = List<Pair>()
+  longest = each(2, 100, max_meters)  // A small range makes ties.
+  percent = each(35, 90)
+  for truck in 0..trucks {
+    for load in 0..loads {
+      if rng.below(100) < percent { candidates.push(pair(truck, load, rng.below(longest + 1))) }
+    }
+  }
+
+  chosen = solve(candidates, trucks, loads)
+  expect (chosen.size, chosen.sum(p => p.meters)) == best_by_trying_all(candidates)
+  expect chosen.all(p => candidates.has(p))
+  expect Set.of(chosen.map(p => p.truck)).size == chosen.size
+  expect Set.of(chosen.map(p => p.load)).size == chosen.size
+}
