@@ -46,3 +46,14 @@ test "it matches a search of every assignment" (trucks: Side, loads: Side, seed:
   expect Set.of(chosen.map(p => p.truck)).size == chosen.size
   expect Set.of(chosen.map(p => p.load)).size == chosen.size
 }
+
+test "the check refuses a wrong answer" {
+  candidates = [pair(0, 0, 9), pair(1, 0, 5)]
+  prices = Prices { trucks: [0, 0], loads: [95] }
+  expect prices.cover(candidates, 100) and prices.are_earned_by([pair(1, 0, 5)], 100)
+
+  expect not prices.are_earned_by([pair(0, 0, 9)], 100) and not prices.are_earned_by([], 100)
+  expect not Prices { trucks: [0, 0], loads: [91] }.cover(candidates, 100)
+  expect not Prices { trucks: [-4, 0], loads: [95] }.cover(candidates, 100)
+  expect not is_one_to_one(candidates) and not is_one_to_one([pair(0, 0, 1), pair(0, 1, 1)])
+}
