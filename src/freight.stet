@@ -1,0 +1,34 @@
+// Trucks and loads, and what it takes for a truck to haul a load.
+import unicode
+import ./geo { Place }
+
+pub type Name = Text where not it.is_blank(), "can't be blank"
+pub type Pounds = Int where it >= 0, "can't be negative"
+
+// A kind of trailer, such as a van or a reefer. Boards have many, so there's no fixed list.
+pub type Trailer { key: Text }
+
+pub fn Trailer.new(name: Str) -> Trailer { Trailer { key: unicode.name_key(name) } }
+
+pub data Truck { id: Text, place: Place, trailer: Trailer, max_weight: Pounds, free_at: Moment }
+
+// A load with a fixed appointment opens and closes at the same time.
+pub data Load {
+  id: Text,
+  place: Place,
+  trailer: Trailer,
+  weight: Pounds,
+  opens_at: Moment,
+  closes_at: Moment,
+} where opens_at <= closes_at
+
+pub fn Truck.can_haul(self, load: Load) -> Bool {
+  load.weight <= @max_weight and load.trailer == @trailer
+}
+
+// A truck that came free in the past is still where it was, and can't leave before now.
+pub fn Truck.arrival(self, drive: Duration, now: Moment) -> Moment { max(@free_at, now) + drive }
+
+pub fn Truck.is_in_time(self, load: Load, drive: Duration, now: Moment) -> Bool {
+  @arrival(drive, now) < load.closes_at
+}
