@@ -2,6 +2,7 @@
 import time
 import ./freight { Load, Trailer, Truck }
 import ./geo { Longitude, Place }
+import ./routes { Answer, Leg, Route }
 
 // This is when a scenario test begins.
 pub fn start() -> Moment {
@@ -28,3 +29,9 @@ pub fn load(id: Str, lon: Longitude) -> Load {
     closes_at: start() + 12h,
   }
 }
+
+pub fn leg(from: Longitude, to: Longitude) -> Leg {
+  Leg { from: Place(0.0, from), to: Place(0.0, to) }
+}
+
+pub fn road(km: Int, drive: Duration) -> Answer { :road(Route { meters: km * 1000, drive }) }

@@ -1,0 +1,59 @@
+// The pairings that are open to the broker, given the routes that have been bought so far.
+import ./assignment { Pair }
+import ./freight { Load, Truck }
+import ./routes { Answer, Answers, Leg, Route }
+
+pub data Market { trucks: List<Truck>, loads: List<Load> }
+
+// Which legs go by their guess when they have no route: none, those that can still be asked about,
+// or all.
+pub type Guessing = nothing | unasked | untested
+
+pub fn Market.leg(self, pair: Pair) -> Leg {
+  Leg { from: @trucks[pair.truck].place, to: @loads[pair.load].place }
+}
+
+fn assumed_route(leg: Leg, answers: Answers, guessing: Guessing) -> Route? {
+  match answers.get(leg) {
+    some(:road(route)) => route
+    some(:no_road) => none
+    some(:unanswered) => if guessing is :untested { leg.guess() } else { none }
+    none => if guessing is :nothing { none } else { leg.guess() }
+  }
+}
+
+// Every pair whose truck can haul the load, and would be in time.
+pub fn Market.candidates(self, answers: Answers, guessing: Guessing, now: Moment) -> List<Pair> {
+  var pairs = List<Pair>()
+  for truck_at, truck in @trucks {
+    for load_at, load in @loads {
+      if not truck.can_haul(load) { continue }
+      route =
+        assumed_route(Leg { from: truck.place, to: load.place }, answers, guessing) else continue
+      if truck.is_in_time(load, route.drive, now) {
+        pairs.push(Pair { truck: truck_at, load: load_at, meters: route.meters })
+      }
+    }
+  }
+
+  pairs
+}
+
+pub fn Market.assign(self, candidates: [Pair]) -> List<Pair> {
+  assignment.solve(candidates, @trucks.size, @loads.size)
+}
+
+// Solves with guesses, and returns the chosen legs that nobody has asked about. The shortest come
+// first, so that a small budget goes to the most promising.
+pub fn Market.legs_to_confirm(self, answers: Answers, now: Moment) -> List<Leg> {
+  claim result.all_distinct(leg => leg)
+  claim every leg in result { not answers.has(leg) }
+
+  var legs = List<Leg>()
+  for pair in @assign(@candidates(answers, :unasked, now)).sorted_by(pair => pair.meters) {
+    leg = @leg(pair)
+    if not answers.has(leg) { legs.push_unique(leg) }
+  }
+
+  legs
+}

@@ -1,0 +1,32 @@
+// What's known of the roads between places, and what can be guessed.
+import ./geo { Meters, Place }
+
+// Routes are bought by leg, so trucks in one yard share them, and so do loads at one dock.
+pub data Leg { from: Place, to: Place }
+pub data Route { meters: Meters, drive: Duration }
+
+// A leg is `unanswered` if we asked and gave up. It's still untested, but isn't asked for again.
+pub type Answer = road(Route) | no_road | unanswered
+
+// Every leg that we've asked about.
+pub type Answers = Map<Leg, Answer>
+
+// A routing server moves each end of a leg to the nearest road, which can make it a little shorter.
+const snapping_meters = 400
+
+// That's 89 mph, which is over every speed limit in the US.
+const top_meters_per_second = 40
+
+// An optimistic guess: no real route should be shorter or quicker.
+pub fn Leg.guess(self) -> Route {
+  meters = max(geo.straight_line(@from, @to) - snapping_meters, 0)
+  Route { meters, drive: Duration.from_seconds(meters / top_meters_per_second) }
+}
+
+// If one route beat its guess then others may, and the guesses can't rule anything out.
+pub fn any_beats_its_guess(answers: Answers) -> Bool {
+  answers.any((leg, answer) => {
+    guess = leg.guess()
+    answer is :road(route) and (route.meters < guess.meters or route.drive < guess.drive)
+  })
+}
