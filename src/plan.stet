@@ -1,0 +1,85 @@
+// The plan to recommend, given the routes that were bought, and whether it's known to be the best.
+import ./assignment { Pair }
+import ./market { Market }
+import ./routes { Answers }
+
+pub data Plan {
+  made_at: Moment,
+  pairings: List<Pairing>,
+  uncovered: List<Uncovered>,
+  doubts: List<Doubt>,
+}
+
+// A truck that's early waits for pickup to open.
+pub data Pairing { pair: Pair, arrives_at: Moment, picks_up_at: Moment }
+
+pub data Uncovered { load: Size, reason: Reason }
+pub type Reason = closed | no_truck_fits | out_of_reach | trucks_taken | unconfirmed
+
+// Why a plan isn't called the best. The numbers are the most that untested pairings could gain.
+pub type Doubt = could_cover(loads: Int) | could_save(meters: Int) | guess_was_beaten
+
+pub fn Plan.is_best(self) -> Bool { @doubts.is_empty() }
+
+pub fn conclude(market: Market, answers: Answers, now: Moment) -> Plan {
+  confirmed = market.assign(market.candidates(answers, :nothing, now))
+  hopes = market.candidates(answers, :untested, now)
+
+  var doubts = List<Doubt>()
+  if routes.any_beats_its_guess(answers) {
+    doubts.push(:guess_was_beaten)
+  } else if gain(market.assign(hopes), confirmed) is some(doubt) {
+    doubts.push(doubt)
+  }
+
+  Plan {
+    made_at: now,
+    pairings: confirmed.map(pair => schedule(market, answers, pair, now)),
+    uncovered: uncovered_loads(market, confirmed, hopes, now),
+    doubts,
+  }
+}
+
+fn gain(hoped: [Pair], confirmed: [Pair]) -> Doubt? {
+  if hoped.size > confirmed.size { return :could_cover(hoped.size - confirmed.size) }
+  saving = confirmed.sum(pair => pair.meters) - hoped.sum(pair => pair.meters)
+  if saving > 0 { :could_save(saving) } else { none }
+}
+
+fn schedule(market: Market, answers: Answers, pair: Pair, now: Moment) -> Pairing {
+  some(:road(route)) = answers.get(market.leg(pair)) else panic("a confirmed pair has a route")
+  arrives_at = market.trucks[pair.truck].arrival(route.drive, now)
+  Pairing { pair, arrives_at, picks_up_at: max(arrives_at, market.loads[pair.load].opens_at) }
+}
+
+fn uncovered_loads(market: Market, chosen: [Pair], hopes: [Pair], now: Moment) -> List<Uncovered> {
+  busy_trucks = Set.of(chosen.map(pair => pair.truck))
+  covered = Set.of(chosen.map(pair => pair.load))
+  var in_reach = Set<Size>(), in_reach_of_idle = Set<Size>()
+  for pair in hopes {
+    in_reach.add(pair.load)
+    if not busy_trucks.has(pair.truck) { in_reach_of_idle.add(pair.load) }
+  }
+
+  var uncovered = List<Uncovered>()
+  for at, load in market.loads {
+    if covered.has(at) { continue }
+    reason = reason_for(
+      load.closes_at <= now,
+      market.trucks.any(truck => truck.can_haul(load)),
+      in_reach.has(at),
+      in_reach_of_idle.has(at),
+    )
+    uncovered.push(Uncovered { load: at, reason })
+  }
+
+  uncovered
+}
+
+table reason_for(is_closed: Bool, any_fits: Bool, any_in_reach: Bool, any_idle: Bool) -> Reason {
+  true  | _     | _     | _     => :closed
+  false | false | _     | _     => :no_truck_fits
+  false | true  | false | _     => :out_of_reach
+  false | true  | true  | false => :trucks_taken
+  false | true  | true  | true  => :unconfirmed
+}
