@@ -13,15 +13,17 @@ pub spec fn uses_each_once(pairs: [Pair]) -> Bool {
   pairs.all_distinct(pair => pair.truck) and pairs.all_distinct(pair => pair.load)
 }
 
-// Each pair is one of the candidates, though it may be longer than that candidate says.
-pub spec fn is_drawn_from(pairs: [Pair], candidates: [Pair]) -> Bool {
-  every pair in pairs {
-    any candidate in candidates {
-      candidate.truck == pair.truck
-        and candidate.load == pair.load
-        and candidate.meters <= pair.meters
-    }
+// The pair is one of the candidates, though it may be longer than that candidate says.
+pub spec fn offers(candidates: [Pair], pair: Pair) -> Bool {
+  any candidate in candidates {
+    candidate.truck == pair.truck
+      and candidate.load == pair.load
+      and candidate.meters <= pair.meters
   }
+}
+
+pub spec fn is_drawn_from(pairs: [Pair], candidates: [Pair]) -> Bool {
+  every pair in pairs { offers(candidates, pair) }
 }
 
 pub spec fn beats(rival: [Pair], pairs: [Pair]) -> Bool {

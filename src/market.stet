@@ -1,6 +1,7 @@
 // The pairings that are open to the broker, given the routes that have been bought so far.
-import ./assignment { Pair }
+import ./assignment { Pair, offers }
 import ./freight { Load, Truck }
+import ./promises { is_confirmed, is_untested }
 import ./routes { Answer, Answers, Leg, Route }
 
 pub data Market { trucks: List<Truck>, loads: List<Load> }
@@ -22,11 +23,50 @@ fn assumed_route(leg: Leg, answers: Answers, guessing: Guessing) -> Route? {
   }
 }
 
+// The pairs that the candidates mustn't leave out.
+spec fn Market.is_owed(
+  self,
+  answers: Answers,
+  guessing: Guessing,
+  now: Moment,
+  pair: Pair,
+) -> Bool {
+  is_confirmed(self, answers, now, pair)
+    or (guessing is :untested and is_untested(self, answers, now, pair))
+}
+
 // Every pair whose truck can haul the load, and would be in time.
 pub fn Market.candidates(self, answers: Answers, guessing: Guessing, now: Moment) -> List<Pair> {
+  claim if guessing is :nothing {
+    every pair in result { is_confirmed(self, answers, now, pair) }
+  }
+
+  claim every pair: Pair {
+    if @is_owed(answers, guessing, now, pair) { offers(result, pair) }
+  }
+
   var pairs = List<Pair>()
   for truck_at, truck in @trucks {
+    invariant if guessing is :nothing {
+      every pair in pairs { is_confirmed(self, answers, now, pair) }
+    }
+
+    invariant every pair: Pair {
+      if pair.truck < truck_at and @is_owed(answers, guessing, now, pair) { offers(pairs, pair) }
+    }
+
     for load_at, load in @loads {
+      invariant if guessing is :nothing {
+        every pair in pairs { is_confirmed(self, answers, now, pair) }
+      }
+
+      invariant every pair: Pair {
+        if (pair.truck < truck_at or (pair.truck == truck_at and pair.load < load_at))
+            and @is_owed(answers, guessing, now, pair) {
+          offers(pairs, pair)
+        }
+      }
+
       if not truck.can_haul(load) { continue }
       route =
         assumed_route(Leg { from: truck.place, to: load.place }, answers, guessing) else continue

@@ -1,6 +1,7 @@
 // The plan to recommend, given the routes that were bought, and whether it's known to be the best.
-import ./assignment { Pair }
+import ./assignment { Pair, beats, uses_each_once }
 import ./market { Market }
+import ./promises { is_confirmed, is_possible }
 import ./routes { Answers }
 
 pub data Plan {
@@ -21,7 +22,35 @@ pub type Doubt = could_cover(loads: Int) | could_save(meters: Int) | guess_was_b
 
 pub fn Plan.is_best(self) -> Bool { @doubts.is_empty() }
 
+pub fn Plan.pairs(self) -> List<Pair> { @pairings.map(pairing => pairing.pair) }
+
 pub fn conclude(market: Market, answers: Answers, now: Moment) -> Plan {
+  claim uses_each_once(result.pairs())
+  claim every pairing in result.pairings { is_confirmed(market, answers, now, pairing.pair) }
+
+  // Nobody is told to pick up at a dock that's shut, or before their truck can be there.
+  claim every pairing in result.pairings {
+    load = market.loads[pairing.pair.load]
+    load.opens_at <= pairing.picks_up_at <= load.closes_at
+      and market.trucks[pairing.pair.truck].free_at <= pairing.arrives_at <= pairing.picks_up_at
+  }
+
+  // However the search ended, the routes that were paid for are put to their best use.
+  claim every rival: List<Pair> {
+    if uses_each_once(rival) and every pair in rival { is_confirmed(market, answers, now, pair) } {
+      not beats(rival, result.pairs())
+    }
+  }
+
+  // A plan that's called the best can't be beaten, however the untested routes turn out.
+  claim if result.is_best() {
+    every rival: List<Pair> {
+      if uses_each_once(rival) and every pair in rival { is_possible(market, answers, now, pair) } {
+        not beats(rival, result.pairs())
+      }
+    }
+  }
+
   confirmed = market.assign(market.candidates(answers, :nothing, now))
   hopes = market.candidates(answers, :untested, now)
 

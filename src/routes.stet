@@ -3,7 +3,7 @@ import ./geo { Meters, Place }
 
 // Routes are bought by leg, so trucks in one yard share them, and so do loads at one dock.
 pub data Leg { from: Place, to: Place }
-pub data Route { meters: Meters, drive: Duration }
+pub data Route { meters: Meters, drive: Duration } where drive >= 0s
 
 // A leg is `unanswered` if we asked and gave up. It's still untested, but isn't asked for again.
 pub type Answer = road(Route) | no_road | unanswered
