@@ -4,7 +4,8 @@ import ./freight { Load, Truck }
 import ./promises { is_confirmed, is_untested }
 import ./routes { Answer, Answers, Leg, Route }
 
-pub data Market { trucks: List<Truck>, loads: List<Load> }
+// `unread_postings` counts the loads that the board lists, but that we couldn't read.
+pub data Market { trucks: List<Truck>, loads: List<Load>, unread_postings: Size = 0 }
 
 // Which legs go by their guess when they have no route: none, those that can still be asked about,
 // or all.

@@ -17,8 +17,12 @@ pub data Pairing { pair: Pair, arrives_at: Moment, picks_up_at: Moment }
 pub data Uncovered { load: Size, reason: Reason }
 pub type Reason = closed | no_truck_fits | out_of_reach | trucks_taken | unconfirmed
 
-// Why a plan isn't called the best. The numbers are the most that untested pairings could gain.
-pub type Doubt = could_cover(loads: Int) | could_save(meters: Int) | guess_was_beaten
+// Why a plan isn't called the best. The first two hold the most that untested pairings could gain.
+pub type Doubt =
+  | could_cover(loads: Int)
+  | could_save(meters: Int)
+  | guess_was_beaten
+  | unread_postings(Size)
 
 pub fn Plan.is_best(self) -> Bool { @doubts.is_empty() }
 
@@ -60,6 +64,8 @@ pub fn conclude(market: Market, answers: Answers, now: Moment) -> Plan {
   } else if gain(market.assign(hopes), confirmed) is some(doubt) {
     doubts.push(doubt)
   }
+
+  if market.unread_postings > 0 { doubts.push(:unread_postings(market.unread_postings)) }
 
   Plan {
     made_at: now,

@@ -59,4 +59,9 @@ test "each uncovered load has its reason" {
   expect plan.is_best()
 }
 
+test "a posting that couldn't be read might have improved the plan" {
+  market = Market { ..one_truck([]), unread_postings: 2 }
+  expect conclude(market, Map(), start()).doubts == [:unread_postings(2)]
+}
+
 expect conclude(Market { trucks: [], loads: [] }, Map(), start()).is_best()

@@ -35,3 +35,15 @@ pub fn leg(from: Longitude, to: Longitude) -> Leg {
 }
 
 pub fn road(km: Int, drive: Duration) -> Answer { :road(Route { meters: km * 1000, drive }) }
+
+// How the board would list `load(id, lon)`.
+pub fn posting(id: Str, lon: Longitude) -> Text {
+  place = "\"id\":\"{id}\",\"lat\":0,\"lon\":{lon}"
+  window = `"opens_at":"2027-03-01T09:00:00Z","closes_at":"2027-03-01T21:00:00Z"`
+  "\{{place},\"trailer\":\"van\",\"weight_lb\":30000,{window}\}"
+}
+
+// `next` is JSON too.
+pub fn page(postings: [Text], next: Str = "null") -> Text {
+  "\{\"loads\":[{postings.join(",")}],\"next\":{next}\}"
+}

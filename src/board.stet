@@ -1,0 +1,75 @@
+// The load board, which lists posted loads a page at a time.
+import error
+import json { Json, RawJson }
+import web
+import ./freight { Load, Name, Pounds, Trailer }
+import ./geo { Latitude, Longitude, Place }
+
+pub type Board { api: web.Client }
+
+// `problems` has a line for each posting that couldn't be read.
+pub data Listing { loads: List<Load>, problems: List<Text> }
+
+// Other people write the postings, so each is read by itself, and a bad one doesn't spoil its page.
+data Page is Json { loads: List<RawJson>, next: Text? }
+
+data Posting is Json {
+  id: Name,
+  lat: Latitude,
+  lon: Longitude,
+  trailer: Name,
+  weight_lb: Pounds,
+  opens_at: Moment,
+  closes_at: Moment,
+} where opens_at <= closes_at, "pickup closes before it opens"
+
+// Reading the board is free, so a call that fails is simply made again.
+pub fn Board.new(site: web.Site, auth: web.Auth?) -> Board {
+  retry = web.Retry { statuses: [429, 500, 502, 503, 504], first_delay: 500ms }
+  Board { api: web.Client { site, auth, retry } }
+}
+
+// Fails unless every page can be read, since a plan for half a board would waste its lookups.
+pub fn Board.list(self) -> Listing {
+  // A load that was listed twice could be given to two trucks.
+  claim if succeeds { result.loads.all_distinct(load => load.id) }
+
+  var loads = Map<Text, Load>(), problems = List<Text>()
+  var cursor: Text? = none, cursors = Set<Text>()
+  loop {
+    invariant every id, load in loads { load.id == id }
+
+    first_page: Url = "/loads"
+    page = @api.get_json<Page>(first_page.add_query_param("cursor", cursor))
+    for at, raw in page.loads {
+      invariant every id, load in loads { load.id == id }
+
+      load = read_posting(raw) catch e {
+        problems.push("posting {at + 1} on page {cursors.size + 1}: {e}")
+        continue
+      }
+
+      // Pages shift as loads are posted, so one may show up again. The later copy is fresher.
+      loads[load.id] = load
+    }
+
+    next = page.next else break
+    if next.is_empty() { break }
+    if not cursors.add(next) { fail error.new(502, "its pages go around in a circle") }
+    cursor = next
+  }
+
+  Listing { loads: loads.values(), problems }
+}
+
+fn read_posting(raw: RawJson) -> Load {
+  posting = raw.decode<Posting>()
+  Load {
+    id: posting.id,
+    place: Place(posting.lat, posting.lon),
+    trailer: Trailer(posting.trailer),
+    weight: posting.weight_lb,
+    opens_at: posting.opens_at,
+    closes_at: posting.closes_at,
+  }
+}

@@ -1,0 +1,51 @@
+import ./samples { load, page, posting }
+
+fn list_from(edit http: web.FakeHttp) -> Listing {
+  board = Board(web.site("https://board.example"), none)
+  with Http = edit http { board.list() }
+}
+
+fn serving(pages: [Text]) -> web.FakeHttp {
+  web.FakeHttp { replies: pages.map(body => web.reply(200, body)) }
+}
+
+test "every page is read, even after an empty one" {
+  var http = serving([
+    page([posting("L1", 1.0)], `"a&b"`),
+    page([], `"c"`),
+    page([posting("L2", 2.0)], each("null", `""`)),
+  ])
+  expect list_from(edit http) == Listing { loads: [load("L1", 1.0), load("L2", 2.0)], problems: [] }
+  expect http.sent.size == 3 and http.sent[1].url.ends_with("/loads?cursor=a%26b")
+}
+
+test "a load that's on two pages counts once, as it was seen last" {
+  var http = serving([page([posting("L1", 1.0)], `"a"`), page([posting("L1", 1.5)])])
+  expect list_from(edit http).loads == [load("L1", 1.5)]
+}
+
+test "a bad posting is reported, and the rest are kept" {
+  good = posting("L1", 1.0)
+  bad: Text = each(
+    good.replace(`"lat":0`, `"lat":91`),
+    good.replace("30000", "-1"),
+    good.replace("30000", "null"),
+    good.replace("T21", "T08"),
+    good.replace("L1", ""),
+    "7",
+  )
+  var http = serving([page([bad, posting("L2", 2.0)])])
+  listing = list_from(edit http)
+  expect listing.loads == [load("L2", 2.0)]
+  expect listing.problems.size == 1 and listing.problems[0].starts_with("posting 1 on page 1: ")
+}
+
+test "pages that go around in a circle are refused" {
+  var http = serving([page([], `"a"`), page([], `"b"`), page([], `"a"`)])
+  expect list_from(edit http) fails error.Error { reason: "its pages go around in a circle", .. }
+}
+
+test "a page that isn't a list of loads isn't taken for an empty board" {
+  var http = serving([page([posting("L1", 1.0)], `"a"`), each("\{\}", "<html>")])
+  expect list_from(edit http) fails error.Error { .. }
+}
