@@ -1,0 +1,167 @@
+// The routing server, which charges for each lookup.
+import json { Json }
+import tasks
+import web
+import ./geo { max_meters }
+import ./routes { Answer, Answers, Leg, Route }
+
+const legs_at_once = 4
+
+// A group of legs is given up after this many tries in a row that brought no answer.
+const max_fruitless_tries = 3
+
+// The server is given up after this many legs in a row.
+const max_failed_legs = 8
+
+// A server that asks for a longer wait has probably cut us off for the day.
+const max_wait = 2m
+
+// `lookups` counts every request that may have reached the server, answered or not, since any of
+// them may be billed. `last_problem` says why the latest one failed.
+pub type Router {
+  api: web.Client,
+  max_lookups: Size?,
+  failed_legs: Size = 0,
+  pub readonly lookups: Size = 0,
+  pub readonly last_problem: Text? = none,
+  pub readonly stop: Stop? = none,
+}
+  claim if @max_lookups is some(limit) { @lookups <= limit }
+
+// Why no more routes will be bought.
+pub type Stop = out_of_lookups | refused | keeps_failing | interrupted
+
+pub fn Router.new(site: web.Site, auth: web.Auth?, max_lookups: Size?) -> Router {
+  Router { api: web.Client { site, auth }, max_lookups }
+}
+
+// Records an answer for each leg in turn, unless it has to stop first.
+pub fn Router.buy(edit self, legs: [Leg], edit answers: Answers) {
+  for group in legs.chunks(legs_at_once) {
+    if @stop is none { @buy_group(group, edit answers) }
+  }
+}
+
+fn Router.buy_group(edit self, group: [Leg], edit answers: Answers) {
+  var waiting = copy group, fruitless_tries = 0
+  loop {
+    answered = answers.size
+    asked_wait = @try_once(waiting, edit answers)
+    waiting.retain(leg => not answers.has(leg))
+    if waiting.is_empty() or @stop is not none { return }
+
+    fruitless_tries = if answers.size > answered { 0 } else { fruitless_tries + 1 }
+    if fruitless_tries == max_fruitless_tries {
+      for leg in waiting { @record(leg, :unanswered, edit answers) }
+      return
+    }
+
+    if @lookups == @max_lookups {
+      @stop = :out_of_lookups
+      return
+    }
+
+    if tasks.sleep(max(asked_wait, 1s * (fruitless_tries + 1))) is not :woke {
+      @stop = :interrupted
+      return
+    }
+  }
+}
+
+// Asks about as many of the legs as the budget allows. Returns how long the server asked us to
+// wait before the next try.
+fn Router.try_once(edit self, legs: [Leg], edit answers: Answers) -> Duration {
+  affordable = if @max_lookups is some(limit) { legs.first_items(limit - @lookups) } else { legs }
+  if affordable.is_empty() { @stop = :out_of_lookups }
+
+  api = @api
+  results = tasks.map(affordable, leg => look_up(api, leg))
+  @lookups += results.count(result => result is not :not_sent(_) | :invalid(_))
+
+  var longest_wait = 0s
+  for at, result in results {
+    match interpret(result, Clock.now()) {
+      :answered(answer) => @record(affordable[at], answer, edit answers)
+      :useless(problem) => {
+        @last_problem = problem
+        @record(affordable[at], :unanswered, edit answers)
+      }
+      :try_again(problem, wait) => {
+        @last_problem = problem
+        longest_wait = max(longest_wait, wait)
+      }
+      :refused(problem) => {
+        @last_problem = problem
+        @stop = :refused
+      }
+      :canceled => @stop = :interrupted
+    }
+  }
+
+  longest_wait
+}
+
+fn Router.record(edit self, leg: Leg, answer: Answer, edit answers: Answers) {
+  answers[leg] = answer
+  @failed_legs = if answer is :unanswered { @failed_legs + 1 } else { 0 }
+  if @failed_legs >= max_failed_legs { @stop = :keeps_failing }
+}
+
+// With `:once`, the client never repeats a request by itself, which we couldn't count.
+fn look_up(api: web.Client, leg: Leg) -> web.SendResult {
+  path: Url = "/route?from={leg.from.coordinates.text()}&to={leg.to.coordinates.text()}"
+  api.send(path, web.Request { effect: :once })
+}
+
+// A `useless` reply would be the same if we paid for it again.
+type Outcome =
+  | answered(Answer)
+  | useless(problem: Text)
+  | try_again(problem: Text, wait: Duration)
+  | refused(problem: Text)
+  | canceled
+
+fn interpret(result: web.SendResult, now: Moment) -> Outcome {
+  match result {
+    :response(response) => interpret_response(response, now)
+    :canceled(_) => :canceled
+    :too_large(_, _) => :useless(result.describe())
+    :invalid(_) => :refused(result.describe())
+    :not_sent(reason) if reason.is_lasting() => :refused(result.describe())
+    :not_sent(_) | :lost(_) | :truncated(_, _) | :timed_out => :try_again(result.describe(), 0s)
+  }
+}
+
+fn interpret_response(response: web.Response, now: Moment) -> Outcome {
+  problem = "status {response.status}"
+  match response.status {
+    200 => :answered(read_answer(response.body) catch e { return :useless("a bad reply: {e}") })
+    401 | 402 | 403 => :refused(problem)
+    408 | 429 | 500..=599 => {
+      wait = response.retry_after(now) else 0s
+      if wait > max_wait {
+        :refused("{problem}, and a wait of {wait}")
+      } else {
+        :try_again(problem, wait)
+      }
+    }
+    else => :useless(problem)
+  }
+}
+
+// "No route" has to be said in so many words. If a bare 404 could mean it, a wrong URL would make
+// an empty plan the best.
+type Reply = ok(Found) | no_route
+Reply is Json { tag = :member("status") }
+
+data Found is Json { meters: RouteMeters, seconds: RouteSeconds }
+type RouteMeters = F64 where 0.0 <= it <= F64(max_meters), "must be from 0 to 100,000 km"
+type RouteSeconds = F64 where 0.0 <= it <= 1e9, "must be from 0 to a billion"
+
+// Fractions are rounded up, so that rounding never puts a late truck in time.
+fn read_answer(body: [u8]) -> Answer {
+  :ok(found) = json.decode<Reply>(body) else return :no_road
+  meters = found.meters.ceil().to_int() else panic("its range was checked")
+  seconds = found.seconds.ceil().to_int() else panic("its range was checked")
+  :road(Route { meters, drive: Duration.from_seconds(seconds) })
+}
