@@ -52,4 +52,10 @@ pub fn straight_line(from: Place, to: Place) -> Meters {
   (x * x + y * y + z * z).isqrt()
 }
 
-pub fn format_miles(meters: Int) -> Text { (F64(meters) / 1609.344).to_fixed(1) }
+const millimeters_per_mile = 1_609_344
+
+pub fn format_miles(meters: Int) -> Text {
+  (F64(meters * 1000) / F64(millimeters_per_mile)).to_fixed(1)
+}
+
+pub fn miles_rounded_up(meters: Int) -> Int { (meters * 1000).ceil_div(millimeters_per_mile) }
