@@ -1,0 +1,58 @@
+// A fake load board and a fake routing server, for tests that run the real main.
+import server/scenarios { FakeResponse, PeerRequest, Peers, peer_address }
+import ./geo { Longitude }
+import ./samples { page }
+
+pub const board_token = "placeholder-board"
+pub const router_token = "placeholder-router"
+
+pub data Road { from: Longitude, to: Longitude, meters: Int, seconds: Int }
+
+// There's no route but along `roads`. `asked` has the two longitudes of each lookup.
+pub shared type Servers {
+  pub postings: List<Text> = [],
+  pub roads: List<Road> = [],
+  pub asked: List<(F64, F64)> = [],
+}
+
+pub Servers is Peers {
+  fn respond(edit self, request: PeerRequest) -> FakeResponse {
+    token = if request.peer == "board" { board_token } else { router_token }
+    if request.header("authorization") != "Bearer {token}" { return FakeResponse { status: 401 } }
+
+    match request.route {
+      ["GET", "loads"] if request.peer == "board" => @loads_page(request)
+      ["GET", "route"] if request.peer == "router" => @route(request)
+      else => FakeResponse { status: 404 }
+    }
+  }
+}
+
+// A page has two postings.
+fn Servers.loads_page(self, request: PeerRequest) -> FakeResponse {
+  first = (request.query.get("cursor") else "0").to_int() else panic("we made that cursor")
+  next = if first + 2 < @postings.size { "\"{first + 2}\"" } else { "null" }
+  FakeResponse { body: page(@postings[first..].first_items(2), next) }
+}
+
+fn Servers.route(edit self, request: PeerRequest) -> FakeResponse {
+  (from, to) = (longitude(request, "from"), longitude(request, "to"))
+  @asked.push((from, to))
+  road = @roads.first_where(road => road.from == from and road.to == to)
+    else return FakeResponse { body: `{"status":"no_route"}` }
+  FakeResponse { body: "\{\"status\":\"ok\",\"meters\":{road.meters},\"seconds\":{road.seconds}\}" }
+}
+
+fn longitude(request: PeerRequest, name: Str) -> F64 {
+  place = request.query.get(name) else panic("a lookup names both ends")
+  place.trim_prefix("0.000000,").to_float() else panic("every place is on the equator")
+}
+
+pub fn server_settings() -> List<Text> {
+  [
+    "BOARD_URL={peer_address("board")}",
+    "BOARD_TOKEN={board_token}",
+    "ROUTER_URL={peer_address("router")}",
+    "ROUTER_TOKEN={router_token}",
+  ]
+}
