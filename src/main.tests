@@ -1,7 +1,6 @@
 // These tests run the real main against fake servers, on a simulated network and clock.
-import server/scenarios {
-  Behavior, CommandResult, Peers, run_command, set_peer, set_peer_behavior, write_file,
-}
+import server/scenarios { CommandResult, Peers, run_command, set_peer, wait, write_file }
+import ./model { World }
 import ./samples { posting }
 import ./servers { Road, Servers, server_settings }
 
@@ -124,5 +123,57 @@ test "a bad file, option or setting exits with 2" {
       )
     )
     expect run.exit_code == 2 and run.stdout == "" and Peers.asked.is_empty()
+  })
+}
+
+fn set_up(world: World) {
+  write_file("trucks.csv", world.trucks_file())
+  Peers.postings = world.postings()
+  Peers.roads = world.roads
+}
+
+fn reported_lookups(report: Str) -> Int {
+  line = report.lines().first_where(line => line.starts_with("Lookups used: "))
+  line?.trim_prefix("Lookups used: ").to_int() else panic("a report says how many")
+}
+
+test "the plan is as good as if every route had been bought" (seed: u32) {
+  world = World(seed)
+  with_servers(() => {
+    set_up(world)
+    run = run_command("trucks.csv")
+    expect run.exit_code == 0 and world.check_report(run.stdout, Peers.asked) == world.best_score()
+    expect reported_lookups(run.stdout) == Peers.asked.size
+    expect Set.of(Peers.asked.map(leg => "{leg}")).size == Peers.asked.size
+  })
+}
+
+type Budget = Int where 0 <= it <= 12
+
+test "with a budget and a flaky server, the plan is sound and the bill is no higher than reported" (
+  seed: u32,
+  budget: Budget,
+) {
+  world = World(seed)
+  with_servers(() => {
+    set_up(world)
+    set_peer("router", :flaky(30), optional: true)
+    run = run_command("trucks.csv --max-lookups {budget}")
+    wait(1m)  // The server may act on a call late.
+    _ = world.check_report(run.stdout, Peers.asked)
+    expect run.exit_code == if run.stdout.contains("This is the best plan") { 0 } else { 1 }
+    expect Peers.asked.size <= reported_lookups(run.stdout) <= budget
+  })
+}
+
+test "whatever fails, a plan that's called the best is the best" {
+  with_servers(() => {
+    run = simulate(() => run_command("trucks.csv --max-lookups 4"))
+    wait(1m)
+    expect Peers.asked.size <= 4
+    expect (run.exit_code == 0) == run.stdout.contains("This is the best plan")
+    if run.exit_code == 0 {
+      expect run.stdout.contains("Covers 2 of 4 loads, with 205.1 empty")
+    }
   })
 }

@@ -1,0 +1,110 @@
+// Small random markets in which every road is known, and a search of every plan for them. This is
+// written from the spec, and calls none of the program's code.
+import random
+import ./servers { Road }
+
+// Times are minutes after 09:00. Every pickup closes on half a minute, so the few seconds that a
+// run takes don't change who is in time, and trucks come free at 10:00 or later.
+data ModelTruck { lon: F64, trailer: Text, max_weight: Int, free: Int }
+data ModelLoad { lon: F64, trailer: Text, weight: Int, closes: Int }
+pub type World { trucks: List<ModelTruck>, loads: List<ModelLoad>, pub roads: List<Road> }
+
+pub fn World.new(seed: u32) -> World {
+  var rng = random.new(seed), world = World { trucks: [], loads: [], roads: [] }
+  for _ in 0..rng.below(6) {
+    world.trucks.push(ModelTruck {
+      lon: F64(rng.below(6)),
+      trailer: if rng.below(5) == 0 { "reefer" } else { "van" },
+      max_weight: 2 + rng.below(2),
+      free: 60 + 60 * rng.below(3),
+    })
+  }
+
+  for _ in 0..rng.below(7) {
+    world.loads.push(ModelLoad {
+      lon: F64(rng.below(6)),
+      trailer: if rng.below(5) == 0 { "reefer" } else { "van" },
+      weight: 1 + rng.below(3),
+      closes: 60 * rng.below(14),
+    })
+  }
+
+  // A degree is under 112 km, and a truck drives a kilometer a minute.
+  for from in 0..6 {
+    for to in 0..6 {
+      if rng.below(8) == 0 { continue }
+      km = (from - to).abs() * (112 + rng.below(150))
+      world.roads.push(Road { from: F64(from), to: F64(to), meters: km * 1000, seconds: km * 60 })
+    }
+  }
+
+  world
+}
+
+fn clock(minutes: Int) -> Text {
+  "2027-03-01T{(9 + minutes / 60).zero_pad(2)}:{(minutes % 60).zero_pad(2)}"
+}
+
+pub fn World.trucks_file(self) -> Text {
+  var text = "id,lat,lon,trailer,max_weight_lb,free_at\n"
+  for at, truck in @trucks {
+    text += "T{at},0,{truck.lon},{truck.trailer},{truck.max_weight},{clock(truck.free)}:00Z\n"
+  }
+
+  text
+}
+
+pub fn World.postings(self) -> List<Text> {
+  List.filled_by(@loads.size, at => {
+    load = @loads[at]
+    place = "\"id\":\"L{at}\",\"lat\":0,\"lon\":{load.lon}"
+    cargo = "\"trailer\":\"{load.trailer}\",\"weight_lb\":{load.weight}"
+    window = "\"opens_at\":\"{clock(0)}:00Z\",\"closes_at\":\"{clock(load.closes)}:30Z\""
+    "\{{place},{cargo},{window}\}"
+  })
+}
+
+// Returns none if the pairing isn't allowed.
+fn World.meters(self, truck_at: Int, load_at: Int) -> Int? {
+  (truck, load) = (@trucks[truck_at], @loads[load_at])
+  road = try @roads.first_where(road => road.from == truck.lon and road.to == load.lon)
+  is_allowed = truck.trailer == load.trailer
+    and truck.max_weight >= load.weight
+    and truck.free + road.seconds / 60 <= load.closes
+  if is_allowed { road.meters } else { none }
+}
+
+pub data Score { covered: Int = 0, meters: Int = 0 }
+
+pub fn World.best_score(self, truck: Int = 0, taken: [Int] = []) -> Score {
+  if truck == @trucks.size { return Score {} }
+  var best = @best_score(truck + 1, taken)
+  for load in 0..@loads.size {
+    if taken.has(load) { continue }
+    meters = @meters(truck, load) else continue
+    rest = @best_score(truck + 1, taken + [load])
+    score = Score { covered: rest.covered + 1, meters: rest.meters + meters }
+    if (-score.covered, score.meters) < (-best.covered, best.meters) { best = score }
+  }
+
+  best
+}
+
+// Checks what must be true of any report, and returns its plan's score.
+pub fn World.check_report(self, report: Str, asked: [(F64, F64)]) -> Score {
+  var score = Score {}, trucks = Set<Int>(), loads = Set<Int>()
+  for line in report.lines() {
+    [first, second, ..] = line.words().list() else continue
+    if first.strip_prefix("L")?.to_int() is some(uncovered) { expect loads.add(uncovered) }
+    truck = first.strip_prefix("T")?.to_int() else continue
+    load = second.strip_prefix("L")?.to_int() else panic("a truck is followed by its load")
+    expect trucks.add(truck) and loads.add(load)
+    expect asked.has((@trucks[truck].lon, @loads[load].lon))
+    score.covered += 1
+    score.meters += @meters(truck, load) else panic("{line} isn't allowed")
+  }
+
+  expect loads.size == @loads.size
+  if report.contains("This is the best plan") { expect score == @best_score() }
+  score
+}
