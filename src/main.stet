@@ -6,6 +6,7 @@ import cli
 import error
 import io
 import settings
+import sockets
 import system
 import web
 import ./board { Board }
@@ -62,7 +63,9 @@ fn run(options: Options) -> Bool {
   for problem in listing.problems { warn("skipped {problem}") }
 
   market = Market { trucks, loads: listing.loads, unread_postings: listing.problems.size }
-  plan = search.find_plan(market, edit routing)
+
+  // Ctrl-C only stops the buying, so that the routes that were paid for still make a plan.
+  (plan, _) = sockets.until_signal([:int, :term], 1m, () => search.find_plan(market, edit routing))
   warn_about(routing)
   io.write_stdout(report.render(market, plan, routing.lookups)) catch e {
     fail Failure.output_lost("the plan couldn't be printed: {e}")

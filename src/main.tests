@@ -1,5 +1,7 @@
 // These tests run the real main against fake servers, on a simulated network and clock.
-import server/scenarios { CommandResult, Peers, run_command, set_peer, wait, write_file }
+import server/scenarios {
+  CommandResult, Peers, run_command, set_peer, start_command, wait, write_file,
+}
 import ./model { World }
 import ./samples { posting }
 import ./servers { Road, Servers, server_settings }
@@ -90,6 +92,17 @@ test "a truck that's made late by a slow lookup isn't sent" {
 
     set_peer("router", :slow(6s))
     expect run_command("trucks.csv").stdout.contains("Covers 0 of 4")
+  })
+}
+
+test "Ctrl-C prints a plan from the routes that were already bought" {
+  with_servers(() => {
+    set_peer("router", :slow(5s))
+    process = start_command("trucks.csv")
+    wait(7s)
+    process.signal(:int)
+    expect process.wait_for_exit(1s) == 1 and process.stderr().contains("interrupted")
+    expect process.stdout().contains("T1     L1") and reported_lookups(process.stdout()) == 3
   })
 }
 
