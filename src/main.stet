@@ -41,7 +41,7 @@ fn connect_router(max_lookups: Size?) -> Router {
 fn warn(message: Str) { Log.line("empty-miles: {system.unquoted_line(message)}") }
 
 fn warn_about(router: Router) {
-  if router.last_problem is some(problem) { warn("the last lookup that failed got {problem}") }
+  if router.last_problem is some(problem) { warn("the last failed lookup: {problem}") }
   match router.stop {
     none => {}
     some(:out_of_lookups) => warn("stopped at the limit of --max-lookups")

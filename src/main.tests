@@ -80,7 +80,7 @@ test "a routing server that refuses us or is down leaves the plan in doubt" {
     set_peer("router", each(:status(402), :status(500), :stall, :drop, :down))
     run = run_command("trucks.csv")
     expect run.exit_code == 1 and run.stdout.starts_with("No pairings.")
-    expect run.stderr.contains("the last lookup that failed got ")
+    expect run.stderr.contains("the last failed lookup: ")
   })
 }
 
