@@ -1,0 +1,46 @@
+#!/usr/bin/env python3
+"""Runs the built program on large markets over real sockets, and checks its plans."""
+import datetime
+import os
+import pathlib
+import sys
+
+sys.dont_write_bytecode = True
+sys.path.insert(0, str(pathlib.Path(__file__).resolve().parent.parent / "demo"))
+import servers
+
+
+def check(truck_count, load_count, options=()):
+    """Returns the exit code and the number of lookups."""
+    trucks, loads = servers.make_market(truck_count, load_count)
+    process, asked = servers.run(os.environ["PROGRAM"], trucks, loads, options)
+    bought = set(asked)
+    assert len(bought) == len(asked), "a route was bought twice"
+    assert f"Lookups used: {len(asked):,}\n" in process.stdout
+    assert ("This is the best plan" in process.stdout) == (process.returncode == 0)
+
+    # Taking each out of its dictionary fails if it's used twice.
+    idle = {truck["id"]: truck for truck in trucks}
+    unlisted = {load["id"]: load for load in loads}
+    pairings, uncovered, _ = process.stdout.split("\n\n")
+    for line in pairings.splitlines()[1:]:
+        truck_id, load_id, miles, day, time, *_ = line.split()
+        truck, load = idle.pop(truck_id), unlisted.pop(load_id)
+        leg = ((truck["lat"], truck["lon"]), (load["lat"], load["lon"]))
+        route = servers.route(*leg)
+        arrival = datetime.datetime.fromisoformat(truck["free_at"]) + datetime.timedelta(seconds=route["seconds"])
+        assert leg in bought and arrival < datetime.datetime.fromisoformat(load["closes_at"]), line
+        assert truck["trailer"] == load["trailer"] and load["weight_lb"] <= truck["max_weight_lb"], line
+        assert miles == f"{route['meters'] / 1609.344:.1f}" and f"{day} {time}" == f"{arrival:%Y-%m-%d %H:%M}", line
+    for line in uncovered.splitlines()[1:]:
+        unlisted.pop(line.split()[0])
+    assert not unlisted, "a load is neither covered nor listed as uncovered"
+    return process.returncode, len(asked)
+
+
+# The first has 10 million pairs. In the second, most loads have to go to a truck that isn't nearest.
+code, lookups = check(1000, 10_000)
+assert code == 0 and lookups < 2500, (code, lookups)
+code, lookups = check(300, 300)
+assert code == 0 and lookups < 2000, (code, lookups)
+assert check(300, 300, ["--max-lookups", "401"]) == (1, 401)
