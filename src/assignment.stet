@@ -81,7 +81,6 @@ fn is_one_to_one(pairs: [Pair]) -> Bool {
 
   var trucks = Set<Size>(), loads = Set<Size>()
   for at, pair in pairs {
-    invariant uses_each_once(pairs[..at])
     invariant every done in pairs[..at] { trucks.has(done.truck) and loads.has(done.load) }
 
     if not trucks.add(pair.truck) or not loads.add(pair.load) { return false }

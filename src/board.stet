@@ -42,8 +42,6 @@ pub fn Board.list(self) -> Listing {
     first_page: Url = "/loads"
     page = @api.get_json<Page>(first_page.add_query_param("cursor", cursor))
     for at, raw in page.loads {
-      invariant every id, load in loads { load.id == id }
-
       load = read_posting(raw) catch e {
         problems.push("posting {at + 1} on page {cursors.size + 1}: {e}")
         continue

@@ -24,7 +24,6 @@ pub fn parse(text: Str) -> List<Truck> {
 
   var trucks = List<Truck>(), ids = Set<Text>()
   for row in csv.decode<Row>(text, ',', csv.RecordOptions { trim_cells: true }) {
-    invariant trucks.all_distinct(truck => truck.id)
     invariant every truck in trucks { ids.has(truck.id) }
 
     if not ids.add(row.id) { fail RepeatedTruck { id: row.id } }

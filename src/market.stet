@@ -52,15 +52,7 @@ pub fn Market.candidates(self, answers: Answers, guessing: Guessing, now: Moment
       every pair in pairs { is_confirmed(self, answers, now, pair) }
     }
 
-    invariant every pair: Pair {
-      if pair.truck < truck_at and @is_owed(answers, guessing, now, pair) { offers(pairs, pair) }
-    }
-
     for load_at, load in @loads {
-      invariant if guessing is :nothing {
-        every pair in pairs { is_confirmed(self, answers, now, pair) }
-      }
-
       invariant every pair: Pair {
         if (pair.truck < truck_at or (pair.truck == truck_at and pair.load < load_at))
             and @is_owed(answers, guessing, now, pair) {

@@ -14,7 +14,6 @@ proof fn collects_at_most_all(pairs: [Pair], key: fn(Pair) -> Int, prices: [Int]
     others = pairs[..pairs.size - 1]
     left = prices.with_item_at(key(last), 0)
     collects_at_most_all(others, key, left)
-    sum_same(others, pair => price_at(prices, key(pair)), pair => price_at(left, key(pair)))
   }
 }
 
@@ -59,10 +58,10 @@ proof fn prices_rule_out(
   collects_at_most_all(rival, pair => pair.truck, prices.trucks)
   collects_at_most_all(rival, pair => pair.load, prices.loads)
 
-  // All its meters are less than one reward, so it would earn more if it had more pairs.
+  // It has no more pairs than there are trucks, or loads.
   pigeonhole_in_range(rival, pair => pair.truck, 0, prices.trucks.size)
   pigeonhole_in_range(rival, pair => pair.load, 0, prices.loads.size)
+
+  // So all its meters are less than one reward, and it would earn more if it had more pairs.
   sum_bounds(rival, pair => pair.meters, 0, max_meters)
-  sum_bounds(pairs, pair => pair.meters, 0, max_meters)
-  prove if rival.size > pairs.size { rival.size * reward >= pairs.size * reward + reward }
 }
