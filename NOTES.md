@@ -12,3 +12,17 @@
 4. A plan is only called the best if no untested pairing could improve it.
 5. We only pay for routes that a plan chose, and never again for one that we already have.
 6. We never use more lookups than we were allowed, and we report all that we used.
+
+## Other rules
+- A truck leaves when it's free, or at the time of the plan if that's later. Arriving just as pickup closes is too late. A truck that's early waits, and drivers' rest breaks aren't counted.
+- The time of the plan is read again for each round, so a pairing that has become late during the lookups is dropped.
+- Trailers match by name, whatever the case or the spaces around it. A load may weigh exactly the truck's limit.
+- A guess is the straight line less 400 m, since a routing server moves each end to the nearest road. If a bought route is shorter or quicker than its guess, it's used, but the plan isn't called the best.
+- Trucks and loads with the same coordinates, to six places, share their routes. Routes aren't kept between runs.
+- A route's meters and seconds are rounded up. One that's negative, or over 100,000 km or a billion seconds, is a bad reply.
+- A truck that's listed twice is an error. A load that's on the board twice counts once, as it was seen last.
+- A posting that can't be read is named on standard error and skipped, and the plan isn't called the best. If a whole page can't be read in four tries, or a cursor comes around again, there's no plan.
+- Every request that may have reached the routing server counts as a lookup, including failed ones and retries.
+- Up to four routes are asked for at once, the shortest of a round first.
+- A lookup that times out, is lost, or gets 408, 429 or 5xx is tried again, after any Retry-After, until three tries in a row bring its group nothing. Any other bad reply isn't tried again. The search goes on without such a leg, which still counts as untested.
+- Buying stops after eight legs in a row are given up, at a 401, 402 or 403, or if the server asks for a wait of over two minutes.
