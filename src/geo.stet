@@ -26,11 +26,17 @@ const equator_radius = 6_378_137.0
 const eccentricity_squared = 0.00669437999014
 
 pub fn Place.new(lat: Latitude, lon: Longitude) -> Place {
-  north = lat.to_radians()
-  east = lon.to_radians()
+  place_at(Coordinates { lat: to_degrees(lat), lon: to_degrees(lon) })
+}
+
+// A place depends on its rounded coordinates alone. Otherwise two places that the routing server
+// can't tell apart could differ here, and we'd pay for the same route twice.
+fn place_at(coordinates: Coordinates) -> Place {
+  north = F64(coordinates.lat).to_radians()
+  east = F64(coordinates.lon).to_radians()
   radius = equator_radius / (1.0 - eccentricity_squared * north.sin() * north.sin()).sqrt()
   Place {
-    coordinates: Coordinates { lat: to_degrees(lat), lon: to_degrees(lon) },
+    coordinates,
     x: whole_meters(radius * north.cos() * east.cos()),
     y: whole_meters(radius * north.cos() * east.sin()),
     z: whole_meters(radius * (1.0 - eccentricity_squared) * north.sin()),

@@ -22,5 +22,10 @@ test "any two places have one distance, both ways" (
   expect straight_line(from, from) == 0
 }
 
+test "places that are written the same are the same" {
+  angle = F64(each(-50..50)) * 1.700001
+  expect Place(angle - 4e-7, angle + 4e-7) == Place(angle + 4e-7, angle - 4e-7)
+}
+
 expect "{Place(41.8781, -87.62980049).coordinates}" == "41.878100,-87.629800"
 expect format_miles(160_934) == "100.0"

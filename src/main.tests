@@ -190,3 +190,13 @@ test "whatever fails, a plan that's called the best is the best" {
     }
   })
 }
+
+test "two trucks whose places agree to six places share a lookup" {
+  with_servers(() => {
+    // These are 1 cm apart, but round to 6 m and 7 m east of Greenwich.
+    rows = two_trucks.replace("T1,0,0,", "T1,0,0.0000583,").replace("T2,0,5,", "T2,0,0.0000584,")
+    write_file("trucks.csv", rows)
+    Peers.postings = [posting("L1", 1.0), posting("L2", 1.0)]
+    expect run_command("trucks.csv").exit_code == 0 and Peers.asked.size == 1
+  })
+}
