@@ -19,7 +19,15 @@ Coordinates is Shown {
 
 // `x`, `y` and `z` are meters from the center of the Earth. They're worked out once, so that
 // measuring millions of pairs takes no trigonometry.
-pub type Place { pub readonly coordinates: Coordinates, x: Int, y: Int, z: Int }
+pub type Place {
+  pub readonly coordinates: Coordinates,
+  pub readonly x: Offset,
+  pub readonly y: Offset,
+  pub readonly z: Offset,
+}
+
+// No place is farther from the center than the equator is.
+pub type Offset = Int where -6_378_137 <= it <= 6_378_137
 
 // The shape of the Earth in WGS 84, which is what GPS uses.
 const equator_radius = 6_378_137.0
@@ -47,7 +55,7 @@ fn to_degrees(angle: F64) -> Degrees {
   Degrees.from_float(angle, :half_even) else panic("an angle is at most 180 degrees")
 }
 
-fn whole_meters(length: F64) -> Int {
+fn whole_meters(length: F64) -> Offset {
   length.round().to_int() else panic("a length is at most the Earth's radius")
 }
 

@@ -22,17 +22,25 @@ pub spec fn is_confirmed(market: Market, answers: Answers, now: Moment, pair: Pa
     and now + route.drive < load.closes_at
 }
 
-// The pair has no route yet, and could turn out to be this long and in time. All that's taken for
-// granted is that no route is shorter or quicker than its guess.
+// All that's taken for granted of a route is that it's no shorter than the straight line less
+// 400 m, and averages no more than 40 m/s over that length. These figures are from NOTES.md.
+pub spec fn least_meters(leg: Leg) -> Int {
+  (x, y, z) = (leg.to.x - leg.from.x, leg.to.y - leg.from.y, leg.to.z - leg.from.z)
+  max((x * x + y * y + z * z).isqrt() - 400, 0)
+}
+
+pub spec fn least_drive(leg: Leg) -> Duration { Duration.from_seconds(least_meters(leg) / 40) }
+
+// The pair has no route yet, and could turn out to be this long and in time.
 pub spec fn is_untested(market: Market, answers: Answers, now: Moment, pair: Pair) -> Bool {
   if not suits(market, pair) { return false }
   truck = market.trucks[pair.truck]
   load = market.loads[pair.load]
   leg = Leg { from: truck.place, to: load.place }
   answers.get(leg) is none | some(:unanswered)
-    and pair.meters >= leg.guess().meters
-    and truck.free_at + leg.guess().drive < load.closes_at
-    and now + leg.guess().drive < load.closes_at
+    and pair.meters >= least_meters(leg)
+    and truck.free_at + least_drive(leg) < load.closes_at
+    and now + least_drive(leg) < load.closes_at
 }
 
 pub spec fn is_possible(market: Market, answers: Answers, now: Moment, pair: Pair) -> Bool {

@@ -1,5 +1,6 @@
 // What's known of the roads between places, and what can be guessed.
 import ./geo { Meters, Place }
+import ./promises { least_drive, least_meters }
 
 // Routes are bought by leg, so trucks in one yard share them, and so do loads at one dock.
 pub data Leg { from: Place, to: Place }
@@ -19,6 +20,10 @@ const top_meters_per_second = 40
 
 // An optimistic guess: no real route should be shorter or quicker.
 pub fn Leg.guess(self) -> Route {
+  // A guess that's too long or too slow would hide a better plan, and one that's too hopeful would
+  // waste lookups.
+  claim result.meters == least_meters(self) and result.drive == least_drive(self)
+
   meters = max(geo.straight_line(@from, @to) - snapping_meters, 0)
   Route { meters, drive: Duration.from_seconds(meters / top_meters_per_second) }
 }
