@@ -1,7 +1,7 @@
 // The plan to recommend, given the routes that were bought, and whether it's known to be the best.
 import ./assignment { Pair, beats, uses_each_once }
 import ./market { Market }
-import ./promises { is_confirmed, is_possible }
+import ./promises { is_confirmed, is_possible, is_timed_right }
 import ./routes { Answers }
 
 pub data Plan {
@@ -31,12 +31,14 @@ pub fn Plan.pairs(self) -> List<Pair> { @pairings.map(pairing => pairing.pair) }
 pub fn conclude(market: Market, answers: Answers, now: Moment) -> Plan {
   claim uses_each_once(result.pairs())
   claim every pairing in result.pairings { is_confirmed(market, answers, now, pairing.pair) }
+  claim every pairing in result.pairings { is_timed_right(market, answers, now, pairing) }
 
-  // Nobody is told to pick up at a dock that's shut, or before their truck can be there.
+  // Nobody is told to pick up at a dock that's shut, in the past, or before their truck is there.
   claim every pairing in result.pairings {
     load = market.loads[pairing.pair.load]
     load.opens_at <= pairing.picks_up_at <= load.closes_at
       and market.trucks[pairing.pair.truck].free_at <= pairing.arrives_at <= pairing.picks_up_at
+      and now <= pairing.arrives_at < load.closes_at
   }
 
   // However the search ended, the routes that were paid for are put to their best use.

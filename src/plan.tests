@@ -14,6 +14,13 @@ test "a truck picks up when it arrives, or when pickup opens" {
   expect plan.is_best() and plan.uncovered.is_empty()
 }
 
+test "a truck that came free hours ago leaves now, and one that's busy leaves when it's free" {
+  (planned_in, arrives_in) = each((-3h, 2h), (0h, 2h), (3h, 5h))
+  answers = Map.of_pairs([(leg(0.0, 1.0), road(130, 2h))])
+  plan = conclude(one_truck([load("L1", 1.0)]), answers, start() + planned_in)
+  expect plan.pairings.map(pairing => pairing.arrives_at) == [start() + arrives_in]
+}
+
 test "a guess is never recommended" {
   var answers = Answers()
   if each(false, true) { answers[leg(0.0, 1.0)] = :unanswered }

@@ -2,6 +2,7 @@
 // code that applies them, so that one slip can't change both.
 import ./assignment { Pair }
 import ./market { Market }
+import ./plan { Pairing }
 import ./routes { Answers, Leg }
 
 pub spec fn suits(market: Market, pair: Pair) -> Bool {
@@ -20,6 +21,21 @@ pub spec fn is_confirmed(market: Market, answers: Answers, now: Moment, pair: Pa
     and pair.meters == route.meters
     and truck.free_at + route.drive < load.closes_at
     and now + route.drive < load.closes_at
+}
+
+// The truck leaves as soon as it can, drives its bought route, and picks up as soon as it may.
+pub spec fn is_timed_right(
+  market: Market,
+  answers: Answers,
+  now: Moment,
+  pairing: Pairing,
+) -> Bool {
+  if not suits(market, pairing.pair) { return false }
+  truck = market.trucks[pairing.pair.truck]
+  load = market.loads[pairing.pair.load]
+  answers.get(Leg { from: truck.place, to: load.place }) is some(:road(route))
+    and pairing.arrives_at == max(truck.free_at + route.drive, now + route.drive)
+    and pairing.picks_up_at == max(pairing.arrives_at, load.opens_at)
 }
 
 // All that's taken for granted of a route is that it's no shorter than the straight line less
