@@ -1,7 +1,7 @@
 // The pairings that are open to the broker, given the routes that have been bought so far.
 import ./assignment { Pair, offers }
 import ./freight { Load, Truck }
-import ./promises { is_confirmed, is_untested }
+import ./promises { is_confirmed, is_possible, is_untested }
 import ./routes { Answer, Answers, Leg, Route }
 
 // `unread_postings` counts the loads that the board lists, but that we couldn't read.
@@ -42,6 +42,7 @@ pub fn Market.candidates(self, answers: Answers, guessing: Guessing, now: Moment
     every pair in result { is_confirmed(self, answers, now, pair) }
   }
 
+  claim every pair in result { is_possible(self, answers, now, pair) }
   claim every pair: Pair {
     if @is_owed(answers, guessing, now, pair) { offers(result, pair) }
   }
@@ -51,6 +52,8 @@ pub fn Market.candidates(self, answers: Answers, guessing: Guessing, now: Moment
     invariant if guessing is :nothing {
       every pair in pairs { is_confirmed(self, answers, now, pair) }
     }
+
+    invariant every pair in pairs { is_possible(self, answers, now, pair) }
 
     for load_at, load in @loads {
       invariant every pair: Pair {

@@ -1,7 +1,7 @@
 // The plan to recommend, given the routes that were bought, and whether it's known to be the best.
 import ./assignment { Pair, beats, uses_each_once }
 import ./market { Market }
-import ./promises { is_confirmed, is_possible, is_timed_right }
+import ./promises { could_be_plan, guesses_held, is_confirmed, is_timed_right, is_within }
 import ./routes { Answers }
 
 pub data Plan {
@@ -48,13 +48,23 @@ pub fn conclude(market: Market, answers: Answers, now: Moment) -> Plan {
     }
   }
 
-  // A plan that's called the best can't be beaten, however the untested routes turn out.
-  claim if result.is_best() {
+  // A plan that's called the best can't be beaten, however the untested routes turn out. And it's
+  // always called the best unless there's a reason not to.
+  claim result.is_best()
+    == (market.unread_postings == 0 and guesses_held(answers) and every rival: List<Pair> {
+      if could_be_plan(market, answers, now, rival) { not beats(rival, result.pairs()) }
+    })
+
+  // Untested pairings can't gain more than the broker is told.
+  claim every doubt in result.doubts {
     every rival: List<Pair> {
-      if uses_each_once(rival) and every pair in rival { is_possible(market, answers, now, pair) } {
-        not beats(rival, result.pairs())
-      }
+      if could_be_plan(market, answers, now, rival) { is_within(doubt, rival, result.pairs()) }
     }
+  }
+
+  // A load is listed as uncovered just if it has no truck.
+  claim every load in 0..market.loads.size {
+    result.uncovered.any(each => each.load == load) != result.pairs().any(pair => pair.load == load)
   }
 
   confirmed = market.assign(market.candidates(answers, :nothing, now))
@@ -90,6 +100,10 @@ fn schedule(market: Market, answers: Answers, pair: Pair, now: Moment) -> Pairin
 }
 
 fn uncovered_loads(market: Market, chosen: [Pair], hopes: [Pair], now: Moment) -> List<Uncovered> {
+  claim every load in 0..market.loads.size {
+    result.any(each => each.load == load) != chosen.any(pair => pair.load == load)
+  }
+
   busy_trucks = Set.of(chosen.map(pair => pair.truck))
   covered = Set.of(chosen.map(pair => pair.load))
   var in_reach = Set<Size>(), in_reach_of_idle = Set<Size>()
@@ -100,6 +114,11 @@ fn uncovered_loads(market: Market, chosen: [Pair], hopes: [Pair], now: Moment) -
 
   var uncovered = List<Uncovered>()
   for at, load in market.loads {
+    invariant every each in uncovered { each.load < at and not covered.has(each.load) }
+    invariant every done in 0..at {
+      covered.has(done) or uncovered.any(each => each.load == done)
+    }
+
     if covered.has(at) { continue }
     reason = reason_for(
       load.closes_at <= now,

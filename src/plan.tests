@@ -1,5 +1,5 @@
 import ./freight { Load }
-import ./routes { Answer }
+import ./routes { Answer, Leg }
 import ./samples { leg, load, road, start, truck }
 
 fn one_truck(take loads: List<Load>) -> Market { Market { trucks: [truck("T1", 0.0)], loads } }
@@ -42,6 +42,14 @@ test "a route that beats its guess is used, but the plan isn't called the best" 
   market = one_truck([load("L1", 1.0), load("L2", 2.0)])
   plan = conclude(market, Map.of_pairs([(leg(0.0, 1.0), road(50, 1h))]), start())
   expect plan.pairings.size == 1 and plan.doubts == [:guess_was_beaten]
+}
+
+test "one route that beats its guess is enough, among others and outside the plan" {
+  market = one_truck([load("L1", 1.0), load("L2", 2.0), load("L3", 3.0)])
+  var bought: List<(Leg, Answer)> = [(leg(0.0, 1.0), road(130, 2h)), (leg(0.0, 3.0), :no_road)]
+  bought.insert(each(0..=2), (leg(0.0, 2.0), each(road(200, 4h), road(250, 1h))))
+  plan = conclude(market, Map.of_pairs(bought), start())
+  expect plan.pairs().map(pair => pair.load) == [0] and plan.doubts == [:guess_was_beaten]
 }
 
 test "a route that was in time when it was bought may be too late now" {

@@ -1,8 +1,8 @@
 // The terms in which a plan's claims are made. They spell out the rules afresh, and don't call the
 // code that applies them, so that one slip can't change both.
-import ./assignment { Pair }
+import ./assignment { Pair, uses_each_once }
 import ./market { Market }
-import ./plan { Pairing }
+import ./plan { Doubt, Pairing }
 import ./routes { Answers, Leg }
 
 pub spec fn suits(market: Market, pair: Pair) -> Bool {
@@ -47,6 +47,15 @@ pub spec fn least_meters(leg: Leg) -> Int {
 
 pub spec fn least_drive(leg: Leg) -> Duration { Duration.from_seconds(least_meters(leg) / 40) }
 
+// No route that was bought shows that to be wrong.
+pub spec fn guesses_held(answers: Answers) -> Bool {
+  every leg, answer in answers {
+    if answer is :road(route) {
+      route.meters >= least_meters(leg) and route.drive >= least_drive(leg)
+    }
+  }
+}
+
 // The pair has no route yet, and could turn out to be this long and in time.
 pub spec fn is_untested(market: Market, answers: Answers, now: Moment, pair: Pair) -> Bool {
   if not suits(market, pair) { return false }
@@ -61,4 +70,20 @@ pub spec fn is_untested(market: Market, answers: Answers, now: Moment, pair: Pai
 
 pub spec fn is_possible(market: Market, answers: Answers, now: Moment, pair: Pair) -> Bool {
   is_confirmed(market, answers, now, pair) or is_untested(market, answers, now, pair)
+}
+
+// These pairs could be a plan, if the untested routes turned out that way.
+pub spec fn could_be_plan(market: Market, answers: Answers, now: Moment, pairs: [Pair]) -> Bool {
+  uses_each_once(pairs) and every pair in pairs { is_possible(market, answers, now, pair) }
+}
+
+// The rival gains no more over these pairs than the doubt says that it could.
+pub spec fn is_within(doubt: Doubt, rival: [Pair], pairs: [Pair]) -> Bool {
+  saving = pairs.sum(pair => pair.meters) - rival.sum(pair => pair.meters)
+  match doubt {
+    :could_cover(loads) => rival.size <= pairs.size + loads
+    :could_save(meters) =>
+      rival.size < pairs.size or (rival.size == pairs.size and saving <= meters)
+    :guess_was_beaten | :unread_postings(_) => true
+  }
 }

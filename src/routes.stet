@@ -1,6 +1,6 @@
 // What's known of the roads between places, and what can be guessed.
 import ./geo { Meters, Place }
-import ./promises { least_drive, least_meters }
+import ./promises { guesses_held, least_drive, least_meters }
 
 // Routes are bought by leg, so trucks in one yard share them, and so do loads at one dock.
 pub data Leg { from: Place, to: Place }
@@ -30,6 +30,8 @@ pub fn Leg.guess(self) -> Route {
 
 // If one route beat its guess then others may, and the guesses can't rule anything out.
 pub fn any_beats_its_guess(answers: Answers) -> Bool {
+  claim result == not guesses_held(answers)
+
   answers.any((leg, answer) => {
     guess = leg.guess()
     answer is :road(route) and (route.meters < guess.meters or route.drive < guess.drive)
