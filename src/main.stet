@@ -53,6 +53,30 @@ fn warn_about(router: Router) {
 
 // Returns whether the plan that it printed is the best.
 fn run(options: Options) -> Bool {
+  // The search is given all the trucks and loads that were read, and knows what couldn't be.
+  claim before search.find_plan(market, _) {
+    any fleet.parse returned trucks { market.trucks == trucks }
+      and any Board.list returned listing {
+        market.loads == listing.loads and market.unread_postings == listing.problems.size
+      }
+  }
+
+  // The report is of the plan that was found, and of all the lookups that it took.
+  claim search.find_plan.calls.size <= 1
+  claim before report.render(market, plan, lookups) {
+    any search.find_plan(searched, router) returned found {
+      market == searched and plan == found and lookups == router.lookups
+    }
+  }
+
+  claim if succeeds {
+    any report.render returned text { io.printed() == text.bytes }
+  }
+
+  claim if succeeds {
+    any search.find_plan returned plan { result == plan.is_best() }
+  }
+
   load_board = connect_board() catch e { fail Failure.bad_input("{e}") }
   var routing = connect_router(options.max_lookups) catch e { fail Failure.bad_input("{e}") }
   trucks = fleet.parse(io.read_text(options.trucks.path())) catch e {
@@ -75,6 +99,10 @@ fn run(options: Options) -> Bool {
 }
 
 fn main() -> u8 {
+  // It exits with 0 just if the plan is the best, or it was only asked for help.
+  claim run.calls.size <= 1
+  claim not run called or (result == 0) == (run returned true)
+
   options = cli.read<Options>("empty-miles") catch e { return cli.report(e) }
   is_best = run(options) catch failure {
     return match failure {

@@ -16,12 +16,14 @@ const max_failed_legs = 8
 // A server that asks for a longer wait has probably cut us off for the day.
 const max_wait = 2m
 
+// Only this module can add to `answers`, so nothing else can pass off a guess as a bought route.
 // `lookups` counts every request that may have reached the server, answered or not, since any of
 // them may be billed. `last_problem` says why the latest one failed.
 pub type Router {
   api: web.Client,
   max_lookups: Size?,
   failed_legs: Size = 0,
+  pub readonly answers: Answers = Answers(),
   pub readonly lookups: Size = 0,
   pub readonly last_problem: Text? = none,
   pub readonly stop: Stop? = none,
@@ -36,23 +38,23 @@ pub fn Router.new(site: web.Site, auth: web.Auth?, max_lookups: Size?) -> Router
 }
 
 // Records an answer for each leg in turn, unless it has to stop first.
-pub fn Router.buy(edit self, legs: [Leg], edit answers: Answers) {
+pub fn Router.buy(edit self, legs: [Leg]) {
   for group in legs.chunks(legs_at_once) {
-    if @stop is none { @buy_group(group, edit answers) }
+    if @stop is none { @buy_group(group) }
   }
 }
 
-fn Router.buy_group(edit self, group: [Leg], edit answers: Answers) {
+fn Router.buy_group(edit self, group: [Leg]) {
   var waiting = copy group, fruitless_tries = 0
   loop {
-    answered = answers.size
-    asked_wait = @try_once(waiting, edit answers)
-    waiting.retain(leg => not answers.has(leg))
+    answered = @answers.size
+    asked_wait = @try_once(waiting)
+    waiting.retain(leg => not @answers.has(leg))
     if waiting.is_empty() or @stop is not none { return }
 
-    fruitless_tries = if answers.size > answered { 0 } else { fruitless_tries + 1 }
+    fruitless_tries = if @answers.size > answered { 0 } else { fruitless_tries + 1 }
     if fruitless_tries == max_fruitless_tries {
-      for leg in waiting { @record(leg, :unanswered, edit answers) }
+      for leg in waiting { @record(leg, :unanswered) }
       return
     }
 
@@ -70,7 +72,7 @@ fn Router.buy_group(edit self, group: [Leg], edit answers: Answers) {
 
 // Asks about as many of the legs as the budget allows. Returns how long the server asked us to
 // wait before the next try.
-fn Router.try_once(edit self, legs: [Leg], edit answers: Answers) -> Duration {
+fn Router.try_once(edit self, legs: [Leg]) -> Duration {
   affordable = if @max_lookups is some(limit) { legs.first_items(limit - @lookups) } else { legs }
   if affordable.is_empty() { @stop = :out_of_lookups }
 
@@ -81,10 +83,10 @@ fn Router.try_once(edit self, legs: [Leg], edit answers: Answers) -> Duration {
   var longest_wait = 0s
   for at, result in results {
     match interpret(result, Clock.now()) {
-      :answered(answer) => @record(affordable[at], answer, edit answers)
+      :answered(answer) => @record(affordable[at], answer)
       :useless(problem) => {
         @last_problem = problem
-        @record(affordable[at], :unanswered, edit answers)
+        @record(affordable[at], :unanswered)
       }
       :try_again(problem, wait) => {
         @last_problem = problem
@@ -101,8 +103,8 @@ fn Router.try_once(edit self, legs: [Leg], edit answers: Answers) -> Duration {
   longest_wait
 }
 
-fn Router.record(edit self, leg: Leg, answer: Answer, edit answers: Answers) {
-  answers[leg] = answer
+fn Router.record(edit self, leg: Leg, answer: Answer) {
+  @answers[leg] = answer
   @failed_legs = if answer is :unanswered { @failed_legs + 1 } else { 0 }
   if @failed_legs >= max_failed_legs { @stop = :keeps_failing }
 }

@@ -10,15 +10,13 @@ fn waiting_reply(seconds: Int) -> web.SendResult {
 
 // Tries to buy this many legs from a server that gives these replies.
 fn purchase(legs: Int, take replies: List<web.SendResult>, max_lookups: Size? = none) -> Purchase {
-  var http = web.FakeHttp { replies }, answers = Answers()
+  var http = web.FakeHttp { replies }
   var router = Router(web.site("https://router.example"), none, max_lookups)
   began = Clock.monotonic()
-  with Http = edit http {
-    router.buy(List.filled_by(legs, at => leg(-1.0, F64(at))), edit answers)
-  }
+  with Http = edit http { router.buy(List.filled_by(legs, at => leg(-1.0, F64(at)))) }
 
   urls = http.sent.map(sent => "{sent.url}")
-  Purchase { router, answers: answers.values(), urls, took: Clock.monotonic() - began }
+  Purchase { router, answers: router.answers.values(), urls, took: Clock.monotonic() - began }
 }
 
 test "a route is rounded up, and no route is an answer too" {

@@ -2,17 +2,18 @@
 import ./market { Market }
 import ./plan { Plan }
 import ./router { Router }
-import ./routes { Answers }
 
 // Ends when every chosen pairing is confirmed, or when the router has to stop. Each round settles
 // at least one leg, so one of those comes.
 pub fn find_plan(market: Market, edit router: Router) -> Plan {
-  var answers = Answers()
+  // So all that `conclude` promises holds of this plan, for every route that was bought.
+  claim result == plan.conclude(market, router.answers, result.made_at)
+
   loop {
     // Lookups take time, and a truck that could have made it when we began may not now.
     now = Clock.now()
-    legs = if router.stop is none { market.legs_to_confirm(answers, now) } else { [] }
-    if legs.is_empty() { return plan.conclude(market, answers, now) }
-    router.buy(legs, edit answers)
+    legs = if router.stop is none { market.legs_to_confirm(router.answers, now) } else { [] }
+    if legs.is_empty() { return plan.conclude(market, router.answers, now) }
+    router.buy(legs)
   }
 }
