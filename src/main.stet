@@ -12,6 +12,7 @@ import web
 import ./board { Board }
 import ./fleet
 import ./market { Market }
+import ./metering { billed }
 import ./report
 import ./router { Router }
 import ./search
@@ -61,12 +62,15 @@ fn run(options: Options) -> Bool {
       }
   }
 
-  // The report is of the plan that was found, and of all the lookups that it took.
+  // Every request that may be billed is within --max-lookups, and is reported.
+  claim never uses network except [Board.list, router.look_up]
+  claim if options.max_lookups is some(limit) { billed() <= limit }
+  claim before report.render(_, _, lookups) { lookups == billed() }
+
+  // The report is of the plan that was found.
   claim search.find_plan.calls.size <= 1
-  claim before report.render(market, plan, lookups) {
-    any search.find_plan(searched, router) returned found {
-      market == searched and plan == found and lookups == router.lookups
-    }
+  claim before report.render(market, plan, _) {
+    any search.find_plan(searched, _) returned found { market == searched and plan == found }
   }
 
   claim if succeeds {

@@ -3,6 +3,7 @@ import json { Json }
 import tasks
 import web
 import ./geo { max_meters }
+import ./metering { billed, may_be_billed }
 import ./routes { Answer, Answers, Leg, Route }
 
 const legs_at_once = 4
@@ -21,14 +22,15 @@ const max_wait = 2m
 // them may be billed. `last_problem` says why the latest one failed.
 pub type Router {
   api: web.Client,
-  max_lookups: Size?,
   failed_legs: Size = 0,
+  pub readonly max_lookups: Size?,
   pub readonly answers: Answers = Answers(),
   pub readonly lookups: Size = 0,
   pub readonly last_problem: Text? = none,
   pub readonly stop: Stop? = none,
 }
   claim if @max_lookups is some(limit) { @lookups <= limit }
+  claim every method { @max_lookups == old @max_lookups }
 
 // Why no more routes will be bought.
 pub type Stop = out_of_lookups | refused | keeps_failing | interrupted
@@ -39,12 +41,16 @@ pub fn Router.new(site: web.Site, auth: web.Auth?, max_lookups: Size?) -> Router
 
 // Records an answer for each leg in turn, unless it has to stop first.
 pub fn Router.buy(edit self, legs: [Leg]) {
+  claim @lookups == old @lookups + billed()
+
   for group in legs.chunks(legs_at_once) {
     if @stop is none { @buy_group(group) }
   }
 }
 
 fn Router.buy_group(edit self, group: [Leg]) {
+  claim @lookups == old @lookups + billed()
+
   var waiting = copy group, fruitless_tries = 0
   loop {
     answered = @answers.size
@@ -73,11 +79,12 @@ fn Router.buy_group(edit self, group: [Leg]) {
 // Asks about as many of the legs as the budget allows. Returns how long the server asked us to
 // wait before the next try.
 fn Router.try_once(edit self, legs: [Leg]) -> Duration {
+  claim @lookups == old @lookups + billed()
+
   affordable = if @max_lookups is some(limit) { legs.first_items(limit - @lookups) } else { legs }
   if affordable.is_empty() { @stop = :out_of_lookups }
 
-  api = @api
-  results = tasks.map(affordable, leg => look_up(api, leg))
+  results = look_up_all(@api, affordable)
   @lookups += results.count(result => result is not :not_sent(_) | :invalid(_))
 
   var longest_wait = 0s
@@ -109,8 +116,22 @@ fn Router.record(edit self, leg: Leg, answer: Answer) {
   if @failed_legs >= max_failed_legs { @stop = :keeps_failing }
 }
 
+fn look_up_all(api: web.Client, legs: [Leg]) -> List<web.SendResult> {
+  claim result.size == legs.size
+  claim if succeeds { look_up.calls.size == legs.size }
+  claim if succeeds { billed() == result.count(each => may_be_billed(each)) }
+
+  tasks.map(legs, leg => look_up(api, leg))
+}
+
 // With `:once`, the client never repeats a request by itself, which we couldn't count.
 fn look_up(api: web.Client, leg: Leg) -> web.SendResult {
+  // It's one request at most, and it's only said to be free if it didn't leave.
+  claim web.Http.send.calls.size <= 1
+  claim every web.Http.send returned answer {
+    may_be_billed(result) or not may_be_billed(web.outcome_of(answer))
+  }
+
   path: Url = "/route?from={leg.from.coordinates.text()}&to={leg.to.coordinates.text()}"
   api.send(path, web.Request { effect: :once })
 }

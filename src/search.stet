@@ -1,5 +1,6 @@
 // Solves, buys the chosen routes, and solves again.
 import ./market { Market }
+import ./metering { billed }
 import ./plan { Plan }
 import ./router { Router }
 
@@ -8,6 +9,9 @@ import ./router { Router }
 pub fn find_plan(market: Market, edit router: Router) -> Plan {
   // So all that `conclude` promises holds of this plan, for every route that was bought.
   claim result == plan.conclude(market, router.answers, result.made_at)
+
+  claim router.lookups == old router.lookups + billed()
+  claim router.max_lookups == old router.max_lookups
 
   loop {
     // Lookups take time, and a truck that could have made it when we began may not now.
