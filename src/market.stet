@@ -85,6 +85,13 @@ pub fn Market.legs_to_confirm(self, answers: Answers, now: Moment) -> List<Leg> 
   claim result.all_distinct(leg => leg)
   claim every leg in result { not answers.has(leg) }
 
+  // Each leg is for a pair that the solver chose, and that suits and could be in time.
+  claim any Market.assign returned chosen {
+    every leg in result {
+      any pair in chosen { is_untested(self, answers, now, pair) and @leg(pair) == leg }
+    }
+  }
+
   var legs = List<Leg>()
   for pair in @assign(@candidates(answers, :unasked, now)).sorted_by(pair => pair.meters) {
     leg = @leg(pair)

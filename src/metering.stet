@@ -2,6 +2,7 @@
 // about what the router notes of them.
 import web
 import ./router
+import ./routes { Answers, Leg }
 
 // Only a request that's known not to have left is free.
 pub spec fn may_be_billed(result: web.SendResult?) -> Bool {
@@ -11,4 +12,20 @@ pub spec fn may_be_billed(result: web.SendResult?) -> Bool {
 // How many of the requests so far may be on the bill.
 pub spec fn billed() -> Int {
   router.look_up.calls.count(call => may_be_billed(call.result))
+}
+
+// The server gave its verdict on the leg, so asking again would only cost money.
+pub spec fn is_final(result: web.SendResult) -> Bool {
+  result is :response(response) and response.status is not 401..=403 | 408 | 429 | 500..=599
+}
+
+pub spec fn was_answered(leg: Leg) -> Bool {
+  any router.look_up(_, asked) returned result { asked == leg and is_final(result) }
+}
+
+// Each leg that the server has answered so far is among these.
+pub spec fn are_all_kept(answers: Answers) -> Bool {
+  every router.look_up(_, leg) returned result {
+    if is_final(result) { answers.has(leg) }
+  }
 }

@@ -3,7 +3,7 @@ import json { Json }
 import tasks
 import web
 import ./geo { max_meters }
-import ./metering { billed, may_be_billed }
+import ./metering { are_all_kept, billed, is_final, may_be_billed }
 import ./routes { Answer, Answers, Leg, Route }
 
 const legs_at_once = 4
@@ -31,6 +31,10 @@ pub type Router {
 }
   claim if @max_lookups is some(limit) { @lookups <= limit }
   claim every method { @max_lookups == old @max_lookups }
+  // An answer is never forgotten.
+  claim every method {
+    every leg, _ in old @answers { @answers.has(leg) }
+  }
 
 // Why no more routes will be bought.
 pub type Stop = out_of_lookups | refused | keeps_failing | interrupted
@@ -41,18 +45,35 @@ pub fn Router.new(site: web.Site, auth: web.Auth?, max_lookups: Size?) -> Router
 
 // Records an answer for each leg in turn, unless it has to stop first.
 pub fn Router.buy(edit self, legs: [Leg]) {
+  proved require legs.all_distinct(leg => leg), every leg in legs { not @answers.has(leg) }
+  claim are_all_kept(@answers)
   claim @lookups == old @lookups + billed()
 
   for group in legs.chunks(legs_at_once) {
+    invariant are_all_kept(@answers)
+    invariant every rest in _rest.remaining() {
+      every leg in rest { not @answers.has(leg) }
+    }
+
+    invariant every leg, _ in old @answers { @answers.has(leg) }
+
     if @stop is none { @buy_group(group) }
   }
 }
 
 fn Router.buy_group(edit self, group: [Leg]) {
+  proved require group.all_distinct(leg => leg), every leg in group { not @answers.has(leg) }
+  claim are_all_kept(@answers)
+  claim every leg, _ in @answers { (old @answers).has(leg) or group.has(leg) }
   claim @lookups == old @lookups + billed()
 
   var waiting = copy group, fruitless_tries = 0
   loop {
+    invariant are_all_kept(@answers)
+    invariant waiting.all_distinct(leg => leg)
+    invariant every leg in waiting { group.has(leg) and not @answers.has(leg) }
+    invariant every leg, _ in old @answers { @answers.has(leg) }
+
     answered = @answers.size
     asked_wait = @try_once(waiting)
     waiting.retain(leg => not @answers.has(leg))
@@ -79,6 +100,8 @@ fn Router.buy_group(edit self, group: [Leg]) {
 // Asks about as many of the legs as the budget allows. Returns how long the server asked us to
 // wait before the next try.
 fn Router.try_once(edit self, legs: [Leg]) -> Duration {
+  claim are_all_kept(@answers)
+  claim every look_up(_, leg) returned _ { legs.has(leg) }
   claim @lookups == old @lookups + billed()
 
   affordable = if @max_lookups is some(limit) { legs.first_items(limit - @lookups) } else { legs }
@@ -89,6 +112,10 @@ fn Router.try_once(edit self, legs: [Leg]) -> Duration {
 
   var longest_wait = 0s
   for at, result in results {
+    invariant every done in 0..at {
+      if is_final(results[done]) { @answers.has(affordable[done]) }
+    }
+
     match interpret(result, Clock.now()) {
       :answered(answer) => @record(affordable[at], answer)
       :useless(problem) => {
@@ -117,9 +144,17 @@ fn Router.record(edit self, leg: Leg, answer: Answer) {
 }
 
 fn look_up_all(api: web.Client, legs: [Leg]) -> List<web.SendResult> {
+  // It asks about each leg once, and each result is in its leg's position.
   claim result.size == legs.size
   claim if succeeds { look_up.calls.size == legs.size }
   claim if succeeds { billed() == result.count(each => may_be_billed(each)) }
+  claim every look_up(_, asked) returned sent {
+    any at, leg in legs { asked == leg and sent == result[at] }
+  }
+
+  claim every at, leg in legs {
+    any look_up(_, asked) returned sent { asked == leg and sent == result[at] }
+  }
 
   tasks.map(legs, leg => look_up(api, leg))
 }

@@ -44,6 +44,15 @@ test "a failed lookup is tried again, and counts unless it was never sent" {
   expect bought.answers == [road(130, 2h)] and bought.router.lookups == lookups
 }
 
+test "only the leg that failed is tried again, and not the rest of its group" {
+  failing = each(0..4)
+  replies =
+    List.filled_by(5, at => if at == failing { web.reply(500) } else { web.reply(200, found) })
+  bought = purchase(4, replies)
+  expect bought.urls.size == 5 and bought.urls[4] == bought.urls[failing]
+  expect bought.answers == List.filled(4, road(130, 2h)) and bought.router.lookups == 5
+}
+
 test "we wait as long as the server asks, within reason" {
   expect purchase(1, [waiting_reply(30), web.reply(200, found)]).took >= 30s
   expect purchase(1, [waiting_reply(3600)]).router.stop == :refused

@@ -1,8 +1,8 @@
 // Solves, buys the chosen routes, and solves again.
 import ./market { Market }
-import ./metering { billed }
+import ./metering { are_all_kept, billed, was_answered }
 import ./plan { Plan }
-import ./router { Router }
+import ./router as routing { Router }
 
 // Ends when every chosen pairing is confirmed, or when the router has to stop. Each round settles
 // at least one leg, so one of those comes.
@@ -13,7 +13,19 @@ pub fn find_plan(market: Market, edit router: Router) -> Plan {
   claim router.lookups == old router.lookups + billed()
   claim router.max_lookups == old router.max_lookups
 
+  // Each route that's asked for was chosen by the latest solution, and we don't have it yet.
+  claim never uses routing.look_up except [routing.look_up_all]
+  claim before routing.look_up_all(_, legs) {
+    last Market.legs_to_confirm returned chosen and every leg in legs { chosen.has(leg) }
+  }
+
+  claim before routing.look_up_all(_, legs) {
+    legs.all_distinct(leg => leg) and every leg in legs { not was_answered(leg) }
+  }
+
   loop {
+    invariant are_all_kept(router.answers)
+
     // Lookups take time, and a truck that could have made it when we began may not now.
     now = Clock.now()
     legs = if router.stop is none { market.legs_to_confirm(router.answers, now) } else { [] }
