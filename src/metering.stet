@@ -2,7 +2,7 @@
 // about what the router notes of them.
 import web
 import ./router
-import ./routes { Answers, Leg }
+import ./routes { Answer, Answers, Leg }
 
 // Only a request that's known not to have left is free.
 pub spec fn may_be_billed(result: web.SendResult?) -> Bool {
@@ -27,5 +27,17 @@ pub spec fn was_answered(leg: Leg) -> Bool {
 pub spec fn are_all_kept(answers: Answers) -> Bool {
   every router.look_up(_, leg) returned result {
     if is_final(result) { answers.has(leg) }
+  }
+}
+
+// The server said this of that very leg.
+pub spec fn was_given(leg: Leg, answer: Answer) -> Bool {
+  any router.look_up(_, asked) returned result { asked == leg and router.says(result, answer) }
+}
+
+// No route or lack of one has been added to `before` unless the server gave it.
+pub spec fn are_all_bought(answers: Answers, before: Answers) -> Bool {
+  every leg, answer in answers {
+    answer is :unanswered or before.get(leg) == answer or was_given(leg, answer)
   }
 }

@@ -3,7 +3,7 @@ import json { Json }
 import tasks
 import web
 import ./geo { max_meters }
-import ./metering { are_all_kept, billed, is_final, may_be_billed }
+import ./metering { are_all_bought, are_all_kept, billed, is_final, may_be_billed }
 import ./routes { Answer, Answers, Leg, Route }
 
 const legs_at_once = 4
@@ -46,11 +46,11 @@ pub fn Router.new(site: web.Site, auth: web.Auth?, max_lookups: Size?) -> Router
 // Records an answer for each leg in turn, unless it has to stop first.
 pub fn Router.buy(edit self, legs: [Leg]) {
   proved require legs.all_distinct(leg => leg), every leg in legs { not @answers.has(leg) }
-  claim are_all_kept(@answers)
+  claim are_all_kept(@answers), are_all_bought(@answers, old @answers)
   claim @lookups == old @lookups + billed()
 
   for group in legs.chunks(legs_at_once) {
-    invariant are_all_kept(@answers)
+    invariant are_all_kept(@answers), are_all_bought(@answers, old @answers)
     invariant every rest in _rest.remaining() {
       every leg in rest { not @answers.has(leg) }
     }
@@ -63,13 +63,13 @@ pub fn Router.buy(edit self, legs: [Leg]) {
 
 fn Router.buy_group(edit self, group: [Leg]) {
   proved require group.all_distinct(leg => leg), every leg in group { not @answers.has(leg) }
-  claim are_all_kept(@answers)
+  claim are_all_kept(@answers), are_all_bought(@answers, old @answers)
   claim every leg, _ in @answers { (old @answers).has(leg) or group.has(leg) }
   claim @lookups == old @lookups + billed()
 
   var waiting = copy group, fruitless_tries = 0
   loop {
-    invariant are_all_kept(@answers)
+    invariant are_all_kept(@answers), are_all_bought(@answers, old @answers)
     invariant waiting.all_distinct(leg => leg)
     invariant every leg in waiting { group.has(leg) and not @answers.has(leg) }
     invariant every leg, _ in old @answers { @answers.has(leg) }
@@ -81,7 +81,12 @@ fn Router.buy_group(edit self, group: [Leg]) {
 
     fruitless_tries = if @answers.size > answered { 0 } else { fruitless_tries + 1 }
     if fruitless_tries == max_fruitless_tries {
-      for leg in waiting { @record(leg, :unanswered) }
+      for leg in waiting {
+        invariant are_all_bought(@answers, old @answers)
+
+        @record(leg, :unanswered)
+      }
+
       return
     }
 
@@ -100,7 +105,7 @@ fn Router.buy_group(edit self, group: [Leg]) {
 // Asks about as many of the legs as the budget allows. Returns how long the server asked us to
 // wait before the next try.
 fn Router.try_once(edit self, legs: [Leg]) -> Duration {
-  claim are_all_kept(@answers)
+  claim are_all_kept(@answers), are_all_bought(@answers, old @answers)
   claim every look_up(_, leg) returned _ { legs.has(leg) }
   claim @lookups == old @lookups + billed()
 
@@ -112,6 +117,7 @@ fn Router.try_once(edit self, legs: [Leg]) -> Duration {
 
   var longest_wait = 0s
   for at, result in results {
+    invariant are_all_bought(@answers, old @answers)
     invariant every done in 0..at {
       if is_final(results[done]) { @answers.has(affordable[done]) }
     }
@@ -191,6 +197,8 @@ fn interpret(result: web.SendResult, now: Moment) -> Outcome {
 }
 
 fn interpret_response(response: web.Response, now: Moment) -> Outcome {
+  claim if result is :answered(answer) { says(:response(response), answer) }
+
   problem = "status {response.status}"
   match response.status {
     200 => :answered(read_answer(response.body) catch e { return :useless("a bad reply: {e}") })
@@ -215,6 +223,13 @@ Reply is Json { tag = :member("status") }
 data Found is Json { meters: RouteMeters, seconds: RouteSeconds }
 type RouteMeters = F64 where 0.0 <= it <= F64(max_meters), "must be from 0 to 100,000 km"
 type RouteSeconds = F64 where 0.0 <= it <= 1e9, "must be from 0 to a billion"
+
+// It's a response with status 200, whose body reads as this answer.
+pub spec fn says(sent: web.SendResult, answer: Answer) -> Bool {
+  sent is :response(response)
+    and response.status == 200
+    and read_answer(response.body) returns answer
+}
 
 // Fractions are rounded up, so that rounding never puts a late truck in time.
 fn read_answer(body: [u8]) -> Answer {

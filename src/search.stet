@@ -1,6 +1,6 @@
 // Solves, buys the chosen routes, and solves again.
 import ./market { Market }
-import ./metering { are_all_kept, billed, was_answered }
+import ./metering { are_all_bought, are_all_kept, billed, was_answered }
 import ./plan { Plan }
 import ./router as routing { Router }
 
@@ -9,6 +9,7 @@ import ./router as routing { Router }
 pub fn find_plan(market: Market, edit router: Router) -> Plan {
   // So all that `conclude` promises holds of this plan, for every route that was bought.
   claim result == plan.conclude(market, router.answers, result.made_at)
+  claim are_all_bought(router.answers, old router.answers)
 
   claim router.lookups == old router.lookups + billed()
   claim router.max_lookups == old router.max_lookups
@@ -24,7 +25,7 @@ pub fn find_plan(market: Market, edit router: Router) -> Plan {
   }
 
   loop {
-    invariant are_all_kept(router.answers)
+    invariant are_all_kept(router.answers), are_all_bought(router.answers, old router.answers)
 
     // Lookups take time, and a truck that could have made it when we began may not now.
     now = Clock.now()
