@@ -1,7 +1,7 @@
 // The pairings that are open to the broker, given the routes that have been bought so far.
 import ./assignment { Pair, offers }
 import ./freight { Load, Truck }
-import ./promises { is_confirmed, is_possible, is_untested }
+import ./promises { is_confirmed, is_possible, is_untested, none_given_up, settles_it }
 import ./routes { Answer, Answers, Leg, Route }
 
 // `unread_postings` counts the loads that the board lists, but that we couldn't read.
@@ -34,6 +34,7 @@ spec fn Market.is_owed(
 ) -> Bool {
   is_confirmed(self, answers, now, pair)
     or (guessing is :untested and is_untested(self, answers, now, pair))
+    or (guessing is :unasked and none_given_up(answers) and is_untested(self, answers, now, pair))
 }
 
 // Every pair whose truck can haul the load, and would be in time.
@@ -86,17 +87,24 @@ pub fn Market.legs_to_confirm(self, answers: Answers, now: Moment) -> List<Leg> 
   claim every leg in result { not answers.has(leg) }
 
   // Each leg is for a pair that the solver chose, and that suits and could be in time.
-  claim any Market.assign returned chosen {
+  claim any Market.assign returned pairs {
     every leg in result {
-      any pair in chosen { is_untested(self, answers, now, pair) and @leg(pair) == leg }
+      any pair in pairs { is_untested(self, answers, now, pair) and @leg(pair) == leg }
     }
   }
 
+  // It doesn't stop asking too soon.
+  claim if result.is_empty() and none_given_up(answers) {
+    any pairs: List<Pair> { settles_it(self, answers, now, pairs) }
+  }
+
+  chosen = @assign(@candidates(answers, :unasked, now)).sorted_by(pair => pair.meters)
   var legs = List<Leg>()
-  for pair in @assign(@candidates(answers, :unasked, now)).sorted_by(pair => pair.meters) {
+  for pair in chosen {
     leg = @leg(pair)
     if not answers.has(leg) { legs.push_unique(leg) }
   }
 
+  prove if legs.is_empty() and none_given_up(answers) { settles_it(self, answers, now, chosen) }
   legs
 }

@@ -1,6 +1,6 @@
 // The terms in which a plan's claims are made. They spell out the rules afresh, and don't call the
 // code that applies them, so that one slip can't change both.
-import ./assignment { Pair, uses_each_once }
+import ./assignment { Pair, beats, uses_each_once }
 import ./market { Market }
 import ./plan { Doubt, Pairing }
 import ./routes { Answers, Leg }
@@ -56,6 +56,10 @@ pub spec fn guesses_held(answers: Answers) -> Bool {
   }
 }
 
+pub spec fn none_given_up(answers: Answers) -> Bool {
+  every _, answer in answers { answer is not :unanswered }
+}
+
 // The pair has no route yet, and could turn out to be this long and in time.
 pub spec fn is_untested(market: Market, answers: Answers, now: Moment, pair: Pair) -> Bool {
   if not suits(market, pair) { return false }
@@ -86,4 +90,13 @@ pub spec fn is_within(doubt: Doubt, rival: [Pair], pairs: [Pair]) -> Bool {
       rival.size < pairs.size or (rival.size == pairs.size and saving <= meters)
     :guess_was_beaten | :unread_postings(_) => true
   }
+}
+
+// These pairs are all confirmed, and there's nothing left to gain by buying more.
+pub spec fn settles_it(market: Market, answers: Answers, now: Moment, pairs: [Pair]) -> Bool {
+  uses_each_once(pairs)
+    and every pair in pairs { is_confirmed(market, answers, now, pair) }
+    and every rival: List<Pair> {
+      if could_be_plan(market, answers, now, rival) { not beats(rival, pairs) }
+    }
 }

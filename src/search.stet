@@ -2,6 +2,7 @@
 import ./market { Market }
 import ./metering { are_all_bought, are_all_kept, billed, was_answered }
 import ./plan { Plan }
+import ./promises { guesses_held, none_given_up }
 import ./router as routing { Router }
 
 // Ends when every chosen pairing is confirmed, or when the router has to stop. Each round settles
@@ -10,6 +11,14 @@ pub fn find_plan(market: Market, edit router: Router) -> Plan {
   // So all that `conclude` promises holds of this plan, for every route that was bought.
   claim result == plan.conclude(market, router.answers, result.made_at)
   claim are_all_bought(router.answers, old router.answers)
+
+  // If nothing goes wrong, the search doesn't end until it has the best plan.
+  claim if router.stop is none
+      and none_given_up(router.answers)
+      and guesses_held(router.answers)
+      and market.unread_postings == 0 {
+    result.is_best()
+  }
 
   claim router.lookups == old router.lookups + billed()
   claim router.max_lookups == old router.max_lookups
