@@ -27,6 +27,8 @@ test "a route is rounded up, and no route is an answer too" {
 
 test "a useless reply confirms nothing, and isn't paid for twice" {
   reply = each(
+    web.reply(each(204, 301, 400, 409, 499), found),
+    :too_large(200, :body),
     web.reply(404),
     web.reply(200, "<html>"),
     web.reply(200, `{"status":"ok","meters":5}`),
@@ -38,8 +40,13 @@ test "a useless reply confirms nothing, and isn't paid for twice" {
 }
 
 test "a failed lookup is tried again, and counts unless it was never sent" {
-  (failure, lookups): (web.SendResult, Int) =
-    each((web.reply(500), 2), (:timed_out, 2), (:not_sent(:timed_out), 1))
+  (failure, lookups): (web.SendResult, Int) = each(
+    (web.reply(each(408, 429, 500, 599)), 2),
+    (:timed_out, 2),
+    (:lost(:no_response), 2),
+    (:truncated(200, :ended_early), 2),
+    (:not_sent(:timed_out), 1),
+  )
   bought = purchase(1, [failure, web.reply(200, found)])
   expect bought.answers == [road(130, 2h)] and bought.router.lookups == lookups
 }
@@ -56,6 +63,43 @@ test "only the leg that failed is tried again, and not the rest of its group" {
 test "we wait as long as the server asks, within reason" {
   expect purchase(1, [waiting_reply(30), web.reply(200, found)]).took >= 30s
   expect purchase(1, [waiting_reply(3600)]).router.stop == :refused
+}
+
+test "the longest wait in a group is kept to, and two minutes is the most" {
+  waits = [waiting_reply(each(5, 120)), waiting_reply(120), waiting_reply(5)]
+  bought = purchase(3, waits[..] + List.filled(3, web.reply(200, found)))
+  expect 120s <= bought.took < 121s and bought.router.stop is none and bought.answers.size == 3
+  expect purchase(1, [waiting_reply(121)]).router.stop == :refused
+}
+
+test "a server that can never be reached stops the buying, and costs nothing" {
+  bought = purchase(1, [each(:not_sent(:denied), :invalid("a bad header"))])
+  expect bought.router.stop == :refused and bought.urls.size == 1 and bought.router.lookups == 0
+}
+
+test "a group is tried for as long as it makes progress" {
+  (failure, route) = (web.reply(503), web.reply(200, found))
+
+  // Two fruitless tries, the first route, two more fruitless tries, and then the second route.
+  replies = List.filled(4, failure) + [route] + List.filled(3, failure) + [route]
+  expect purchase(2, replies).answers == [road(130, 2h), road(130, 2h)]
+}
+
+test "failures that are scattered don't stop the buying" {
+  answer = web.reply(200, each(found, `{"status":"no_route"}`))
+  replies = List.filled_by(31, at => if at % 8 == 7 { answer } else { web.reply(404) })
+  bought = purchase(31, replies)
+  expect bought.router.stop is none and bought.answers.size == 31
+}
+
+test "eight failures in a row stop the buying, even over several rounds" {
+  var http = web.FakeHttp {}, router = Router(web.site("https://router.example"), none, none)
+  for round in 0..8 {
+    expect router.stop is none
+    with Http = edit http { router.buy([leg(-1.0, F64(round))]) }
+  }
+
+  expect router.stop == :keeps_failing
 }
 
 test "a leg is given up after three tries, and the server after eight legs" {
@@ -84,4 +128,60 @@ test "the budget holds, retries included" {
 
 test "a budget that's just enough isn't a reason to stop" {
   expect purchase(5, List.filled(5, web.reply(200, found)), 5).router.stop is none
+}
+
+// What one request comes to.
+type Fate = route | no_route | junk | busy | lost | not_sent | refusal
+type LegCount = Int where 0 <= it <= 14
+type Budget = Int where 0 <= it <= 30
+
+// A route is as many kilometers long as there were requests before it, so that it can be traced.
+fn reply_for(fate: Fate, request: Int) -> web.SendResult {
+  match fate {
+    :route => web.reply(200, "\{\"status\":\"ok\",\"meters\":{request * 1000},\"seconds\":60\}")
+    :no_route => web.reply(200, `{"status":"no_route"}`)
+    :junk => web.reply(404)
+    :busy => web.reply(503)
+    :lost => :timed_out
+    :not_sent => :not_sent(:timed_out)
+    :refusal => web.reply(402)
+  }
+}
+
+test "whatever the replies, each goes to its own leg, and is paid for once and counted" (
+  legs: LegCount,
+  fates: List<Fate>,
+  budget: Budget?,
+) {
+  script = fates + List.filled(legs, Fate.route)
+  bought = purchase(legs, List.filled_by(script.size, at => reply_for(script[at], at)), budget)
+  var settled = Map<Leg, Answer>(), billed = 0
+  for request, url in bought.urls {
+    asked = leg(-1.0, url.cut_last('C').1?.to_float() else panic("a longitude comes last"))
+    expect not settled.has(asked)
+    if script[request] is not :not_sent { billed += 1 }
+    match script[request] {
+      :route => settled[asked] = road(request, 1m)
+      :no_route => settled[asked] = :no_road
+      :junk => settled[asked] = :unanswered
+      :busy | :lost | :not_sent | :refusal => {}
+    }
+  }
+
+  expect bought.router.lookups == billed and billed <= (budget else billed)
+  expect settled.all((asked, _) => bought.router.answers.has(asked))
+  expect bought.router.answers.all(
+    (asked, answer) => answer == (settled.get(asked) else :unanswered)
+  )
+
+  // It only leaves a leg out for a reason.
+  match bought.router.stop {
+    none => expect bought.answers.size == legs
+    some(:out_of_lookups) => expect budget == billed
+    some(:refused) => expect script[..bought.urls.size].has(:refusal)
+    some(:keeps_failing) => expect bought.answers
+      .chunks_by(answer => answer is :unanswered)
+      .any(run => run.size >= 8 and run[0] is :unanswered)
+    some(:interrupted) => expect false
+  }
 }
