@@ -54,7 +54,7 @@ def route(start, end):
     return {"status": "ok", "meters": meters, "seconds": meters // 24}
 
 
-def run(program, trucks, loads, options=()):
+def run(program, trucks, loads, options=(), stdout=subprocess.PIPE):
     """Returns the finished process, and each leg that it asked about."""
     asked = []
 
@@ -91,7 +91,7 @@ def run(program, trucks, loads, options=()):
 
         url = f"http://127.0.0.1:{server.server_port}"
         settings = {"BOARD_URL": url, "ROUTER_URL": url}
-        process = subprocess.run([program, path, *options], env=settings, stdout=subprocess.PIPE, text=True)
+        process = subprocess.run([program, path, *options], env=settings, stdout=stdout, text=True)
         server.shutdown()
     return process, asked
 

@@ -1,4 +1,4 @@
-import ./samples { load, page, posting }
+import ./samples { load, page, posting, start }
 
 fn list_from(edit http: web.FakeHttp) -> Listing {
   board = Board(web.site("https://board.example"), none)
@@ -38,6 +38,21 @@ test "a bad posting is reported, and the rest are kept" {
   listing = list_from(edit http)
   expect listing.loads == [load("L2", 2.0)]
   expect listing.problems.size == 1 and listing.problems[0].starts_with("posting 1 on page 1: ")
+}
+
+test "a page gets four tries" {
+  failure: web.SendResult = each(web.reply(each(429, 500, 502, 503, 504)), :timed_out)
+  good = web.reply(200, page([posting("L1", 1.0)]))
+  var recovers = web.FakeHttp { replies: List.filled(3, failure) + [good] }
+  expect list_from(edit recovers).loads == [load("L1", 1.0)]
+
+  var stays_down = web.FakeHttp { replies: List.filled(4, failure) + [good] }
+  expect list_from(edit stays_down) fails error.Error { .. }
+}
+
+test "a load with a fixed appointment is read" {
+  var http = serving([page([posting("L1", 1.0).replace("T09", "T21")])])
+  expect list_from(edit http).loads == [Load { ..load("L1", 1.0), opens_at: start() + 12h }]
 }
 
 test "pages that go around in a circle are refused" {

@@ -84,6 +84,38 @@ test "a routing server that refuses us or is down leaves the plan in doubt" {
   })
 }
 
+test "a routing server that's only ever wrong is given up after eight lookups" {
+  with_servers(() => {
+    Peers.postings = List.filled_by(20, at => posting("L{at}", F64(at) / 4.0))
+    set_peer("router", :status(404))
+    run = run_command("trucks.csv")
+    expect run.exit_code == 1 and reported_lookups(run.stdout) == 8
+    expect run.stderr.ends_with("stopped, because the routing server keeps failing\n")
+  })
+}
+
+test "four routes are asked for at once" {
+  with_servers(() => {
+    rows = List.filled_by(9, at => "T{at},0,{at},van,45000,2027-03-01T10:00:00Z\n")
+    write_file("trucks.csv", "{two_trucks.lines()[0]}\n{rows.join("")}")
+    Peers.postings = List.filled_by(9, at => posting("L{at}", F64(at)))
+    set_peer("router", :slow(5s))
+    process = start_command("trucks.csv")
+    wait(2s)
+    process.signal(:term)
+    expect process.wait_for_exit(1s) == 1 and reported_lookups(process.stdout()) == 4
+  })
+}
+
+test "a route that beats its guess leaves the plan in doubt" {
+  with_servers(() => {
+    Peers.roads[2].meters = 100_000
+    run = run_command("trucks.csv")
+    expect run.exit_code == 1 and run.stdout.contains("Covers 2 of 4") and Peers.asked.size == 3
+    expect run.stdout.ends_with("a route beat its straight-line guess, so untested ones may too.\n")
+  })
+}
+
 test "a truck that's made late by a slow lookup isn't sent" {
   with_servers(() => {
     write_file("trucks.csv", two_trucks.replace("T10", "T08"))
@@ -151,7 +183,7 @@ fn reported_lookups(report: Str) -> Int {
 }
 
 test "the plan is as good as if every route had been bought" (seed: u32) {
-  world = World(seed)
+  world = World(seed, first_free: each(60, -90))  // In the second, most trucks are free already.
   with_servers(() => {
     set_up(world)
     run = run_command("trucks.csv")

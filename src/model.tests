@@ -4,28 +4,31 @@ import random
 import ./servers { Road }
 
 // Times are minutes after 09:00. Every pickup closes on half a minute, so the few seconds that a
-// run takes don't change who is in time, and trucks come free at 10:00 or later.
+// run takes don't change who is in time.
 data ModelTruck { lon: F64, trailer: Text, max_weight: Int, free: Int }
-data ModelLoad { lon: F64, trailer: Text, weight: Int, closes: Int }
+data ModelLoad { lon: F64, trailer: Text, weight: Int, opens: Int, closes: Int }
 pub type World { trucks: List<ModelTruck>, loads: List<ModelLoad>, pub roads: List<Road> }
 
-pub fn World.new(seed: u32) -> World {
+// By default no truck is free until 10:00, so a run that failures slow down has the same answer.
+pub fn World.new(seed: u32, first_free: Int = 60) -> World {
   var rng = random.new(seed), world = World { trucks: [], loads: [], roads: [] }
   for _ in 0..rng.below(6) {
     world.trucks.push(ModelTruck {
       lon: F64(rng.below(6)),
       trailer: if rng.below(5) == 0 { "reefer" } else { "van" },
       max_weight: 2 + rng.below(2),
-      free: 60 + 60 * rng.below(3),
+      free: first_free + 60 * rng.below(3),
     })
   }
 
   for _ in 0..rng.below(7) {
+    closes = 60 * rng.below(14)
     world.loads.push(ModelLoad {
       lon: F64(rng.below(6)),
       trailer: if rng.below(5) == 0 { "reefer" } else { "van" },
       weight: 1 + rng.below(3),
-      closes: 60 * rng.below(14),
+      opens: rng.below(closes + 1),
+      closes,
     })
   }
 
@@ -41,8 +44,9 @@ pub fn World.new(seed: u32) -> World {
   world
 }
 
-fn clock(minutes: Int) -> Text {
-  "2027-03-01T{(9 + minutes / 60).zero_pad(2)}:{(minutes % 60).zero_pad(2)}"
+fn clock(minutes: Int, separator: Str = "T") -> Text {
+  of_day = 9 * 60 + minutes
+  "2027-03-01{separator}{(of_day / 60).zero_pad(2)}:{(of_day % 60).zero_pad(2)}"
 }
 
 pub fn World.trucks_file(self) -> Text {
@@ -59,7 +63,7 @@ pub fn World.postings(self) -> List<Text> {
     load = @loads[at]
     place = "\"id\":\"L{at}\",\"lat\":0,\"lon\":{load.lon}"
     cargo = "\"trailer\":\"{load.trailer}\",\"weight_lb\":{load.weight}"
-    window = "\"opens_at\":\"{clock(0)}:00Z\",\"closes_at\":\"{clock(load.closes)}:30Z\""
+    window = "\"opens_at\":\"{clock(load.opens)}:00Z\",\"closes_at\":\"{clock(load.closes)}:30Z\""
     "\{{place},{cargo},{window}\}"
   })
 }
@@ -70,9 +74,19 @@ fn World.meters(self, truck_at: Int, load_at: Int) -> Int? {
   road = try @roads.first_where(road => road.from == truck.lon and road.to == load.lon)
   is_allowed = truck.trailer == load.trailer
     and truck.max_weight >= load.weight
-    and truck.free + road.seconds / 60 <= load.closes
+    and max(truck.free, 0) + road.seconds / 60 <= load.closes
   if is_allowed { road.meters } else { none }
 }
+
+// What the report should say of a pairing, with one space between its words.
+fn World.row(self, truck_at: Int, load_at: Int, meters: Int) -> Text {
+  load = @loads[load_at]
+  arrives = max(@trucks[truck_at].free, 0) + meters / 1000
+  times = [arrives, max(arrives, load.opens), load.closes].map(minutes => clock(minutes, " "))
+  "T{truck_at} L{load_at} {miles(meters)} {times.join(" ")}"
+}
+
+fn miles(meters: Int) -> Text { (F64(meters) / 1609.344).to_fixed(1) }
 
 pub data Score { covered: Int = 0, meters: Int = 0 }
 
@@ -100,11 +114,15 @@ pub fn World.check_report(self, report: Str, asked: [(F64, F64)]) -> Score {
     load = second.strip_prefix("L")?.to_int() else panic("a truck is followed by its load")
     expect trucks.add(truck) and loads.add(load)
     expect asked.has((@trucks[truck].lon, @loads[load].lon))
+    meters = @meters(truck, load) else panic("{line} isn't allowed")
+    expect line.words().list().join(" ") == @row(truck, load, meters)
     score.covered += 1
-    score.meters += @meters(truck, load) else panic("{line} isn't allowed")
+    score.meters += meters
   }
 
   expect loads.size == @loads.size
+  expect report.contains("Covers {score.covered} of {@loads.size} load")
+  expect report.contains("with {miles(score.meters)} empty miles")
   if report.contains("This is the best plan") { expect score == @best_score() }
   score
 }

@@ -44,3 +44,9 @@ assert code == 0 and lookups < 2500, (code, lookups)
 code, lookups = check(300, 300)
 assert code == 0 and lookups < 2000, (code, lookups)
 assert check(300, 300, ["--max-lookups", "401"]) == (1, 401)
+
+# A plan that nobody could read doesn't count as a success.
+reader, writer = os.pipe()
+os.close(reader)
+process, _ = servers.run(os.environ["PROGRAM"], *servers.make_market(8, 12), stdout=writer)
+assert process.returncode == 4, process.returncode
