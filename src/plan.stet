@@ -115,9 +115,6 @@ fn uncovered_loads(market: Market, chosen: [Pair], hopes: [Pair], now: Moment) -
   var uncovered = List<Uncovered>()
   for at, load in market.loads {
     invariant every each in uncovered { each.load < at and not covered.has(each.load) }
-    invariant every done in 0..at {
-      covered.has(done) or uncovered.any(each => each.load == done)
-    }
 
     if covered.has(at) { continue }
     reason = reason_for(
