@@ -49,15 +49,12 @@ pub fn Router.buy(edit self, legs: [Leg]) {
   claim are_all_kept(@answers), are_all_bought(@answers, old @answers)
   claim @lookups == old @lookups + billed()
 
-  for group in legs.chunks(legs_at_once) {
+  for first in 0..legs.size by legs_at_once {
     invariant are_all_kept(@answers), are_all_bought(@answers, old @answers)
-    invariant every rest in _rest.remaining() {
-      every leg in rest { not @answers.has(leg) }
-    }
-
+    invariant every at in first..legs.size { not @answers.has(legs[at]) }
     invariant every leg, _ in old @answers { @answers.has(leg) }
 
-    if @stop is none { @buy_group(group) }
+    if @stop is none { @buy_group(legs[first..].first_items(legs_at_once)) }
   }
 }
 
