@@ -67,8 +67,12 @@ fn run(options: Options) -> Bool {
   claim if options.max_lookups is some(limit) { billed() <= limit }
   claim before report.render(_, _, lookups) { lookups == billed() }
 
-  // The report is of the plan that was found.
+  // There's one search, which starts with no routes, and nothing else buys any.
   claim search.find_plan.calls.size <= 1
+  claim before search.find_plan(_, buyer) { buyer.answers.is_empty() }
+  claim never uses router.look_up except [search.find_plan]
+
+  // The report is of the plan that was found.
   claim before report.render(market, plan, _) {
     any search.find_plan(searched, _) returned found { market == searched and plan == found }
   }
