@@ -87,9 +87,13 @@ pub fn Market.legs_to_confirm(self, answers: Answers, now: Moment) -> List<Leg> 
   claim every leg in result { not answers.has(leg) }
 
   // Each leg is for a pair that the solver chose, and that suits and could be in time.
-  claim any Market.assign returned pairs {
+  claim any assignment.solve returned pairs {
     every leg in result {
-      any pair in pairs { is_untested(self, answers, now, pair) and @leg(pair) == leg }
+      any pair in pairs {
+        is_untested(self, answers, now, pair)
+          and leg.from == @trucks[pair.truck].place
+          and leg.to == @loads[pair.load].place
+      }
     }
   }
 
