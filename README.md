@@ -52,21 +52,38 @@ trucks.csv has a row for each truck:
     {"status": "no_route"}
 
 ## What's proved
-For any trucks, loads and bought routes (src/plan.stet, in the terms of src/promises.stet):
-- No truck or load is in two pairings. No two trucks that were read share an id, and no two loads.
-- Each pairing has the right trailer, is within the truck's weight, and has a bought route that arrives before pickup closes. Its pickup time is within the load's window, and not before the truck is free.
+These hold for any trucks, any loads and any replies from the routing server, in a run that doesn't panic.
+
+**The plan** (src/plan.stet and src/search.stet, in the terms of src/promises.stet):
+- No truck or load is in two pairings. No two trucks that were read share an id, and no two loads. A load is listed as uncovered just if it has no truck.
+- Each pairing has the right trailer, is within the truck's weight, and has a bought route that arrives before pickup closes.
+- A truck's arrival is that route's drive after it's free, or after the time of the plan if that's later. It picks up then, or when pickup opens.
 - No other plan of confirmed routes covers more loads, or as many in fewer miles.
-- If the plan is called the best, nor does any plan with untested pairings, so long as no untested route is shorter or quicker than its guess.
+- The plan is called the best just if every posting was read, no bought route beat its guess, and no plan with untested pairings could beat it. If it says how much more could be gained, no such plan gains more. Both take it that no untested route is shorter or quicker than its guess.
+- A guess is the straight line between two points less 400 m, driven at 40 m/s.
+- If the search ends and buying wasn't stopped, no leg was given up, no guess was beaten and every posting was read, then the plan is called the best.
 
-The solver itself isn't proved. Its answer is checked on every call, for using each truck and load once and for being the best, and the program panics if that fails. What's proved is that an answer which passes has those properties.
+**The lookups** (src/router.stet and src/search.stet, in the terms of src/metering.stet):
+- Each bought route, and each "no route", was read from a reply with status 200 to a lookup of that very leg.
+- A leg is only asked about if the latest round's solution chose it, for a truck that suits the load and could be in time.
+- A leg is never asked about twice at once, nor again after a whole response with any status but 401, 402, 403, 408, 429 or 5xx.
+- A lookup is at most one request. Each counts unless the HTTP client says that it never left. That count is what goes into the report, and it never passes `--max-lookups`.
 
-It's also proved that a round never picks a leg that already has an answer, or one leg twice, and that the count of lookups never passes `--max-lookups`.
+**The command** (src/main.stet) searches with all the trucks and loads that were read, and prints the report of that plan. Apart from `--help`, it exits with 0 just if the plan is called the best.
+
+The proofs start from the values that were read, and stop at those that are handed to the report. They rely on the claims of Stet's own HTTP client.
+
+## What's checked as it runs
+- The solver itself isn't proved. Its answer is checked on every call, for using each truck and load once and for being the best, and the program panics if that fails. What's proved is that an answer which passes has those properties.
+- Nothing can show that your routing server never beats a guess, so that's checked on each route that's bought.
 
 ## What's only tested
-- That a guess is no longer than the way over the ground. No test can show that your routing server never beats one, so that's checked on each route that's bought.
-- That the count of lookups includes every request, and that only chosen pairs are bought.
-- That the search ends, and finds the best plan when the servers work. It's compared with trying every plan, on small random markets.
-- Reading the trucks, the board and the routes, the exact arrival times, the uncovered loads and their reasons, and the printed report.
+- Turning a latitude and a longitude into a point, so that a straight line is no longer than the way over the ground, and places that agree to six places share their routes.
+- Reading the options, the trucks, the board and the body of a route, matching trailers' names, and writing a leg into a URL.
+- The report's text, and the reason that it gives for each uncovered load. Its rows are compared with a model's, on small random markets.
+- That the search ends, that the solver passes its check, and that few lookups are used. The plan is compared with trying every plan, on those markets.
+- That the time of the plan is read after the last lookup.
+- When a lookup is tried again, how long we wait, and when a leg or the server is given up.
 - Servers that fail, stall or refuse, and Ctrl-C. All the servers were fakes.
 
 ## Size
