@@ -69,7 +69,7 @@ These hold for any trucks, any loads and any replies from the routing server, in
 - A leg is never asked about twice at once, nor again after a whole response with any status but 401, 402, 403, 408, 429 or 5xx.
 - A lookup is at most one request. Each counts unless the HTTP client says that it never left. That count is what goes into the report, and it never passes `--max-lookups`.
 
-**The command** (src/main.stet) searches with all the trucks and loads that were read, and prints the report of that plan. Apart from `--help`, it exits with 0 just if the plan is called the best.
+**The command** (src/main.stet) searches with all the trucks and loads that were read, and the report is of that plan. Once its options are accepted, it exits with 0 just if it printed that report and the plan is called the best.
 
 The proofs start from the values that were read, and stop at those that are handed to the report. They rely on the claims of Stet's own HTTP client.
 
