@@ -232,3 +232,15 @@ test "two trucks whose places agree to six places share a lookup" {
     expect run_command("trucks.csv").exit_code == 0 and Peers.asked.size == 1
   })
 }
+
+test "a truck or a load whose id is repeated with a stray space isn't used twice" {
+  with_servers(() => {
+    Peers.postings = [posting("L1", 1.0), posting("L1 ", 1.0)]
+    Peers.roads.push(Road { from: 5.0, to: 1.0, meters: 500_000, seconds: 20_000 })
+    expect run_command("trucks.csv").stdout.contains("Covers 1 of 1 load,")
+
+    write_file("trucks.csv", two_trucks.replace("T2", "T1\u{a0}"))
+    run = run_command("trucks.csv")
+    expect run.exit_code == 2 and run.stderr.contains("truck T1 is listed twice")
+  })
+}
