@@ -1,4 +1,5 @@
 // These tests run the real main against fake servers, on a simulated network and clock.
+import json
 import server/scenarios {
   CommandResult, Peers, run_command, set_peer, start_command, wait, write_file,
 }
@@ -242,5 +243,65 @@ test "a truck or a load whose id is repeated with a stray space isn't used twice
     write_file("trucks.csv", two_trucks.replace("T2", "T1\u{a0}"))
     run = run_command("trucks.csv")
     expect run.exit_code == 2 and run.stderr.contains("truck T1 is listed twice")
+  })
+}
+
+// Ways to change a name that a reader of the report wouldn't see.
+type Disguise = space_before(Space) | space_after(Space) | hidden(Hidden, at: u8) | split_accent
+
+table Space | text: Str {
+  plain     | " "
+  tab       | "\t"
+  no_break  | "\u{a0}"
+  thin      | "\u{2009}"
+  wide      | "\u{3000}"
+}
+
+table Hidden      | char: Char {
+  soft_hyphen     | '\u{ad}'
+  zero_width      | '\u{200b}'
+  left_to_right   | '\u{200e}'
+  byte_order_mark | '\u{feff}'
+}
+
+fn disguised(name: Str, disguises: [Disguise]) -> Text {
+  var text = copy name
+  for disguise in disguises {
+    match disguise {
+      :space_before(space) => text = "{space.text}{text}"
+      :space_after(space) => text += space.text
+      :hidden(hidden, at) => {
+        var chars = text.char_list()
+        chars.insert(Int(at) % (chars.size + 1), hidden.char)
+        text = chars.map(char => "{char}").join("")
+      }
+      :split_accent => text = text.replace("\u{e9}", "e\u{301}")
+    }
+  }
+
+  text
+}
+
+test "names that read the same are the same, and those that don't are not" (
+  disguises: List<Disguise>,
+) {
+  (id, van) = (disguised("Jos\u{e9} 1", disguises), disguised("van", disguises))
+  trucks = two_trucks.replace("T1,", "Jos\u{e9} 1,")
+  with_servers(() => {
+    Peers.postings = [posting("Jos\u{e9} 1", 1.0), posting("Jose 1", 6.0)]
+    write_file("trucks.csv", trucks)
+    plain = run_command("trucks.csv")
+    expect plain.stdout.contains("Covers 2 of 2 loads")
+
+    again = posting("ID", 1.0).replace(`"ID"`, json.quote(id)).replace(`"van"`, json.quote(van))
+    Peers.postings.push(again)
+    write_file("trucks.csv", two_trucks.replace("T1,", "{id},").replace("van", van))
+    expect run_command("trucks.csv") == plain
+
+    write_file("trucks.csv", trucks.replace("T2", id))
+    expect run_command("trucks.csv").stderr.contains("is listed twice")
+
+    write_file("trucks.csv", trucks.replace("T2", disguised("", disguises)))
+    expect run_command("trucks.csv").stderr.contains("can't be blank")
   })
 }
