@@ -16,7 +16,8 @@
 ## Other rules
 - A truck leaves when it's free, or at the time of the plan if that's later. Arriving just as pickup closes is too late. A truck that's early waits, and drivers' rest breaks aren't counted.
 - The time of the plan is read again for each round, so a pairing that has become late during the lookups is dropped.
-- Trailers match by name, whatever the case or the spaces around it. A load may weigh exactly the truck's limit.
+- In ids and trailers' names, spaces at either end, invisible characters and how an accent was typed don't count. Case counts in an id, but not in a trailer's name.
+- A load may weigh exactly the truck's limit.
 - A guess is the straight line less 400 m, since a routing server moves each end to the nearest road. If a bought route is shorter or quicker than its guess, it's used, but the plan isn't called the best.
 - Trucks and loads with the same coordinates, to six places, share their routes. Routes aren't kept between runs.
 - A route's meters and seconds are rounded up. One that's negative, or over 100,000 km or a billion seconds, is a bad reply.

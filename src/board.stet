@@ -2,7 +2,7 @@
 import error
 import json { Json, RawJson }
 import web
-import ./freight { Load, Name, Pounds, Trailer }
+import ./freight { Id, Load, Name, Pounds, Trailer }
 import ./geo { Latitude, Longitude, Place }
 
 pub type Board { api: web.Client }
@@ -34,7 +34,7 @@ pub fn Board.list(self) -> Listing {
   // A load that was listed twice could be given to two trucks.
   claim if succeeds { result.loads.all_distinct(load => load.id) }
 
-  var loads = Map<Text, Load>(), problems = List<Text>()
+  var loads = Map<Id, Load>(), problems = List<Text>()
   var cursor: Text? = none, cursors = Set<Text>()
   loop {
     invariant every id, load in loads { load.id == id }
@@ -63,7 +63,7 @@ pub fn Board.list(self) -> Listing {
 fn read_posting(raw: RawJson) -> Load {
   posting = raw.decode<Posting>()
   Load {
-    id: posting.id,
+    id: Id(posting.id),
     place: Place(posting.lat, posting.lon),
     trailer: Trailer(posting.trailer),
     weight: posting.weight_lb,

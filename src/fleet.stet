@@ -1,6 +1,6 @@
 // Reads the available trucks from a CSV file.
 import csv
-import ./freight { Name, Pounds, Trailer, Truck }
+import ./freight { Id, Name, Pounds, Trailer, Truck }
 import ./geo { Latitude, Longitude, Place }
 
 data Row is csv.Csv {
@@ -22,13 +22,14 @@ pub fn parse(text: Str) -> List<Truck> {
   // A truck that was listed twice could be sent to two loads.
   claim if succeeds { result.all_distinct(truck => truck.id) }
 
-  var trucks = List<Truck>(), ids = Set<Text>()
+  var trucks = List<Truck>(), ids = Set<Id>()
   for row in csv.decode<Row>(text, ',', csv.RecordOptions { trim_cells: true }) {
     invariant every truck in trucks { ids.has(truck.id) }
 
-    if not ids.add(row.id) { fail RepeatedTruck { id: row.id } }
+    id = Id(row.id)
+    if not ids.add(id) { fail RepeatedTruck { id: id.text } }
     trucks.push(Truck {
-      id: row.id,
+      id,
       place: Place(row.lat, row.lon),
       trailer: Trailer(row.trailer),
       max_weight: row.max_weight_lb,

@@ -2,19 +2,35 @@
 import unicode
 import ./geo { Place }
 
-pub type Name = Text where not it.is_blank(), "can't be blank"
+// An id or a trailer, as somebody typed it.
+pub type Name = Text where not as_seen(it).is_empty(), "can't be blank"
 pub type Pounds = Int where it >= 0, "can't be negative"
+
+// Leaves out the differences that a reader can't see.
+fn as_seen(name: Str) -> Text {
+  var visible = ""
+  for char in name.chars {
+    if not unicode.is_default_ignorable(char) { visible.push_char(char) }
+  }
+
+  unicode.nfc(unicode.trim(visible))
+}
+
+// Two ids that read the same are equal, or a report could seem to use one truck or load twice.
+pub type Id { pub readonly text: Text }
+
+pub fn Id.new(name: Str) -> Id { Id { text: as_seen(name) } }
 
 // A kind of trailer, such as a van or a reefer. Boards have many, so there's no fixed list.
 pub type Trailer { key: Text }
 
-pub fn Trailer.new(name: Str) -> Trailer { Trailer { key: unicode.name_key(name) } }
+pub fn Trailer.new(name: Str) -> Trailer { Trailer { key: unicode.name_key(as_seen(name)) } }
 
-pub data Truck { id: Text, place: Place, trailer: Trailer, max_weight: Pounds, free_at: Moment }
+pub data Truck { id: Id, place: Place, trailer: Trailer, max_weight: Pounds, free_at: Moment }
 
 // A load with a fixed appointment opens and closes at the same time.
 pub data Load {
-  id: Text,
+  id: Id,
   place: Place,
   trailer: Trailer,
   weight: Pounds,

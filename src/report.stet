@@ -21,8 +21,8 @@ fn pairings(market: Market, plan: Plan) -> Text {
 fn pairing_row(market: Market, pairing: Pairing) -> List<Text> {
   load = market.loads[pairing.pair.load]
   [
-    market.trucks[pairing.pair.truck].id,
-    load.id,
+    market.trucks[pairing.pair.truck].id.text,
+    load.id.text,
     format_miles(pairing.pair.meters),
     format_time(pairing.arrives_at),
     format_time(pairing.picks_up_at),
@@ -35,7 +35,7 @@ fn uncovered(market: Market, plan: Plan) -> Text {
 
   var rows: List<List<Text>> = [["UNCOVERED", "WHY"]]
   for each in plan.uncovered {
-    rows.push([market.loads[each.load].id, explain(each.reason)])
+    rows.push([market.loads[each.load].id.text, explain(each.reason)])
   }
 
   unicode.format_table(rows, [])

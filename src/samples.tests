@@ -1,6 +1,6 @@
 // Trucks and loads for tests. They stand on the equator, where a degree is about 111 km.
 import time
-import ./freight { Load, Trailer, Truck }
+import ./freight { Id, Load, Trailer, Truck }
 import ./geo { Longitude, Place }
 import ./routes { Answer, Leg, Route }
 
@@ -11,7 +11,7 @@ pub fn start() -> Moment {
 
 pub fn truck(id: Str, lon: Longitude) -> Truck {
   Truck {
-    id,
+    id: Id(id),
     place: Place(0.0, lon),
     trailer: Trailer("van"),
     max_weight: 45_000,
@@ -21,7 +21,7 @@ pub fn truck(id: Str, lon: Longitude) -> Truck {
 
 pub fn load(id: Str, lon: Longitude) -> Load {
   Load {
-    id,
+    id: Id(id),
     place: Place(0.0, lon),
     trailer: Trailer("van"),
     weight: 30_000,
