@@ -64,3 +64,10 @@ test "a page that isn't a list of loads isn't taken for an empty board" {
   var http = serving([page([posting("L1", 1.0)], `"a"`), each("\{\}", "<html>")])
   expect list_from(edit http) fails error.Error { .. }
 }
+
+test "a load whose latest posting can't be read isn't kept as it used to be" {
+  heavier = posting("L1", 1.0).replace("30000", "60000.5")
+  var http = serving([page([posting("L1", 1.0)], `"a"`), page([heavier])])
+  listing = list_from(edit http)
+  expect listing.loads.is_empty() and listing.problems.size == 1
+}
