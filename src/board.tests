@@ -71,3 +71,41 @@ test "a load whose latest posting can't be read isn't kept as it used to be" {
   listing = list_from(edit http)
   expect listing.loads.is_empty() and listing.problems.size == 1
 }
+
+type LoadNumber = Int where 0 <= it <= 3
+type Flaw = place | trailer | weight | window
+data Post { load: LoadNumber, flaw: Flaw?, ends_page: Bool }
+
+// Each post is at a place of its own, so that it can be traced.
+fn place_of(post: Int) -> F64 { F64(post % 1000) / 10.0 }
+
+fn Post.json(self, at: Int) -> Text {
+  good = posting("L{@load}", place_of(at))
+  match @flaw {
+    none => good
+    some(:place) => good.replace(`"lat":0,`, "")
+    some(:trailer) => good.replace(`"van"`, "null")
+    some(:weight) => good.replace("30000", "0.5")
+    some(:window) => good.replace("T21", "T08")
+  }
+}
+
+test "a load is as its last posting says, or is left out if that can't be read" (
+  posts: List<Post>,
+) {
+  var pages = List<Text>(), postings = List<Text>()
+  for at, post in posts {
+    postings.push(post.json(at))
+    if post.ends_page { pages.push(page(replace(edit postings, []), "\"{at}\"")) }
+  }
+
+  var http = serving(pages + [page(postings)])
+  listing = list_from(edit http)
+  expected = [0, 1, 2, 3].filter_map(number => {
+    last = try posts.find_last_where(post => post.load == number)
+    if posts[last].flaw is none { load("L{number}", place_of(last)) } else { none }
+  })
+
+  expect listing.loads.sorted_by(load => load.id.text[..]) == expected
+  expect listing.problems.size == posts.count(post => post.flaw is not none)
+}
