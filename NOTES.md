@@ -21,7 +21,7 @@
 - A guess is the straight line less 400 m, since a routing server moves each end to the nearest road. If a bought route is shorter or quicker than its guess, it's used, but the plan isn't called the best.
 - Trucks and loads with the same coordinates, to six places, share their routes. Routes aren't kept between runs.
 - A route's meters and seconds are rounded up. One that's negative, or over 100,000 km or a billion seconds, is a bad reply.
-- A truck that's listed twice is an error. A load that's on the board twice counts once, as it was seen last.
+- A truck that's listed twice is an error. A load that's on the board twice counts once, as it was seen last, and is left out if that last posting can't be read.
 - A posting that can't be read is named on standard error and skipped, and the plan isn't called the best. If a whole page can't be read in four tries, or a cursor comes around again, there's no plan.
 - Every request that may have reached the routing server counts as a lookup, including failed ones and retries.
 - Up to four routes are asked for at once, the shortest of a round first.

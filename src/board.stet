@@ -23,6 +23,8 @@ data Posting is Json {
   closes_at: Moment,
 } where opens_at <= closes_at, "pickup closes before it opens"
 
+data PostingId is Json { id: Name }
+
 // Reading the board is free, so a call that fails is simply made again.
 pub fn Board.new(site: web.Site, auth: web.Auth?) -> Board {
   retry = web.Retry { statuses: [429, 500, 502, 503, 504], first_delay: 500ms }
@@ -44,6 +46,9 @@ pub fn Board.list(self) -> Listing {
     for at, raw in page.loads {
       load = read_posting(raw) catch e {
         problems.push("posting {at + 1} on page {cursors.size + 1}: {e}")
+
+        // The load has changed, so an earlier copy can't be trusted.
+        if read_id(raw) is some(id) { _ = loads.swap_remove(id) }
         continue
       }
 
@@ -58,6 +63,10 @@ pub fn Board.list(self) -> Listing {
   }
 
   Listing { loads: loads.values(), problems }
+}
+
+fn read_id(raw: RawJson) -> Id? {
+  Id(raw.decode<PostingId>().id) catch _ { none }
 }
 
 fn read_posting(raw: RawJson) -> Load {
