@@ -185,3 +185,8 @@ test "whatever the replies, each goes to its own leg, and is paid for once and c
     some(:interrupted) => expect false
   }
 }
+
+test "a wait that comes with a group's last try is kept to by the next group" {
+  bought = purchase(5, List.filled(12, waiting_reply(60)) + [web.reply(200, found)])
+  expect bought.urls.size == 13 and bought.took >= 3m
+}
