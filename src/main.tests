@@ -5,7 +5,7 @@ import server/scenarios {
 }
 import ./model { World }
 import ./samples { posting }
-import ./servers { Road, Servers, server_settings }
+import ./servers { Rebuff, Road, Servers, server_settings }
 
 const two_trucks = """
   id,lat,lon,trailer,max_weight_lb,free_at
@@ -303,5 +303,13 @@ test "names that read the same are the same, and those that don't are not" (
 
     write_file("trucks.csv", trucks.replace("T2", disguised("", disguises)))
     expect run_command("trucks.csv").stderr.contains("can't be blank")
+  })
+}
+
+test "a refusal whose body is cut off still stops the buying" {
+  with_servers(() => {
+    Peers.rebuffs = [Rebuff { status: 402, is_cut_off: true }]
+    run = run_command("trucks.csv")
+    expect run.stderr.contains("the routing server can't be used") and Peers.asked.size == 2
   })
 }

@@ -8,11 +8,17 @@ pub const router_token = "placeholder-router"
 
 pub data Road { from: Longitude, to: Longitude, meters: Int, seconds: Int }
 
-// There's no route but along `roads`. `asked` has the two longitudes of each lookup.
+// A reply that turns a lookup away. If it's cut off, its headers arrive but not all of its body.
+pub data Rebuff { status: Int, wait_seconds: Int = 0, is_cut_off: Bool = false }
+
+// There's no route but along `roads`. `asked` has the two longitudes of each lookup, and `asked_at`
+// its time. `rebuffs` says which of the first lookups are turned away.
 pub shared type Servers {
   pub postings: List<Text> = [],
   pub roads: List<Road> = [],
+  pub rebuffs: List<Rebuff?> = [],
   pub asked: List<(F64, F64)> = [],
+  pub asked_at: List<Moment> = [],
 }
 
 pub Servers is Peers {
@@ -38,9 +44,18 @@ fn Servers.loads_page(self, request: PeerRequest) -> FakeResponse {
 fn Servers.route(edit self, request: PeerRequest) -> FakeResponse {
   (from, to) = (longitude(request, "from"), longitude(request, "to"))
   @asked.push((from, to))
+  @asked_at.push(Clock.now())
+  if @rebuffs.get(@asked.size - 1) is some(some(rebuff)) { return rebuff.response() }
+
   road = @roads.first_where(road => road.from == from and road.to == to)
     else return FakeResponse { body: `{"status":"no_route"}` }
   FakeResponse { body: "\{\"status\":\"ok\",\"meters\":{road.meters},\"seconds\":{road.seconds}\}" }
+}
+
+fn Rebuff.response(self) -> FakeResponse {
+  var headers: List<(Text, Text)> = [("retry-after", "{@wait_seconds}")]
+  if @is_cut_off { headers.push(("content-length", "500")) }
+  FakeResponse { status: @status, headers }
 }
 
 fn longitude(request: PeerRequest, name: Str) -> F64 {
