@@ -313,3 +313,46 @@ test "a refusal whose body is cut off still stops the buying" {
     expect run.stderr.contains("the routing server can't be used") and Peers.asked.size == 2
   })
 }
+
+// For a spell of lookups, the server turns each away in the same way, or else answers it.
+data Spell { lookups: SpellLength, mood: Mood, wait: SpellWait, is_cut_off: Bool }
+type SpellLength = Int where 1 <= it <= 13
+type SpellWait = Int where 0 <= it <= 130
+type Mood = throttled | overloaded | willing | unpaid
+
+table status_for(mood: Mood) -> Int? {
+  :throttled  => 429
+  :overloaded => 503
+  :willing    => none
+  :unpaid     => 402
+}
+
+test "no lookup is sent while the server has told us to wait, or after it has told us to stop" (
+  spells: List<Spell>,
+) {
+  with_servers(() => {
+    rows = List.filled_by(9, at => "T{at},0,{at},van,45000,2027-03-01T10:00:00Z\n")
+    write_file("trucks.csv", "{two_trucks.lines()[0]}\n{rows.join("")}")
+    Peers.postings = List.filled_by(9, at => posting("L{at}", F64(at)))
+    Peers.roads =
+      List.filled_by(9, at => Road { from: F64(at), to: F64(at), meters: 0, seconds: 0 })
+    Peers.rebuffs = spells.flat_map(spell => {
+      rebuff = status_for(spell.mood).map(status => {
+        Rebuff { status, wait_seconds: spell.wait, is_cut_off: spell.is_cut_off }
+      })
+
+      List.filled(spell.lookups, rebuff)
+    })
+
+    // A reply takes a second, so lookups that are closer than that were sent before it came.
+    set_peer("router", :slow(1s))
+    process = start_command("trucks.csv")
+    _ = process.wait_for_exit(2h)
+    for at, time in Peers.asked_at {
+      some(some(rebuff)) = Peers.rebuffs.get(at) else continue
+      next = Peers.asked_at.first_where(later => later >= time + 1s) else continue
+      expect rebuff.status != 402 and rebuff.wait_seconds <= 120
+      expect next >= time + Duration.from_seconds(rebuff.wait_seconds)
+    }
+  })
+}
