@@ -25,5 +25,5 @@
 - A posting that can't be read is named on standard error and skipped, and the plan isn't called the best. If a whole page can't be read in four tries, or a cursor comes around again, there's no plan.
 - Every request that may have reached the routing server counts as a lookup, including failed ones and retries.
 - Up to four routes are asked for at once, the shortest of a round first.
-- A lookup that times out, is lost, or gets 408, 429 or 5xx is tried again, after any Retry-After, until three tries in a row bring its group nothing. Any other bad reply isn't tried again. The search goes on without such a leg, which still counts as untested.
+- A lookup that times out, is lost, or gets 408, 429 or 5xx is tried again, until three tries in a row bring its group nothing. A Retry-After holds up every lookup. An error's status counts even if its body breaks off. Any other bad reply isn't tried again. The search goes on without such a leg, which still counts as untested.
 - Buying stops after eight legs in a row are given up, at a 401, 402 or 403, or if the server asks for a wait of over two minutes.

@@ -19,10 +19,12 @@ const max_wait = 2m
 
 // Only this module can add to `answers`, so nothing else can pass off a guess as a bought route.
 // `lookups` counts every request that may have reached the server, answered or not, since any of
-// them may be billed. `last_problem` says why the latest one failed.
+// them may be billed. `last_problem` says why the latest one failed. `pause` is how long to wait
+// before the next one, whichever leg it's for.
 pub type Router {
   api: web.Client,
   failed_legs: Size = 0,
+  pause: Duration = 0s,
   pub readonly max_lookups: Size?,
   pub readonly answers: Answers = Answers(),
   pub readonly lookups: Size = 0,
@@ -72,7 +74,7 @@ fn Router.buy_group(edit self, group: [Leg]) {
     invariant every leg, _ in old @answers { @answers.has(leg) }
 
     answered = @answers.size
-    asked_wait = @try_once(waiting)
+    @try_once(waiting)
     waiting.retain(leg => not @answers.has(leg))
     if waiting.is_empty() or @stop is not none { return }
 
@@ -87,32 +89,31 @@ fn Router.buy_group(edit self, group: [Leg]) {
       return
     }
 
-    if @lookups == @max_lookups {
-      @stop = :out_of_lookups
-      return
-    }
-
-    if tasks.sleep(max(asked_wait, 1s * (fruitless_tries + 1))) is not :woke {
-      @stop = :interrupted
-      return
-    }
+    @pause = max(@pause, 1s * (fruitless_tries + 1))
   }
 }
 
-// Asks about as many of the legs as the budget allows. Returns how long the server asked us to
-// wait before the next try.
-fn Router.try_once(edit self, legs: [Leg]) -> Duration {
+// Waits for its turn, and asks about as many of the legs as the budget allows.
+fn Router.try_once(edit self, legs: [Leg]) {
   claim are_all_kept(@answers), are_all_bought(@answers, old @answers)
   claim every look_up(_, leg) returned _ { legs.has(leg) }
   claim @lookups == old @lookups + billed()
 
   affordable = if @max_lookups is some(limit) { legs.first_items(limit - @lookups) } else { legs }
-  if affordable.is_empty() { @stop = :out_of_lookups }
+  if affordable.is_empty() {
+    @stop = :out_of_lookups
+    return
+  }
 
+  if @pause > 0s and tasks.sleep(@pause) is not :woke {
+    @stop = :interrupted
+    return
+  }
+
+  @pause = 0s
   results = look_up_all(@api, affordable)
   @lookups += results.count(result => result is not :not_sent(_) | :invalid(_))
 
-  var longest_wait = 0s
   for at, result in results {
     invariant are_all_bought(@answers, old @answers)
     invariant every done in 0..at {
@@ -127,7 +128,7 @@ fn Router.try_once(edit self, legs: [Leg]) -> Duration {
       }
       :try_again(problem, wait) => {
         @last_problem = problem
-        longest_wait = max(longest_wait, wait)
+        @pause = max(@pause, wait)
       }
       :refused(problem) => {
         @last_problem = problem
@@ -136,8 +137,6 @@ fn Router.try_once(edit self, legs: [Leg]) -> Duration {
       :canceled => @stop = :interrupted
     }
   }
-
-  longest_wait
 }
 
 fn Router.record(edit self, leg: Leg, answer: Answer) {
@@ -162,7 +161,8 @@ fn look_up_all(api: web.Client, legs: [Leg]) -> List<web.SendResult> {
   tasks.map(legs, leg => look_up(api, leg))
 }
 
-// With `:once`, the client never repeats a request by itself, which we couldn't count.
+// With `:once`, the client never repeats a request by itself, which we couldn't count. With
+// `truncate_body`, an error keeps its status and its Retry-After even if its body breaks off.
 fn look_up(api: web.Client, leg: Leg) -> web.SendResult {
   // It's one request at most, and it's only said to be free if it didn't leave.
   claim web.Http.send.calls.size <= 1
@@ -171,7 +171,7 @@ fn look_up(api: web.Client, leg: Leg) -> web.SendResult {
   }
 
   path: Url = "/route?from={leg.from.coordinates.text()}&to={leg.to.coordinates.text()}"
-  api.send(path, web.Request { effect: :once })
+  api.send(path, web.Request { effect: :once, truncate_body: true })
 }
 
 // A `useless` reply would be the same if we paid for it again.
