@@ -190,3 +190,15 @@ test "a wait that comes with a group's last try is kept to by the next group" {
   bought = purchase(5, List.filled(12, waiting_reply(60)) + [web.reply(200, found)])
   expect bought.urls.size == 13 and bought.took >= 3m
 }
+
+test "after Ctrl-C, lookups that haven't begun aren't sent or counted" {
+  var http = web.FakeHttp {}, router = Router(web.site("https://router.example"), none, none)
+  with Http = edit http {
+    tasks.cancel_when(
+      () => router.buy(List.filled_by(each(1, 9), at => leg(-1.0, F64(at)))),
+      () => {},
+    )
+  }
+
+  expect router.lookups == 0 and http.sent.is_empty() and router.stop == :interrupted
+}
