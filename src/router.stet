@@ -17,6 +17,10 @@ const max_failed_legs = 8
 // A server that asks for a longer wait has probably cut us off for the day.
 const max_wait = 2m
 
+// A Ctrl-C that came while we were solving is only seen at a real wait, and a sleep of 0s is too
+// short. If that wait were a request's, it would count as a lookup.
+const least_pause = 100us
+
 // Only this module can add to `answers`, so nothing else can pass off a guess as a bought route.
 // `lookups` counts every request that may have reached the server, answered or not, since any of
 // them may be billed. `last_problem` says why the latest one failed. `pause` is how long to wait
@@ -105,7 +109,7 @@ fn Router.try_once(edit self, legs: [Leg]) {
     return
   }
 
-  if @pause > 0s and tasks.sleep(@pause) is not :woke {
+  if tasks.sleep(max(@pause, least_pause)) is not :woke {
     @stop = :interrupted
     return
   }
