@@ -109,3 +109,9 @@ test "a load is as its last posting says, or is left out if that can't be read" 
   expect listing.loads.sorted_by(load => load.id.text[..]) == expected
   expect listing.problems.size == posts.count(post => post.flaw is not none)
 }
+
+test "a board that asks for a minute's wait is tried again" {
+  busy = web.reply(429, headers: [("retry-after", "60")])
+  var http = web.FakeHttp { replies: [busy, web.reply(200, page([posting("L1", 1.0)]))] }
+  expect list_from(edit http).loads == [load("L1", 1.0)]
+}
