@@ -115,3 +115,51 @@ test "a board that asks for a minute's wait is tried again" {
   var http = web.FakeHttp { replies: [busy, web.reply(200, page([posting("L1", 1.0)]))] }
   expect list_from(edit http).loads == [load("L1", 1.0)]
 }
+
+// Ways that one try at a page can go wrong, and the next go right.
+type Hiccup = status(ServerError) | slow_down(Wait) | request_timeout | timeout | lost | cut_off
+type ServerError = u16 where 500 <= it <= 599
+type Wait = Int where 0 <= it <= 120
+type Hiccups = List<Hiccup> where it.size <= 4
+
+fn Hiccup.reply(self) -> web.SendResult {
+  match self {
+    :status(status) => web.reply(status)
+    :slow_down(wait) => web.reply(429, headers: [("retry-after", "{wait}")])
+    :request_timeout => web.reply(408)
+    :timeout => :timed_out
+    :lost => :lost(:no_response)
+    :cut_off =>
+      :response(web.Response { status: 200, body: copy `{"loads":[`.bytes, maybe_truncated: true })
+  }
+}
+
+test "the board is read unless a page goes wrong four times, and each wait is kept to" (
+  pages: List<Hiccups>,
+) {
+  var http = web.FakeHttp {}, waits = 0s
+  for at, hiccups in pages {
+    for hiccup in hiccups {
+      http.replies.push(hiccup.reply())
+      if hiccup is :slow_down(wait) { waits += Duration.from_seconds(wait) }
+    }
+
+    http.replies.push(web.reply(200, page([posting("L{at}", 1.0)], "\"{at}\"")))
+  }
+
+  http.replies.push(web.reply(200, page([])))
+  began = Clock.monotonic()
+  if pages.any(hiccups => hiccups.size == 4) {
+    expect list_from(edit http) fails error.Error { .. }
+  } else {
+    expect list_from(edit http).loads.size == pages.size and Clock.monotonic() - began >= waits
+  }
+}
+
+test "a page is given up at once if we're refused, or asked to wait over two minutes" {
+  refusal =
+    each(web.reply(each(400, 401, 403, 404)), web.reply(429, headers: [("retry-after", "121")]))
+  var http = web.FakeHttp { replies: [refusal, web.reply(200, page([]))] }
+  expect list_from(edit http) fails error.Error { .. }
+  expect http.sent.size == 1
+}
