@@ -1,9 +1,13 @@
 // The load board, which lists posted loads a page at a time.
+import backoff
 import error
 import json { Json, RawJson }
 import web
 import ./freight { Id, Load, Name, Pounds, Trailer }
 import ./geo { Latitude, Longitude, Place }
+
+// A board that asks for a longer wait has probably cut us off for the day.
+const max_wait = 2m
 
 pub type Board { api: web.Client }
 
@@ -25,10 +29,8 @@ data Posting is Json {
 
 data PostingId is Json { id: Name }
 
-// Reading the board is free, so a call that fails is simply made again.
 pub fn Board.new(site: web.Site, auth: web.Auth?) -> Board {
-  retry = web.Retry { statuses: [429, 500, 502, 503, 504], first_delay: 500ms }
-  Board { api: web.Client { site, auth, retry } }
+  Board { api: web.Client { site, auth } }
 }
 
 // Fails unless every page can be read, since a plan for half a board would waste its lookups.
@@ -41,8 +43,7 @@ pub fn Board.list(self) -> Listing {
   loop {
     invariant every id, load in loads { load.id == id }
 
-    first_page: Url = "/loads"
-    page = @api.get_json<Page>(first_page.add_query_param("cursor", cursor))
+    page = @read_page(cursor)
     for at, raw in page.loads {
       load = read_posting(raw) catch e {
         problems.push("posting {at + 1} on page {cursors.size + 1}: {e}")
@@ -63,6 +64,20 @@ pub fn Board.list(self) -> Listing {
   }
 
   Listing { loads: loads.values(), problems }
+}
+
+// Reading the board is free, so a call that fails is simply made again. The client's own retries
+// would give up sooner, as at a minute's wait or on a board that fails often.
+fn Board.read_page(self, cursor: Text?) -> Page {
+  first_page: Url = "/loads"
+  path = first_page.add_query_param("cursor", cursor)
+  backoff.retry(() => @api.get_json<Page>(path), may_pass, max_attempts: 4, first_delay: 500ms)
+}
+
+fn may_pass(failure: error.Error) -> Bool {
+  is_refusal =
+    failure.code.to_int() is some(status) and status is 400..=499 and status is not 408 | 429
+  not is_refusal and failure.wait() <= max_wait
 }
 
 fn read_id(raw: RawJson) -> Id? {
