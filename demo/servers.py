@@ -54,7 +54,7 @@ def route(start, end):
     return {"status": "ok", "meters": meters, "seconds": meters // 24}
 
 
-def run(program, trucks, loads, options=(), stdout=subprocess.PIPE):
+def run(program, trucks, loads, options=(), stdout=subprocess.PIPE, route=route):
     """Returns the finished process, and each leg that it asked about."""
     asked = []
 

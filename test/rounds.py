@@ -1,0 +1,42 @@
+#!/usr/bin/env python3
+"""Checks that a search of thousands of rounds doesn't take thousands of times the work."""
+import os
+import pathlib
+import resource
+import sys
+
+sys.dont_write_bytecode = True
+sys.path.insert(0, str(pathlib.Path(__file__).resolve().parent.parent / "demo"))
+import servers
+
+
+def measure(trucks, loads, route=servers.route):
+    """Returns the program's seconds of computing, and its lookups."""
+    before = resource.getrusage(resource.RUSAGE_CHILDREN).ru_utime
+    process, asked = servers.run(os.environ["PROGRAM"], trucks, loads, route=route)
+    assert process.returncode == 0, process.returncode
+    return resource.getrusage(resource.RUSAGE_CHILDREN).ru_utime - before, len(asked)
+
+
+def check(name, trucks, loads, route):
+    """The awkward market may take ten times the work of the same one with ordinary roads."""
+    usual_seconds, usual_lookups = measure(trucks, loads)
+    seconds, lookups = measure(trucks, loads, route)
+    assert lookups > usual_lookups + 1000, f"{name} isn't awkward: {lookups} lookups"
+    assert seconds < 10 * usual_seconds, f"{name} took {seconds:.1f} s, against {usual_seconds:.1f} s"
+
+
+def cut_off(place, reply):
+    """Every route to or from this truck or load gets the same reply."""
+    return lambda *leg: reply if (place["lat"], place["lon"]) in leg else servers.route(*leg)
+
+
+def central_van(places):
+    vans = [place for place in places if place["trailer"] == "van"]
+    return min(vans, key=lambda place: abs(place["lat"] - 40.5) + abs(place["lon"] + 89))
+
+
+NO_ROUTE = {"status": "no_route"}
+
+trucks, loads = servers.make_market(500, 5000)
+check("a truck on an island", trucks, loads, cut_off(central_van(trucks), NO_ROUTE))
