@@ -18,12 +18,13 @@ def measure(trucks, loads, route=servers.route):
     return resource.getrusage(resource.RUSAGE_CHILDREN).ru_utime - before, len(asked)
 
 
-def check(name, trucks, loads, route):
+def is_quick(name, trucks, loads, route):
     """The awkward market may take ten times the work of the same one with ordinary roads."""
     usual_seconds, usual_lookups = measure(trucks, loads)
     seconds, lookups = measure(trucks, loads, route)
     assert lookups > usual_lookups + 1000, f"{name} isn't awkward: {lookups} lookups"
-    assert seconds < 10 * usual_seconds, f"{name} took {seconds:.1f} s, against {usual_seconds:.1f} s"
+    print(f"{name} took {seconds:.1f} s, against {usual_seconds:.1f} s")
+    return seconds < 10 * usual_seconds
 
 
 def cut_off(place, reply):
@@ -36,7 +37,19 @@ def central_van(places):
     return min(vans, key=lambda place: abs(place["lat"] - 40.5) + abs(place["lon"] + 89))
 
 
-NO_ROUTE = {"status": "no_route"}
+# These are the ways in which a real route can undo a pairing, and either end can be the cause.
+SETBACKS = {
+    "on an island": {"status": "no_route"},
+    "behind a slow ferry": {"status": "ok", "meters": 2_000_000, "seconds": 200_000},
+    "on a long detour": {"status": "ok", "meters": 2_000_000, "seconds": 30_000},
+}
 
-trucks, loads = servers.make_market(500, 5000)
-check("a truck on an island", trucks, loads, cut_off(central_van(trucks), NO_ROUTE))
+results = []
+for name, reply in SETBACKS.items():
+    trucks, loads = servers.make_market(500, 5000)
+    results.append(is_quick(f"a truck {name}", trucks, loads, cut_off(central_van(trucks), reply)))
+    trucks, loads = servers.make_market(4000, 500)
+    load = central_van(loads)
+    load.update(weight_lb=5000, closes_at=max(each["closes_at"] for each in loads))
+    results.append(is_quick(f"a load {name}", trucks, loads, cut_off(load, reply)))
+assert all(results)
