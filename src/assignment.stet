@@ -2,7 +2,7 @@
 // The Hungarian method proposes an answer, and the prices that come with it show that none is
 // better. Only that check is proved, so the method is free to change.
 import ./geo { Meters, max_meters }
-import ./hungarian
+import ./hungarian { Matching }
 
 part proofs/assignment
 
@@ -31,7 +31,15 @@ pub spec fn beats(rival: [Pair], pairs: [Pair]) -> Bool {
     or (rival.size == pairs.size and rival.sum(p => p.meters) < pairs.sum(p => p.meters))
 }
 
-// The candidates have to be in order of their trucks.
+// This is more than any assignment's meters, so no saving makes up for one pair fewer.
+fn reward_for(trucks: Size, loads: Size) -> Int { min(trucks, loads) * max_meters + 1 }
+
+// An answer that hasn't been checked, but can be revised as the candidates change.
+pub fn propose(candidates: [Pair], trucks: Size, loads: Size) -> Matching {
+  Matching(candidates, trucks, loads, reward_for(trucks, loads))
+}
+
+// The candidates have to be in order of their trucks, and then of their loads.
 pub fn solve(candidates: [Pair], trucks: Size, loads: Size) -> List<Pair> {
   claim uses_each_once(result)
   claim every pair in result { candidates.has(pair) }
@@ -39,16 +47,16 @@ pub fn solve(candidates: [Pair], trucks: Size, loads: Size) -> List<Pair> {
     if uses_each_once(rival) and is_drawn_from(rival, candidates) { not beats(rival, result) }
   }
 
-  // This is more than any assignment's meters, so no saving makes up for one pair fewer.
-  reward = min(trucks, loads) * max_meters + 1
-  proposal = hungarian.propose(candidates, trucks, loads, reward)
-  pairs = proposal.chosen.map(at => candidates[at])
-  prices = Prices { trucks: proposal.truck_prices, loads: proposal.load_prices }
+  reward = reward_for(trucks, loads)
+  proposal = propose(candidates, trucks, loads)
+  pairs = proposal.pairs()
+  prices = Prices { trucks: proposal.truck_prices(), loads: proposal.load_prices() }
   is_best = prices.trucks.size == trucks
     and prices.loads.size == loads
     and prices.cover(candidates, reward)
     and prices.are_earned_by(pairs, reward)
     and is_one_to_one(pairs)
+    and are_among(pairs, candidates)
   if not is_best { panic("the solver's answer failed its check") }
 
   prove every rival: List<Pair> {
@@ -74,6 +82,17 @@ fn Prices.cover(self, candidates: [Pair], reward: Int) -> Bool {
 
 fn Prices.are_earned_by(self, pairs: [Pair], reward: Int) -> Bool {
   pairs.size * reward - pairs.sum(pair => pair.meters) == @trucks.sum() + @loads.sum()
+}
+
+fn are_among(pairs: [Pair], candidates: [Pair]) -> Bool {
+  claim if result {
+    every pair in pairs { candidates.has(pair) }
+  }
+
+  pairs.all(pair => {
+    at = candidates.partition_point(each => (each.truck, each.load) < (pair.truck, pair.load))
+    candidates.get(at) == pair
+  })
 }
 
 fn is_one_to_one(pairs: [Pair]) -> Bool {

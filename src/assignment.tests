@@ -47,6 +47,35 @@ test "it matches a search of every assignment" (trucks: Side, loads: Side, seed:
   expect Set.of(chosen.map(p => p.load)).size == chosen.size
 }
 
+test "an answer that's revised is as good as a new one" (trucks: Side, loads: Side, seed: u32) {
+  var rng = random.new(seed), candidates = List<Pair>()
+  longest = each(2, 100, max_meters)
+  for truck in 0..trucks {
+    for load in 0..loads {
+      if rng.below(100) < 80 { candidates.push(pair(truck, load, rng.below(longest + 1))) }
+    }
+  }
+
+  // Any candidate may get longer or shorter, or be withdrawn, until there are none.
+  var matching = propose(candidates, trucks, loads)
+  while not candidates.is_empty() {
+    at = rng.below(candidates.size)
+    Pair { truck, load, .. } = candidates[at]
+    if rng.below(3) == 0 {
+      _ = candidates.remove(at)
+      matching.revise(truck, load, none)
+    } else {
+      candidates[at].meters = rng.below(longest + 1)
+      matching.revise(truck, load, candidates[at].meters)
+    }
+
+    (revised, fresh) = (matching.pairs(), solve(candidates, trucks, loads))
+    expect revised.size == fresh.size and revised.sum(p => p.meters) == fresh.sum(p => p.meters)
+    expect revised.all(p => candidates.has(p))
+    expect Set.of(revised.map(p => p.load)).size == revised.size
+  }
+}
+
 test "the check refuses a wrong answer" {
   candidates = [pair(0, 0, 9), pair(1, 0, 5)]
   prices = Prices { trucks: [0, 0], loads: [95] }
@@ -56,4 +85,5 @@ test "the check refuses a wrong answer" {
   expect not Prices { trucks: [0, 0], loads: [91] }.cover(candidates, 100)
   expect not Prices { trucks: [-4, 0], loads: [95] }.cover(candidates, 100)
   expect not is_one_to_one(candidates) and not is_one_to_one([pair(0, 0, 1), pair(0, 1, 1)])
+  expect not are_among([each(pair(1, 0, 4), pair(0, 1, 5), pair(2, 0, 5))], candidates)
 }

@@ -1,133 +1,180 @@
 // The Hungarian method, by shortest augmenting paths. It finds the pairs that earn the most, where
-// each earns a fixed reward less its meters, and a truck may stay idle.
+// each earns a fixed reward less its meters, and a truck or a load may be left out.
 //
 // It keeps a price for each truck and each load. No candidate earns more than its two prices, and
-// each chosen one earns exactly that much. The difference is called a candidate's slack.
+// each chosen one earns exactly that much. The difference is called a candidate's slack. The pairs
+// are the best once all that's left out has a price of 0.
 import ./assignment { Pair }
+import ./geo { Meters }
 
-// `chosen` has positions in the list of candidates.
-pub data Proposal { chosen: List<Size>, truck_prices: List<Int>, load_prices: List<Int> }
+pub type Matching { reward: Int, trucks: Side, loads: Side }
 
-type Matching {
-  reward: Int,
-  candidates: [Pair],
-  first_candidates: List<Size>,  // where each truck's candidates start, and then where they end
-  choices: List<Size?>,          // the candidate that each truck has
-  holders: List<Size?>,          // the truck that has each load
-  truck_prices: List<Int>,
-  load_prices: List<Int>,
-}
+// The trucks or the loads. The method treats both alike, and calls each a member of its side.
+type Side { offers: List<List<Offer>>, choices: List<Offer?>, prices: List<Int> }
 
-// Making room for a truck starts a chain of trucks that each take the next one's load. It ends when
-// one of them takes a free load or goes idle.
-type ChainEnd = free_load(Size) | idle_truck(Size)
+// A candidate, as one of its members sees it. There are millions, so it's kept small.
+data Offer { partner: u32, meters: u32 }
+
+// Making room for a member starts a chain of members that each take the next one's partner. It ends
+// when one of them takes a free partner or is left out.
+type ChainEnd = free_partner(Size) | left_out(Size)
 
 // The state of Dijkstra's search for the chain that has the least slack.
 type Search {
-  slacks: List<Int>,       // the least that's known of a chain to each load
-  reached_by: List<Size>,  // the last candidate in that chain
-  held_loads: Heap<(Int, Size)> = Heap(),
-  visited: List<(Int, Size)> = [],  // trucks, each after the slack of the chain to it
+  reward: Int,
+  slacks: List<Int>,        // the least that's known of a chain to each partner
+  reached_by: List<Offer>,  // the last candidate in that chain, as that partner sees it
+  held_partners: Heap<(Int, Size)> = Heap(),
+  visited: List<(Int, Size)> = [],  // members, each after the slack of the chain to it
   end: ChainEnd,
   end_slack: Int,
 }
 
-// The candidates have to be in order of their trucks.
-pub fn propose(candidates: [Pair], trucks: Size, loads: Size, reward: Int) -> Proposal {
-  var matching = Matching {
-    reward,
-    candidates,
-    first_candidates: List.filled_by(trucks + 1, truck => {
-      Size(candidates.partition_point(pair => pair.truck < truck))
-    }),
-    choices: List.filled(trucks, none),
-    holders: List.filled(loads, none),
-    truck_prices: List.filled(trucks, reward),
-    load_prices: List.filled(loads, 0),
+pub fn Matching.new(candidates: [Pair], trucks: Size, loads: Size, reward: Int) -> Matching {
+  var matching = Matching { reward, trucks: Side(trucks, reward), loads: Side(loads, 0) }
+  for pair in candidates {
+    matching.trucks.offers[pair.truck].push(Offer(pair.load, pair.meters))
+    matching.loads.offers[pair.load].push(Offer(pair.truck, pair.meters))
   }
 
   for truck in 0..trucks {
-    search = matching.search_from(truck)
-    matching.reprice(search)
-    matching.shift_loads(search)
+    matching.trucks.make_room(truck, edit matching.loads, reward)
   }
 
-  Proposal {
-    chosen: matching.choices.filter_map(choice => choice),
-    truck_prices: matching.truck_prices,
-    load_prices: matching.load_prices,
+  matching
+}
+
+// They're in order of their trucks.
+pub fn Matching.pairs(self) -> List<Pair> {
+  var pairs = List<Pair>()
+  for truck, choice in @trucks.choices {
+    offer = choice else continue
+    pairs.push(Pair { truck, load: offer.partner, meters: offer.meters })
+  }
+
+  pairs
+}
+
+pub fn Matching.truck_prices(self) -> [Int] { @trucks.prices }
+
+pub fn Matching.load_prices(self) -> [Int] { @loads.prices }
+
+// Gives a candidate new meters, or withdraws it if there are none, and makes the pairs the best
+// again. That takes two searches at most, where a new Matching takes one for every truck.
+pub fn Matching.revise(edit self, truck: Size, load: Size, meters: Meters?) {
+  @trucks.change_offer(truck, load, meters)
+  @loads.change_offer(load, truck, meters)
+  if meters is some(length) {
+    @trucks.prices[truck] = max(@trucks.prices[truck], @reward - length - @loads.prices[load])
+  }
+
+  freed = @trucks.release(truck)
+  if freed is some(former) { @loads.choices[former] = none }
+  @trucks.make_room(truck, edit @loads, @reward)
+  if freed is some(former) and @loads.choices[former] is none {
+    @loads.make_room(former, edit @trucks, @reward)
   }
 }
 
-fn Matching.search_from(self, newcomer: Size) -> Search {
+fn Offer.new(partner: Size, meters: Int) -> Offer {
+  Offer { partner: u32(partner), meters: u32(meters) }
+}
+
+fn Side.new(members: Size, price: Int) -> Side {
+  Side {
+    offers: List.filled(members, []),
+    choices: List.filled(members, none),
+    prices: List.filled(members, price),
+  }
+}
+
+fn Side.change_offer(edit self, member: Size, partner: Size, meters: Meters?) {
+  edit offers = @offers[member]
+  at = offers.find_where(offer => offer.partner == partner) else panic("it's still a candidate")
+  match meters {
+    some(length) => offers[at] = Offer(partner, length)
+    none => _ = offers.remove(at)
+  }
+}
+
+// Finds a partner for a member that has none, or else brings its price down to 0.
+fn Side.make_room(edit self, newcomer: Size, edit others: Side, reward: Int) {
+  search = @search_from(newcomer, others, reward)
+  @reprice(edit others, search)
+  @shift_partners(edit others, search)
+}
+
+fn Side.search_from(self, newcomer: Size, others: Side, reward: Int) -> Search {
   var search = Search {
-    slacks: List.filled(@holders.size, Int.max_value()),
-    reached_by: List.filled(@holders.size, 0),
-    end: :idle_truck(newcomer),
-    end_slack: @truck_prices[newcomer],
+    reward,
+    slacks: List.filled(others.prices.size, Int.max_value()),
+    reached_by: List.filled(others.prices.size, Offer(0, 0)),
+    end: :left_out(newcomer),
+    end_slack: @prices[newcomer],
   }
 
-  @visit(edit search, newcomer, 0)
-  while search.held_loads.pop((a, b) => a < b) is some((slack, load)) and slack < search.end_slack {
-    if slack > search.slacks[load] { continue }  // A better chain to this load came later.
-    @visit(edit search, @holders[load] else panic("only held loads are queued"), slack)
+  @visit(edit search, others, newcomer, 0)
+  while search.held_partners.pop((a, b) => a < b) is some((slack, partner))
+      and slack < search.end_slack {
+    if slack > search.slacks[partner] { continue }  // A better chain to this partner came later.
+    holder = others.choices[partner] else panic("only held partners are queued")
+    @visit(edit search, others, holder.partner, slack)
   }
 
   search
 }
 
-// Tries each way to go on from a chain that leaves this truck without a load.
-fn Matching.visit(self, edit search: Search, truck: Size, chain_slack: Int) {
-  search.visited.push((chain_slack, truck))
-  idle_slack = chain_slack + @truck_prices[truck]
-  if idle_slack < search.end_slack {
-    search.end = :idle_truck(truck)
-    search.end_slack = idle_slack
+// Tries each way to go on from a chain that leaves this member without a partner.
+fn Side.visit(self, edit search: Search, others: Side, member: Size, chain_slack: Int) {
+  search.visited.push((chain_slack, member))
+  left_out_slack = chain_slack + @prices[member]
+  if left_out_slack < search.end_slack {
+    search.end = :left_out(member)
+    search.end_slack = left_out_slack
   }
 
-  for at in @first_candidates[truck]..@first_candidates[truck + 1] {
-    pair = @candidates[at]
-    slack = idle_slack + @load_prices[pair.load] - (@reward - pair.meters)
-    if slack >= search.end_slack or slack >= search.slacks[pair.load] { continue }
+  for offer in @offers[member] {
+    partner = offer.partner
+    slack = left_out_slack + others.prices[partner] - (search.reward - offer.meters)
+    if slack >= search.end_slack or slack >= search.slacks[partner] { continue }
 
-    search.slacks[pair.load] = slack
-    search.reached_by[pair.load] = at
-    if @holders[pair.load] is none {
-      search.end = :free_load(pair.load)
+    search.slacks[partner] = slack
+    search.reached_by[partner] = Offer(member, offer.meters)
+    if others.choices[partner] is none {
+      search.end = :free_partner(partner)
       search.end_slack = slack
     } else {
-      search.held_loads.push((slack, pair.load), (a, b) => a < b)
+      search.held_partners.push((slack, partner), (a, b) => a < b)
     }
   }
 }
 
-// Moves money from the visited trucks to their loads, so that the best chain has no slack left.
-fn Matching.reprice(edit self, search: Search) {
-  for (slack, truck) in search.visited {
+// Moves money from the visited members to their partners, so that the best chain has no slack left.
+fn Side.reprice(edit self, edit others: Side, search: Search) {
+  for (slack, member) in search.visited {
     change = search.end_slack - slack
-    @truck_prices[truck] -= change
-    if @choices[truck] is some(at) { @load_prices[@candidates[at].load] += change }
+    @prices[member] -= change
+    if @choices[member] is some(offer) { others.prices[offer.partner] += change }
   }
 }
 
-// Follows the best chain back from its end, and hands each load to the truck that reached it.
-fn Matching.shift_loads(edit self, search: Search) {
+// Follows the best chain back from its end, and hands each partner to the member that reached it.
+fn Side.shift_partners(edit self, edit others: Side, search: Search) {
   var freed: Size? = match search.end {
-    :free_load(load) => load
-    :idle_truck(truck) => @release(truck)
+    :free_partner(partner) => partner
+    :left_out(member) => @release(member)
   }
 
-  while freed is some(load) {
-    at = search.reached_by[load]
-    truck = @candidates[at].truck
-    @holders[load] = truck
-    freed = @release(truck)
-    @choices[truck] = at
+  while freed is some(partner) {
+    taker = search.reached_by[partner]
+    others.choices[partner] = taker
+    freed = @release(taker.partner)
+    @choices[taker.partner] = Offer(partner, taker.meters)
   }
 }
 
-// Returns the load that the truck had.
-fn Matching.release(edit self, truck: Size) -> Size? {
-  at = try @choices[truck].take()
-  @candidates[at].load
+// Returns the partner that the member had.
+fn Side.release(edit self, member: Size) -> Size? {
+  offer = try @choices[member].take()
+  offer.partner
 }
