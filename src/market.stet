@@ -1,7 +1,10 @@
 // The pairings that are open to the broker, given the routes that have been bought so far.
 import ./assignment { Pair, offers }
 import ./freight { Load, Truck }
-import ./promises { is_confirmed, is_possible, is_untested, none_given_up, settles_it }
+import ./geo { Meters }
+import ./promises {
+  are_wanted_for, is_confirmed, is_possible, is_untested, none_given_up, settles_it,
+}
 import ./routes { Answer, Answers, Leg, Route }
 
 // `unread_postings` counts the loads that the board lists, but that we couldn't read.
@@ -22,6 +25,24 @@ fn assumed_route(leg: Leg, answers: Answers, guessing: Guessing) -> Route? {
     some(:unanswered) => if guessing is :untested { leg.guess() } else { none }
     none => if guessing is :nothing { none } else { leg.guess() }
   }
+}
+
+// Returns none unless the truck can haul the load, and would be in time.
+fn assumed_meters(
+  truck: Truck,
+  load: Load,
+  answers: Answers,
+  guessing: Guessing,
+  now: Moment,
+) -> Meters? {
+  if not truck.can_haul(load) { return none }
+  route = try assumed_route(Leg { from: truck.place, to: load.place }, answers, guessing)
+  if truck.is_in_time(load, route.drive, now) { route.meters } else { none }
+}
+
+// What a candidate from an earlier round comes to now, or none if it's no longer one.
+pub fn Market.latest_meters(self, pair: Pair, answers: Answers, now: Moment) -> Meters? {
+  assumed_meters(@trucks[pair.truck], @loads[pair.load], answers, :unasked, now)
 }
 
 // The pairs that the candidates mustn't leave out.
@@ -64,12 +85,8 @@ pub fn Market.candidates(self, answers: Answers, guessing: Guessing, now: Moment
         }
       }
 
-      if not truck.can_haul(load) { continue }
-      route =
-        assumed_route(Leg { from: truck.place, to: load.place }, answers, guessing) else continue
-      if truck.is_in_time(load, route.drive, now) {
-        pairs.push(Pair { truck: truck_at, load: load_at, meters: route.meters })
-      }
+      meters = assumed_meters(truck, load, answers, guessing, now) else continue
+      pairs.push(Pair { truck: truck_at, load: load_at, meters })
     }
   }
 
@@ -80,35 +97,32 @@ pub fn Market.assign(self, candidates: [Pair]) -> List<Pair> {
   assignment.solve(candidates, @trucks.size, @loads.size)
 }
 
-// Solves with guesses, and returns the chosen legs that nobody has asked about. The shortest come
-// first, so that a small budget goes to the most promising.
+// Solves with guesses, from the start, and returns the chosen legs that nobody has asked about.
 pub fn Market.legs_to_confirm(self, answers: Answers, now: Moment) -> List<Leg> {
   claim result.all_distinct(leg => leg)
   claim every leg in result { not answers.has(leg) }
 
   // Each leg is for a pair that the solver chose, and that suits and could be in time.
-  claim any assignment.solve returned pairs {
-    every leg in result {
-      any pair in pairs {
-        is_untested(self, answers, now, pair)
-          and leg.from == @trucks[pair.truck].place
-          and leg.to == @loads[pair.load].place
-      }
-    }
-  }
+  claim any assignment.solve returned pairs { are_wanted_for(self, answers, now, result, pairs) }
 
   // It doesn't stop asking too soon.
   claim if result.is_empty() and none_given_up(answers) {
     any pairs: List<Pair> { settles_it(self, answers, now, pairs) }
   }
 
-  chosen = @assign(@candidates(answers, :unasked, now)).sorted_by(pair => pair.meters)
+  chosen = @assign(@candidates(answers, :unasked, now))
+  legs = @unasked_legs(chosen, answers)
+  prove if legs.is_empty() and none_given_up(answers) { settles_it(self, answers, now, chosen) }
+  legs
+}
+
+// The shortest come first, so that a small budget goes to the most promising.
+pub fn Market.unasked_legs(self, pairs: [Pair], answers: Answers) -> List<Leg> {
   var legs = List<Leg>()
-  for pair in chosen {
+  for pair in pairs.sorted_by(pair => pair.meters) {
     leg = @leg(pair)
     if not answers.has(leg) { legs.push_unique(leg) }
   }
 
-  prove if legs.is_empty() and none_given_up(answers) { settles_it(self, answers, now, chosen) }
   legs
 }

@@ -76,6 +76,23 @@ pub spec fn is_possible(market: Market, answers: Answers, now: Moment, pair: Pai
   is_confirmed(market, answers, now, pair) or is_untested(market, answers, now, pair)
 }
 
+// Each leg is for one of the pairs, and that pair is untested.
+pub spec fn are_wanted_for(
+  market: Market,
+  answers: Answers,
+  now: Moment,
+  legs: [Leg],
+  pairs: [Pair],
+) -> Bool {
+  every leg in legs {
+    any pair in pairs {
+      is_untested(market, answers, now, pair)
+        and leg.from == market.trucks[pair.truck].place
+        and leg.to == market.loads[pair.load].place
+    }
+  }
+}
+
 // These pairs could be a plan, if the untested routes turned out that way.
 pub spec fn could_be_plan(market: Market, answers: Answers, now: Moment, pairs: [Pair]) -> Bool {
   uses_each_once(pairs) and every pair in pairs { is_possible(market, answers, now, pair) }

@@ -1,4 +1,5 @@
 // Solves, buys the chosen routes, and solves again.
+import ./draft { Draft }
 import ./market { Market }
 import ./metering { are_all_bought, are_all_kept, billed, was_answered }
 import ./plan { Plan }
@@ -26,19 +27,25 @@ pub fn find_plan(market: Market, edit router: Router) -> Plan {
   // Each route that's asked for was chosen by the latest solution, and we don't have it yet.
   claim never uses routing.look_up except [routing.look_up_all]
   claim before routing.look_up_all(_, legs) {
-    last Market.legs_to_confirm returned chosen and every leg in legs { chosen.has(leg) }
+    last Draft.legs_to_confirm returned chosen and every leg in legs { chosen.has(leg) }
   }
 
   claim before routing.look_up_all(_, legs) {
     legs.all_distinct(leg => leg) and every leg in legs { not was_answered(leg) }
   }
 
+  var solution = Draft()
   loop {
     invariant are_all_kept(router.answers), are_all_bought(router.answers, old router.answers)
 
     // Lookups take time, and a truck that could have made it when we began may not now.
     now = Clock.now()
-    legs = if router.stop is none { market.legs_to_confirm(router.answers, now) } else { [] }
+    legs = if router.stop is none {
+      solution.legs_to_confirm(market, router.answers, now)
+    } else {
+      []
+    }
+
     if legs.is_empty() { return plan.conclude(market, router.answers, now) }
     router.buy(legs)
   }
