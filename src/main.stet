@@ -111,6 +111,12 @@ fn main() -> u8 {
   claim run.calls.size <= 1
   claim not run called or (result == 0) == (run returned true)
 
+  // Options that are accepted are always run, and with the budget that they give.
+  claim after cli.read<Options> returned _ { run called }
+  claim before run(given) {
+    any cli.read<Options> returned options { given.max_lookups == options.max_lookups }
+  }
+
   options = cli.read<Options>("empty-miles") catch e { return cli.report(e) }
   is_best = run(options) catch failure {
     return match failure {

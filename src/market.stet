@@ -118,7 +118,9 @@ pub fn Market.legs_to_confirm(self, answers: Answers, now: Moment) -> List<Leg> 
 
 // The shortest come first, so that a small budget goes to the most promising.
 pub fn Market.unasked_legs(self, pairs: [Pair], answers: Answers) -> List<Leg> {
-  claim if result.is_empty() { every pair in pairs { answers.has(@leg(pair)) } }
+  claim if result.is_empty() {
+    every pair in pairs { answers.has(@leg(pair)) }
+  }
 
   var legs = List<Leg>()
   for pair in pairs.sorted_by(pair => pair.meters) {

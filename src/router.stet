@@ -174,6 +174,9 @@ fn look_up(api: web.Client, leg: Leg) -> web.SendResult {
     may_be_billed(result) or not may_be_billed(web.outcome_of(answer))
   }
 
+  // What it returns is what the client said, and nothing made up.
+  claim any web.Client.send returned sent { result == sent }
+
   path: Url = "/route?from={leg.from.coordinates.text()}&to={leg.to.coordinates.text()}"
   api.send(path, web.Request { effect: :once, truncate_body: true })
 }
