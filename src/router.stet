@@ -76,6 +76,7 @@ fn Router.buy_group(edit self, group: [Leg]) {
     invariant waiting.all_distinct(leg => leg)
     invariant every leg in waiting { group.has(leg) and not @answers.has(leg) }
     invariant every leg, _ in old @answers { @answers.has(leg) }
+    invariant every leg, _ in @answers { (old @answers).has(leg) or group.has(leg) }
 
     answered = @answers.size
     @try_once(waiting)
@@ -86,6 +87,7 @@ fn Router.buy_group(edit self, group: [Leg]) {
     if fruitless_tries == max_fruitless_tries {
       for leg in waiting {
         invariant are_all_bought(@answers, old @answers)
+        invariant every leg, _ in @answers { (old @answers).has(leg) or group.has(leg) }
 
         @record(leg, :unanswered)
       }
@@ -120,6 +122,7 @@ fn Router.try_once(edit self, legs: [Leg]) {
 
   for at, result in results {
     invariant are_all_bought(@answers, old @answers)
+    invariant every leg, _ in @answers { (old @answers).has(leg) or legs.has(leg) }
     invariant every done in 0..at {
       if is_final(results[done]) { @answers.has(affordable[done]) }
     }
