@@ -65,7 +65,7 @@ These hold for any trucks, any loads and any replies from the routing server, in
 
 **The lookups** (src/router.stet and src/search.stet, in the terms of src/metering.stet):
 - Each bought route, and each "no route", was read from a reply with status 200 to a lookup of that very leg.
-- A leg is only asked about if the latest round's solution chose it, for a truck that suits the load and could be in time.
+- A leg is only asked about if the solver chose it in the latest round, for a truck that suits the load and could be in time.
 - A leg is never asked about twice at once, nor again after a whole response with any status but 401, 402, 403, 408, 429 or 5xx.
 - A lookup is at most one request. Each counts unless the HTTP client says that it never left. That count is what goes into the report, and it never passes `--max-lookups`.
 
@@ -74,28 +74,29 @@ These hold for any trucks, any loads and any replies from the routing server, in
 The proofs start from the values that were read, and stop at those that are handed to the report. They rely on the claims of Stet's own HTTP client.
 
 ## What's checked as it runs
-- The solver itself isn't proved. Its answer is checked on every call, for using each truck and load once and for being the best, and the program panics if that fails. What's proved is that an answer which passes has those properties.
+- The solver itself isn't proved. Each answer that ends the search or goes into the plan is checked, for using each truck and load once and for being the best, and the program panics if that fails. What's proved is that an answer which passes has those properties.
 - Nothing can show that your routing server never beats a guess, so that's checked on each route that's bought.
 
 ## What's only tested
 - Turning a latitude and a longitude into a point, so that a straight line is no longer than the way over the ground, and places that agree to six places share their routes.
-- Reading the options, the trucks, the board and the body of a route, matching trailers' names, and writing a leg into a URL.
+- Reading the options, the trucks, the board and the body of a route, telling which spellings are the same id or trailer, and writing a leg into a URL.
 - The report's text, and the reason that it gives for each uncovered load. Its rows are compared with a model's, on small random markets.
 - That the search ends, that the solver passes its check, and that few lookups are used. The plan is compared with trying every plan, on those markets.
+- That the solver's choice in each earlier round is the best so far. A slip there could waste lookups, but couldn't make a wrong plan.
 - That the time of the plan is read after the last lookup.
-- When a lookup is tried again, how long we wait, and when a leg or the server is given up.
+- When a lookup or a page is tried again, how long we wait, and when a leg or a server is given up.
 - Servers that fail, stall or refuse, and Ctrl-C. All the servers were fakes.
 
 ## Size
-These were measured with the demo servers, which answer at once. It's slowest when trucks and loads are about as many, since they then compete, and each round solves from the start.
+These were measured with the demo servers, which answer at once. It takes the most lookups when trucks and loads are about as many, since they then compete.
 
 | Trucks | Loads | Lookups | Time |
 |-:|-:|-:|-:|
-| 300 | 300 | 1,581 | 0.6 s |
-| 500 | 5,000 | 943 | 1.3 s |
-| 2,000 | 20,000 | 3,945 | 11 s, in 350 MB |
-| 1,000 | 1,000 | 5,067 | 5 s |
-| 1,500 | 1,500 | 12,995 | 87 s |
-| 2,500 | 2,500 | 16,824 | 5 min |
+| 300 | 300 | 1,581 | 1.5 s |
+| 500 | 5,000 | 943 | 1.1 s |
+| 2,000 | 20,000 | 3,945 | 7 s, in 740 MB |
+| 1,000 | 1,000 | 5,067 | 3 s |
+| 1,500 | 1,500 | 12,992 | 6 s |
+| 2,500 | 2,500 | 16,824 | 14 s |
 
-Straight lines save little if all the trucks are in one town and all the loads in another, since every pair then looks alike: 200 of each took 36,134 lookups. `--max-lookups` caps that bill.
+Straight lines save little if all the trucks are in one town and all the loads in another, since every pair then looks alike: 200 of each took 36,134 lookups. And a truck that no road reaches is tried against every load that it suits: one such truck took the 2,000 above from 3,945 lookups to 16,376. `--max-lookups` caps those bills.
