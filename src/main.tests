@@ -3,6 +3,7 @@ import json
 import server/scenarios {
   CommandResult, Peers, run_command, set_peer, start_command, wait, write_file,
 }
+import ./midwest { truck_in_the_lake }
 import ./model { World }
 import ./samples { posting }
 import ./servers { Rebuff, Road, Servers, server_settings }
@@ -354,5 +355,47 @@ test "no lookup is sent while the server has told us to wait, or after it has to
       expect rebuff.status != 402 and rebuff.wait_seconds <= 120
       expect next >= time + Duration.from_seconds(rebuff.wait_seconds)
     }
+  })
+}
+
+// The truck and the load of each pairing, as in "T1 L2".
+fn pairings_in(report: Str) -> List<Text> {
+  rows = report.cut_text("\n\n").0.lines()
+  rows[1..].map(row => row.words().list()[..2].join(" "))
+}
+
+fn set_aside_line(name: Str) -> Text {
+  "empty-miles: set aside {name}: no route in 5 lookups in a row\n"
+}
+
+test "a truck in a lake is set aside after five lookups" with Peers = truck_in_the_lake(20) {
+  with_servers(() => {
+    write_file("trucks.csv", Peers.trucks_file())
+    run = run_command("trucks.csv")
+    expect pairings_in(run.stdout) == ["T1 R1"]
+    expect reported_lookups(run.stdout) == 6 and Peers.asked.size == 6
+    expect run.stdout.ends_with("untested pairings could cover up to 1 more load.\n")
+    expect run.stderr == set_aside_line("truck TX") and run.exit_code == 1
+  })
+}
+
+test "a plan is the best if setting aside leaves nothing out" with Peers = truck_in_the_lake(5) {
+  with_servers(() => {
+    write_file("trucks.csv", Peers.trucks_file())
+    run = run_command("trucks.csv")
+    expect pairings_in(run.stdout) == ["T1 R1"] and reported_lookups(run.stdout) == 6
+    expect run.stdout.contains("This is the best plan")
+    expect run.stderr == set_aside_line("truck TX") and run.exit_code == 0
+  })
+}
+
+test "a route starts the count again, and can still be used" with Peers = truck_in_the_lake(20) {
+  with_servers(() => {
+    write_file("trucks.csv", Peers.trucks_file())
+    Peers.ferries = [Peers.loads[15].place()]
+    run = run_command("trucks.csv")
+    expect pairings_in(run.stdout) == ["TX V16", "T1 R1"] and reported_lookups(run.stdout) == 11
+    expect run.stdout.contains("untested pairings could save up to")
+    expect run.stderr == set_aside_line("truck TX") and run.exit_code == 1
   })
 }
