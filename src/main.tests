@@ -1,10 +1,11 @@
 // These tests run the real main against fake servers, on a simulated network and clock.
 import json
+import random
 import server/scenarios {
   CommandResult, Peers, run_command, set_peer, start_command, wait, write_file,
 }
 import ./midwest { truck_in_the_lake }
-import ./model { World }
+import ./model { World, town, towns }
 import ./samples { posting }
 import ./servers { Rebuff, Road, Servers, server_settings }
 
@@ -397,5 +398,51 @@ test "a route starts the count again, and can still be used" with Peers = truck_
     expect pairings_in(run.stdout) == ["TX V16", "T1 R1"] and reported_lookups(run.stdout) == 11
     expect run.stdout.contains("untested pairings could save up to")
     expect run.stderr == set_aside_line("truck TX") and run.exit_code == 1
+  })
+}
+
+// When the reply came that was this place's fifth miss in a row, going by the server's own log.
+fn fifth_miss_at(place: F64) -> Moment? {
+  var misses = 0
+  for at, (from, to) in Peers.asked {
+    if from != place and to != place { continue }
+    reply = Peers.replies[at]
+    if reply.body.contains("meters") { misses = 0 }
+    if reply.body.contains("no_route") or reply.status == 400 { misses += 1 }
+    if misses == 5 { return Peers.asked_at[at] + Duration.from_ms(reply.delay_ms) }
+  }
+
+  none
+}
+
+test "wherever the lakes are, nothing is bought for a place after its fifth miss in a row" (
+  seed: u32,
+) {
+  var rng = random.new(seed +% 1)
+  (lakes, rejected) = (List.filled_by(3, _ => town(rng.below(towns))), [town(rng.below(towns))])
+  world = World.lopsided(seed, lakes[..] + rejected)
+  with_servers(() => {
+    set_up(world)
+    Peers.rejected = copy rejected[..]
+
+    // Replies overtake each other, and some lookups fail for reasons that aren't a place's fault.
+    Peers.delays_ms = List.filled_by(99, _ => 1000 + rng.below(3000))
+    Peers.rebuffs = List.filled_by(99, _ => {
+      if rng.below(6) == 0 { Rebuff { status: [404, 503, 503][rng.below(3)] } } else { none }
+    })
+
+    process = start_command("trucks.csv")
+    _ = process.wait_for_exit(1h)
+    _ = world.check_report(process.stdout(), Peers.asked)
+    expect reported_lookups(process.stdout()) == Peers.asked.size
+
+    set_aside = List.filled_by(towns, town).filter(place => fifth_miss_at(place) is not none)
+    for at, (from, to) in Peers.asked {
+      expect [from, to].filter_map(fifth_miss_at).all(time => Peers.asked_at[at] < time)
+    }
+
+    named = process.stderr().lines().filter(line => line.contains("set aside"))
+    expect named.map(line => "{line}\n")
+      == world.names_at(set_aside).map(name => set_aside_line(name))
   })
 }

@@ -44,6 +44,59 @@ pub fn World.new(seed: u32, first_free: Int = 60) -> World {
   world
 }
 
+// A few trucks among many loads, or the other way around, so that one place can have many legs.
+// All of them suit each other. No road reaches the `lakes`, and many others are missing too.
+pub fn World.lopsided(seed: u32, lakes: [F64]) -> World {
+  var rng = random.new(seed), world = World { trucks: [], loads: [], roads: [] }
+  (trucks, loads) = if rng.below(2) == 0 { (3, 12) } else { (12, 3) }
+  for _ in 0..trucks {
+    lon = town(rng.below(towns))
+    world.trucks.push(ModelTruck { lon, trailer: "van", max_weight: 1, free: 60 })
+  }
+
+  for _ in 0..loads {
+    lon = town(rng.below(towns))
+    world.loads.push(ModelLoad { lon, trailer: "van", weight: 1, opens: 0, closes: 800 })
+  }
+
+  missing_percent = 25 * rng.below(4)
+  for from in 0..towns {
+    for to in 0..towns {
+      km = (from - to).abs() * (14 + rng.below(30))
+      if rng.below(100) < missing_percent { continue }
+      world.roads.push(Road { from: town(from), to: town(to), meters: km * 1000, seconds: km * 60 })
+    }
+  }
+
+  world.without_roads_to(lakes)
+}
+
+// The places of a lopsided world. They're under 14 km apart.
+pub const towns = 14
+
+pub fn town(number: Int) -> F64 { F64(number) / 8.0 }
+
+pub fn World.without_roads_to(self, places: [F64]) -> World {
+  World {
+    ..self,
+    roads: @roads.filter(road => not places.has(road.from) and not places.has(road.to)),
+  }
+}
+
+// The trucks and then the loads that are at these places, as in "truck T1".
+pub fn World.names_at(self, places: [F64]) -> List<Text> {
+  var names = List<Text>()
+  for at, truck in @trucks {
+    if places.has(truck.lon) { names.push("truck T{at}") }
+  }
+
+  for at, load in @loads {
+    if places.has(load.lon) { names.push("load L{at}") }
+  }
+
+  names
+}
+
 fn clock(minutes: Int, separator: Str = "T") -> Text {
   of_day = 9 * 60 + minutes
   "2027-03-01{separator}{(of_day / 60).zero_pad(2)}:{(of_day % 60).zero_pad(2)}"

@@ -11,14 +11,18 @@ pub data Road { from: Longitude, to: Longitude, meters: Int, seconds: Int }
 // A reply that turns a lookup away. If it's cut off, its headers arrive but not all of its body.
 pub data Rebuff { status: Int, wait_seconds: Int = 0, is_cut_off: Bool = false }
 
-// There's no route but along `roads`. `asked` has the two longitudes of each lookup, and `asked_at`
-// its time. `rebuffs` says which of the first lookups are turned away.
+// There's no route but along `roads`, and a leg to or from a place in `rejected` gets 400.
+// `rebuffs` says which of the first lookups are turned away, and `delays_ms` how long they take.
+// `asked` has the two longitudes of each lookup, `asked_at` its time, and `replies` what it got.
 pub shared type Servers {
   pub postings: List<Text> = [],
   pub roads: List<Road> = [],
+  pub rejected: List<F64> = [],
   pub rebuffs: List<Rebuff?> = [],
+  pub delays_ms: List<Int> = [],
   pub asked: List<(F64, F64)> = [],
   pub asked_at: List<Moment> = [],
+  pub replies: List<FakeResponse> = [],
 }
 
 pub Servers is Peers {
@@ -43,9 +47,16 @@ fn Servers.loads_page(self, request: PeerRequest) -> FakeResponse {
 
 fn Servers.route(edit self, request: PeerRequest) -> FakeResponse {
   (from, to) = (longitude(request, "from"), longitude(request, "to"))
+  reply = FakeResponse { ..@reply(from, to), delay_ms: @delays_ms.get(@asked.size) else 0 }
   @asked.push((from, to))
   @asked_at.push(Clock.now())
-  if @rebuffs.get(@asked.size - 1) is some(some(rebuff)) { return rebuff.response() }
+  @replies.push(reply)
+  reply
+}
+
+fn Servers.reply(self, from: F64, to: F64) -> FakeResponse {
+  if @rebuffs.get(@asked.size) is some(some(rebuff)) { return rebuff.response() }
+  if @rejected.has(from) or @rejected.has(to) { return FakeResponse { status: 400 } }
 
   road = @roads.first_where(road => road.from == from and road.to == to)
     else return FakeResponse { body: `{"status":"no_route"}` }
