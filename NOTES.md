@@ -13,9 +13,10 @@
 1. No truck is sent to two loads, and no load is given to two trucks.
 2. A truck only gets a load that suits its trailer and that it can carry.
 3. Every recommended pairing has a route that the routing server confirmed, and on it the truck arrives before pickup closes.
-4. A plan is only called the best if no untested pairing could improve it.
+4. A plan is only called the best if no untested pairing could improve it, including those of a place that was set aside.
 5. We only pay for routes that a plan chose, and never again for one that we already have.
 6. We never use more lookups than we were allowed, and we report all that we used.
+7. Once a place is set aside, we pay for no new lookup to or from it.
 
 ## Other rules
 - A truck leaves when it's free, or at the time of the plan if that's later. Arriving just as pickup closes is too late. A truck that's early waits, and drivers' rest breaks aren't counted.
@@ -30,4 +31,7 @@
 - Every request that may have reached the routing server counts as a lookup, including failed ones and retries.
 - Up to four routes are asked for at once, the shortest of a round first.
 - A lookup that times out, is lost, or gets 408, 429 or 5xx is tried again, until three tries in a row bring its group nothing. A Retry-After holds up every lookup. An error's status counts even if its body breaks off. Any other bad reply isn't tried again. The search goes on without such a leg, which still counts as untested.
+- Misses are counted in the order that the lookups were sent, whichever reply comes first, and a retry takes its turn when it's sent again. A leg from a place to itself is one miss.
+- When a place is set aside, lookups that are under way are finished, counted and used, but not tried again. A route among them doesn't bring the place back. The rest of that round's legs are still bought.
+- The trucks and then the loads that were set aside are named when the buying ends.
 - Buying stops after eight legs in a row are given up, at a 401, 402 or 403, or if the server asks for a wait of over two minutes.

@@ -26,6 +26,10 @@ With servers of your own:
 
 `BOARD_TOKEN` and `ROUTER_TOKEN` are sent as bearer tokens if they're set. Without `--max-lookups`, it buys as many routes as it takes. If it reaches that limit, the routing server fails, or you press Ctrl-C while it's buying, it prints the best plan that the confirmed routes allow, and how much more might be gained.
 
+A truck's position or a dock is sometimes wrong, and lands in a lake. A leg that gets "no route" or status 400 is a *miss*, and counts against the places at both its ends. At its fifth miss in a row, a place is *set aside* for the rest of the run. Only a route to or from it starts its count again. No more lookups are sent for it, its confirmed routes can still be recommended, and its other pairings stay untested. Standard error names each truck and load that's there:
+
+    empty-miles: set aside truck TX: no route in 5 lookups in a row
+
 trucks.csv has a row for each truck:
 
     id,lat,lon,trailer,max_weight_lb,free_at
@@ -99,4 +103,4 @@ These were measured with the demo servers, which answer at once. It takes the mo
 | 1,500 | 1,500 | 12,992 | 6 s |
 | 2,500 | 2,500 | 16,824 | 14 s |
 
-Straight lines save little if all the trucks are in one town and all the loads in another, since every pair then looks alike: 200 of each took 36,134 lookups. And a truck that no road reaches is tried against every load that it suits: one such truck took the 2,000 above from 3,945 lookups to 16,376. `--max-lookups` caps those bills.
+Straight lines save little if all the trucks are in one town and all the loads in another, since every pair then looks alike: 200 of each took 36,134 lookups. `--max-lookups` caps that bill.

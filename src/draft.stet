@@ -1,6 +1,7 @@
 // The latest solution, which is revised as routes are bought. A search can take thousands of rounds
 // of one lookup each, and solving each from the start would take minutes.
 import ./assignment { Pair }
+import ./geo { Place }
 import ./hungarian { Matching }
 import ./market { Market }
 import ./promises { are_wanted_for, is_possible, none_given_up, settles_it }
@@ -17,6 +18,7 @@ pub fn Draft.legs_to_confirm(
   edit self,
   market: Market,
   answers: Answers,
+  set_aside: Set<Place>,
   now: Moment,
 ) -> List<Leg> {
   claim result.all_distinct(leg => leg)
@@ -27,47 +29,60 @@ pub fn Draft.legs_to_confirm(
     or any assignment.solve returned pairs { are_wanted_for(market, answers, now, result, pairs) }
 
   // It doesn't stop asking too soon.
-  claim if result.is_empty() and none_given_up(answers) {
+  claim if result.is_empty() and none_given_up(answers) and set_aside.is_empty() {
     any pairs: List<Pair> { settles_it(market, answers, now, pairs) }
   }
 
-  legs = market.unasked_legs(@choose(market, answers, now), answers)
+  legs = market.unasked_legs(@choose(market, answers, set_aside, now), answers)
   if not legs.is_empty() { return legs }
 
   // A draft isn't checked, so only a solution from the start may end the search.
   @matching = none
-  market.legs_to_confirm(answers, now)
+  market.legs_to_confirm(answers, set_aside, now)
 }
 
-fn Draft.choose(edit self, market: Market, answers: Answers, now: Moment) -> List<Pair> {
+fn Draft.choose(
+  edit self,
+  market: Market,
+  answers: Answers,
+  set_aside: Set<Place>,
+  now: Moment,
+) -> List<Pair> {
   claim every pair in result { is_possible(market, answers, now, pair) }
 
   if edit @matching is some(matching)
-      and catch_up(edit matching, market, answers, now) is some(pairs) {
+      and catch_up(edit matching, market, answers, set_aside, now) is some(pairs) {
     return pairs
   }
 
   @matching = none  // This frees its memory first.
-  candidates = market.candidates(answers, :unasked, now)
+  candidates = market.open_candidates(answers, set_aside, now)
   var matching = assignment.propose(candidates, market.trucks.size, market.loads.size)
-  pairs = catch_up(edit matching, market, answers, now) else panic("a new draft is up to date")
+  pairs =
+    catch_up(edit matching, market, answers, set_aside, now) else panic("a new draft is up to date")
   @matching = matching
   pairs
 }
 
 // Revises the matching until all of its pairs are up to date, and returns them. Returns none if
 // it's quicker to start over, as when one route changes the pairs of every truck in a yard.
-fn catch_up(edit matching: Matching, market: Market, answers: Answers, now: Moment) -> List<Pair>? {
+fn catch_up(
+  edit matching: Matching,
+  market: Market,
+  answers: Answers,
+  set_aside: Set<Place>,
+  now: Moment,
+) -> List<Pair>? {
   var revisions = 0
   loop {
     pairs = matching.pairs()
-    stale = pairs.filter(pair => market.latest_meters(pair, answers, now) != pair.meters)
+    stale = pairs.filter(pair => market.latest_meters(pair, answers, set_aside, now) != pair.meters)
     if stale.is_empty() { return pairs }
 
     revisions += stale.size
     if revisions > min(market.trucks.size, market.loads.size) { return none }
     for pair in stale {
-      matching.revise(pair.truck, pair.load, market.latest_meters(pair, answers, now))
+      matching.revise(pair.truck, pair.load, market.latest_meters(pair, answers, set_aside, now))
     }
   }
 }

@@ -24,14 +24,18 @@ test "in every round, the draft is as good as a solution from the start" (
     market.loads.push(Load { ..load("L{at}", F64(rng.below(places)) / 10.0), closes_at })
   }
 
-  var draft = Draft(), answers = Answers(), now = start()
+  var draft = Draft(), answers = Answers(), set_aside = Set<Place>(), now = start()
   loop {
-    best = market.assign(market.candidates(answers, :unasked, now))
-    expect score(draft.choose(market, answers, now)) == score(best)
+    best = market.assign(market.open_candidates(answers, set_aside, now))
+    expect score(draft.choose(market, answers, set_aside, now)) == score(best)
 
-    legs = draft.legs_to_confirm(market, answers, now)
+    legs = draft.legs_to_confirm(market, answers, set_aside, now)
     if legs.is_empty() { break }
     for leg in legs {
+      if rng.below(20) == 0 {
+        set_aside.add(if rng.below(2) == 0 { leg.from } else { leg.to })
+      }
+
       meters = leg.guess().meters + rng.below(200_000)
       answers[leg] = match rng.below(8) {
         0 => :no_road

@@ -11,8 +11,10 @@ import system
 import web
 import ./board { Board }
 import ./fleet
+import ./geo { Place }
 import ./market { Market }
 import ./metering { billed }
+import ./misses { max_misses }
 import ./report
 import ./router { Router }
 import ./search
@@ -40,6 +42,17 @@ fn connect_router(max_lookups: Size?) -> Router {
 }
 
 fn warn(message: Str) { Log.line("empty-miles: {system.unquoted_line(message)}") }
+
+fn warn_of_set_aside(market: Market, places: Set<Place>) {
+  why = "no route in {max_misses} lookups in a row"
+  for truck in market.trucks {
+    if places.has(truck.place) { warn("set aside truck {truck.id.text}: {why}") }
+  }
+
+  for load in market.loads {
+    if places.has(load.place) { warn("set aside load {load.id.text}: {why}") }
+  }
+}
 
 fn warn_about(router: Router) {
   if router.last_problem is some(problem) { warn("the last failed lookup: {problem}") }
@@ -98,6 +111,7 @@ fn run(options: Options) -> Bool {
 
   // Ctrl-C only stops the buying, so that the routes that were paid for still make a plan.
   (plan, _) = sockets.until_signal([:int, :term], 1m, () => search.find_plan(market, edit routing))
+  warn_of_set_aside(market, routing.misses.set_aside)
   warn_about(routing)
   io.write_stdout(report.render(market, plan, routing.lookups)) catch e {
     fail Failure.output_lost("the plan couldn't be printed: {e}")

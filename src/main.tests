@@ -401,10 +401,20 @@ test "a route starts the count again, and can still be used" with Peers = truck_
   })
 }
 
+// Positions in the server's log. Lookups that are sent together can reach it in any order, but the
+// shortest was asked first. A reply has to take a second, so that they can be told from the next.
+fn in_order_asked() -> List<Int> {
+  List.filled_by(Peers.asked.size, at => at).sorted_by(at => {
+    (from, to) = Peers.asked[at]
+    (Peers.asked_at.count(time => time < Peers.asked_at[at] - 500ms), (from - to).abs())
+  })
+}
+
 // When the reply came that was this place's fifth miss in a row, going by the server's own log.
-fn fifth_miss_at(place: F64) -> Moment? {
+fn fifth_miss_at(place: F64, order: [Int]) -> Moment? {
   var misses = 0
-  for at, (from, to) in Peers.asked {
+  for at in order {
+    (from, to) = Peers.asked[at]
     if from != place and to != place { continue }
     reply = Peers.replies[at]
     if reply.body.contains("meters") { misses = 0 }
@@ -436,9 +446,11 @@ test "wherever the lakes are, nothing is bought for a place after its fifth miss
     _ = world.check_report(process.stdout(), Peers.asked)
     expect reported_lookups(process.stdout()) == Peers.asked.size
 
-    set_aside = List.filled_by(towns, town).filter(place => fifth_miss_at(place) is not none)
+    order = in_order_asked()
+    set_aside = List.filled_by(towns, town).filter(place => fifth_miss_at(place, order) is not none)
     for at, (from, to) in Peers.asked {
-      expect [from, to].filter_map(fifth_miss_at).all(time => Peers.asked_at[at] < time)
+      deadlines = [from, to].filter_map(place => fifth_miss_at(place, order))
+      expect deadlines.all(time => Peers.asked_at[at] < time)
     }
 
     named = process.stderr().lines().filter(line => line.contains("set aside"))

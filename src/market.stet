@@ -1,7 +1,7 @@
 // The pairings that are open to the broker, given the routes that have been bought so far.
 import ./assignment { Pair, offers }
 import ./freight { Load, Truck }
-import ./geo { Meters }
+import ./geo { Meters, Place }
 import ./promises {
   are_wanted_for, is_confirmed, is_possible, is_untested, none_given_up, settles_it,
 }
@@ -10,7 +10,7 @@ import ./routes { Answer, Answers, Leg, Route }
 // `unread_postings` counts the loads that the board lists, but that we couldn't read.
 pub data Market { trucks: List<Truck>, loads: List<Load>, unread_postings: Size = 0 }
 
-// Which legs go by their guess when they have no route: none, those that can still be asked about,
+// Which legs go by their guess when they have no route: none, those that haven't been asked about,
 // or all.
 pub type Guessing = nothing | unasked | untested
 
@@ -22,7 +22,7 @@ fn assumed_route(leg: Leg, answers: Answers, guessing: Guessing) -> Route? {
   match answers.get(leg) {
     some(:road(route)) => route
     some(:no_road) => none
-    some(:unanswered) => if guessing is :untested { leg.guess() } else { none }
+    some(:turned_down | :unanswered) => if guessing is :untested { leg.guess() } else { none }
     none => if guessing is :nothing { none } else { leg.guess() }
   }
 }
@@ -40,8 +40,33 @@ fn assumed_meters(
   if truck.is_in_time(load, route.drive, now) { route.meters } else { none }
 }
 
+// The pair's route hasn't been asked about, and never will be.
+fn Market.is_set_aside(self, pair: Pair, answers: Answers, set_aside: Set<Place>) -> Bool {
+  leg = @leg(pair)
+  leg.touches(set_aside) and not answers.has(leg)
+}
+
+// The pairs that the search can choose from.
+pub fn Market.open_candidates(
+  self,
+  answers: Answers,
+  set_aside: Set<Place>,
+  now: Moment,
+) -> List<Pair> {
+  var pairs = @candidates(answers, :unasked, now)
+  pairs.retain(pair => not @is_set_aside(pair, answers, set_aside))
+  pairs
+}
+
 // What a candidate from an earlier round comes to now, or none if it's no longer one.
-pub fn Market.latest_meters(self, pair: Pair, answers: Answers, now: Moment) -> Meters? {
+pub fn Market.latest_meters(
+  self,
+  pair: Pair,
+  answers: Answers,
+  set_aside: Set<Place>,
+  now: Moment,
+) -> Meters? {
+  if @is_set_aside(pair, answers, set_aside) { return none }
   assumed_meters(@trucks[pair.truck], @loads[pair.load], answers, :unasked, now)
 }
 
@@ -98,7 +123,12 @@ pub fn Market.assign(self, candidates: [Pair]) -> List<Pair> {
 }
 
 // Solves with guesses, from the start, and returns the chosen legs that nobody has asked about.
-pub fn Market.legs_to_confirm(self, answers: Answers, now: Moment) -> List<Leg> {
+pub fn Market.legs_to_confirm(
+  self,
+  answers: Answers,
+  set_aside: Set<Place>,
+  now: Moment,
+) -> List<Leg> {
   claim result.all_distinct(leg => leg)
   claim every leg in result { not answers.has(leg) }
 
@@ -106,13 +136,16 @@ pub fn Market.legs_to_confirm(self, answers: Answers, now: Moment) -> List<Leg> 
   claim any assignment.solve returned pairs { are_wanted_for(self, answers, now, result, pairs) }
 
   // It doesn't stop asking too soon.
-  claim if result.is_empty() and none_given_up(answers) {
+  claim if result.is_empty() and none_given_up(answers) and set_aside.is_empty() {
     any pairs: List<Pair> { settles_it(self, answers, now, pairs) }
   }
 
-  chosen = @assign(@candidates(answers, :unasked, now))
+  chosen = @assign(@open_candidates(answers, set_aside, now))
   legs = @unasked_legs(chosen, answers)
-  prove if legs.is_empty() and none_given_up(answers) { settles_it(self, answers, now, chosen) }
+  prove if legs.is_empty() and none_given_up(answers) and set_aside.is_empty() {
+    settles_it(self, answers, now, chosen)
+  }
+
   legs
 }
 

@@ -38,6 +38,6 @@ pub spec fn was_given(leg: Leg, answer: Answer) -> Bool {
 // No route or lack of one has been added to `before` unless the server gave it.
 pub spec fn are_all_bought(answers: Answers, before: Answers) -> Bool {
   every leg, answer in answers {
-    answer is :unanswered or before.get(leg) == answer or was_given(leg, answer)
+    answer is :turned_down | :unanswered or before.get(leg) == answer or was_given(leg, answer)
   }
 }

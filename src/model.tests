@@ -61,20 +61,21 @@ pub fn World.lopsided(seed: u32, lakes: [F64]) -> World {
 
   missing_percent = 25 * rng.below(4)
   for from in 0..towns {
-    for to in 0..towns {
-      km = (from - to).abs() * (14 + rng.below(30))
+    for to in from..towns {
       if rng.below(100) < missing_percent { continue }
-      world.roads.push(Road { from: town(from), to: town(to), meters: km * 1000, seconds: km * 60 })
+      km = (to - from) * (15 + rng.below(30))
+      road = Road { from: town(from), to: town(to), meters: km * 1000, seconds: km * 60 }
+      world.roads.extend([road, Road { ..road, from: road.to, to: road.from }])
     }
   }
 
   world.without_roads_to(lakes)
 }
 
-// The places of a lopsided world. They're under 14 km apart.
+// The places of a lopsided world. Each is under 15 km from the next, and no two gaps are the same.
 pub const towns = 14
 
-pub fn town(number: Int) -> F64 { F64(number) / 8.0 }
+pub fn town(number: Int) -> F64 { F64(number * (1250 + number)) / 10_000.0 }
 
 pub fn World.without_roads_to(self, places: [F64]) -> World {
   World {

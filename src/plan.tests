@@ -23,7 +23,7 @@ test "a truck that came free hours ago leaves now, and one that's busy leaves wh
 
 test "a guess is never recommended" {
   var answers = Answers()
-  if each(false, true) { answers[leg(0.0, 1.0)] = :unanswered }
+  if each(false, true) { answers[leg(0.0, 1.0)] = each(:turned_down, :unanswered) }
   plan = conclude(one_truck([load("L1", 1.0)]), answers, start())
   expect plan.pairings.is_empty() and plan.doubts == [:could_cover(1)]
   expect plan.uncovered == [Uncovered { load: 0, reason: :unconfirmed }]

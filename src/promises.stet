@@ -39,7 +39,7 @@ pub spec fn is_timed_right(
 }
 
 // All that's taken for granted of a route is that it's no shorter than the straight line less
-// 400 m, and averages no more than 40 m/s over that length. These figures are from NOTES.md.
+// 400 m, and averages no more than 40 m/s over that length. These figures are from README.md.
 pub spec fn least_meters(leg: Leg) -> Int {
   (x, y, z) = (leg.to.x - leg.from.x, leg.to.y - leg.from.y, leg.to.z - leg.from.z)
   max((x * x + y * y + z * z).isqrt() - 400, 0)
@@ -57,7 +57,7 @@ pub spec fn guesses_held(answers: Answers) -> Bool {
 }
 
 pub spec fn none_given_up(answers: Answers) -> Bool {
-  every _, answer in answers { answer is not :unanswered }
+  every _, answer in answers { answer is not :turned_down | :unanswered }
 }
 
 // The pair has no route yet, and could turn out to be this long and in time.
@@ -66,7 +66,7 @@ pub spec fn is_untested(market: Market, answers: Answers, now: Moment, pair: Pai
   truck = market.trucks[pair.truck]
   load = market.loads[pair.load]
   leg = Leg { from: truck.place, to: load.place }
-  answers.get(leg) is none | some(:unanswered)
+  answers.get(leg) is none | some(:turned_down | :unanswered)
     and pair.meters >= least_meters(leg)
     and truck.free_at + least_drive(leg) < load.closes_at
     and now + least_drive(leg) < load.closes_at

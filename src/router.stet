@@ -4,6 +4,7 @@ import tasks
 import web
 import ./geo { max_meters }
 import ./metering { are_all_bought, are_all_kept, billed, is_final, may_be_billed }
+import ./misses { Misses }
 import ./routes { Answer, Answers, Leg, Route }
 
 const legs_at_once = 4
@@ -31,6 +32,7 @@ pub type Router {
   pause: Duration = 0s,
   pub readonly max_lookups: Size?,
   pub readonly answers: Answers = Answers(),
+  pub readonly misses: Misses = Misses(),
   pub readonly lookups: Size = 0,
   pub readonly last_problem: Text? = none,
   pub readonly stop: Stop? = none,
@@ -49,7 +51,8 @@ pub fn Router.new(site: web.Site, auth: web.Auth?, max_lookups: Size?) -> Router
   Router { api: web.Client { site, auth }, max_lookups }
 }
 
-// Records an answer for each leg in turn, unless it has to stop first.
+// Records an answer for each leg in turn, unless it has to stop or one of the leg's places is set
+// aside first.
 pub fn Router.buy(edit self, legs: [Leg]) {
   proved require legs.all_distinct(leg => leg), every leg in legs { not @answers.has(leg) }
   claim are_all_kept(@answers), are_all_bought(@answers, old @answers)
@@ -70,7 +73,9 @@ fn Router.buy_group(edit self, group: [Leg]) {
   claim every leg, _ in @answers { (old @answers).has(leg) or group.has(leg) }
   claim @lookups == old @lookups + billed()
 
-  var waiting = copy group, fruitless_tries = 0
+  var waiting = group.filter(leg => not leg.touches(@misses.set_aside)), fruitless_tries = 0
+  if waiting.is_empty() { return }
+
   loop {
     invariant are_all_kept(@answers), are_all_bought(@answers, old @answers)
     invariant waiting.all_distinct(leg => leg)
@@ -80,7 +85,7 @@ fn Router.buy_group(edit self, group: [Leg]) {
 
     answered = @answers.size
     @try_once(waiting)
-    waiting.retain(leg => not @answers.has(leg))
+    waiting.retain(leg => not @answers.has(leg) and not leg.touches(@misses.set_aside))
     if waiting.is_empty() or @stop is not none { return }
 
     fruitless_tries = if @answers.size > answered { 0 } else { fruitless_tries + 1 }
@@ -129,6 +134,10 @@ fn Router.try_once(edit self, legs: [Leg]) {
 
     match interpret(result, Clock.now()) {
       :answered(answer) => @record(affordable[at], answer)
+      :turned_down(problem) => {
+        @last_problem = problem
+        @record(affordable[at], :turned_down)
+      }
       :useless(problem) => {
         @last_problem = problem
         @record(affordable[at], :unanswered)
@@ -148,7 +157,8 @@ fn Router.try_once(edit self, legs: [Leg]) {
 
 fn Router.record(edit self, leg: Leg, answer: Answer) {
   @answers[leg] = answer
-  @failed_legs = if answer is :unanswered { @failed_legs + 1 } else { 0 }
+  @misses.note(leg, answer)
+  @failed_legs = if answer is :turned_down | :unanswered { @failed_legs + 1 } else { 0 }
   if @failed_legs >= max_failed_legs { @stop = :keeps_failing }
 }
 
@@ -184,9 +194,10 @@ fn look_up(api: web.Client, leg: Leg) -> web.SendResult {
   api.send(path, web.Request { effect: :once, truncate_body: true })
 }
 
-// A `useless` reply would be the same if we paid for it again.
+// A reply that's `turned_down` or `useless` would be the same if we paid for it again.
 type Outcome =
   | answered(Answer)
+  | turned_down(problem: Text)
   | useless(problem: Text)
   | try_again(problem: Text, wait: Duration)
   | refused(problem: Text)
@@ -209,6 +220,7 @@ fn interpret_response(response: web.Response, now: Moment) -> Outcome {
   problem = "status {response.status}"
   match response.status {
     200 => :answered(read_answer(response.body) catch e { return :useless("a bad reply: {e}") })
+    400 => :turned_down(problem)
     401 | 402 | 403 => :refused(problem)
     408 | 429 | 500..=599 => {
       wait = response.retry_after(now) else 0s

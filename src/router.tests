@@ -27,7 +27,7 @@ test "a route is rounded up, and no route is an answer too" {
 
 test "a useless reply confirms nothing, and isn't paid for twice" {
   reply = each(
-    web.reply(each(204, 301, 400, 409, 499), found),
+    web.reply(each(204, 301, 409, 499), found),
     :too_large(200, :body),
     web.reply(404),
     web.reply(200, "<html>"),
@@ -37,6 +37,11 @@ test "a useless reply confirms nothing, and isn't paid for twice" {
   )
   bought = purchase(1, [reply])
   expect bought.answers == [:unanswered] and bought.urls.size == 1 and bought.router.stop is none
+}
+
+test "a leg that's turned down confirms nothing, and isn't paid for twice" {
+  bought = purchase(1, [web.reply(400, found)])
+  expect bought.answers == [:turned_down] and bought.urls.size == 1 and bought.router.stop is none
 }
 
 test "a failed lookup is tried again, and counts unless it was never sent" {
@@ -110,6 +115,19 @@ test "a leg is given up after three tries, and the server after eight legs" {
   expect many.router.stop == :keeps_failing and many.urls.size == 24
 }
 
+test "lookups that are under way as a place is set aside are kept and counted, but not retried" {
+  replies = List.filled(5, web.reply(400)) + [web.reply(503), web.reply(200, found), web.reply(400)]
+  bought = purchase(20, replies)
+  expect bought.router.misses.set_aside.size == 1 and bought.router.stop is none
+  expect bought.urls.size == 8 and bought.router.lookups == 8
+  expect bought.answers.size == 7 and bought.answers[5] == road(130, 2h)
+}
+
+test "legs that are set aside don't use up the budget" {
+  expect purchase(20, List.filled(8, web.reply(200, `{"status":"no_route"}`)), 8).router.stop
+    is none
+}
+
 test "a refusal stops the buying, but what came with it is kept" {
   refusal = web.reply(each(401, 402, 403))
   bought = purchase(9, [refusal, web.reply(200, found), refusal, refusal])
@@ -155,7 +173,7 @@ test "whatever the replies, each goes to its own leg, and is paid for once and c
 ) {
   script = fates + List.filled(legs, Fate.route)
   bought = purchase(legs, List.filled_by(script.size, at => reply_for(script[at], at)), budget)
-  var settled = Map<Leg, Answer>(), billed = 0
+  var settled = Map<Leg, Answer>(), billed = 0, misses = 0, is_set_aside = false
   for request, url in bought.urls {
     asked = leg(-1.0, url.cut_last('C').1?.to_float() else panic("a longitude comes last"))
     expect not settled.has(asked)
@@ -166,6 +184,11 @@ test "whatever the replies, each goes to its own leg, and is paid for once and c
       :junk => settled[asked] = :unanswered
       :busy | :lost | :not_sent | :refusal => {}
     }
+
+    // Every leg starts at the same place.
+    if script[request] is :route { misses = 0 }
+    if script[request] is :no_route { misses += 1 }
+    if misses == 5 { is_set_aside = true }
   }
 
   expect bought.router.lookups == billed and billed <= (budget else billed)
@@ -175,8 +198,9 @@ test "whatever the replies, each goes to its own leg, and is paid for once and c
   )
 
   // It only leaves a leg out for a reason.
+  expect bought.router.misses.set_aside.size == if is_set_aside { 1 } else { 0 }
   match bought.router.stop {
-    none => expect bought.answers.size == legs
+    none => expect bought.answers.size == legs or is_set_aside
     some(:out_of_lookups) => expect budget == billed
     some(:refused) => expect script[..bought.urls.size].has(:refusal)
     some(:keeps_failing) => expect bought.answers

@@ -6,8 +6,9 @@ import ./promises { guesses_held, least_drive, least_meters }
 pub data Leg { from: Place, to: Place }
 pub data Route { meters: Meters, drive: Duration } where drive >= 0s
 
-// A leg is `unanswered` if we asked and gave up. It's still untested, but isn't asked for again.
-pub type Answer = road(Route) | no_road | unanswered
+// A leg is `turned_down` if it got status 400, and `unanswered` if we gave it up for any other
+// reason. Either way it's still untested, but isn't asked for again.
+pub type Answer = road(Route) | no_road | turned_down | unanswered
 
 // Every leg that we've asked about.
 pub type Answers = Map<Leg, Answer>
@@ -17,6 +18,8 @@ const snapping_meters = 400
 
 // That's 89 mph, which is over every speed limit in the US.
 const top_meters_per_second = 40
+
+pub fn Leg.touches(self, places: Set<Place>) -> Bool { places.has(@from) or places.has(@to) }
 
 // An optimistic guess: no real route should be shorter or quicker.
 pub fn Leg.guess(self) -> Route {

@@ -16,6 +16,7 @@ pub fn find_plan(market: Market, edit router: Router) -> Plan {
   // If nothing goes wrong, the search doesn't end until it has the best plan.
   claim if router.stop is none
       and none_given_up(router.answers)
+      and router.misses.set_aside.is_empty()
       and guesses_held(router.answers)
       and market.unread_postings == 0 {
     result.is_best()
@@ -41,7 +42,7 @@ pub fn find_plan(market: Market, edit router: Router) -> Plan {
     // Lookups take time, and a truck that could have made it when we began may not now.
     now = Clock.now()
     legs = if router.stop is none {
-      solution.legs_to_confirm(market, router.answers, now)
+      solution.legs_to_confirm(market, router.answers, router.misses.set_aside, now)
     } else {
       []
     }

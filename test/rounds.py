@@ -10,19 +10,23 @@ sys.path.insert(0, str(pathlib.Path(__file__).resolve().parent.parent / "demo"))
 import servers
 
 
-def measure(trucks, loads, route=servers.route):
+def measure(trucks, loads, route=servers.route, exit_code=0):
     """Returns the program's seconds of computing, and its lookups."""
     before = resource.getrusage(resource.RUSAGE_CHILDREN).ru_utime
     process, asked = servers.run(os.environ["PROGRAM"], trucks, loads, route=route)
-    assert process.returncode == 0, process.returncode
+    assert process.returncode == exit_code, process.returncode
     return resource.getrusage(resource.RUSAGE_CHILDREN).ru_utime - before, len(asked)
 
 
-def is_quick(name, trucks, loads, route):
+def is_quick(name, trucks, loads, place, reply):
     """The awkward market may take ten times the work of the same one with ordinary roads."""
     usual_seconds, usual_lookups = measure(trucks, loads)
-    seconds, lookups = measure(trucks, loads, route)
-    assert lookups > usual_lookups + 1000, f"{name} isn't awkward: {lookups} lookups"
+    if reply["status"] == "no_route":
+        seconds, lookups = measure(trucks, loads, cut_off(place, reply), exit_code=1)
+        assert lookups < usual_lookups + 20, f"{name} ran up the bill: {lookups} lookups"
+    else:
+        seconds, lookups = measure(trucks, loads, cut_off(place, reply))
+        assert lookups > usual_lookups + 1000, f"{name} isn't awkward: {lookups} lookups"
     print(f"{name} took {seconds:.1f} s, against {usual_seconds:.1f} s")
     return seconds < 10 * usual_seconds
 
@@ -47,9 +51,9 @@ SETBACKS = {
 results = []
 for name, reply in SETBACKS.items():
     trucks, loads = servers.make_market(500, 5000)
-    results.append(is_quick(f"a truck {name}", trucks, loads, cut_off(central_van(trucks), reply)))
+    results.append(is_quick(f"a truck {name}", trucks, loads, central_van(trucks), reply))
     trucks, loads = servers.make_market(4000, 500)
     load = central_van(loads)
     load.update(weight_lb=5000, closes_at=max(each["closes_at"] for each in loads))
-    results.append(is_quick(f"a load {name}", trucks, loads, cut_off(load, reply)))
+    results.append(is_quick(f"a load {name}", trucks, loads, load, reply))
 assert all(results)
