@@ -4,7 +4,7 @@ import random
 import server/scenarios {
   CommandResult, Peers, run_command, set_peer, start_command, wait, write_file,
 }
-import ./midwest { truck_in_the_lake }
+import ./midwest { broken_server, dock_in_the_lake, truck_in_the_lake }
 import ./model { World, town, towns }
 import ./samples { posting }
 import ./servers { Rebuff, Road, Servers, server_settings }
@@ -398,6 +398,27 @@ test "a route starts the count again, and can still be used" with Peers = truck_
     expect pairings_in(run.stdout) == ["TX V16", "T1 R1"] and reported_lookups(run.stdout) == 11
     expect run.stdout.contains("untested pairings could save up to")
     expect run.stderr == set_aside_line("truck TX") and run.exit_code == 1
+  })
+}
+
+test "a dock that gets 400 doesn't stop the buying" with Peers = dock_in_the_lake() {
+  with_servers(() => {
+    write_file("trucks.csv", Peers.trucks_file())
+    run = run_command("trucks.csv")
+    expect pairings_in(run.stdout) == ["T0 L1"] and run.exit_code == 1
+    expect Peers.asked.count(ends => ends.has(Peers.lakes[0])) <= 8
+
+    names = List.filled_by(12, at => set_aside_line("load X{at}"))
+    expect run.stderr == names.join("") + "empty-miles: the last failed lookup: status 400\n"
+  })
+}
+
+test "a server that answers 400 to everything stops the buying" with Peers = broken_server() {
+  with_servers(() => {
+    write_file("trucks.csv", Peers.trucks_file())
+    run = run_command("trucks.csv")
+    expect reported_lookups(run.stdout) == 8 and Peers.asked.size == 8 and run.exit_code == 1
+    expect run.stderr.contains("keeps failing") and not run.stderr.contains("set aside")
   })
 }
 

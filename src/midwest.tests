@@ -70,3 +70,29 @@ pub fn truck_in_the_lake(van_loads: Int) -> Midwest {
     lakes: [lost.place()],
   }
 }
+
+fn twelve_trucks() -> List<Spot> {
+  List.filled_by(12, at => Spot { id: "T{at}", lat: 42.0 + F64(at) / 100.0, lon: -87.8 })
+}
+
+// Twelve loads are at a dock that gets 400, and L1 is farther from every truck.
+pub fn dock_in_the_lake() -> Midwest {
+  lost = List.filled_by(12, at => Spot { id: "X{at}", lat: 42.2, lon: -87.2 })
+  Midwest {
+    trucks: twelve_trucks(),
+    loads: lost + [Spot { id: "L1", lat: 41.0, lon: -87.8 }],
+    lakes: [lost[0].place()],
+    lake_status: 400,
+  }
+}
+
+// There are 24 places, and every leg gets 400.
+pub fn broken_server() -> Midwest {
+  loads = List.filled_by(12, at => Spot { id: "L{at}", lat: 41.0 + F64(at) / 100.0, lon: -87.2 })
+  Midwest {
+    trucks: twelve_trucks(),
+    loads,
+    lakes: loads.map(load => load.place()),
+    lake_status: 400,
+  }
+}
