@@ -479,3 +479,23 @@ test "wherever the lakes are, nothing is bought for a place after its fifth miss
       == world.names_at(set_aside).map(name => set_aside_line(name))
   })
 }
+
+test "while the server works, a few bad places don't keep a truck from a good load" (seed: u32) {
+  var rng = random.new(seed +% 1)
+  rejected = List.filled_by(rng.below(8), _ => town(rng.below(towns)))
+  world = World.lopsided(seed, rejected)
+  with_servers(() => {
+    set_up(world)
+    Peers.rejected = rejected
+    Peers.delays_ms = List.filled(99, 1000)
+    run = run_command("trucks.csv")
+    expect not run.stderr.contains("stopped")
+
+    // The plan is at least as good as any that keeps clear of the places that were set aside.
+    order = in_order_asked()
+    set_aside = List.filled_by(towns, town).filter(place => fifth_miss_at(place, order) is not none)
+    (score, rival) =
+      (world.check_report(run.stdout, Peers.asked), world.without_roads_to(set_aside).best_score())
+    expect (-score.covered, score.meters) <= (-rival.covered, rival.meters)
+  })
+}

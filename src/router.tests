@@ -1,3 +1,4 @@
+import random
 import ./samples { leg, road }
 
 const found = `{"status":"ok","meters":129999.2,"seconds":7199.1}`
@@ -225,4 +226,35 @@ test "after Ctrl-C, lookups that haven't begun aren't sent or counted" {
   }
 
   expect router.lookups == 0 and http.sent.is_empty() and router.stop == :interrupted
+}
+
+test "buying stops just when eight legs in a row fail for reasons that no place explains" (
+  seed: u32,
+) {
+  var rng = random.new(seed), router = Router(web.site("https://router.example"), none, none)
+  places = each(8, 20, 60)
+
+  // The ends of each leg since the last answer, and its status.
+  var row = List<(List<Int>, Int)>()
+  for _ in 0..40 {
+    ends = List.filled_by(2, _ => rng.below(places))
+    asked = leg(F64(ends[0]), F64(ends[1]))
+    if router.answers.has(asked) { continue }
+
+    status = if rng.below(12) == 0 { 200 } else if rng.below(4) == 0 { 404 } else { 400 }
+    body = if rng.below(2) == 0 { found } else { `{"status":"no_route"}` }
+    var http = web.FakeHttp { replies: [web.reply(u16(status), body)] }
+    with Http = edit http { router.buy([asked]) }
+    if not http.sent.is_empty() {
+      if status == 200 { row.clear() } else { row.push((ends, status)) }
+    }
+
+    explained = List.filled_by(row.size, at => {
+      row[at].1 == 400
+        and row[..at].any(((earlier, got)) => got == 400 and earlier.any(end => row[at].0.has(end)))
+    })
+
+    expect (router.stop == :keeps_failing)
+      == (explained.count(is_explained => not is_explained) >= 8)
+  }
 }
