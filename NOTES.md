@@ -34,4 +34,4 @@
 - Misses are counted in the order that the lookups were sent, whichever reply comes first, and a retry takes its turn when it's sent again. A leg from a place to itself is one miss.
 - When a place is set aside, lookups that are under way are finished, counted and used, but not tried again. A route among them doesn't bring the place back. The rest of that round's legs are still bought.
 - The trucks and then the loads that were set aside are named when the buying ends.
-- Buying stops after eight legs in a row are given up, at a 401, 402 or 403, or if the server asks for a wait of over two minutes.
+- Buying stops after eight legs in a row are given up, at a 401, 402 or 403, or if the server asks for a wait of over two minutes. A leg that got 400 isn't counted among the eight if it shares a place with an earlier leg of that row that got 400, whether or not that one was counted. Legs that aren't sent because their place is set aside don't count, and don't end the row.

@@ -2,7 +2,7 @@
 import json { Json }
 import tasks
 import web
-import ./geo { max_meters }
+import ./geo { Place, max_meters }
 import ./metering { are_all_bought, are_all_kept, billed, is_final, may_be_billed }
 import ./misses { Misses }
 import ./routes { Answer, Answers, Leg, Route }
@@ -28,7 +28,7 @@ const least_pause = 100us
 // before the next one, whichever leg it's for.
 pub type Router {
   api: web.Client,
-  failed_legs: Size = 0,
+  failures: Failures = Failures {},
   pause: Duration = 0s,
   pub readonly max_lookups: Size?,
   pub readonly answers: Answers = Answers(),
@@ -158,8 +158,23 @@ fn Router.try_once(edit self, legs: [Leg]) {
 fn Router.record(edit self, leg: Leg, answer: Answer) {
   @answers[leg] = answer
   @misses.note(leg, answer)
-  @failed_legs = if answer is :turned_down | :unanswered { @failed_legs + 1 } else { 0 }
-  if @failed_legs >= max_failed_legs { @stop = :keeps_failing }
+  @failures.note(leg, answer)
+  if @failures.counted >= max_failed_legs { @stop = :keeps_failing }
+}
+
+// The legs that were given up since the last answer. One that's turned down isn't counted if it
+// shares an end with an earlier one that was, since one bad place could explain both.
+type Failures { counted: Size = 0, turned_down_ends: Set<Place> = Set() }
+
+fn Failures.note(edit self, leg: Leg, answer: Answer) {
+  match answer {
+    :road(_) | :no_road => self = Failures {}
+    :turned_down => {
+      if not leg.touches(@turned_down_ends) { @counted += 1 }
+      @turned_down_ends.extend([leg.from, leg.to])
+    }
+    :unanswered => @counted += 1
+  }
 }
 
 fn look_up_all(api: web.Client, legs: [Leg]) -> List<web.SendResult> {
