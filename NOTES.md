@@ -8,6 +8,7 @@
 - **Should a run have a budget by default?** To call a plan the best, we buy every route that might improve it. That's nearly every pair if the trucks are in one town and the loads in another, and every load for a truck that no road reaches. We set no limit unless we're given one. We could have a default, or give up on a place after a few "no route" replies and not call the plan the best.
 - **Should a few bad places stop the buying?** If the routing server answers 400 for a place, eight of its legs in a row look like a broken server, and good pairings may be left unconfirmed. The report says that there may be a better plan. We could set that place aside and go on, at more cost when the server really is broken.
 - **Does a long wait count against a load?** Only miles count, so a truck is given a load that opens next month over one that opens today and is a mile farther. We could leave out loads that open after some horizon.
+- **Is a leg that got 400 untested once its place is set aside?** We take it that it is, since the server never said that there's no route. But the ticket wants the same report as for "no route", so such a leg no longer counts in the reason that's given for an uncovered load. If all of a load's legs are like that, the report says that no suitable truck can get there, and also that untested pairings could cover more.
 
 ## Rules that must always hold
 1. No truck is sent to two loads, and no load is given to two trucks.

@@ -380,6 +380,16 @@ test "a truck in a lake is set aside after five lookups" with Peers = truck_in_t
   })
 }
 
+test "the report is the same if that truck's legs get 400" with Peers = truck_in_the_lake(20) {
+  with_servers(() => {
+    write_file("trucks.csv", Peers.trucks_file())
+    usual = run_command("trucks.csv")
+    Peers.lake_status = 400
+    stderr = set_aside_line("truck TX") + "empty-miles: the last failed lookup: status 400\n"
+    expect run_command("trucks.csv") == CommandResult { ..usual, stderr }
+  })
+}
+
 test "a plan is the best if setting aside leaves nothing out" with Peers = truck_in_the_lake(5) {
   with_servers(() => {
     write_file("trucks.csv", Peers.trucks_file())
@@ -387,6 +397,11 @@ test "a plan is the best if setting aside leaves nothing out" with Peers = truck
     expect pairings_in(run.stdout) == ["T1 R1"] and reported_lookups(run.stdout) == 6
     expect run.stdout.contains("This is the best plan")
     expect run.stderr == set_aside_line("truck TX") and run.exit_code == 0
+
+    // A 400 doesn't say that there's no route, so it leaves its leg untested.
+    Peers.lake_status = 400
+    turned_down = run_command("trucks.csv")
+    expect turned_down.exit_code == 1 and turned_down.stdout.contains("up to 1 more load")
   })
 }
 
