@@ -1,7 +1,7 @@
 import random
-import ./freight { Load }
-import ./routes { Route }
-import ./samples { load, start, truck }
+import ./freight { Load, Truck }
+import ./routes { Answer, Route }
+import ./samples { leg, load, road, start, truck }
 
 type Count = Int where 0 <= it <= 12
 
@@ -46,4 +46,24 @@ test "in every round, the draft is as good as a solution from the start" (
 
     now += 1m * rng.below(20)
   }
+}
+
+test "a route that beats its guess counts for every pair on its leg" {
+  // Only the two trucks in the yard can carry L2.
+  market = Market {
+    trucks: [
+      Truck { ..truck("T1", 0.0), max_weight: 50_000 },
+      Truck { ..truck("T2", 0.0), max_weight: 50_000 },
+      truck("T3", 3.0),
+      truck("T4", 3.5),
+    ],
+    loads: [load("L1", 2.0), Load { ..load("L2", 2.0), weight: 50_000 }],
+  }
+
+  var draft = Draft()
+  expect draft.legs_to_confirm(market, Map(), Set(), start()) == [leg(3.0, 2.0), leg(0.0, 2.0)]
+
+  // The yard turns out to be nearer than T4 could be, so T4's route is of no use.
+  answers = Map.of_pairs([(leg(3.0, 2.0), Answer.no_road), (leg(0.0, 2.0), road(50, 1h))])
+  expect draft.legs_to_confirm(market, answers, Set(), start()).is_empty()
 }

@@ -1,0 +1,30 @@
+#!/usr/bin/env python3
+"""Plants a slip in the solver, and checks that the run stops before it pays for a useless route."""
+import os
+import pathlib
+import shutil
+import subprocess
+import sys
+
+PROJECT = pathlib.Path(__file__).resolve().parent.parent
+sys.dont_write_bytecode = True
+sys.path.insert(0, str(PROJECT / "demo"))
+import servers
+
+PANIC = 101
+
+# In this copy, Matching.revise skips its second search when there are over 12 trucks.
+shutil.copytree(PROJECT / "src", "copy/src")
+shutil.copy(PROJECT / "package.stet", "copy")
+solver = pathlib.Path("copy/src/hungarian.stet")
+before, condition, after = solver.read_text().partition("@loads.choices[former] is none")
+assert condition, "the solver has changed, so this script has to"
+solver.write_text(f"{before}{condition} and @trucks.prices.size <= 12{after}")
+subprocess.run(["stet", "build"], cwd="copy", check=True, stdout=subprocess.DEVNULL)
+
+market = servers.make_market(300, 300)
+sound, needed = servers.run(os.environ["PROGRAM"], *market)
+slipped, bought = servers.run("copy/tmp/main", *market)
+useless = set(bought) - set(needed)
+assert not useless, f"it paid for {len(useless)} routes that the best plan never chose"
+assert (sound.returncode, slipped.returncode) == (0, PANIC), (sound.returncode, slipped.returncode)
