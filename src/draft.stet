@@ -4,7 +4,7 @@ import ./assignment { Pair }
 import ./geo { Place }
 import ./hungarian { Matching }
 import ./market { Market }
-import ./promises { are_wanted_for, is_possible, none_given_up, settles_it }
+import ./promises { are_wanted_for, is_best_so_far, is_possible, none_given_up, settles_it }
 import ./routes { Answers, Leg }
 
 // A candidate in `matching` is only brought up to date once it's chosen. Until then it can only
@@ -27,6 +27,12 @@ pub fn Draft.legs_to_confirm(
   // Each leg is for a pair that the solver chose, and that suits and could be in time.
   claim any Draft.choose returned pairs { are_wanted_for(market, answers, now, result, pairs) }
     or any assignment.solve returned pairs { are_wanted_for(market, answers, now, result, pairs) }
+
+  // We only pay for routes that the best plan so far chose.
+  claim any pairs: List<Pair> {
+    is_best_so_far(market, answers, set_aside, now, pairs)
+      and are_wanted_for(market, answers, now, result, pairs)
+  }
 
   // It doesn't stop asking too soon.
   claim if result.is_empty() and none_given_up(answers) and set_aside.is_empty() {

@@ -15,6 +15,7 @@ test "in every round, the draft is as good as a solution from the start" (
 ) {
   var rng = random.new(seed), market = Market { trucks: [], loads: [] }
   places = each(3, 60)  // With few places, trucks share yards and loads share docks.
+  (beats_guesses, clock_goes_back) = (each(false, true), each(false, true))
   for at in 0..trucks {
     market.trucks.push(truck("T{at}", F64(rng.below(places)) / 10.0))
   }
@@ -36,15 +37,20 @@ test "in every round, the draft is as good as a solution from the start" (
         set_aside.add(if rng.below(2) == 0 { leg.from } else { leg.to })
       }
 
-      meters = leg.guess().meters + rng.below(200_000)
+      (meters, speed) = if beats_guesses and rng.below(3) == 0 {
+        (rng.below(leg.guess().meters + 1), 25 + rng.below(200))
+      } else {
+        (leg.guess().meters + rng.below(200_000), 25)
+      }
+
       answers[leg] = match rng.below(8) {
         0 => :no_road
         1 => :unanswered
-        else => :road(Route { meters, drive: Duration.from_seconds(meters / 25) })
+        else => :road(Route { meters, drive: Duration.from_seconds(meters / speed) })
       }
     }
 
-    now += 1m * rng.below(20)
+    now += 1m * (rng.below(20) - if clock_goes_back { 15 } else { 0 })
   }
 }
 

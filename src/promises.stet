@@ -1,6 +1,7 @@
 // The terms in which a plan's claims are made. They spell out the rules afresh, and don't call the
 // code that applies them, so that one slip can't change both.
 import ./assignment { Pair, beats, uses_each_once }
+import ./geo { Place }
 import ./market { Market }
 import ./plan { Doubt, Pairing }
 import ./routes { Answers, Leg }
@@ -74,6 +75,40 @@ pub spec fn is_untested(market: Market, answers: Answers, now: Moment, pair: Pai
 
 pub spec fn is_possible(market: Market, answers: Answers, now: Moment, pair: Pair) -> Bool {
   is_confirmed(market, answers, now, pair) or is_untested(market, answers, now, pair)
+}
+
+// The search may choose the pair, since its route is confirmed or can still be bought.
+pub spec fn is_open(
+  market: Market,
+  answers: Answers,
+  set_aside: Set<Place>,
+  now: Moment,
+  pair: Pair,
+) -> Bool {
+  if not suits(market, pair) { return false }
+  (from, to) = (market.trucks[pair.truck].place, market.loads[pair.load].place)
+  can_be_bought =
+    not answers.has(Leg { from, to }) and not set_aside.has(from) and not set_aside.has(to)
+  is_confirmed(market, answers, now, pair)
+    or (is_untested(market, answers, now, pair) and can_be_bought)
+}
+
+// These pairs are a plan that the search may choose, and no other such plan beats it.
+pub spec fn is_best_so_far(
+  market: Market,
+  answers: Answers,
+  set_aside: Set<Place>,
+  now: Moment,
+  pairs: [Pair],
+) -> Bool {
+  uses_each_once(pairs)
+    and every pair in pairs { is_open(market, answers, set_aside, now, pair) }
+    and every rival: List<Pair> {
+      if uses_each_once(rival)
+          and every pair in rival { is_open(market, answers, set_aside, now, pair) } {
+        not beats(rival, pairs)
+      }
+    }
 }
 
 // Each leg is for one of the pairs, and that pair is untested.
