@@ -2,7 +2,7 @@
 // The Hungarian method proposes an answer, and the prices that come with it show that none is
 // better. Only that check is proved, so the method is free to change.
 import ./geo { Meters, max_meters }
-import ./hungarian { Matching }
+import ./hungarian { Matching, Offer }
 
 part proofs/assignment
 
@@ -34,11 +34,6 @@ pub spec fn beats(rival: [Pair], pairs: [Pair]) -> Bool {
 // This is more than any assignment's meters, so no saving makes up for one pair fewer.
 fn reward_for(trucks: Size, loads: Size) -> Int { min(trucks, loads) * max_meters + 1 }
 
-// An answer that hasn't been checked, but can be revised as the candidates change.
-pub fn propose(candidates: [Pair], trucks: Size, loads: Size) -> Matching {
-  Matching(candidates, trucks, loads, reward_for(trucks, loads))
-}
-
 // The candidates have to be in order of their trucks, and then of their loads.
 pub fn solve(candidates: [Pair], trucks: Size, loads: Size) -> List<Pair> {
   claim uses_each_once(result)
@@ -47,24 +42,9 @@ pub fn solve(candidates: [Pair], trucks: Size, loads: Size) -> List<Pair> {
     if uses_each_once(rival) and is_drawn_from(rival, candidates) { not beats(rival, result) }
   }
 
-  reward = reward_for(trucks, loads)
-  proposal = propose(candidates, trucks, loads)
-  pairs = proposal.pairs()
-  prices = Prices { trucks: proposal.truck_prices(), loads: proposal.load_prices() }
-  is_best = prices.trucks.size == trucks
-    and prices.loads.size == loads
-    and prices.cover(candidates, reward)
-    and prices.are_earned_by(pairs, reward)
-    and is_one_to_one(pairs)
-    and are_among(pairs, candidates)
-  if not is_best { panic("the solver's answer failed its check") }
-
-  prove every rival: List<Pair> {
-    if uses_each_once(rival) and is_drawn_from(rival, candidates) { not beats(rival, pairs) }
-  } by {
-    prices_rule_out(rival, pairs, candidates, prices, reward)
-  }
-
+  var solver = Solver(candidates, trucks, loads)
+  pairs = solver.best_pairs()
+  if not are_among(pairs, candidates) { panic("the solver's answer failed its check") }
   pairs
 }
 
@@ -72,12 +52,68 @@ pub fn solve(candidates: [Pair], trucks: Size, loads: Size) -> List<Pair> {
 // its load's together, then no assignment earns more than all the prices.
 data Prices { trucks: List<Int>, loads: List<Int> }
 
-fn Prices.cover(self, candidates: [Pair], reward: Int) -> Bool {
-  @trucks.all(price => price >= 0) and @loads.all(price => price >= 0) and candidates.all(pair => {
-    pair.truck < @trucks.size
-      and pair.load < @loads.size
-      and reward - pair.meters <= @trucks[pair.truck] + @loads[pair.load]
-  })
+// An answer that can be revised as the candidates change. `covering` holds prices that are known to
+// cover every candidate, so a check only has to look where a price has fallen below those.
+pub type Solver { matching: Matching, reward: Int, covering: Prices }
+
+// The candidates have to be in order, as for `solve`.
+pub fn Solver.new(candidates: [Pair], trucks: Size, loads: Size) -> Solver {
+  reward = reward_for(trucks, loads)
+  Solver {
+    matching: Matching(candidates, trucks, loads, reward),
+    reward,
+    covering: Prices { trucks: List.filled(trucks, reward), loads: List.filled(loads, 0) },
+  }
+}
+
+// Makes the pair a candidate with these meters, or withdraws it if there are none.
+pub fn Solver.revise(edit self, truck: Size, load: Size, meters: Meters?) {
+  @matching.revise(truck, load, meters)
+  if meters is some(length) {
+    @covering.trucks[truck] = max(@covering.trucks[truck], @reward - length - @covering.loads[load])
+  }
+}
+
+pub fn Solver.unchecked_pairs(self) -> List<Pair> { @matching.pairs() }
+
+// Panics unless no assignment of the candidates beats the pairs. That they're candidates themselves
+// is for the caller to check.
+pub fn Solver.best_pairs(edit self) -> List<Pair> {
+  pairs = @matching.pairs()
+  prices = Prices { trucks: @matching.truck_prices(), loads: @matching.load_prices() }
+  is_best = @is_covered_by(prices) and prices.are_earned_by(pairs, @reward) and is_one_to_one(pairs)
+  if not is_best { panic("the solver's answer failed its check") }
+
+  @covering = prices
+  pairs
+}
+
+// A price only falls in a search that reads all of that truck's or load's candidates, so this takes
+// no longer than the searches did.
+fn Solver.is_covered_by(self, prices: Prices) -> Bool {
+  if prices.trucks.size != @covering.trucks.size or prices.loads.size != @covering.loads.size {
+    return false
+  }
+
+  for truck, price in prices.trucks {
+    if price < @covering.trucks[truck]
+        and not covers(@matching.truck_offers(truck), price, prices.loads, @reward) {
+      return false
+    }
+  }
+
+  for load, price in prices.loads {
+    if price < @covering.loads[load]
+        and not covers(@matching.load_offers(load), price, prices.trucks, @reward) {
+      return false
+    }
+  }
+
+  prices.trucks.all(price => price >= 0) and prices.loads.all(price => price >= 0)
+}
+
+fn covers(offers: [Offer], price: Int, partner_prices: [Int], reward: Int) -> Bool {
+  offers.all(offer => reward - offer.meters <= price + partner_prices[offer.partner])
 }
 
 fn Prices.are_earned_by(self, pairs: [Pair], reward: Int) -> Bool {

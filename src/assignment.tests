@@ -57,19 +57,23 @@ test "an answer that's revised is as good as a new one" (trucks: Side, loads: Si
   }
 
   // Any candidate may get longer or shorter, or be withdrawn, until there are none.
-  var matching = propose(candidates, trucks, loads)
+  var solver = Solver(candidates.filter(p => p.load % 2 == 0), trucks, loads)
+  for late in candidates.filter(p => p.load % 2 == 1) {
+    solver.revise(late.truck, late.load, late.meters)
+  }
+
   while not candidates.is_empty() {
     at = rng.below(candidates.size)
     Pair { truck, load, .. } = candidates[at]
     if rng.below(3) == 0 {
       _ = candidates.remove(at)
-      matching.revise(truck, load, none)
+      solver.revise(truck, load, none)
     } else {
       candidates[at].meters = rng.below(longest + 1)
-      matching.revise(truck, load, candidates[at].meters)
+      solver.revise(truck, load, candidates[at].meters)
     }
 
-    (revised, fresh) = (matching.pairs(), solve(candidates, trucks, loads))
+    (revised, fresh) = (solver.best_pairs(), solve(candidates, trucks, loads))
     expect revised.size == fresh.size and revised.sum(p => p.meters) == fresh.sum(p => p.meters)
     expect revised.all(p => candidates.has(p))
     expect Set.of(revised.map(p => p.load)).size == revised.size
@@ -78,12 +82,27 @@ test "an answer that's revised is as good as a new one" (trucks: Side, loads: Si
 
 test "the check refuses a wrong answer" {
   candidates = [pair(0, 0, 9), pair(1, 0, 5)]
+  solver = Solver { ..Solver(candidates, 2, 1), reward: 100 }
   prices = Prices { trucks: [0, 0], loads: [95] }
-  expect prices.cover(candidates, 100) and prices.are_earned_by([pair(1, 0, 5)], 100)
+  expect solver.is_covered_by(prices) and prices.are_earned_by([pair(1, 0, 5)], 100)
 
   expect not prices.are_earned_by([pair(0, 0, 9)], 100) and not prices.are_earned_by([], 100)
-  expect not Prices { trucks: [0, 0], loads: [91] }.cover(candidates, 100)
-  expect not Prices { trucks: [-4, 0], loads: [95] }.cover(candidates, 100)
+  expect not solver.is_covered_by(Prices { trucks: [0, 0], loads: [91] })
+  expect not solver.is_covered_by(Prices { trucks: [-4, 0], loads: [95] })
   expect not is_one_to_one(candidates) and not is_one_to_one([pair(0, 0, 1), pair(0, 1, 1)])
   expect not are_among([each(pair(1, 0, 4), pair(0, 1, 5), pair(2, 0, 5))], candidates)
+}
+
+test "prices that passed once don't pass after one falls, or after a candidate gets shorter" {
+  var solver = Solver([pair(0, 0, 9), pair(0, 1, 12), pair(1, 0, 5)], 2, 2)
+  _ = solver.best_pairs()
+  passed = copy solver.covering
+  var lower = copy passed
+  expect solver.is_covered_by(lower)
+
+  if each(false, true) { lower.trucks[each(0, 1)] -= 1 } else { lower.loads[each(0, 1)] -= 1 }
+  expect not solver.is_covered_by(lower)
+
+  solver.revise(1, each(0, 1), 0)
+  expect not solver.is_covered_by(passed)
 }

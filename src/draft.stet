@@ -1,15 +1,14 @@
 // The latest solution, which is revised as routes are bought. A search can take thousands of rounds
 // of one lookup each, and solving each from the start would take minutes.
-import ./assignment { Pair }
+import ./assignment { Pair, Solver }
 import ./geo { Place }
-import ./hungarian { Matching }
 import ./market { Market }
 import ./promises { are_wanted_for, is_best_so_far, is_possible, none_given_up, settles_it }
 import ./routes { Answers, Leg }
 
-// A candidate in `matching` is only brought up to date once it's chosen. Until then it can only
+// A candidate in `solver` is only brought up to date once it's chosen. Until then it can only
 // look better than it is, unless a guess was beaten or the clock went back.
-pub type Draft { matching: Matching? = none }
+pub type Draft { solver: Solver? = none }
 
 pub fn Draft.new() -> Draft { Draft {} }
 
@@ -43,7 +42,7 @@ pub fn Draft.legs_to_confirm(
   if not legs.is_empty() { return legs }
 
   // A draft isn't checked, so only a solution from the start may end the search.
-  @matching = none
+  @solver = none
   market.legs_to_confirm(answers, set_aside, now)
 }
 
@@ -56,24 +55,24 @@ fn Draft.choose(
 ) -> List<Pair> {
   claim every pair in result { is_possible(market, answers, now, pair) }
 
-  if edit @matching is some(matching)
-      and catch_up(edit matching, market, answers, set_aside, now) is some(pairs) {
+  if edit @solver is some(solver)
+      and catch_up(edit solver, market, answers, set_aside, now) is some(pairs) {
     return pairs
   }
 
-  @matching = none  // This frees its memory first.
+  @solver = none  // This frees its memory first.
   candidates = market.open_candidates(answers, set_aside, now)
-  var matching = assignment.propose(candidates, market.trucks.size, market.loads.size)
+  var solver = Solver(candidates, market.trucks.size, market.loads.size)
   pairs =
-    catch_up(edit matching, market, answers, set_aside, now) else panic("a new draft is up to date")
-  @matching = matching
+    catch_up(edit solver, market, answers, set_aside, now) else panic("a new draft is up to date")
+  @solver = solver
   pairs
 }
 
-// Revises the matching until all of its pairs are up to date, and returns them. Returns none if
+// Revises the solver until all of its pairs are up to date, and returns them. Returns none if
 // it's quicker to start over, as when one route changes the pairs of every truck in a yard.
 fn catch_up(
-  edit matching: Matching,
+  edit solver: Solver,
   market: Market,
   answers: Answers,
   set_aside: Set<Place>,
@@ -81,14 +80,14 @@ fn catch_up(
 ) -> List<Pair>? {
   var revisions = 0
   loop {
-    pairs = matching.pairs()
+    pairs = solver.unchecked_pairs()
     stale = pairs.filter(pair => market.latest_meters(pair, answers, set_aside, now) != pair.meters)
     if stale.is_empty() { return pairs }
 
     revisions += stale.size
     if revisions > min(market.trucks.size, market.loads.size) { return none }
     for pair in stale {
-      matching.revise(pair.truck, pair.load, market.latest_meters(pair, answers, set_aside, now))
+      solver.revise(pair.truck, pair.load, market.latest_meters(pair, answers, set_aside, now))
     }
   }
 }

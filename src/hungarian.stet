@@ -9,11 +9,12 @@ import ./geo { Meters }
 
 pub type Matching { reward: Int, trucks: Side, loads: Side }
 
-// The trucks or the loads. The method treats both alike, and calls each a member of its side.
+// The trucks or the loads. The method treats both alike, and calls each a member of its side. A
+// member's offers are in order of their partners.
 type Side { offers: List<List<Offer>>, choices: List<Offer?>, prices: List<Int> }
 
 // A candidate, as one of its members sees it. There are millions, so it's kept small.
-data Offer { partner: u32, meters: u32 }
+pub data Offer { partner: u32, meters: u32 }
 
 // Making room for a member starts a chain of members that each take the next one's partner. It ends
 // when one of them takes a free partner or is left out.
@@ -59,8 +60,12 @@ pub fn Matching.truck_prices(self) -> [Int] { @trucks.prices }
 
 pub fn Matching.load_prices(self) -> [Int] { @loads.prices }
 
-// Gives a candidate new meters, or withdraws it if there are none, and makes the pairs the best
-// again. That takes two searches at most, where a new Matching takes one for every truck.
+pub fn Matching.truck_offers(self, truck: Size) -> [Offer] { @trucks.offers[truck] }
+
+pub fn Matching.load_offers(self, load: Size) -> [Offer] { @loads.offers[load] }
+
+// Makes the pair a candidate with these meters, or withdraws it if there are none, and makes the
+// pairs the best again. That takes two searches at most, where a new Matching takes one per truck.
 pub fn Matching.revise(edit self, truck: Size, load: Size, meters: Meters?) {
   @trucks.change_offer(truck, load, meters)
   @loads.change_offer(load, truck, meters)
@@ -90,10 +95,12 @@ fn Side.new(members: Size, price: Int) -> Side {
 
 fn Side.change_offer(edit self, member: Size, partner: Size, meters: Meters?) {
   edit offers = @offers[member]
-  at = offers.find_where(offer => offer.partner == partner) else panic("it's still a candidate")
+  at = offers.partition_point(offer => offer.partner < partner)
+  is_listed = at < offers.size and offers[at].partner == partner
   match meters {
-    some(length) => offers[at] = Offer(partner, length)
-    none => _ = offers.remove(at)
+    some(length) if is_listed => offers[at] = Offer(partner, length)
+    some(length) => offers.insert(at, Offer(partner, length))
+    none => if is_listed { _ = offers.remove(at) }
   }
 }
 
