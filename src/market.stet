@@ -2,9 +2,7 @@
 import ./assignment { Pair, offers }
 import ./freight { Load, Truck }
 import ./geo { Meters, Place }
-import ./promises {
-  are_wanted_for, is_confirmed, is_possible, is_untested, none_given_up, settles_it,
-}
+import ./promises { is_confirmed, is_possible, is_untested, none_given_up }
 import ./routes { Answer, Answers, Leg, Route }
 
 // `unread_postings` counts the loads that the board lists, but that we couldn't read.
@@ -70,6 +68,21 @@ pub fn Market.latest_meters(
   assumed_meters(@trucks[pair.truck], @loads[pair.load], answers, :unasked, now)
 }
 
+// The pairs that this leg's bought route confirms.
+pub fn Market.confirmed_on(self, leg: Leg, answers: Answers, now: Moment) -> List<Pair> {
+  var pairs = List<Pair>()
+  for truck_at, truck in @trucks {
+    if truck.place != leg.from { continue }
+    for load_at, load in @loads {
+      if load.place != leg.to { continue }
+      meters = assumed_meters(truck, load, answers, :nothing, now) else continue
+      pairs.push(Pair { truck: truck_at, load: load_at, meters })
+    }
+  }
+
+  pairs
+}
+
 // The pairs that the candidates mustn't leave out.
 spec fn Market.is_owed(
   self,
@@ -120,33 +133,6 @@ pub fn Market.candidates(self, answers: Answers, guessing: Guessing, now: Moment
 
 pub fn Market.assign(self, candidates: [Pair]) -> List<Pair> {
   assignment.solve(candidates, @trucks.size, @loads.size)
-}
-
-// Solves with guesses, from the start, and returns the chosen legs that nobody has asked about.
-pub fn Market.legs_to_confirm(
-  self,
-  answers: Answers,
-  set_aside: Set<Place>,
-  now: Moment,
-) -> List<Leg> {
-  claim result.all_distinct(leg => leg)
-  claim every leg in result { not answers.has(leg) }
-
-  // Each leg is for a pair that the solver chose, and that suits and could be in time.
-  claim any assignment.solve returned pairs { are_wanted_for(self, answers, now, result, pairs) }
-
-  // It doesn't stop asking too soon.
-  claim if result.is_empty() and none_given_up(answers) and set_aside.is_empty() {
-    any pairs: List<Pair> { settles_it(self, answers, now, pairs) }
-  }
-
-  chosen = @assign(@open_candidates(answers, set_aside, now))
-  legs = @unasked_legs(chosen, answers)
-  prove if legs.is_empty() and none_given_up(answers) and set_aside.is_empty() {
-    settles_it(self, answers, now, chosen)
-  }
-
-  legs
 }
 
 // The shortest come first, so that a small budget goes to the most promising.

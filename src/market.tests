@@ -1,5 +1,11 @@
+import ./draft { Draft }
 import ./freight { Trailer }
 import ./samples { leg, load, road, start, truck }
+
+fn legs_to_confirm(market: Market, answers: Answers) -> List<Leg> {
+  var draft = Draft()
+  draft.legs_to_confirm(market, answers, Set(), start())
+}
 
 test "only the chosen legs are asked about, shortest first" {
   market = Market {
@@ -7,17 +13,16 @@ test "only the chosen legs are asked about, shortest first" {
     loads: [load("L1", 1.0), load("L2", 5.5), load("L3", 3.0)],
   }
 
-  expect market.legs_to_confirm(Map(), Set(), start()) == [leg(5.0, 5.5), leg(0.0, 1.0)]
+  expect legs_to_confirm(market, Map()) == [leg(5.0, 5.5), leg(0.0, 1.0)]
 }
 
 test "the next load is only asked about while it could be better" {
   market = Market { trucks: [truck("T1", 0.0)], loads: [load("L1", 1.0), load("L2", 2.0)] }
   near = Map.of_pairs([(leg(0.0, 1.0), road(200, 3h))])
-  expect market.legs_to_confirm(near, Set(), start()).is_empty()
+  expect legs_to_confirm(market, near).is_empty()
 
   setback: Answer = each(road(250, 3h), road(120, 12h), :no_road, :turned_down, :unanswered)
-  expect market.legs_to_confirm(Map.of_pairs([(leg(0.0, 1.0), setback)]), Set(), start())
-    == [leg(0.0, 2.0)]
+  expect legs_to_confirm(market, Map.of_pairs([(leg(0.0, 1.0), setback)])) == [leg(0.0, 2.0)]
 }
 
 test "two trucks from one yard to one dock need one lookup" {
@@ -26,7 +31,7 @@ test "two trucks from one yard to one dock need one lookup" {
     loads: [load("L1", 1.0), load("L2", 1.0)],
   }
 
-  expect market.legs_to_confirm(Map(), Set(), start()) == [leg(0.0, 1.0)]
+  expect legs_to_confirm(market, Map()) == [leg(0.0, 1.0)]
 }
 
 test "nothing is asked about a load that doesn't fit, has closed or is too far at top speed" {
@@ -37,5 +42,5 @@ test "nothing is asked about a load that doesn't fit, has closed or is too far a
     load("L1", 16.0),
   )
   market = Market { trucks: [truck("T1", 0.0)], loads: [hopeless] }
-  expect market.legs_to_confirm(Map(), Set(), start()).is_empty()
+  expect legs_to_confirm(market, Map()).is_empty()
 }

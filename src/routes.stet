@@ -35,8 +35,11 @@ pub fn Leg.guess(self) -> Route {
 pub fn any_beats_its_guess(answers: Answers) -> Bool {
   claim result == not guesses_held(answers)
 
-  answers.any((leg, answer) => {
-    guess = leg.guess()
-    answer is :road(route) and (route.meters < guess.meters or route.drive < guess.drive)
-  })
+  answers.any((leg, _) => leg.guess_is_beaten(answers))
+}
+
+pub fn Leg.guess_is_beaten(self, answers: Answers) -> Bool {
+  some(:road(route)) = answers.get(self) else return false
+  guess = @guess()
+  route.meters < guess.meters or route.drive < guess.drive
 }
