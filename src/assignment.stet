@@ -52,12 +52,28 @@ pub fn solve(candidates: [Pair], trucks: Size, loads: Size) -> List<Pair> {
 // its load's together, then no assignment earns more than all the prices.
 data Prices { trucks: List<Int>, loads: List<Int> }
 
+spec fn Prices.cover(self, pair: Pair, reward: Int) -> Bool {
+  pair.truck < @trucks.size
+    and pair.load < @loads.size
+    and reward - pair.meters <= @trucks[pair.truck] + @loads[pair.load]
+}
+
 // An answer that can be revised as the candidates change. `covering` holds prices that are known to
 // cover every candidate, so a check only has to look where a price has fallen below those.
 pub type Solver { matching: Matching, reward: Int, covering: Prices }
+  claim @reward > min(@covering.trucks.size, @covering.loads.size) * max_meters
+  claim every pair: Pair {
+    if @matching.offers(pair) { @covering.cover(pair, @reward) }
+  }
+
+pub spec fn Solver.offers(self, pair: Pair) -> Bool { @matching.offers(pair) }
 
 // The candidates have to be in order, as for `solve`.
 pub fn Solver.new(candidates: [Pair], trucks: Size, loads: Size) -> Solver {
+  claim every pair: Pair {
+    if offers(candidates, pair) { result.offers(pair) }
+  }
+
   reward = reward_for(trucks, loads)
   Solver {
     matching: Matching(candidates, trucks, loads, reward),
@@ -68,6 +84,14 @@ pub fn Solver.new(candidates: [Pair], trucks: Size, loads: Size) -> Solver {
 
 // Makes the pair a candidate with these meters, or withdraws it if there are none.
 pub fn Solver.revise(edit self, truck: Size, load: Size, meters: Meters?) {
+  claim every pair: Pair {
+    if pair.truck == truck and pair.load == load {
+      if meters is some(length) and pair.meters >= length { @offers(pair) }
+    } else {
+      @offers(pair) == (old self).offers(pair)
+    }
+  }
+
   @matching.revise(truck, load, meters)
   if meters is some(length) {
     @covering.trucks[truck] = max(@covering.trucks[truck], @reward - length - @covering.loads[load])
@@ -79,10 +103,23 @@ pub fn Solver.unchecked_pairs(self) -> List<Pair> { @matching.pairs() }
 // Panics unless no assignment of the candidates beats the pairs. That they're candidates themselves
 // is for the caller to check.
 pub fn Solver.best_pairs(edit self) -> List<Pair> {
+  claim result == (old self).unchecked_pairs() and uses_each_once(result)
+  claim every rival: List<Pair> {
+    if uses_each_once(rival) and every pair in rival { @offers(pair) } { not beats(rival, result) }
+  }
+
+  claim identical(@matching, old @matching)
+
   pairs = @matching.pairs()
   prices = Prices { trucks: @matching.truck_prices(), loads: @matching.load_prices() }
   is_best = @is_covered_by(prices) and prices.are_earned_by(pairs, @reward) and is_one_to_one(pairs)
   if not is_best { panic("the solver's answer failed its check") }
+
+  prove every rival: List<Pair> {
+    if uses_each_once(rival) and every pair in rival { @offers(pair) } { not beats(rival, pairs) }
+  } by {
+    prices_rule_out(rival, pairs, prices, @reward)
+  }
 
   @covering = prices
   pairs
@@ -91,6 +128,12 @@ pub fn Solver.best_pairs(edit self) -> List<Pair> {
 // A price only falls in a search that reads all of that truck's or load's candidates, so this takes
 // no longer than the searches did.
 fn Solver.is_covered_by(self, prices: Prices) -> Bool {
+  claim if result {
+    every pair: Pair {
+      if @offers(pair) { prices.cover(pair, @reward) }
+    }
+  }
+
   if prices.trucks.size != @covering.trucks.size or prices.loads.size != @covering.loads.size {
     return false
   }

@@ -3,7 +3,7 @@
 import ./assignment { Pair, Solver }
 import ./geo { Place }
 import ./market { Market }
-import ./promises { are_wanted_for, is_best_so_far }
+import ./promises { are_wanted_for, is_best_so_far, is_confirmed, is_open }
 import ./routes { Answers, Leg }
 
 // Most candidates in `solver` are only brought up to date once they're chosen, since until then
@@ -12,8 +12,39 @@ pub type Draft { solver: Solver? = none, made_at: Moment = Moment.epoch(), asked
 
 pub fn Draft.new() -> Draft { Draft {} }
 
-// Returns the chosen legs that nobody has asked about. Only those may have been answered by the
-// next call.
+// Nothing that the search may choose is missing from the draft or looks longer than it is, unless
+// one of the latest legs beat its guess.
+pub spec fn Draft.is_hopeful(
+  self,
+  market: Market,
+  answers: Answers,
+  set_aside: Set<Place>,
+) -> Bool {
+  if @solver is some(solver) {
+    offers_all_but(solver, @asked, market, answers, set_aside, @made_at)
+  } else {
+    true
+  }
+}
+
+// The solver has every open pair, except perhaps on those of these legs that beat their guess.
+spec fn offers_all_but(
+  solver: Solver,
+  legs: [Leg],
+  market: Market,
+  answers: Answers,
+  set_aside: Set<Place>,
+  now: Moment,
+) -> Bool {
+  every pair: Pair {
+    if is_open(market, answers, set_aside, now, pair) {
+      solver.offers(pair)
+        or (legs.has(market.leg(pair)) and market.leg(pair).guess_is_beaten(answers))
+    }
+  }
+}
+
+// Returns the chosen legs that nobody has asked about.
 pub fn Draft.legs_to_confirm(
   edit self,
   market: Market,
@@ -21,6 +52,7 @@ pub fn Draft.legs_to_confirm(
   set_aside: Set<Place>,
   now: Moment,
 ) -> List<Leg> {
+  proved require @is_hopeful(market, answers, set_aside)
   claim result.all_distinct(leg => leg)
   claim every leg in result { not answers.has(leg) }
 
@@ -30,7 +62,27 @@ pub fn Draft.legs_to_confirm(
       and are_wanted_for(market, answers, now, result, pairs)
   }
 
-  legs = market.unasked_legs(@choose(market, answers, set_aside, now), answers)
+  // It doesn't stop asking too soon.
+  claim if result.is_empty() {
+    any pairs: List<Pair> {
+      is_best_so_far(market, answers, set_aside, now, pairs)
+        and every pair in pairs { is_confirmed(market, answers, now, pair) }
+    }
+  }
+
+  // It's ready for the next round, whatever comes of these legs.
+  claim every later: Answers, more: Set<Place> {
+    if every leg: Leg { result.has(leg) or later.get(leg) == answers.get(leg) }
+        and every place in set_aside { more.has(place) } {
+      @is_hopeful(market, later, more)
+    }
+  }
+
+  chosen = @choose(market, answers, set_aside, now)
+  legs = market.unasked_legs(chosen, answers)
+  prove are_wanted_for(market, answers, now, legs, chosen)
+  prove every leg in legs { not leg.touches(set_aside) }
+
   if legs.is_empty() { @solver = none }  // Making the plan needs its memory.
   @asked = legs
   legs
@@ -43,6 +95,12 @@ fn Draft.choose(
   set_aside: Set<Place>,
   now: Moment,
 ) -> List<Pair> {
+  proved require @is_hopeful(market, answers, set_aside)
+  claim is_best_so_far(market, answers, set_aside, now, result)
+  claim @made_at == now
+    and @solver is some(solver)
+    and offers_all_but(solver, [], market, answers, set_aside, now)
+
   // If the clock goes back, pairs that were too late may be in time.
   if replace(edit @made_at, now) <= now
       and edit @solver is some(solver)
@@ -73,13 +131,28 @@ fn add_shortcuts(
   asked: [Leg],
   now: Moment,
 ) -> Bool {
-  var revisions = 0
-  for leg in asked {
-    if not leg.guess_is_beaten(answers) { continue }
-    pairs = market.confirmed_on(leg, answers, now)
-    revisions += pairs.size
-    if revisions > max_revisions(market) { return false }
-    for pair in pairs { solver.revise(pair.truck, pair.load, pair.meters) }
+  claim every pair: Pair {
+    if result
+        and is_confirmed(market, answers, now, pair)
+        and asked.has(market.leg(pair))
+        and market.leg(pair).guess_is_beaten(answers) {
+      solver.offers(pair)
+    }
+  }
+
+  claim every pair: Pair {
+    if promises.is_possible(market, answers, now, pair) and (old solver).offers(pair) {
+      solver.offers(pair)
+    }
+  }
+
+  beaten = asked.filter(leg => leg.guess_is_beaten(answers))
+  shortcuts = beaten.flat_map(leg => market.confirmed_on(leg, answers, now))
+  if shortcuts.size > max_revisions(market) { return false }
+  for at, pair in shortcuts {
+    invariant every done in shortcuts[..at] { solver.offers(done) }
+
+    solver.revise(pair.truck, pair.load, pair.meters)
   }
 
   true
@@ -94,6 +167,10 @@ fn catch_up(
   set_aside: Set<Place>,
   now: Moment,
 ) -> List<Pair>? {
+  proved require offers_all_but(solver, [], market, answers, set_aside, now)
+  claim offers_all_but(solver, [], market, answers, set_aside, now)
+  claim if result is some(pairs) { is_best_so_far(market, answers, set_aside, now, pairs) }
+
   var revisions = 0
   loop {
     pairs = solver.unchecked_pairs()

@@ -31,7 +31,26 @@ type Search {
   end_slack: Int,
 }
 
+// Both the truck and the load have the pair as a candidate, though it may be longer than they say.
+pub spec fn Matching.offers(self, pair: Pair) -> Bool {
+  @trucks.lists(pair.truck, pair.load, pair.meters)
+    and @loads.lists(pair.load, pair.truck, pair.meters)
+}
+
+spec fn Side.lists(self, member: Int, partner: Int, meters: Int) -> Bool {
+  0 <= member < @offers.size
+    and any offer in @offers[member] { offer.partner == partner and offer.meters <= meters }
+}
+
 pub fn Matching.new(candidates: [Pair], trucks: Size, loads: Size, reward: Int) -> Matching {
+  claim every pair: Pair {
+    if assignment.offers(candidates, pair) { result.offers(pair) }
+  }
+
+  claim every pair: Pair {
+    if result.offers(pair) { pair.truck < trucks and pair.load < loads }
+  }
+
   var matching = Matching { reward, trucks: Side(trucks, reward), loads: Side(loads, 0) }
   for pair in candidates {
     matching.trucks.offers[pair.truck].push(Offer(pair.load, pair.meters))
@@ -67,6 +86,17 @@ pub fn Matching.load_offers(self, load: Size) -> [Offer] { @loads.offers[load] }
 // Makes the pair a candidate with these meters, or withdraws it if there are none, and makes the
 // pairs the best again. That takes two searches at most, where a new Matching takes one per truck.
 pub fn Matching.revise(edit self, truck: Size, load: Size, meters: Meters?) {
+  claim every pair: Pair {
+    is_revised = pair.truck == truck and pair.load == load
+    if is_revised and meters is some(length) and pair.meters >= length {
+      @offers(pair)
+    } else if is_revised {
+      not @offers(pair) or (old self).offers(pair)
+    } else {
+      @offers(pair) == (old self).offers(pair)
+    }
+  }
+
   @trucks.change_offer(truck, load, meters)
   @loads.change_offer(load, truck, meters)
   if meters is some(length) {

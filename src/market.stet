@@ -2,7 +2,7 @@
 import ./assignment { Pair, offers }
 import ./freight { Load, Truck }
 import ./geo { Meters, Place }
-import ./promises { is_confirmed, is_possible, is_untested, none_given_up }
+import ./promises { is_confirmed, is_open, is_possible, is_untested }
 import ./routes { Answer, Answers, Leg, Route }
 
 // `unread_postings` counts the loads that the board lists, but that we couldn't read.
@@ -51,6 +51,10 @@ pub fn Market.open_candidates(
   set_aside: Set<Place>,
   now: Moment,
 ) -> List<Pair> {
+  claim every pair: Pair {
+    if is_open(self, answers, set_aside, now, pair) { offers(result, pair) }
+  }
+
   var pairs = @candidates(answers, :unasked, now)
   pairs.retain(pair => not @is_set_aside(pair, answers, set_aside))
   pairs
@@ -64,12 +68,26 @@ pub fn Market.latest_meters(
   set_aside: Set<Place>,
   now: Moment,
 ) -> Meters? {
+  claim if result == pair.meters { is_open(self, answers, set_aside, now, pair) }
+  claim every other: Pair {
+    if other.truck == pair.truck
+        and other.load == pair.load
+        and is_open(self, answers, set_aside, now, other) {
+      result is some(meters) and meters <= other.meters
+    }
+  }
+
   if @is_set_aside(pair, answers, set_aside) { return none }
   assumed_meters(@trucks[pair.truck], @loads[pair.load], answers, :unasked, now)
 }
 
 // The pairs that this leg's bought route confirms.
 pub fn Market.confirmed_on(self, leg: Leg, answers: Answers, now: Moment) -> List<Pair> {
+  claim every pair in result { is_confirmed(self, answers, now, pair) }
+  claim every pair: Pair {
+    if is_confirmed(self, answers, now, pair) and @leg(pair) == leg { result.has(pair) }
+  }
+
   var pairs = List<Pair>()
   for truck_at, truck in @trucks {
     if truck.place != leg.from { continue }
@@ -93,7 +111,9 @@ spec fn Market.is_owed(
 ) -> Bool {
   is_confirmed(self, answers, now, pair)
     or (guessing is :untested and is_untested(self, answers, now, pair))
-    or (guessing is :unasked and none_given_up(answers) and is_untested(self, answers, now, pair))
+    or (guessing is :unasked
+      and is_untested(self, answers, now, pair)
+      and not answers.has(@leg(pair)))
 }
 
 // Every pair whose truck can haul the load, and would be in time.
@@ -137,6 +157,11 @@ pub fn Market.assign(self, candidates: [Pair]) -> List<Pair> {
 
 // The shortest come first, so that a small budget goes to the most promising.
 pub fn Market.unasked_legs(self, pairs: [Pair], answers: Answers) -> List<Leg> {
+  claim result.all_distinct(leg => leg)
+  claim every leg in result {
+    not answers.has(leg) and any pair in pairs { leg == @leg(pair) }
+  }
+
   claim if result.is_empty() {
     every pair in pairs { answers.has(@leg(pair)) }
   }

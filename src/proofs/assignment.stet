@@ -32,23 +32,11 @@ proof fn earns_at_most_its_prices(pairs: [Pair], prices: Prices, reward: Int) {
   }
 }
 
-proof fn prices_rule_out(
-  rival: [Pair],
-  pairs: [Pair],
-  candidates: [Pair],
-  prices: Prices,
-  reward: Int,
-) {
-  require uses_each_once(rival), is_drawn_from(rival, candidates)
+proof fn prices_rule_out(rival: [Pair], pairs: [Pair], prices: Prices, reward: Int) {
+  require uses_each_once(rival), every pair in rival { prices.cover(pair, reward) }
   require reward > min(prices.trucks.size, prices.loads.size) * max_meters
   require every price in prices.trucks { price >= 0 }
   require every price in prices.loads { price >= 0 }
-  require every pair in candidates {
-    pair.truck < prices.trucks.size
-      and pair.load < prices.loads.size
-      and reward - pair.meters <= prices.trucks[pair.truck] + prices.loads[pair.load]
-  }
-
   require pairs.size * reward - pairs.sum(pair => pair.meters)
     == prices.trucks.sum() + prices.loads.sum()
   claim not beats(rival, pairs)
