@@ -3,6 +3,7 @@
 import ./assignment { Pair, Solver }
 import ./geo { Place }
 import ./market { Market }
+import ./metering { differ_only_on }
 import ./promises { are_wanted_for, is_best_so_far, is_confirmed, is_open }
 import ./routes { Answers, Leg }
 
@@ -72,8 +73,7 @@ pub fn Draft.legs_to_confirm(
 
   // It's ready for the next round, whatever comes of these legs.
   claim every later: Answers, more: Set<Place> {
-    if every leg: Leg { result.has(leg) or later.get(leg) == answers.get(leg) }
-        and every place in set_aside { more.has(place) } {
+    if differ_only_on(result, later, answers) and every place in set_aside { more.has(place) } {
       @is_hopeful(market, later, more)
     }
   }

@@ -41,3 +41,8 @@ pub spec fn are_all_bought(answers: Answers, before: Answers) -> Bool {
     answer is :turned_down | :unanswered or before.get(leg) == answer or was_given(leg, answer)
   }
 }
+
+// Every other leg has the answer that it had before, or still has none.
+pub spec fn differ_only_on(legs: [Leg], answers: Answers, before: Answers) -> Bool {
+  every leg: Leg { legs.has(leg) or answers.get(leg) == before.get(leg) }
+}

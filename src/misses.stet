@@ -18,6 +18,14 @@ fn Misses.count_at(self, place: Place) -> Size { @in_a_row.get(place) else 0 }
 
 // Answers have to be noted in the order that they were asked for.
 pub fn Misses.note(edit self, leg: Leg, answer: Answer) {
+  claim every place: Place {
+    (before, is_end) = ((old self).count_at(place), place == leg.from or place == leg.to)
+    is_miss = is_end and answer is :no_road | :turned_down
+    @count_at(place)
+        == (if is_miss { before + 1 } else if is_end and answer is :road(_) { 0 } else { before })
+      and @set_aside.has(place) == ((old @set_aside).has(place) or (is_miss and before + 1 >= 5))
+  }
+
   @note_at(leg.from, answer)
   if leg.to != leg.from { @note_at(leg.to, answer) }
 }

@@ -3,7 +3,7 @@ import json { Json }
 import tasks
 import web
 import ./geo { Place, max_meters }
-import ./metering { are_all_bought, are_all_kept, billed, is_final, may_be_billed }
+import ./metering { are_all_bought, are_all_kept, billed, differ_only_on, is_final, may_be_billed }
 import ./misses { Misses }
 import ./routes { Answer, Answers, Leg, Route }
 
@@ -43,6 +43,10 @@ pub type Router {
   claim every method {
     every leg, _ in old @answers { @answers.has(leg) }
   }
+  // A place that's set aside stays so.
+  claim every method {
+    every place in old @misses.set_aside { @misses.set_aside.has(place) }
+  }
 
 // Why no more routes will be bought.
 pub type Stop = out_of_lookups | refused | keeps_failing | interrupted
@@ -56,10 +60,12 @@ pub fn Router.new(site: web.Site, auth: web.Auth?, max_lookups: Size?) -> Router
 pub fn Router.buy(edit self, legs: [Leg]) {
   proved require legs.all_distinct(leg => leg), every leg in legs { not @answers.has(leg) }
   claim are_all_kept(@answers), are_all_bought(@answers, old @answers)
+  claim differ_only_on(legs, @answers, old @answers)
   claim @lookups == old @lookups + billed()
 
   for first in 0..legs.size by legs_at_once {
     invariant are_all_kept(@answers), are_all_bought(@answers, old @answers)
+    invariant differ_only_on(legs, @answers, old @answers)
     invariant every at in first..legs.size { not @answers.has(legs[at]) }
     invariant every leg, _ in old @answers { @answers.has(leg) }
 
@@ -70,7 +76,7 @@ pub fn Router.buy(edit self, legs: [Leg]) {
 fn Router.buy_group(edit self, group: [Leg]) {
   proved require group.all_distinct(leg => leg), every leg in group { not @answers.has(leg) }
   claim are_all_kept(@answers), are_all_bought(@answers, old @answers)
-  claim every leg, _ in @answers { (old @answers).has(leg) or group.has(leg) }
+  claim differ_only_on(group, @answers, old @answers)
   claim @lookups == old @lookups + billed()
 
   var waiting = group.filter(leg => not leg.touches(@misses.set_aside)), fruitless_tries = 0
@@ -78,10 +84,12 @@ fn Router.buy_group(edit self, group: [Leg]) {
 
   loop {
     invariant are_all_kept(@answers), are_all_bought(@answers, old @answers)
+    invariant @lookups == old @lookups + billed()
     invariant waiting.all_distinct(leg => leg)
+    invariant every leg in waiting { not leg.touches(@misses.set_aside) }
     invariant every leg in waiting { group.has(leg) and not @answers.has(leg) }
     invariant every leg, _ in old @answers { @answers.has(leg) }
-    invariant every leg, _ in @answers { (old @answers).has(leg) or group.has(leg) }
+    invariant differ_only_on(group, @answers, old @answers)
 
     answered = @answers.size
     @try_once(waiting)
@@ -92,7 +100,7 @@ fn Router.buy_group(edit self, group: [Leg]) {
     if fruitless_tries == max_fruitless_tries {
       for leg in waiting {
         invariant are_all_bought(@answers, old @answers)
-        invariant every leg, _ in @answers { (old @answers).has(leg) or group.has(leg) }
+        invariant differ_only_on(group, @answers, old @answers)
 
         @record(leg, :unanswered)
       }
@@ -108,6 +116,7 @@ fn Router.buy_group(edit self, group: [Leg]) {
 fn Router.try_once(edit self, legs: [Leg]) {
   claim are_all_kept(@answers), are_all_bought(@answers, old @answers)
   claim every look_up(_, leg) returned _ { legs.has(leg) }
+  claim differ_only_on(legs, @answers, old @answers)
   claim @lookups == old @lookups + billed()
 
   affordable = if @max_lookups is some(limit) { legs.first_items(limit - @lookups) } else { legs }
@@ -127,7 +136,7 @@ fn Router.try_once(edit self, legs: [Leg]) {
 
   for at, result in results {
     invariant are_all_bought(@answers, old @answers)
-    invariant every leg, _ in @answers { (old @answers).has(leg) or legs.has(leg) }
+    invariant differ_only_on(legs, @answers, old @answers)
     invariant every done in 0..at {
       if is_final(results[done]) { @answers.has(affordable[done]) }
     }
@@ -231,6 +240,7 @@ fn interpret(result: web.SendResult, now: Moment) -> Outcome {
 
 fn interpret_response(response: web.Response, now: Moment) -> Outcome {
   claim if result is :answered(answer) { says(:response(response), answer) }
+  claim (result is :turned_down(_)) == (response.status == 400)
 
   problem = "status {response.status}"
   match response.status {

@@ -1,9 +1,10 @@
 // Solves, buys the chosen routes, and solves again.
+import ./assignment { Pair, beats, uses_each_once }
 import ./draft { Draft }
 import ./market { Market }
 import ./metering { are_all_bought, are_all_kept, billed, was_answered }
 import ./plan { Plan }
-import ./promises { guesses_held, none_given_up }
+import ./promises { are_wanted_for, guesses_held, is_best_so_far, is_open, none_given_up }
 import ./router as routing { Router }
 
 // Ends when every chosen pairing is confirmed, or when the router has to stop. Each round settles
@@ -22,6 +23,17 @@ pub fn find_plan(market: Market, edit router: Router) -> Plan {
     result.is_best()
   }
 
+  // Legs that are given up or set aside don't keep it from making the best of all the others.
+  claim if router.stop is none {
+    every rival: List<Pair> {
+      if uses_each_once(rival) and every pair in rival {
+        is_open(market, router.answers, router.misses.set_aside, result.made_at, pair)
+      } {
+        not beats(rival, result.pairs())
+      }
+    }
+  }
+
   claim router.lookups == old router.lookups + billed()
   claim router.max_lookups == old router.max_lookups
 
@@ -35,9 +47,28 @@ pub fn find_plan(market: Market, edit router: Router) -> Plan {
     legs.all_distinct(leg => leg) and every leg in legs { not was_answered(leg) }
   }
 
+  // That solution is the best on all that's known as its round begins.
+  claim before Router.buy(buyer, legs) {
+    last Draft.legs_to_confirm(_, _, _, _, now) returned chosen
+      and legs == chosen
+      and any pairs: List<Pair> {
+        is_best_so_far(market, buyer.answers, buyer.misses.set_aside, now, pairs)
+          and are_wanted_for(market, buyer.answers, now, legs, pairs)
+      }
+  }
+
+  // Once a place is set aside, no lookup begins that's to or from it.
+  claim never uses routing.look_up except [Router.try_once]
+  claim before Router.try_once(buyer, legs) {
+    every leg in legs {
+      not buyer.misses.set_aside.has(leg.from) and not buyer.misses.set_aside.has(leg.to)
+    }
+  }
+
   var solution = Draft()
   loop {
     invariant are_all_kept(router.answers), are_all_bought(router.answers, old router.answers)
+    invariant solution.is_hopeful(market, router.answers, router.misses.set_aside)
 
     // Lookups take time, and a truck that could have made it when we began may not now.
     now = Clock.now()
