@@ -4,7 +4,7 @@ import ./assignment { Pair, Solver }
 import ./geo { Place }
 import ./market { Market }
 import ./metering { differ_only_on }
-import ./promises { are_wanted_for, is_best_so_far, is_confirmed, is_open }
+import ./promises { are_wanted_for, is_best_so_far, is_confirmed, is_open, is_possible }
 import ./routes { Answers, Leg }
 
 // Most candidates in `solver` are only brought up to date once they're chosen, since until then
@@ -80,7 +80,8 @@ pub fn Draft.legs_to_confirm(
 
   chosen = @choose(market, answers, set_aside, now)
   legs = market.unasked_legs(chosen, answers)
-  prove are_wanted_for(market, answers, now, legs, chosen)
+
+  // So a pair that one of these legs confirms was open already, and the solver has it.
   prove every leg in legs { not leg.touches(set_aside) }
 
   if legs.is_empty() { @solver = none }  // Making the plan needs its memory.
@@ -102,7 +103,9 @@ fn Draft.choose(
     and offers_all_but(solver, [], market, answers, set_aside, now)
 
   // If the clock goes back, pairs that were too late may be in time.
-  if replace(edit @made_at, now) <= now
+  went_back = now < @made_at
+  @made_at = now
+  if not went_back
       and edit @solver is some(solver)
       and add_shortcuts(edit solver, market, answers, @asked, now)
       and catch_up(edit solver, market, answers, set_aside, now) is some(pairs) {
@@ -141,9 +144,7 @@ fn add_shortcuts(
   }
 
   claim every pair: Pair {
-    if promises.is_possible(market, answers, now, pair) and (old solver).offers(pair) {
-      solver.offers(pair)
-    }
+    if is_possible(market, answers, now, pair) and (old solver).offers(pair) { solver.offers(pair) }
   }
 
   beaten = asked.filter(leg => leg.guess_is_beaten(answers))

@@ -136,6 +136,7 @@ pub fn Market.candidates(self, answers: Answers, guessing: Guessing, now: Moment
     invariant every pair in pairs { is_possible(self, answers, now, pair) }
 
     for load_at, load in @loads {
+      // None of the pairs that come before this one was left out.
       invariant every pair: Pair {
         if (pair.truck < truck_at or (pair.truck == truck_at and pair.load < load_at))
             and @is_owed(answers, guessing, now, pair) {
