@@ -18,14 +18,13 @@ def measure(trucks, loads, route=servers.route, exit_code=0):
     return resource.getrusage(resource.RUSAGE_CHILDREN).ru_utime - before, len(asked)
 
 
-def is_quick(name, trucks, loads, place, reply):
+def is_quick(name, trucks, loads, place, reply, exit_code):
     """The awkward market may take ten times the work of the same one with ordinary roads."""
     usual_seconds, usual_lookups = measure(trucks, loads)
+    seconds, lookups = measure(trucks, loads, cut_off(place, reply), exit_code)
     if reply["status"] == "no_route":
-        seconds, lookups = measure(trucks, loads, cut_off(place, reply), exit_code=1)
         assert lookups < usual_lookups + 20, f"{name} ran up the bill: {lookups} lookups"
     else:
-        seconds, lookups = measure(trucks, loads, cut_off(place, reply))
         assert lookups > usual_lookups + 1000, f"{name} isn't awkward: {lookups} lookups"
     print(f"{name} took {seconds:.1f} s, against {usual_seconds:.1f} s")
     return seconds < 10 * usual_seconds
@@ -42,18 +41,20 @@ def central_van(places):
 
 
 # These are the ways in which a real route can undo a pairing, and either end can be the cause.
+# Each has its reply and the exit code. The last beats its guess in every round.
 SETBACKS = {
-    "on an island": {"status": "no_route"},
-    "behind a slow ferry": {"status": "ok", "meters": 2_000_000, "seconds": 200_000},
-    "on a long detour": {"status": "ok", "meters": 2_000_000, "seconds": 30_000},
+    "on an island": ({"status": "no_route"}, 1),
+    "behind a slow ferry": ({"status": "ok", "meters": 2_000_000, "seconds": 200_000}, 0),
+    "on a long detour": ({"status": "ok", "meters": 2_000_000, "seconds": 30_000}, 0),
+    "behind a short, slow ferry": ({"status": "ok", "meters": 10, "seconds": 200_000}, 1),
 }
 
 results = []
-for name, reply in SETBACKS.items():
+for name, setback in SETBACKS.items():
     trucks, loads = servers.make_market(500, 5000)
-    results.append(is_quick(f"a truck {name}", trucks, loads, central_van(trucks), reply))
+    results.append(is_quick(f"a truck {name}", trucks, loads, central_van(trucks), *setback))
     trucks, loads = servers.make_market(4000, 500)
     load = central_van(loads)
     load.update(weight_lb=5000, closes_at=max(each["closes_at"] for each in loads))
-    results.append(is_quick(f"a load {name}", trucks, loads, load, reply))
+    results.append(is_quick(f"a load {name}", trucks, loads, load, *setback))
 assert all(results)
