@@ -143,12 +143,3 @@ pub spec fn is_within(doubt: Doubt, rival: [Pair], pairs: [Pair]) -> Bool {
     :guess_was_beaten | :unread_postings(_) => true
   }
 }
-
-// These pairs are all confirmed, and there's nothing left to gain by buying more.
-pub spec fn settles_it(market: Market, answers: Answers, now: Moment, pairs: [Pair]) -> Bool {
-  uses_each_once(pairs)
-    and every pair in pairs { is_confirmed(market, answers, now, pair) }
-    and every rival: List<Pair> {
-      if could_be_plan(market, answers, now, rival) { not beats(rival, pairs) }
-    }
-}
