@@ -1,13 +1,6 @@
 # Notes
 
 ## Open questions about the spec
-- **Is a covered load worth any number of empty miles?** Sending no truck at all drives the least, so the spec can't mean miles alone. We take it that the best plan covers the most loads, and has the fewest empty miles among those that do. So a truck may be sent a long way for one more load.
-- **Which board and which routing server?** The spec names neither, nor where the trucks come from. README.md gives the two small APIs that we chose, and the trucks are in a CSV file.
-- **How fast could an untested route be?** A straight line gives no time. We take it that no route averages over 40 m/s (89 mph) along that line, so a pairing that would be late even then is never paid for.
-- **Can a route be more than 400 m shorter than its straight line?** It can if a truck or a dock is far from any road that the routing server knows. We take it that it can't. If it is and that route is never bought, a plan is wrongly called the best. A wider margin would cost more lookups.
-- **Should a run have a budget by default?** To call a plan the best, we buy every route that might improve it. That's nearly every pair if the trucks are in one town and the loads in another, and every load for a truck that no road reaches. We set no limit unless we're given one. We could have a default, or give up on a place after a few "no route" replies and not call the plan the best.
-- **Should a few bad places stop the buying?** If the routing server answers 400 for a place, eight of its legs in a row look like a broken server, and good pairings may be left unconfirmed. The report says that there may be a better plan. We could set that place aside and go on, at more cost when the server really is broken.
-- **Does a long wait count against a load?** Only miles count, so a truck is given a load that opens next month over one that opens today and is a mile farther. We could leave out loads that open after some horizon.
 - **Is a leg that got 400 untested once its place is set aside?** We take it that it is, since the server never said that there's no route. But the ticket wants the same report as for "no route", so such a leg no longer counts in the reason that's given for an uncovered load. If all of a load's legs are like that, the report says that no suitable truck can get there, and also that untested pairings could cover more.
 
 ## Rules that must always hold
@@ -24,7 +17,7 @@
 - The time of the plan is read again for each round, so a pairing that has become late during the lookups is dropped.
 - In ids and trailers' names, spaces at either end, invisible characters and how an accent was typed don't count. Case counts in an id, but not in a trailer's name.
 - A load may weigh exactly the truck's limit.
-- A guess is the straight line less 400 m, since a routing server moves each end to the nearest road. If a bought route is shorter or quicker than its guess, it's used, but the plan isn't called the best.
+- If a bought route is shorter or quicker than its guess, it's used, but the plan isn't called the best.
 - Trucks and loads with the same coordinates, to six places, share their routes. Routes aren't kept between runs.
 - A route's meters and seconds are rounded up. One that's negative, or over 100,000 km or a billion seconds, is a bad reply.
 - A truck that's listed twice is an error. A load that's on the board twice counts once, as it was seen last, and is left out if that last posting can't be read.

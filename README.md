@@ -55,6 +55,15 @@ trucks.csv has a row for each truck:
     {"status": "ok", "meters": 48200, "seconds": 2460}
     {"status": "no_route"}
 
+## Limits
+- The best plan covers the most loads, and then has the fewest empty miles. So a truck may be sent a long way for one more load.
+- Waiting doesn't count against a load. One that opens next month beats one that opens today and is a mile farther.
+- It only speaks the two APIs above.
+- It takes it that no route averages over 40 m/s (89 mph) along its straight line, so a pairing that would be late even then is never paid for.
+- It takes it that no route is more than 400 m shorter than its straight line. One can be, if a truck or a dock is far from any road that the routing server knows. If that route is never bought, a plan can be wrongly called the best.
+- There's no default budget. See "Size" for how large a bill can get.
+- Setting a place aside is a guess. A good place whose five nearest partners are all bad is set aside too.
+
 ## What's proved
 These hold for any trucks, any loads and any replies from the routing server, in a run that doesn't panic.
 
@@ -65,11 +74,12 @@ These hold for any trucks, any loads and any replies from the routing server, in
 - No other plan of confirmed routes covers more loads, or as many in fewer miles.
 - The plan is called the best just if every posting was read, no bought route beat its guess, and no plan with untested pairings could beat it. If it says how much more could be gained, no such plan gains more. Both take it that no untested route is shorter or quicker than its guess.
 - A guess is the straight line between two points less 400 m, driven at 40 m/s.
-- If the search ends and buying wasn't stopped, no leg was given up, no guess was beaten and every posting was read, then the plan is called the best.
+- If the search ends and buying wasn't stopped, no plan beats it without an untested leg that was given up or is at a place that was set aside. If there were none of those legs or places, no guess was beaten and every posting was read, then it's called the best.
 
-**The lookups** (src/router.stet and src/search.stet, in the terms of src/metering.stet):
+**The lookups** (src/router.stet, src/misses.stet and src/search.stet, in the terms of src/metering.stet and src/promises.stet):
 - Each bought route, and each "no route", was read from a reply with status 200 to a lookup of that very leg.
-- A leg is only asked about if the solver chose it in the latest round, for a truck that suits the load and could be in time.
+- A leg is only asked about if the best plan so far chose it, for a truck that suits the load and could be in time. That's a plan that no other beats, going by the routes that were known as the round began and the guesses for those that could still be bought. This rests on the solver's check, below.
+- Once a place is set aside it stays so, and no lookup begins that's to or from it. Given the answers in order, a place is set aside just at its fifth miss in a row. That each answer is counted, and in the order asked, is only tested.
 - A leg is never asked about twice at once, nor again after a whole response with any status but 401, 402, 403, 408, 429 or 5xx.
 - A lookup is at most one request. Each counts unless the HTTP client says that it never left. That count is what goes into the report, and it never passes `--max-lookups`.
 
@@ -78,7 +88,7 @@ These hold for any trucks, any loads and any replies from the routing server, in
 The proofs start from the values that were read, and stop at those that are handed to the report. They rely on the claims of Stet's own HTTP client.
 
 ## What's checked as it runs
-- The solver itself isn't proved. Each answer that ends the search or goes into the plan is checked, for using each truck and load once and for being the best, and the program panics if that fails. What's proved is that an answer which passes has those properties.
+- The solver itself isn't proved. Its answer is checked in every round, before any route is bought for it, and so is each answer that goes into the plan. The check is for using each truck and load once and for being the best, and the program panics if it fails. What's proved is that an answer which passes has those properties.
 - Nothing can show that your routing server never beats a guess, so that's checked on each route that's bought.
 
 ## What's only tested
@@ -86,7 +96,7 @@ The proofs start from the values that were read, and stop at those that are hand
 - Reading the options, the trucks, the board and the body of a route, telling which spellings are the same id or trailer, and writing a leg into a URL.
 - The report's text, and the reason that it gives for each uncovered load. Its rows are compared with a model's, on small random markets.
 - That the search ends, that the solver passes its check, and that few lookups are used. The plan is compared with trying every plan, on those markets.
-- That the solver's choice in each earlier round is the best so far. A slip there could waste lookups, but couldn't make a wrong plan.
+- Naming the trucks and loads that were set aside.
 - That the time of the plan is read after the last lookup.
 - When a lookup or a page is tried again, how long we wait, and when a leg or a server is given up.
 - Servers that fail, stall or refuse, and Ctrl-C. All the servers were fakes.
@@ -96,11 +106,11 @@ These were measured with the demo servers, which answer at once. It takes the mo
 
 | Trucks | Loads | Lookups | Time |
 |-:|-:|-:|-:|
-| 300 | 300 | 1,581 | 1.5 s |
-| 500 | 5,000 | 943 | 1.1 s |
-| 2,000 | 20,000 | 3,945 | 7 s, in 740 MB |
-| 1,000 | 1,000 | 5,067 | 3 s |
-| 1,500 | 1,500 | 12,992 | 6 s |
-| 2,500 | 2,500 | 16,824 | 14 s |
+| 300 | 300 | 1,581 | 0.5 s |
+| 500 | 5,000 | 943 | 0.6 s |
+| 2,000 | 20,000 | 3,945 | 3.5 s, in 740 MB |
+| 1,000 | 1,000 | 5,067 | 1.5 s |
+| 1,500 | 1,500 | 12,992 | 4.5 s |
+| 2,500 | 2,500 | 16,824 | 8 s |
 
-Straight lines save little if all the trucks are in one town and all the loads in another, since every pair then looks alike: 200 of each took 36,134 lookups. `--max-lookups` caps that bill.
+Straight lines save little if all the trucks are in one town and all the loads in another, since every pair then looks alike: 200 of each took 36,134 lookups. A truck that no road reaches is soon set aside: one took the 2,000 above from 3,945 lookups to 3,949. But one whose routes are all too slow is tried against every load that it suits, since a route isn't a miss: that took 14,891. `--max-lookups` caps those bills.
