@@ -23,7 +23,7 @@
 - A truck that's listed twice is an error. A load that's on the board twice counts once, as it was seen last, and is left out if that last posting can't be read.
 - A posting that can't be read is named on standard error and skipped, and the plan isn't called the best. If a whole page can't be read in four tries, or a cursor comes around again, there's no plan. A page isn't tried again after a 4xx other than 408 or 429, or if the board asks for a wait of over two minutes.
 - Every request that may have reached the routing server counts as a lookup, including failed ones and retries.
-- The best plan so far is the best on what's known at the start of a round, without the legs that were given up or set aside. All of its untested legs are bought before the next round.
+- The best plan so far is the best on what's known at the start of a round, without the legs that were given up or set aside. A reply that comes during the round doesn't change which legs it buys, unless it sets a place aside or stops the buying.
 - Up to four routes are asked for at once, the shortest of a round first.
 - A lookup that times out, is lost, or gets 408, 429 or 5xx is tried again, until three tries in a row bring its group nothing. A Retry-After holds up every lookup. An error's status counts even if its body breaks off. Any other bad reply isn't tried again. The search goes on without such a leg, which still counts as untested.
 - Misses are counted in the order that the lookups were sent, whichever reply comes first, and a retry takes its turn when it's sent again. A leg from a place to itself is one miss.
