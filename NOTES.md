@@ -1,16 +1,17 @@
 # Notes
 
 ## Open questions about the spec
-- **Is a leg that got 400 untested once its place is set aside?** We take it that it is, since the server never said that there's no route. But the ticket wants the same report as for "no route", so such a leg no longer counts in the reason that's given for an uncovered load. If all of a load's legs are like that, the report says that no suitable truck can get there, and also that untested pairings could cover more.
+None.
 
 ## Rules that must always hold
 1. No truck is sent to two loads, and no load is given to two trucks.
 2. A truck only gets a load that suits its trailer and that it can carry.
-3. Every recommended pairing has a route that the routing server confirmed, and on it the truck arrives before pickup closes.
+3. Every recommended pairing arrives before pickup closes, on a route that was bought in this run, or on a whole, good row of the routes file for that very leg.
 4. A plan is only called the best if no untested pairing could improve it, including those of a place that was set aside.
-5. We only pay for routes that the best plan so far chose, and never again for one that we already have.
+5. We only pay for routes that the best plan so far chose, and never again for one that we already have, whether it was bought in this run or is a kept answer.
 6. We never use more lookups than we were allowed, and we report all that we used.
 7. Once a place is set aside, we pay for no new lookup to or from it.
+8. However a run ends, even if it's killed, the routes file loses no good answer, except those of the last four lookups sent.
 
 ## Other rules
 - A truck leaves when it's free, or at the time of the plan if that's later. Arriving just as pickup closes is too late. A truck that's early waits, and drivers' rest breaks aren't counted.
@@ -18,7 +19,7 @@
 - In ids and trailers' names, spaces at either end, invisible characters and how an accent was typed don't count. Case counts in an id, but not in a trailer's name.
 - A load may weigh exactly the truck's limit.
 - If a bought route is shorter or quicker than its guess, it's used, but the plan isn't called the best.
-- Trucks and loads with the same coordinates, to six places, share their routes. Routes aren't kept between runs.
+- Trucks and loads with the same coordinates, to six places, share their routes. Routes are only kept between runs with `--routes`.
 - A route's meters and seconds are rounded up. One that's negative, or over 100,000 km or a billion seconds, is a bad reply.
 - A truck that's listed twice is an error. A load that's on the board twice counts once, as it was seen last, and is left out if that last posting can't be read.
 - A posting that can't be read is named on standard error and skipped, and the plan isn't called the best. If a whole page can't be read in four tries, or a cursor comes around again, there's no plan. A page isn't tried again after a 4xx other than 408 or 429, or if the board asks for a wait of over two minutes.
@@ -28,5 +29,11 @@
 - A lookup that times out, is lost, or gets 408, 429 or 5xx is tried again, until three tries in a row bring its group nothing. A Retry-After holds up every lookup. An error's status counts even if its body breaks off. Any other bad reply isn't tried again. The search goes on without such a leg, which still counts as untested.
 - Misses are counted in the order that the lookups were sent, whichever reply comes first, and a retry takes its turn when it's sent again. A leg from a place to itself is one miss.
 - When a place is set aside, lookups that are under way are finished, counted and used, but not tried again. A route among them doesn't bring the place back. The rest of that round's legs are still bought.
+- A leg that got 400 is untested, also once its place is set aside, and the reason for an uncovered load treats it so.
 - The trucks and then the loads that were set aside are named when the buying ends.
 - Buying stops after eight legs in a row are given up, at a 401, 402 or 403, or if the server asks for a wait of over two minutes. A leg that got 400 isn't counted among the eight if it shares a place with an earlier leg of that row that got 400, whether or not that one was counted. Legs that aren't sent because their place is set aside don't count, and don't end the row.
+- With `--routes`, each route and each "no route" gets a row before any further lookup is sent. Failures, including 400, aren't saved. If saving fails, buying stops and the plan is printed from all that we have.
+- A row is good if it's under `--keep-days` old when the file is read, which is 7 by default. Of several good rows for a leg the newest counts, and on a tie the later.
+- A kept answer is such a row from a truck's place to a load's. It counts as if it had just been bought, but it's no lookup, and counts neither for nor against setting a place aside or giving the server up. If the kept answers show a plan to be the best, nothing is bought.
+- A row that's cut off, can't be read, would be a bad reply or is dated in the future is skipped and named by its line. Skipped, old and replaced rows are gone once the plan is printed, unless saving failed.
+- A routes file that has another header, can't be read or written, or is in use is left as it is, and the run exits with 2 before any lookup.
