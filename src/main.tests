@@ -2,7 +2,7 @@
 import json
 import random
 import server/scenarios {
-  CommandResult, Peers, run_command, set_peer, start_command, wait, write_file,
+  CommandResult, Peers, main_host, run_command, set_peer, start_command, wait, write_file,
 }
 import ./midwest { broken_server, dock_in_the_lake, truck_in_the_lake }
 import ./model { World, town, towns }
@@ -365,6 +365,8 @@ fn pairings_in(report: Str) -> List<Text> {
   rows[1..].map(row => row.words().list()[..2].join(" "))
 }
 
+const unconfirmed = "an idle truck might get there, but its route isn't confirmed"
+
 fn set_aside_line(name: Str) -> Text {
   "empty-miles: set aside {name}: no route in 5 lookups in a row\n"
 }
@@ -380,13 +382,42 @@ test "a truck in a lake is set aside after five lookups" with Peers = truck_in_t
   })
 }
 
-test "the report is the same if that truck's legs get 400" with Peers = truck_in_the_lake(20) {
+test "if that truck's legs get 400, they stay untested" with Peers = truck_in_the_lake(20) {
   with_servers(() => {
     write_file("trucks.csv", Peers.trucks_file())
     usual = run_command("trucks.csv")
     Peers.lake_status = 400
     stderr = set_aside_line("truck TX") + "empty-miles: the last failed lookup: status 400\n"
-    expect run_command("trucks.csv") == CommandResult { ..usual, stderr }
+    stdout = usual.stdout.replace("no suitable truck can get there in time", unconfirmed)
+    expect stdout != usual.stdout
+    expect run_command("trucks.csv") == CommandResult { ..usual, stdout, stderr }
+  })
+}
+
+test "a load whose only leg got 400 might still be reached" with Peers = truck_in_the_lake(5) {
+  with_servers(() => {
+    (Peers.trucks, Peers.loads) = (copy Peers.trucks[..1], copy Peers.loads[..5])
+    Peers.lake_status = 400
+    write_file("trucks.csv", Peers.trucks_file())
+    run = run_command("trucks.csv")
+    expect run.stdout == """
+      No pairings.
+
+      UNCOVERED  WHY
+      V1         {unconfirmed}
+      V2         {unconfirmed}
+      V3         {unconfirmed}
+      V4         {unconfirmed}
+      V5         {unconfirmed}
+
+      Planned at 2027-03-01 09:00. All times are UTC.
+      Covers 0 of 5 loads, with 0.0 empty miles.
+      Lookups used: 5
+      There may be a better plan: untested pairings could cover up to 1 more load.
+
+      """
+    expect run.stderr.starts_with(set_aside_line("truck TX")) and run.exit_code == 1
+    expect main_host().edit_disk(disk => disk.files.keys()) == ["trucks.csv"]
   })
 }
 

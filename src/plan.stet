@@ -1,6 +1,5 @@
 // The plan to recommend, given the routes that were bought, and whether it's known to be the best.
 import ./assignment { Pair, beats, uses_each_once }
-import ./geo { Place }
 import ./market { Market }
 import ./promises { could_be_plan, guesses_held, is_confirmed, is_timed_right, is_within }
 import ./routes { Answers }
@@ -29,13 +28,7 @@ pub fn Plan.is_best(self) -> Bool { @doubts.is_empty() }
 
 pub fn Plan.pairs(self) -> List<Pair> { @pairings.map(pairing => pairing.pair) }
 
-// `set_aside` only changes the reasons that are given for uncovered loads.
-pub fn conclude(
-  market: Market,
-  answers: Answers,
-  now: Moment,
-  set_aside: Set<Place> = Set(),
-) -> Plan {
+pub fn conclude(market: Market, answers: Answers, now: Moment) -> Plan {
   claim uses_each_once(result.pairs())
   claim every pairing in result.pairings { is_confirmed(market, answers, now, pairing.pair) }
   claim every pairing in result.pairings { is_timed_right(market, answers, now, pairing) }
@@ -75,7 +68,7 @@ pub fn conclude(
   }
 
   confirmed = market.assign(market.candidates(answers, :nothing, now))
-  var hopes = market.candidates(answers, :untested, now)
+  hopes = market.candidates(answers, :untested, now)
 
   var doubts = List<Doubt>()
   if routes.any_beats_its_guess(answers) {
@@ -85,15 +78,6 @@ pub fn conclude(
   }
 
   if market.unread_postings > 0 { doubts.push(:unread_postings(market.unread_postings)) }
-
-  // Once its place is set aside, a leg that was turned down is explained as one with no route is.
-  // It's still untested, so the doubts above have to count it.
-  if not set_aside.is_empty() {
-    hopes.retain(pair => {
-      leg = market.leg(pair)
-      not (leg.touches(set_aside) and answers.get(leg) is some(:turned_down))
-    })
-  }
 
   Plan {
     made_at: now,

@@ -11,7 +11,7 @@ import ./router as routing { Router }
 // at least one leg, so one of those comes.
 pub fn find_plan(market: Market, edit router: Router) -> Plan {
   // So all that `conclude` promises holds of this plan, for every route that was bought.
-  claim result == plan.conclude(market, router.answers, result.made_at, router.misses.set_aside)
+  claim result == plan.conclude(market, router.answers, result.made_at)
   claim are_all_bought(router.answers, old router.answers)
 
   // If nothing goes wrong, the search doesn't end until it has the best plan.
@@ -78,9 +78,7 @@ pub fn find_plan(market: Market, edit router: Router) -> Plan {
       []
     }
 
-    if legs.is_empty() {
-      return plan.conclude(market, router.answers, now, router.misses.set_aside)
-    }
+    if legs.is_empty() { return plan.conclude(market, router.answers, now) }
 
     router.buy(legs)
   }
