@@ -2,10 +2,10 @@
 import json { Json }
 import tasks
 import web
-import ./geo { Place, max_meters }
+import ./geo { Place }
 import ./metering { are_all_bought, are_all_kept, billed, differ_only_on, is_final, may_be_billed }
 import ./misses { Misses }
-import ./routes { Answer, Answers, Leg, Route }
+import ./routes { Answer, Answers, Leg, Route, RouteMeters, RouteSeconds }
 
 const legs_at_once = 4
 
@@ -265,8 +265,6 @@ type Reply = ok(Found) | no_route
 Reply is Json { tag = :member("status") }
 
 data Found is Json { meters: RouteMeters, seconds: RouteSeconds }
-type RouteMeters = F64 where 0.0 <= it <= F64(max_meters), "must be from 0 to 100,000 km"
-type RouteSeconds = F64 where 0.0 <= it <= 1e9, "must be from 0 to a billion"
 
 // It's a response with status 200, whose body reads as this answer.
 pub spec fn says(sent: web.SendResult, answer: Answer) -> Bool {
@@ -275,10 +273,7 @@ pub spec fn says(sent: web.SendResult, answer: Answer) -> Bool {
     and read_answer(response.body) returns answer
 }
 
-// Fractions are rounded up, so that rounding never puts a late truck in time.
 fn read_answer(body: [u8]) -> Answer {
   :ok(found) = json.decode<Reply>(body) else return :no_road
-  meters = found.meters.ceil().to_int() else panic("its range was checked")
-  seconds = found.seconds.ceil().to_int() else panic("its range was checked")
-  :road(Route { meters, drive: Duration.from_seconds(seconds) })
+  :road(Route.rounded_up(found.meters, found.seconds))
 }

@@ -1,10 +1,14 @@
 // What's known of the roads between places, and what can be guessed.
-import ./geo { Meters, Place }
+import ./geo { Meters, Place, max_meters }
 import ./promises { guesses_held, least_drive, least_meters }
 
 // Routes are bought by leg, so trucks in one yard share them, and so do loads at one dock.
 pub data Leg { from: Place, to: Place }
 pub data Route { meters: Meters, drive: Duration } where drive >= 0s
+
+// What a reply or a row of the routes file may say of a route.
+pub type RouteMeters = F64 where 0.0 <= it <= F64(max_meters), "must be from 0 to 100,000 km"
+pub type RouteSeconds = F64 where 0.0 <= it <= 1e9, "must be from 0 to a billion"
 
 // A leg is `turned_down` if it got status 400, and `unanswered` if we gave it up for any other
 // reason. Either way it's still untested, but isn't asked for again.
@@ -18,6 +22,13 @@ const snapping_meters = 400
 
 // That's 89 mph, which is over every speed limit in the US.
 const top_meters_per_second = 40
+
+// Fractions are rounded up, so that rounding never puts a late truck in time.
+pub fn Route.rounded_up(meters: RouteMeters, seconds: RouteSeconds) -> Route {
+  whole_meters = meters.ceil().to_int() else panic("its range was checked")
+  whole_seconds = seconds.ceil().to_int() else panic("its range was checked")
+  Route { meters: whole_meters, drive: Duration.from_seconds(whole_seconds) }
+}
 
 pub fn Leg.touches(self, places: Set<Place>) -> Bool { places.has(@from) or places.has(@to) }
 
