@@ -1,4 +1,4 @@
-// empty-miles TRUCKS [--max-lookups N]
+// empty-miles TRUCKS [--max-lookups N] [--routes FILE]
 //
 // BOARD_URL and ROUTER_URL say where the two servers are. BOARD_TOKEN and ROUTER_TOKEN are
 // optional.
@@ -16,6 +16,7 @@ import ./market { Market }
 import ./metering { billed }
 import ./misses { max_misses }
 import ./report
+import ./route_file { RouteFile }
 import ./router { Router }
 import ./search
 
@@ -23,6 +24,7 @@ import ./search
 data Options {
   trucks: cli.File,    // a CSV file with the columns id, lat, lon, trailer, max_weight_lb, free_at
   max_lookups: Size?,  // use at most this many lookups
+  routes: cli.File?,   // keep the routes that were paid for in this CSV file, and use them again
 }
 
 Options is cli.Cli { trucks as "TRUCKS" }
@@ -43,6 +45,16 @@ fn connect_router(max_lookups: Size?) -> Router {
 
 fn warn(message: Str) { Log.line("empty-miles: {system.unquoted_line(message)}") }
 
+fn open_routes(options: Options) -> RouteFile? {
+  routes = try options.routes
+  file = RouteFile.open(routes.path(), 24h * 7)
+  for skipped in file.sheet.skipped {
+    warn("skipped line {skipped.at + 1} of the routes file: {skipped.why}")
+  }
+
+  file
+}
+
 fn warn_of_set_aside(market: Market, places: Set<Place>) {
   why = "no route in {max_misses} lookups in a row"
   for truck in market.trucks {
@@ -62,6 +74,7 @@ fn warn_about(router: Router) {
     some(:refused) => warn("stopped, because the routing server can't be used")
     some(:keeps_failing) => warn("stopped, because the routing server keeps failing")
     some(:interrupted) => warn("interrupted")
+    some(:cant_save(problem)) => warn("stopped, because routes can't be saved: {problem}")
   }
 }
 
@@ -78,7 +91,7 @@ fn run(options: Options) -> Bool {
   // Every request that may be billed is within --max-lookups, and is reported.
   claim never uses network except [Board.list, router.look_up]
   claim if options.max_lookups is some(limit) { billed() <= limit }
-  claim before report.render(_, _, lookups) { lookups == billed() }
+  claim before report.render(_, _, lookups, _) { lookups == billed() }
 
   // There's one search, which starts with no routes, and nothing else buys any.
   claim search.find_plan.calls.size <= 1
@@ -86,7 +99,7 @@ fn run(options: Options) -> Bool {
   claim never uses router.look_up except [search.find_plan]
 
   // The report is of the plan that was found.
-  claim before report.render(market, plan, _) {
+  claim before report.render(market, plan, _, _) {
     any search.find_plan(searched, _) returned found { market == searched and plan == found }
   }
 
@@ -104,16 +117,22 @@ fn run(options: Options) -> Bool {
     fail Failure.bad_input("can't read the trucks: {e}")
   }
 
+  routes = open_routes(options) catch e { fail Failure.bad_input("can't use the routes file: {e}") }
   listing = load_board.list() catch e { fail Failure.no_board("can't read the load board: {e}") }
   for problem in listing.problems { warn("skipped {problem}") }
 
   market = Market { trucks, loads: listing.loads, unread_postings: listing.problems.size }
+  var kept: Int? = none
+  if take routes is some(file) {
+    routing.keep_in(file, market)
+    kept = routing.answers.size
+  }
 
   // Ctrl-C only stops the buying, so that the routes that were paid for still make a plan.
   (plan, _) = sockets.until_signal([:int, :term], 1m, () => search.find_plan(market, edit routing))
   warn_of_set_aside(market, routing.misses.set_aside)
   warn_about(routing)
-  io.write_stdout(report.render(market, plan, routing.lookups)) catch e {
+  io.write_stdout(report.render(market, plan, routing.lookups, kept)) catch e {
     fail Failure.output_lost("the plan couldn't be printed: {e}")
   }
 

@@ -2,8 +2,10 @@
 import json
 import random
 import server/scenarios {
-  CommandResult, Peers, main_host, run_command, set_peer, start_command, wait, write_file,
+  CommandResult, Peers, main_host, read_file, run_command, set_peer, start_command, wait,
+  write_file,
 }
+import ./broker { Meridian, load_at, two_vans }
 import ./midwest { broken_server, dock_in_the_lake, truck_in_the_lake }
 import ./model { World, town, towns }
 import ./samples { posting }
@@ -543,5 +545,130 @@ test "while the server works, a few bad places don't keep a truck from a good lo
     (score, rival) =
       (world.check_report(run.stdout, Peers.asked), world.without_roads_to(set_aside).best_score())
     expect (-score.covered, score.meters) <= (-rival.covered, rival.meters)
+  })
+}
+
+const keeping = "trucks.csv --routes routes.csv"
+const header = "from_lat,from_lon,to_lat,to_lon,meters,seconds,bought_at\n"
+const t1_to_l1 = "41.000000,-88.000000,41.100000,-88.000000,14000,700,2027-03-01T09:00:00Z\n"
+const t2_to_l2 = "42.000000,-88.000000,42.100000,-88.000000,14000,700,2027-03-01T09:00:00Z\n"
+
+fn with_two_vans(scene: fn()) {
+  with_servers(() => {
+    write_file("trucks.csv", two_vans)
+    scene()
+  })
+}
+
+fn saved() -> Text {
+  read_file("routes.csv") else panic("the routes file is missing")
+}
+
+fn saved_rows() -> Int { saved().lines().size - 1 }
+
+// Each pairing is its truck, its load and its miles, as in "T1 L1 8.7".
+data Gist { pairings: List<Text>, lookups: Int, kept: Int, exit_code: Int = 0 }
+
+fn gist(run: CommandResult) -> Gist {
+  lookups = reported_lookups(run.stdout)
+  after = run.stdout.cut_text("\nLookups used: {lookups}\nKept answers: ").1
+  kept = after?.lines().first()?.to_int() else panic("kept answers come just after lookups")
+  rows = run.stdout.cut_text("\n\n").0.lines()
+  pairings = rows[1..].map(row => row.words().list()[..3].join(" "))
+  Gist { pairings, lookups, kept, exit_code: run.exit_code }
+}
+
+const nearest: List<Text> = ["T1 L1 8.7", "T2 L2 8.7"]
+const crossed: List<Text> = ["T1 L2 95.7", "T2 L1 78.3"]
+
+test "a second run pays for nothing" with Peers = Meridian {} {
+  with_two_vans(() => {
+    if each(false, true) { write_file("routes.csv", "") }
+    first = run_command(keeping)
+    expect gist(first) == Gist { pairings: nearest, lookups: 2, kept: 0 }
+    expect first.stdout.contains("with 17.4 empty miles") and first.stderr == ""
+    expect saved() == header + t1_to_l1 + t2_to_l2
+
+    wait(1m)
+    set_peer("router", :down, optional: true)
+    expect gist(run_command(keeping)) == Gist { pairings: nearest, lookups: 0, kept: 2 }
+    expect saved() == header + t1_to_l1 + t2_to_l2
+  })
+}
+
+test "kept answers use no budget" with Peers = Meridian {} {
+  with_two_vans(() => {
+    first = gist(run_command("{keeping} --max-lookups 1"))
+    expect first.pairings.size == 1 and first.exit_code == 1
+    expect gist(run_command("{keeping} --max-lookups 0")) == Gist { ..first, lookups: 0, kept: 1 }
+    expect gist(run_command("{keeping} --max-lookups 1"))
+      == Gist { pairings: nearest, lookups: 1, kept: 1 }
+  })
+}
+
+test "a route is kept by its places, as loads come and go" with Peers = Meridian {} {
+  with_two_vans(() => {
+    _ = run_command(keeping)
+    Peers.loads[0] = load_at("L3", 41.3)
+    expect gist(run_command(keeping))
+      == Gist { pairings: ["T1 L3 26.1", "T2 L2 8.7"], lookups: 1, kept: 1 }
+    expect saved_rows() == 3
+
+    Peers.loads.push(load_at("L4", 41.1))
+    expect gist(run_command(keeping))
+      == Gist { pairings: ["T1 L4 8.7", "T2 L2 8.7"], lookups: 0, kept: 3 }
+  })
+}
+
+test "no route is kept, but a 400 isn't" with Peers = Meridian { blocked: [(41.0, 41.1)] } {
+  with_two_vans(() => {
+    (status, rows, exit_code) = each((200, 4, 0), (400, 3, 1))
+    Peers.blocked_status = status
+    first = run_command(keeping)
+    expect gist(first) == Gist { pairings: crossed, lookups: 4, kept: 0, exit_code }
+    expect first.stdout.contains("with 174.0 empty miles") and saved_rows() == rows
+    expect gist(run_command(keeping))
+      == Gist { pairings: crossed, lookups: 4 - rows, kept: rows, exit_code }
+  })
+}
+
+test "a kept route can beat its guess, or be too slow" with Peers = Meridian {} {
+  with_two_vans(() => {
+    write_file("routes.csv", header + t2_to_l2 + t1_to_l1.replace("14000", "1000"))
+    run = run_command(keeping)
+    expect gist(run)
+      == Gist { pairings: ["T1 L1 0.6", "T2 L2 8.7"], lookups: 0, kept: 2, exit_code: 1 }
+    expect run.stdout.contains("a route beat its straight-line guess")
+
+    first_load = Peers.loads.remove(0)
+    expect gist(run_command(keeping)) == Gist { pairings: ["T2 L2 8.7"], lookups: 0, kept: 1 }
+
+    Peers.loads.insert(0, first_load)
+    write_file("routes.csv", header + t2_to_l2 + t1_to_l1.replace(",700,", ",200000,"))
+    expect gist(run_command(keeping)) == Gist { pairings: crossed, lookups: 2, kept: 2 }
+  })
+}
+
+test "kept answers don't count toward setting a place aside" with Peers = truck_in_the_lake(20) {
+  with_servers(() => {
+    write_file("trucks.csv", Peers.trucks_file())
+    expect run_command("{keeping} --max-lookups 4").stderr.count("set aside") == 0
+    run = run_command(keeping)
+    expect gist(run).kept == 4 and gist(run).lookups == 5
+    expect run.stderr == set_aside_line("truck TX")
+  })
+}
+
+test "a file that isn't ours is left as it is" with Peers = Meridian {} {
+  with_two_vans(() => {
+    write_file("folder/file", "")
+    (name, why) = each(
+      ("trucks.csv", "its header isn't from_lat,"),
+      ("folder", "folder"),
+      ("nowhere/routes.csv", "no such file"),
+    )
+    run = run_command("trucks.csv --routes {name}")
+    expect run.exit_code == 2 and run.stdout == "" and run.stderr.contains(why)
+    expect Peers.asked.is_empty() and read_file("trucks.csv") == two_vans
   })
 }

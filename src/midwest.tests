@@ -41,7 +41,7 @@ fn place_in(request: PeerRequest, name: Str) -> Place {
 }
 
 // Pickup stays open for a day.
-fn posting(load: Spot) -> Text {
+pub fn posting(load: Spot) -> Text {
   place = "\"id\":\"{load.id}\",\"lat\":{load.lat},\"lon\":{load.lon}"
   window = `"opens_at":"2027-03-01T09:00:00Z","closes_at":"2027-03-02T09:00:00Z"`
   "\{{place},\"trailer\":\"{load.trailer}\",\"weight_lb\":30000,{window}\}"

@@ -5,8 +5,9 @@ import ./geo { format_miles, miles_rounded_up }
 import ./market { Market }
 import ./plan { Doubt, Pairing, Plan, Reason }
 
-pub fn render(market: Market, plan: Plan, lookups: Int) -> Text {
-  sections = [pairings(market, plan), uncovered(market, plan), summary(market, plan, lookups)]
+// `kept` counts the kept answers, if there's a routes file.
+pub fn render(market: Market, plan: Plan, lookups: Int, kept: Int? = none) -> Text {
+  sections = [pairings(market, plan), uncovered(market, plan), summary(market, plan, lookups, kept)]
   sections.filter(section => not section.is_empty()).join("\n")
 }
 
@@ -49,12 +50,13 @@ table explain(reason: Reason) -> Str {
   :unconfirmed   => "an idle truck might get there, but its route isn't confirmed"
 }
 
-fn summary(market: Market, plan: Plan, lookups: Int) -> Text {
+fn summary(market: Market, plan: Plan, lookups: Int, kept: Int?) -> Text {
   loads = market.loads.size.with_noun("load", "loads")
   miles = format_miles(plan.pairs().sum(pair => pair.meters))
   var text = "Planned at {format_time(plan.made_at)}. All times are UTC.\n"
   text += "Covers {plan.pairings.size.with_commas()} of {loads}, with {miles} empty miles.\n"
   text += "Lookups used: {lookups.with_commas()}\n"
+  if kept is some(count) { text += "Kept answers: {count.with_commas()}\n" }
   if plan.is_best() {
     text += "This is the best plan: no untested pairing could improve it.\n"
   }

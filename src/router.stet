@@ -3,8 +3,11 @@ import json { Json }
 import tasks
 import web
 import ./geo { Place }
+import ./market { Market }
 import ./metering { are_all_bought, are_all_kept, billed, differ_only_on, is_final, may_be_billed }
 import ./misses { Misses }
+import ./route_file { RouteFile }
+import ./rows { Row }
 import ./routes { Answer, Answers, Leg, Route, RouteMeters, RouteSeconds }
 
 const legs_at_once = 4
@@ -25,11 +28,12 @@ const least_pause = 100us
 // Only this module can add to `answers`, so nothing else can pass off a guess as a bought route.
 // `lookups` counts every request that may have reached the server, answered or not, since any of
 // them may be billed. `last_problem` says why the latest one failed. `pause` is how long to wait
-// before the next one, whichever leg it's for.
+// before the next one, whichever leg it's for. `file` is where answers are saved, until that fails.
 pub type Router {
   api: web.Client,
   failures: Failures = Failures {},
   pause: Duration = 0s,
+  file: RouteFile? = none,
   pub readonly max_lookups: Size?,
   pub readonly answers: Answers = Answers(),
   pub readonly misses: Misses = Misses(),
@@ -49,10 +53,19 @@ pub type Router {
   }
 
 // Why no more routes will be bought.
-pub type Stop = out_of_lookups | refused | keeps_failing | interrupted
+pub type Stop = out_of_lookups | refused | keeps_failing | interrupted | cant_save(problem: Text)
 
 pub fn Router.new(site: web.Site, auth: web.Auth?, max_lookups: Size?) -> Router {
   Router { api: web.Client { site, auth }, max_lookups }
+}
+
+// Starts from the file's kept answers, and saves new ones there. Kept answers aren't recorded as
+// bought ones are, since they count neither for nor against a place or the server.
+pub fn Router.keep_in(edit self, take file: RouteFile, market: Market) {
+  proved require @answers.is_empty()
+
+  @answers = file.sheet.kept_answers(market)
+  @file = file
 }
 
 // Records an answer for each leg in turn, unless it has to stop or one of the leg's places is set
@@ -162,6 +175,22 @@ fn Router.try_once(edit self, legs: [Leg]) {
       :canceled => @stop = :interrupted
     }
   }
+
+  @save(affordable)
+}
+
+// Gives a row to each of these legs that got a route or "no route".
+fn Router.save(edit self, legs: [Leg]) {
+  now = Clock.now()
+  bought = legs.filter_map(leg => match @answers.get(leg) {
+    some(:road(route)) => Row { leg, route, bought_at: now }
+    some(:no_road) => Row { leg, route: none, bought_at: now }
+    some(:turned_down | :unanswered) | none => none
+  })
+
+  if bought.is_empty() { return }
+  edit file = @file else return
+  file.add(bought) catch e { (@file, @stop) = (none, :cant_save("{e}")) }
 }
 
 fn Router.record(edit self, leg: Leg, answer: Answer) {

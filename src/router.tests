@@ -207,7 +207,7 @@ test "whatever the replies, each goes to its own leg, and is paid for once and c
     some(:keeps_failing) => expect bought.answers
       .chunks_by(answer => answer is :unanswered)
       .any(run => run.size >= 8 and run[0] is :unanswered)
-    some(:interrupted) => expect false
+    some(:interrupted | :cant_save(_)) => expect false
   }
 }
 
