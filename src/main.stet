@@ -1,4 +1,4 @@
-// empty-miles TRUCKS [--max-lookups N] [--routes FILE]
+// empty-miles TRUCKS [--max-lookups N] [--routes FILE [--keep-days N]]
 //
 // BOARD_URL and ROUTER_URL say where the two servers are. BOARD_TOKEN and ROUTER_TOKEN are
 // optional.
@@ -25,7 +25,11 @@ data Options {
   trucks: cli.File,    // a CSV file with the columns id, lat, lon, trailer, max_weight_lb, free_at
   max_lookups: Size?,  // use at most this many lookups
   routes: cli.File?,   // keep the routes that were paid for in this CSV file, and use them again
-}
+  keep_days: Days?,    // use a kept route for this many days, in place of 7
+} where keep_days is none or routes is not none, "--keep-days needs --routes"
+
+type Days = Int where 1 <= it <= 365, "must be from 1 to 365"
+const default_keep_days = 7
 
 Options is cli.Cli { trucks as "TRUCKS" }
 
@@ -47,7 +51,7 @@ fn warn(message: Str) { Log.line("empty-miles: {system.unquoted_line(message)}")
 
 fn open_routes(options: Options) -> RouteFile? {
   routes = try options.routes
-  file = RouteFile.open(routes.path(), 24h * 7)
+  file = RouteFile.open(routes.path(), 24h * (options.keep_days else default_keep_days))
   for skipped in file.sheet.skipped {
     warn("skipped line {skipped.at + 1} of the routes file: {skipped.why}")
   }

@@ -672,3 +672,30 @@ test "a file that isn't ours is left as it is" with Peers = Meridian {} {
     expect Peers.asked.is_empty() and read_file("trucks.csv") == two_vans
   })
 }
+
+test "a row is used for seven days, or as many as asked" with Peers = Meridian {} {
+  with_two_vans(() => {
+    eight_days_old = t1_to_l1.replace("14000,700,2027-03-01", "20000,1000,2027-02-21")
+    six_days_old = t2_to_l2.replace("2027-03-01", "2027-02-23")
+    (option, pairing, kept) = each(
+      ("", "T1 L1 8.7", 1),
+      (" --keep-days 8", "T1 L1 8.7", 1),
+      (each(" --keep-days 9", " --keep-days 365"), "T1 L1 12.4", 2),
+      (" --keep-days 1", "T1 L1 8.7", 0),
+    )
+    write_file("routes.csv", header + eight_days_old + six_days_old)
+    run = run_command(keeping + option)
+    expect gist(run) == Gist { pairings: [pairing, "T2 L2 8.7"], lookups: 2 - kept, kept }
+    expect run.stderr == ""
+  })
+}
+
+test "--keep-days is from 1 to 365, and needs --routes" with Peers = Meridian {} {
+  with_two_vans(() => {
+    run = run_command(
+      each("{keeping} --keep-days {each("0", "366", "-1", "1.5")}", "trucks.csv --keep-days 7")
+    )
+    expect run.exit_code == 2 and run.stderr.contains("--keep-days")
+    expect Peers.asked.is_empty() and read_file("routes.csv") is none
+  })
+}
