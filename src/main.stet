@@ -136,6 +136,7 @@ fn run(options: Options) -> Bool {
   (plan, _) = sockets.until_signal([:int, :term], 1m, () => search.find_plan(market, edit routing))
   warn_of_set_aside(market, routing.misses.set_aside)
   warn_about(routing)
+  routing.close_file() catch e { warn("the routes file couldn't be tidied: {e}") }
   io.write_stdout(report.render(market, plan, routing.lookups, kept)) catch e {
     fail Failure.output_lost("the plan couldn't be printed: {e}")
   }

@@ -2,8 +2,8 @@
 import json
 import random
 import server/scenarios {
-  CommandResult, Peers, main_host, read_file, run_command, set_peer, start_command, wait,
-  write_file,
+  CommandResult, Peers, main_host, read_file, remove_file, run_command, set_peer, start_command,
+  wait, write_file,
 }
 import ./broker { Meridian, load_at, two_vans }
 import ./midwest { broken_server, dock_in_the_lake, truck_in_the_lake }
@@ -687,6 +687,12 @@ test "a row is used for seven days, or as many as asked" with Peers = Meridian {
     run = run_command(keeping + option)
     expect gist(run) == Gist { pairings: [pairing, "T2 L2 8.7"], lookups: 2 - kept, kept }
     expect run.stderr == ""
+    expect saved()
+      == header + match kept {
+        0 => t1_to_l1 + t2_to_l2
+        1 => six_days_old + t1_to_l1
+        else => eight_days_old + six_days_old
+      }
   })
 }
 
@@ -697,5 +703,65 @@ test "--keep-days is from 1 to 365, and needs --routes" with Peers = Meridian {}
     )
     expect run.exit_code == 2 and run.stderr.contains("--keep-days")
     expect Peers.asked.is_empty() and read_file("routes.csv") is none
+  })
+}
+
+test "a row that's cut off is named, bought again and removed" with Peers = Meridian {} {
+  with_two_vans(() => {
+    write_file("routes.csv", header + t1_to_l1 + t2_to_l2[..each(1, 47, 59, 71)])
+    run = run_command(keeping)
+    expect gist(run) == Gist { pairings: nearest, lookups: 1, kept: 1 }
+    expect run.stderr.starts_with("empty-miles: skipped line 3 of the routes file: ")
+    expect saved() == header + t1_to_l1 + t2_to_l2
+
+    next = run_command(keeping)
+    expect gist(next) == Gist { pairings: nearest, lookups: 0, kept: 2 } and next.stderr == ""
+  })
+}
+
+test "a whole row or header doesn't need a line ending" with Peers = Meridian {} {
+  with_two_vans(() => {
+    write_file("routes.csv", each(header, header + t1_to_l1).trim_end())
+    expect run_command(keeping).stderr == "" and saved() == header + t1_to_l1 + t2_to_l2
+  })
+}
+
+test "bad, old and replaced rows go, and the others stay as written" with Peers = Meridian {} {
+  with_two_vans(() => {
+    for_another_day = "1,2,3,4,\"5.5\",6,2027-02-28T03:00:00-06:00\r\n"
+    newer = t1_to_l1.replace("T09", "T08")
+    lines: List<Text> = [
+      "\u{feff}{header}",
+      t1_to_l1.replace("14000", "15000").replace("T09", "T07"),
+      for_another_day,
+      t1_to_l1.replace("2027", "2028"),
+      "\n",
+      newer,
+      t2_to_l2.replace("2027", "2026"),
+      t2_to_l2.replace("700", "-700"),
+    ]
+    write_file("routes.csv", lines.join(""))
+    run = run_command(keeping)
+    expect gist(run) == Gist { pairings: nearest, lookups: 1, kept: 1 }
+    expect run.stderr == """
+      empty-miles: skipped line 4 of the routes file: it's dated in the future
+      empty-miles: skipped line 8 of the routes file: seconds: must be from 0 to a billion
+
+      """
+    expect saved() == "\u{feff}{header}{for_another_day}{newer}{t2_to_l2}"
+  })
+}
+
+test "a file that's changed during the run isn't saved over" with Peers = Meridian {} {
+  with_two_vans(() => {
+    (budget, code, warning) = each((0, 1, "couldn't be tidied"), (2, 0, "routes can't be saved"))
+    write_file("routes.csv", header + "junk\n")
+    set_peer("board", :slow(2s))
+    process = start_command("{keeping} --max-lookups {budget}")
+    wait(1s)
+    if each(false, true) { remove_file("routes.csv") }
+    write_file("routes.csv", header + t2_to_l2)
+    expect process.wait_for_exit(1m) == code and process.stderr().contains(warning)
+    expect saved() == header + t2_to_l2
   })
 }

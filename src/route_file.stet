@@ -5,8 +5,15 @@ import ./rows { Row }
 import ./sheet { Sheet }
 
 // The system drops the lock in `log` however the run ends. `is_mid_line` says that the last line
-// has no ending, as when it was cut off.
-pub type RouteFile { log: io.Appender, is_mid_line: Bool, pub readonly sheet: Sheet }
+// has no ending, as when it was cut off. `tidied` is what the file should hold in the end, if it
+// has rows that have to go.
+pub type RouteFile {
+  path: Path,
+  log: io.Appender,
+  is_mid_line: Bool,
+  tidied: List<u8>?,
+  pub readonly sheet: Sheet,
+}
 
 // Changes nothing unless the file is missing or empty.
 pub fn RouteFile.open(path: Path, max_age: Duration) -> RouteFile {
@@ -22,11 +29,9 @@ pub fn RouteFile.open(path: Path, max_age: Duration) -> RouteFile {
   if not rows.is_header(lines[0]) { fail error.bad_request("its header isn't {rows.header}") }
 
   // The time is read after the lock is taken, so no other run's rows are in the future.
-  RouteFile {
-    log,
-    is_mid_line: not contents.ends_with("\n"),
-    sheet: sheet.read(lines, Clock.now(), max_age),
-  }
+  found = sheet.read(lines, Clock.now(), max_age)
+  is_mid_line = not contents.ends_with("\n")
+  RouteFile { path, log, is_mid_line, tidied: found.tidied(lines), sheet: found }
 }
 
 fn lock(path: Path) -> io.Appender {
@@ -44,4 +49,15 @@ pub fn RouteFile.add(edit self, bought: [Row]) {
   })
 
   @is_mid_line = false
+  if edit @tidied is some(tidied) { tidied.extend(lines) }
+}
+
+// Removes the rows that don't count. That has to come last, since it puts a new file in the place
+// of the one that's locked.
+pub fn RouteFile.close(take self) {
+  tidied = @tidied else return
+
+  // This fails if someone has replaced the file or added to it, so we don't save over their rows.
+  @log.sync()
+  io.save(@path, tidied)
 }

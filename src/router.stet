@@ -68,6 +68,11 @@ pub fn Router.keep_in(edit self, take file: RouteFile, market: Market) {
   @file = file
 }
 
+// Tidies the file, unless saving has failed, and lets other runs have it.
+pub fn Router.close_file(edit self) {
+  if @file.take() is some(file) { file.close() }
+}
+
 // Records an answer for each leg in turn, unless it has to stop or one of the leg's places is set
 // aside first.
 pub fn Router.buy(edit self, legs: [Leg]) {

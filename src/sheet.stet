@@ -15,7 +15,7 @@ pub fn read(lines: [[u8]], now: Moment, max_age: Duration) -> Sheet {
   var counted = Map<Leg, Entry>(), skipped = List<Skipped>()
   for at in 1..lines.size {
     row = rows.parse(lines[at]) catch e {
-      if not lines[at].trim().is_empty() { skipped.push(Skipped { at, why: e.why }) }
+      if not is_blank(lines[at]) { skipped.push(Skipped { at, why: e.why }) }
       continue
     }
 
@@ -42,3 +42,19 @@ pub fn Sheet.kept_answers(self, market: Market) -> Answers {
 
   answers
 }
+
+// The header and the rows that count, as they were written and in their order. It's none if there
+// are no other rows.
+pub fn Sheet.tidied(self, lines: [[u8]]) -> List<u8>? {
+  if lines.count(line => not is_blank(line)) == 1 + @counted.size { return none }
+
+  var contents = concat([lines[0], "\n"])
+  for at in @counted.map((_, entry) => entry.at).sorted() {
+    contents.extend(lines[at])
+    contents.push('\n')
+  }
+
+  contents
+}
+
+fn is_blank(line: [u8]) -> Bool { line.trim().is_empty() }
