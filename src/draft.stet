@@ -4,6 +4,7 @@ import ./assignment { Pair, Solver }
 import ./geo { Place }
 import ./market { Market }
 import ./metering { differ_only_on }
+import ./plan
 import ./promises { are_wanted_for, is_best_so_far, is_confirmed, is_open, is_possible }
 import ./routes { Answers, Leg }
 
@@ -78,7 +79,9 @@ pub fn Draft.legs_to_confirm(
     }
   }
 
-  chosen = @choose(market, answers, set_aside, now)
+  starts_from_kept = @solver is none and not answers.is_empty()
+  var chosen = @choose(market, answers, set_aside, now)
+  if starts_from_kept { chosen = prefer_confirmed(chosen, market, answers, now) }
   legs = market.unasked_legs(chosen, answers)
 
   // So a pair that one of these legs confirms was open already, and the solver has it.
@@ -87,6 +90,12 @@ pub fn Draft.legs_to_confirm(
   if legs.is_empty() { @solver = none }  // Making the plan needs its memory.
   @asked = legs
   legs
+}
+
+// On a tie the solver may choose an untested pair, though kept answers already make as good a plan.
+fn prefer_confirmed(chosen: [Pair], market: Market, answers: Answers, now: Moment) -> List<Pair> {
+  confirmed = market.assign(market.candidates(answers, :nothing, now))
+  if plan.gain(chosen, confirmed) is none { confirmed } else { copy chosen }
 }
 
 fn Draft.choose(

@@ -765,3 +765,15 @@ test "a file that's changed during the run isn't saved over" with Peers = Meridi
     expect saved() == header + t2_to_l2
   })
 }
+
+test "nothing is bought for a plan that could only tie" with Peers = Meridian {} {
+  with_two_vans(() => {
+    // L3 is at T1's own place, and L1 is so near that its guess is no miles either.
+    Peers.loads[0] = load_at("L1", 41.001)
+    Peers.loads.insert(each(0..=2), load_at("L3", 41.0))
+    t1_to_l3 = t1_to_l1.replace("41.1", "41.0").replace("14000,700", "0,0")
+    write_file("routes.csv", header + t1_to_l3 + t2_to_l2)
+    expect gist(run_command(keeping))
+      == Gist { pairings: ["T1 L3 0.0", "T2 L2 8.7"], lookups: 0, kept: 2 }
+  })
+}

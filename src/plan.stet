@@ -87,7 +87,7 @@ pub fn conclude(market: Market, answers: Answers, now: Moment) -> Plan {
   }
 }
 
-fn gain(hoped: [Pair], confirmed: [Pair]) -> Doubt? {
+pub fn gain(hoped: [Pair], confirmed: [Pair]) -> Doubt? {
   if hoped.size > confirmed.size { return :could_cover(hoped.size - confirmed.size) }
   saving = confirmed.sum(pair => pair.meters) - hoped.sum(pair => pair.meters)
   if saving > 0 { :could_save(saving) } else { none }
