@@ -127,6 +127,7 @@ pub fn Market.candidates(self, answers: Answers, guessing: Guessing, now: Moment
     if @is_owed(answers, guessing, now, pair) { offers(result, pair) }
   }
 
+  (by_start, no_answers) = (group_by_start(answers), Answers())
   var pairs = List<Pair>()
   for truck_at, truck in @trucks {
     invariant if guessing is :nothing {
@@ -135,6 +136,7 @@ pub fn Market.candidates(self, answers: Answers, guessing: Guessing, now: Moment
 
     invariant every pair in pairs { is_possible(self, answers, now, pair) }
 
+    from_here = by_start.get(truck.place) else no_answers
     for load_at, load in @loads {
       // None of the pairs that come before this one was left out.
       invariant every pair: Pair {
@@ -144,12 +146,21 @@ pub fn Market.candidates(self, answers: Answers, guessing: Guessing, now: Moment
         }
       }
 
-      meters = assumed_meters(truck, load, answers, guessing, now) else continue
+      meters = assumed_meters(truck, load, from_here, guessing, now) else continue
       pairs.push(Pair { truck: truck_at, load: load_at, meters })
     }
   }
 
   pairs
+}
+
+// A routes file can bring far more answers than fit in the processor's cache, but one truck's do.
+fn group_by_start(answers: Answers) -> Map<Place, Answers> {
+  claim every leg: Leg { result.get(leg.from)?.get(leg) == answers.get(leg) }
+
+  var groups = Map<Place, Answers>()
+  for leg, answer in answers { groups.get_or_insert(leg.from, Answers()).put(leg, answer) }
+  groups
 }
 
 pub fn Market.assign(self, candidates: [Pair]) -> List<Pair> {
