@@ -1,9 +1,13 @@
 // These tests run the real main against fake servers, on a simulated network and clock.
+import file_details
 import json
 import random
+import sim
+import tasks
+import time
 import server/scenarios {
-  CommandResult, Peers, main_host, read_file, remove_file, run_command, set_peer, start_command,
-  wait, write_file,
+  CommandResult, Peers, main_host, power_loss, set_disk_fault, read_file, read_file_bytes,
+  remove_file, run_command, set_peer, start_command, wait, write_file,
 }
 import ./broker { Meridian, load_at, two_vans }
 import ./midwest { broken_server, dock_in_the_lake, truck_in_the_lake }
@@ -775,5 +779,146 @@ test "nothing is bought for a plan that could only tie" with Peers = Meridian {}
     write_file("routes.csv", header + t1_to_l3 + t2_to_l2)
     expect gist(run_command(keeping))
       == Gist { pairings: ["T1 L3 0.0", "T2 L2 8.7"], lookups: 0, kept: 2 }
+  })
+}
+
+test "a run has the file to itself until it's killed" with Peers = Meridian {} {
+  with_two_vans(() => {
+    (Peers.blocked, Peers.holds_after) = ([(41.0, 41.1)], 2)
+    if each(false, true) { write_file("routes.csv", header + t1_to_l1[..20]) }
+    first = start_command(keeping)
+    wait(2s)
+    before = saved()
+    second = run_command(keeping)
+    expect second.exit_code == 2 and second.stderr.contains("in use by another run")
+    expect Peers.asked.size == 4 and saved() == before
+
+    first.signal(:kill)
+    _ = first.wait_for_exit(1s)
+    Peers.holds_after = none
+    expect gist(run_command(keeping)) == Gist { pairings: crossed, lookups: 2, kept: 2 }
+  })
+}
+
+test "two runs at once take turns, whenever the second starts" with Peers = Meridian {} {
+  with_two_vans(() => {
+    if each(false, true) { write_file("routes.csv", header + "junk\n") }
+    runs = simulate(only: [], () => tasks.map_index(2, _ => run_command(keeping)))
+    expect runs.any(run => run.exit_code == 0)
+    expect runs.all(run => run.exit_code == 0 or run.stderr.contains("in use by another run"))
+    expect Peers.asked.size == 2 and saved_rows() == 2
+  })
+}
+
+test "a reply that came before Ctrl-C is saved" with Peers = Meridian { holds_after: 1 } {
+  with_two_vans(() => {
+    write_file("routes.csv", header + "junk\n")
+    process = start_command(keeping)
+    wait(2s)
+    process.signal(each(:int, :term))
+    expect process.wait_for_exit(1s) == 1 and process.stderr().ends_with("interrupted\n")
+
+    // It's dated when the lookup that was sent with it ended.
+    row = if Peers.asked[0].0 == 41.0 { t1_to_l1 } else { t2_to_l2 }
+    expect saved() == header + row.replace("09:00:00", "09:00:02")
+  })
+}
+
+test "if saving fails, buying stops and the plan uses all we have" with Peers = Meridian {} {
+  with_two_vans(() => {
+    Peers.blocked = [(41.0, 41.1)]
+    write_file("routes.csv", header + "junk\n")
+    set_disk_fault(each(:full, :error_after(0)))
+    run = run_command(keeping)
+    expect gist(run) == Gist { pairings: ["T2 L2 8.7"], lookups: 2, kept: 0, exit_code: 1 }
+    expect run.stderr.contains("stopped, because routes can't be saved: \"routes.csv\": ")
+    expect saved() == header + "junk\n"
+  })
+}
+
+test "a file that can't be read or written is left as it is" with Peers = Meridian {} {
+  with_two_vans(() => {
+    contents = each("", header + "junk\n")
+    write_file("routes.csv", contents)
+    mode = each(0o444, 0o200)
+    main_host().run_function(() => file_details.chmod("routes.csv", mode) catch e { panic("{e}") })
+    run = run_command(keeping)
+    expect run.exit_code == 2 and run.stderr.contains("can't use the routes file")
+    expect Peers.asked.is_empty() and saved() == contents
+  })
+}
+
+// Whether the file has a whole row for the leg between these latitudes.
+fn has_row(file: [u8], leg: (F64, F64)) -> Bool {
+  tenths = ((leg.0 - leg.1).abs() * 10.0).round()
+  ends = "{leg.0.to_fixed(6)},-88.000000,{leg.1.to_fixed(6)},-88.000000"
+  start = "{ends},{tenths * 14_000.0},{tenths * 700.0},"
+  file.split('\n')
+    .any(line => line.strip_prefix(start) is some(date) and time.parse(date) is not none)
+}
+
+const machine_faults: List<sim.FaultKind> = [:error, :cut_short, :crash, :power_loss, :slow]
+
+test "however a run ends, only its last four lookups can be lost" with Peers = Meridian {} {
+  set_time_limit(120s)
+  with_servers(() => {
+    rows = List.filled_by(9, at => "T{at},{41 + at},-88,van,45000,2027-03-01T10:00:00Z\n")
+    write_file("trucks.csv", "{two_vans.lines()[0]}\n{rows.join("")}")
+    Peers.loads = List.filled_by(9, at => load_at("L{at}", F64(411 + 10 * at) / 10.0))
+    has_file = each(false, true)
+    if has_file {
+      for_another_day = t1_to_l1.replace("41.", "31.")
+      write_file("routes.csv", header + "junk\n" + for_another_day + t1_to_l1[..60])
+    }
+
+    first = simulate(only: machine_faults, () => run_command(keeping))
+    wait(1m)
+    power_loss()
+    file = read_file_bytes("routes.csv") else []
+    at_risk = if first.exit_code == 0 and not first.stderr.contains("can't be saved") {
+      0
+    } else {
+      4
+    }
+
+    expect Peers.asked.all(leg => has_row(file, leg) or Peers.asked.last_items(at_risk).has(leg))
+    expect has_row(file, (31.0, 31.1)) == has_file
+
+    // The next run can use the file, and buys just what it lacks.
+    earlier = Peers.asked.filter(leg => has_row(file, leg))
+    Peers.asked = []
+    next = run_command(keeping)
+    expect next.exit_code == 0 and next.stdout.contains("Covers 9 of 9 loads, with 78.3 empty")
+    expect Peers.asked.all(leg => not has_row(file, leg))
+    expect (earlier + Peers.asked).all(leg => has_row(saved(), leg))
+    expect gist(next).kept == Set.of(earlier.map(leg => "{leg}")).size
+    expect saved_rows() == gist(next).kept + Peers.asked.size + if has_file { 1 } else { 0 }
+  })
+}
+
+test "whatever earlier runs kept, the plan is the best and no leg is bought twice" (
+  seed: u32,
+  budgets: [Budget; 2],
+) {
+  world = World(seed)
+  with_servers(() => {
+    set_up(world)
+    for at, budget in budgets {
+      // Each earlier run sees a different part of the board.
+      Peers.postings = world.postings().chunks(3).get(at).map(part => copy part) else []
+      expect gist(run_command("{keeping} --max-lookups {budget}")).lookups <= budget
+    }
+
+    Peers.postings = world.postings()
+    paid = Peers.asked.size
+    run = run_command(keeping)
+    expect run.exit_code == 0 and world.check_report(run.stdout, Peers.asked) == world.best_score()
+    expect gist(run).kept == paid and gist(run).lookups == Peers.asked.size - paid
+    expect Set.of(Peers.asked.map(leg => "{leg}")).size == Peers.asked.size
+    expect saved_rows() == Peers.asked.size
+
+    again = run_command(keeping)
+    expect again.exit_code == 0 and gist(again).lookups == 0
+    expect world.check_report(again.stdout, Peers.asked) == world.best_score()
   })
 }
