@@ -72,6 +72,16 @@ pub fn Draft.legs_to_confirm(
     }
   }
 
+  // If kept answers make a plan that nothing could beat, it asks for nothing.
+  claim every pairs: List<Pair> {
+    if old @solver is none
+        and not answers.is_empty()
+        and is_best_so_far(market, answers, set_aside, now, pairs)
+        and every pair in pairs { is_confirmed(market, answers, now, pair) } {
+      result.is_empty()
+    }
+  }
+
   // It's ready for the next round, whatever comes of these legs.
   claim every later: Answers, more: Set<Place> {
     if differ_only_on(result, later, answers) and every place in set_aside { more.has(place) } {

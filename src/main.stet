@@ -19,6 +19,7 @@ import ./report
 import ./route_file { RouteFile }
 import ./router { Router }
 import ./search
+import ./sheet
 
 // Pairs trucks with the loads at BOARD_URL, and buys as few routes from ROUTER_URL as it can.
 data Options {
@@ -97,9 +98,18 @@ fn run(options: Options) -> Bool {
   claim if options.max_lookups is some(limit) { billed() <= limit }
   claim before report.render(_, _, lookups, _) { lookups == billed() }
 
-  // There's one search, which starts with no routes, and nothing else buys any.
+  // There's one search, which starts with just the kept answers, and nothing else buys routes.
   claim search.find_plan.calls.size <= 1
-  claim before search.find_plan(_, buyer) { buyer.answers.is_empty() }
+  claim before search.find_plan(market, buyer) {
+    if options.routes is none {
+      buyer.answers.is_empty()
+    } else {
+      buyer.has_file() and any sheet.read(_, _, max_age) returned found {
+        max_age == 24h * (options.keep_days else 7) and buyer.answers == found.kept_answers(market)
+      }
+    }
+  }
+
   claim never uses router.look_up except [search.find_plan]
 
   // The report is of the plan that was found.
@@ -149,10 +159,14 @@ fn main() -> u8 {
   claim run.calls.size <= 1
   claim not run called or (result == 0) == (run returned true)
 
-  // Options that are accepted are always run, and with the budget that they give.
+  // Options that are accepted are always run, and with the budget and the days that they give.
   claim after cli.read<Options> returned _ { run called }
   claim before run(given) {
-    any cli.read<Options> returned options { given.max_lookups == options.max_lookups }
+    any cli.read<Options> returned options {
+      given.max_lookups == options.max_lookups
+        and given.keep_days == options.keep_days
+        and (given.routes is none) == (options.routes is none)
+    }
   }
 
   options = cli.read<Options>("empty-miles") catch e { return cli.report(e) }

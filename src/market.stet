@@ -159,7 +159,14 @@ fn group_by_start(answers: Answers) -> Map<Place, Answers> {
   claim every leg: Leg { result.get(leg.from)?.get(leg) == answers.get(leg) }
 
   var groups = Map<Place, Answers>()
-  for leg, answer in answers { groups.get_or_insert(leg.from, Answers()).put(leg, answer) }
+  for leg, answer in answers {
+    invariant every other: Leg {
+      groups.get(other.from)?.get(other) == if _rest.has(other) { none } else { answers.get(other) }
+    }
+
+    groups.get_or_insert(leg.from, Answers()).put(leg, answer)
+  }
+
   groups
 }
 

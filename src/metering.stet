@@ -1,6 +1,7 @@
 // The terms in which claims about lookups are made. They're about the requests themselves, and not
 // about what the router notes of them.
 import web
+import ./route_file { RouteFile }
 import ./router
 import ./routes { Answer, Answers, Leg }
 
@@ -45,4 +46,18 @@ pub spec fn are_all_bought(answers: Answers, before: Answers) -> Bool {
 // Every other leg has the answer that it had before, or still has none.
 pub spec fn differ_only_on(legs: [Leg], answers: Answers, before: Answers) -> Bool {
   every leg: Leg { legs.has(leg) or answers.get(leg) == before.get(leg) }
+}
+
+// A row with this answer for this leg was written and synced.
+pub spec fn was_saved(leg: Leg, answer: Answer) -> Bool {
+  any RouteFile.add(_, bought) returned _ {
+    any row in bought { row.leg == leg and row.answer() == answer }
+  }
+}
+
+// No route or lack of one has been added to `before` without being saved.
+pub spec fn are_all_saved(answers: Answers, before: Answers) -> Bool {
+  every leg, answer in answers {
+    answer is :turned_down | :unanswered or before.get(leg) == answer or was_saved(leg, answer)
+  }
 }

@@ -42,6 +42,8 @@ fn lock(path: Path) -> io.Appender {
 
 // The rows are on the disk when this returns, even after Ctrl-C.
 pub fn RouteFile.add(edit self, bought: [Row]) {
+  claim if succeeds { io.Appender.add returned _ and @log.synced_size == @log.size }
+
   lines = bought.map(row => row.line()).join("")
   as_cleanup(() => {
     @log.add(if @is_mid_line { "\n{lines}" } else { lines })

@@ -4,7 +4,10 @@ import tasks
 import web
 import ./geo { Place }
 import ./market { Market }
-import ./metering { are_all_bought, are_all_kept, billed, differ_only_on, is_final, may_be_billed }
+import ./metering {
+  are_all_bought, are_all_kept, billed, differ_only_on, is_final, may_be_billed, was_saved,
+  are_all_saved,
+}
 import ./misses { Misses }
 import ./route_file { RouteFile }
 import ./rows { Row }
@@ -68,6 +71,16 @@ pub fn Router.keep_in(edit self, take file: RouteFile, market: Market) {
   @file = file
 }
 
+pub spec fn Router.has_file(self) -> Bool { @file is not none }
+
+pub spec fn Router.has_saved_since(self, before: Router) -> Bool {
+  if before.has_file() and @stop is not some(:cant_save(_)) {
+    @has_file() and are_all_saved(@answers, before.answers)
+  } else {
+    true
+  }
+}
+
 // Tidies the file, unless saving has failed, and lets other runs have it.
 pub fn Router.close_file(edit self) {
   if @file.take() is some(file) { file.close() }
@@ -80,10 +93,12 @@ pub fn Router.buy(edit self, legs: [Leg]) {
   claim are_all_kept(@answers), are_all_bought(@answers, old @answers)
   claim differ_only_on(legs, @answers, old @answers)
   claim @lookups == old @lookups + billed()
+  claim @has_saved_since(old self)
 
   for first in 0..legs.size by legs_at_once {
     invariant are_all_kept(@answers), are_all_bought(@answers, old @answers)
     invariant differ_only_on(legs, @answers, old @answers)
+    invariant @has_saved_since(old self)
     invariant every at in first..legs.size { not @answers.has(legs[at]) }
     invariant every leg, _ in old @answers { @answers.has(leg) }
 
@@ -92,10 +107,12 @@ pub fn Router.buy(edit self, legs: [Leg]) {
 }
 
 fn Router.buy_group(edit self, group: [Leg]) {
+  proved require @stop is none
   proved require group.all_distinct(leg => leg), every leg in group { not @answers.has(leg) }
   claim are_all_kept(@answers), are_all_bought(@answers, old @answers)
   claim differ_only_on(group, @answers, old @answers)
   claim @lookups == old @lookups + billed()
+  claim @has_saved_since(old self)
 
   var waiting = group.filter(leg => not leg.touches(@misses.set_aside)), fruitless_tries = 0
   if waiting.is_empty() { return }
@@ -103,6 +120,7 @@ fn Router.buy_group(edit self, group: [Leg]) {
   loop {
     invariant are_all_kept(@answers), are_all_bought(@answers, old @answers)
     invariant @lookups == old @lookups + billed()
+    invariant @has_saved_since(old self), @stop is none
     invariant waiting.all_distinct(leg => leg)
     invariant every leg in waiting { not leg.touches(@misses.set_aside) }
     invariant every leg in waiting { group.has(leg) and not @answers.has(leg) }
@@ -119,6 +137,7 @@ fn Router.buy_group(edit self, group: [Leg]) {
       for leg in waiting {
         invariant are_all_bought(@answers, old @answers)
         invariant differ_only_on(group, @answers, old @answers)
+        invariant @has_saved_since(old self), @stop is not some(:cant_save(_))
 
         @record(leg, :unanswered)
       }
@@ -136,6 +155,7 @@ fn Router.try_once(edit self, legs: [Leg]) {
   claim every look_up(_, leg) returned _ { legs.has(leg) }
   claim differ_only_on(legs, @answers, old @answers)
   claim @lookups == old @lookups + billed()
+  claim @has_saved_since(old self)
 
   affordable = if @max_lookups is some(limit) { legs.first_items(limit - @lookups) } else { legs }
   if affordable.is_empty() {
@@ -186,6 +206,14 @@ fn Router.try_once(edit self, legs: [Leg]) {
 
 // Gives a row to each of these legs that got a route or "no route".
 fn Router.save(edit self, legs: [Leg]) {
+  claim if old @has_file() and @stop is not some(:cant_save(_)) {
+    @has_file() and every leg in legs {
+      if @answers.get(leg) is some(answer) and answer is :road(_) | :no_road {
+        was_saved(leg, answer)
+      }
+    }
+  }
+
   now = Clock.now()
   bought = legs.filter_map(leg => match @answers.get(leg) {
     some(:road(route)) => Row { leg, route, bought_at: now }

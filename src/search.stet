@@ -2,7 +2,7 @@
 import ./assignment { Pair, beats, uses_each_once }
 import ./draft { Draft }
 import ./market { Market }
-import ./metering { are_all_bought, are_all_kept, billed, was_answered }
+import ./metering { are_all_bought, are_all_kept, are_all_saved, billed, was_answered }
 import ./plan { Plan }
 import ./promises { are_wanted_for, guesses_held, is_best_so_far, is_open, none_given_up }
 import ./router as routing { Router }
@@ -47,6 +47,18 @@ pub fn find_plan(market: Market, edit router: Router) -> Plan {
     legs.all_distinct(leg => leg) and every leg in legs { not was_answered(leg) }
   }
 
+  // We never pay for a leg that has a kept answer.
+  claim before routing.look_up_all(_, legs) {
+    every leg in legs { not (old router.answers).has(leg) }
+  }
+
+  // If there's a routes file, all that was bought is in it before any more lookups are sent, and in
+  // the end too unless saving failed.
+  claim router.has_saved_since(old router)
+  claim before Router.try_once(buyer, _) {
+    if (old router).has_file() { are_all_saved(buyer.answers, old router.answers) }
+  }
+
   // That solution is the best on all that's known as its round begins.
   claim before Router.buy(buyer, legs) {
     last Draft.legs_to_confirm(_, _, _, _, now) returned chosen
@@ -68,6 +80,8 @@ pub fn find_plan(market: Market, edit router: Router) -> Plan {
   var solution = Draft()
   loop {
     invariant are_all_kept(router.answers), are_all_bought(router.answers, old router.answers)
+    invariant every leg, _ in old router.answers { router.answers.has(leg) }
+    invariant router.has_saved_since(old router)
     invariant solution.is_hopeful(market, router.answers, router.misses.set_aside)
 
     // Lookups take time, and a truck that could have made it when we began may not now.
