@@ -4,6 +4,7 @@
 
 TRUCKS and LOADS say how many to scatter over the Midwest.
 """
+import contextlib
 import csv
 import datetime
 import http.server
@@ -61,6 +62,10 @@ def run(program, trucks, loads, options=(), stdout=subprocess.PIPE, route=route)
     class Servers(http.server.BaseHTTPRequestHandler):
         protocol_version = "HTTP/1.1"
         disable_nagle_algorithm = True
+
+        def handle(self):
+            with contextlib.suppress(ConnectionError):  # The program may be killed.
+                super().handle()
 
         def do_GET(self):
             path, _, query = self.path.partition("?")

@@ -46,3 +46,29 @@ test "a bad line is skipped and spoils no other, and a blank one isn't a row" {
   expect sheet_of(lines).skipped.map(skipped => skipped.at) == [1, 5]
   expect kept_of(lines).values() == [road(130, 1h)]
 }
+
+// Some of these are in the future, some are too old, and many are for one leg on one day.
+data Scribble { dock: Dock, days_old: DaysOld, is_cut_off: Bool }
+type Dock = Int where 0 <= it <= 2
+type DaysOld = Int where -1 <= it <= 8
+
+test "tidying leaves the newest good row of each leg, and nothing else" (
+  scribbles: List<Scribble>,
+) {
+  var text = "{rows.header}\n", expected = text
+  for at, it in scribbles {
+    written = line(leg(0.0, F64(it.dock)), at, 24h * it.days_old)
+    text += if it.is_cut_off { "{written[..50]}\n" } else { "{written}\n" }
+    is_replaced = scribbles[..at].any(
+      other => other.is_rival_of(it) and other.days_old < it.days_old
+    ) or scribbles[at + 1..].any(other => other.is_rival_of(it) and other.days_old <= it.days_old)
+    if it.is_good() and not is_replaced { expected += "{written}\n" }
+  }
+
+  lines = text.bytes.split('\n').list()
+  tidied = read(lines, start(), week).tidied(lines)
+  expect tidied?.utf8_lossy() == if expected == text { none } else { some(expected) }
+}
+
+fn Scribble.is_good(self) -> Bool { not @is_cut_off and 0 <= @days_old < 7 }
+fn Scribble.is_rival_of(self, other: Scribble) -> Bool { @is_good() and @dock == other.dock }
