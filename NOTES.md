@@ -19,7 +19,7 @@ None.
 - In ids and trailers' names, spaces at either end, invisible characters and how an accent was typed don't count. Case counts in an id, but not in a trailer's name.
 - A load may weigh exactly the truck's limit.
 - If a bought route is shorter or quicker than its guess, it's used, but the plan isn't called the best.
-- Trucks and loads with the same coordinates, to six places, share their routes. Routes are only kept between runs with `--routes`.
+- Trucks and loads with the same coordinates, to six places, share their routes.
 - A route's meters and seconds are rounded up. One that's negative, or over 100,000 km or a billion seconds, is a bad reply.
 - A truck that's listed twice is an error. A load that's on the board twice counts once, as it was seen last, and is left out if that last posting can't be read.
 - A posting that can't be read is named on standard error and skipped, and the plan isn't called the best. If a whole page can't be read in four tries, or a cursor comes around again, there's no plan. A page isn't tried again after a 4xx other than 408 or 429, or if the board asks for a wait of over two minutes.
@@ -32,8 +32,10 @@ None.
 - A leg that got 400 is untested, also once its place is set aside, and the reason for an uncovered load treats it so.
 - The trucks and then the loads that were set aside are named when the buying ends.
 - Buying stops after eight legs in a row are given up, at a 401, 402 or 403, or if the server asks for a wait of over two minutes. A leg that got 400 isn't counted among the eight if it shares a place with an earlier leg of that row that got 400, whether or not that one was counted. Legs that aren't sent because their place is set aside don't count, and don't end the row.
-- With `--routes`, each route and each "no route" gets a row before any further lookup is sent. Failures, including 400, aren't saved. If saving fails, buying stops and the plan is printed from all that we have.
-- A row is good if it's under `--keep-days` old when the file is read, which is 7 by default. Of several good rows for a leg the newest counts, and on a tie the later.
-- A kept answer is such a row from a truck's place to a load's. It counts as if it had just been bought, but it's no lookup, and counts neither for nor against setting a place aside or giving the server up. If the kept answers show a plan to be the best, nothing is bought.
-- A row that's cut off, can't be read, would be a bad reply or is dated in the future is skipped and named by its line. Skipped, old and replaced rows are gone once the plan is printed, unless saving failed.
-- A routes file that has another header, can't be read or written, or is in use is left as it is, and the run exits with 2 before any lookup.
+- The routes file is opened after the trucks are read and before the board is. It stays in use until just before the plan is printed. A run that can't read the board removes no rows.
+- A row is dated when it's saved, rounded down to a second. That's once all the lookups that were sent with it have ended.
+- Each line of the routes file is one row. Quotes, spaces around a cell, CR LF and a byte-order mark are allowed, and blank lines are ignored. A last row that has all of its date is whole, even with no line ending.
+- A row's coordinates are rounded to six decimals, and its meters and seconds are rounded up. A row with just one of meters and seconds is skipped. A row that's too old isn't named.
+- Rows that stay keep their order and their spelling. The file is only rewritten if a row has to go.
+- If something else replaces the routes file or changes its size during a run, the next save fails, and the file isn't tidied.
+- A failure to save or to tidy is named on standard error, and doesn't change the exit code, which only says whether the plan is the best.

@@ -39,9 +39,26 @@ trucks.csv has a row for each truck:
 |-|-|
 | 0 | The plan is the best. |
 | 1 | The plan is sound, but there may be a better one. |
-| 2 | An option, a setting or the trucks file is wrong. |
+| 2 | An option, a setting or the trucks file is wrong, or the routes file can't be used. No lookups were used. |
 | 3 | The load board couldn't be read. No lookups were used. |
 | 4 | The plan couldn't be printed. |
+
+## Keeping routes between runs
+With `--routes FILE`, a rerun only pays for the legs that are new. Without it, nothing is kept.
+
+    tmp/main trucks.csv --routes routes.csv
+
+The file is made if it's missing or empty. Each route and each "no route" gets a row, before any further lookup is sent. Failures, including 400, aren't saved. For "no route", meters and seconds are empty.
+
+    from_lat,from_lon,to_lat,to_lon,meters,seconds,bought_at
+    41.000000,-88.000000,41.100000,-88.000000,14000,700,2027-03-01T09:00:00Z
+
+- A row is *good* if it's under 7 days old when the file is read. `--keep-days N` changes that, from 1 to 365. Using a row doesn't renew it. Of several good rows for one leg, the newest counts, and on a tie the later. Legs have a direction, and match to six decimals.
+- A *kept answer* is such a row from the place of one of this run's trucks to that of one of its loads. The report counts them, as `Kept answers: N`. Other rows don't affect the run.
+- A kept answer counts as if it had just been bought. But it uses no budget, and counts neither for nor against setting a place aside or giving the server up. If the kept answers already show a plan to be the best, nothing is bought, and `--max-lookups 0` plans from the file alone.
+- A row that's cut off, can't be read, would make a bad reply or is dated in the future is skipped, and standard error gives its line. Those rows, the ones that are too old and the ones that a newer row replaces are removed just before the plan is printed.
+- If saving fails, buying stops, standard error says why, the plan is printed from all that we have, and no rows are removed.
+- One run uses the file at a time. If it's in use, has another header, or can't be read or written, the run exits with 2 and leaves it as it is. A kill or a power cut doesn't leave it in use, and loses at most the answers to the last four lookups.
 
 ## The servers
 `GET $BOARD_URL/loads` gives the first page, and `/loads?cursor=NEXT` each later one. On the last, `next` is null, empty or missing.
@@ -61,11 +78,15 @@ trucks.csv has a row for each truck:
 - It only speaks the two APIs above.
 - It takes it that no route averages over 40 m/s (89 mph) along its straight line, so a pairing that would be late even then is never paid for.
 - It takes it that no route is more than 400 m shorter than its straight line. One can be, if a truck or a dock is far from any road that the routing server knows. If that route is never bought, a plan can be wrongly called the best.
+- The routes file can't tell which routing server a row came from, or whether someone edited it. So keep one file for each server.
+- A kept route may be days old, and the road may have changed since. One that beats its guess keeps the plan from being called the best for as long as it's a kept answer.
+- A run removes the rows that are too old by its own `--keep-days`, even if another run would still use them.
+- The routes file is made and tidied by putting a new one in its place, so its folder has to be writable too.
 - There's no default budget. See "Size" for how large a bill can get.
-- Setting a place aside is a guess. A good place whose five nearest partners are all bad is set aside too.
+- Setting a place aside is a guess. A good place whose five nearest partners are all bad is set aside too. It isn't kept between runs, so a truck that's still in a lake costs five more lookups each time.
 
 ## What's proved
-These hold for any trucks, any loads and any replies from the routing server, in a run that doesn't panic.
+These hold for any trucks, any loads, any rows and any replies from the routing server, in a run that doesn't panic. Under "The plan", a bought route may be a kept one.
 
 **The plan** (src/plan.stet and src/search.stet, in the terms of src/promises.stet):
 - No truck or load is in two pairings. No two trucks that were read share an id, and no two loads. A load is listed as uncovered just if it has no truck.
@@ -77,13 +98,19 @@ These hold for any trucks, any loads and any replies from the routing server, in
 - If the search ends and buying wasn't stopped, no plan beats it without an untested leg that was given up or is at a place that was set aside. If there were none of those legs or places, no guess was beaten and every posting was read, then it's called the best.
 
 **The lookups** (src/router.stet, src/misses.stet and src/search.stet, in the terms of src/metering.stet and src/promises.stet):
-- Each bought route, and each "no route", was read from a reply with status 200 to a lookup of that very leg.
+- Each route and each "no route" is a kept answer, or else was read from a reply with status 200 to a lookup of that very leg.
 - A leg is only asked about if the best plan so far chose it, for a truck that suits the load and could be in time. That's a plan that no other beats, going by the routes that were known as the round began and the guesses for those that could still be bought. This rests on the solver's check, below.
 - Once a place is set aside it stays so, and no lookup begins that's to or from it. Given the answers in order, a place is set aside just at its fifth miss in a row. That each answer is counted, and in the order asked, is only tested.
+- A leg that has a kept answer is never asked about. If there are kept answers, and they make a plan that no other could beat, the first round chooses no leg to buy.
 - A leg is never asked about twice at once, nor again after a whole response with any status but 401, 402, 403, 408, 429 or 5xx.
 - A lookup is at most one request. Each counts unless the HTTP client says that it never left. That count is what goes into the report, and it never passes `--max-lookups`.
 
-**The command** (src/main.stet) searches with all the trucks and loads that were read, and the report is of that plan. Once its options are accepted, it exits with 0 just if it printed that report and the plan is called the best.
+**The routes file** (src/sheet.stet and src/search.stet):
+- The row that counts for a leg is a line of the file that reads as that very leg, isn't in the future and is under `--keep-days` old. Of those, it's the newest, and on a tie the later. If there's such a line, the leg has a row that counts.
+- The kept answers are just the rows that count from a truck's place to a load's.
+- With `--routes`, each route and each "no route" that's bought is handed to the file before any more lookups begin, and before the search ends unless saving failed. Each time, the write and its sync have succeeded. What's written is only tested.
+
+**The command** (src/main.stet) searches with all the trucks and loads that were read, starts from just the kept answers, and the report is of that plan. Once its options are accepted, it exits with 0 just if it printed that report and the plan is called the best.
 
 The proofs start from the values that were read, and stop at those that are handed to the report. They rely on the claims of Stet's own HTTP client.
 
@@ -97,6 +124,9 @@ The proofs start from the values that were read, and stop at those that are hand
 - The report's text, and the reason that it gives for each uncovered load. Its rows are compared with a model's, on small random markets.
 - That the search ends, that the solver passes its check, and that few lookups are used. The plan is compared with trying every plan, on those markets.
 - Naming the trucks and loads that were set aside.
+- Splitting the routes file into lines, writing and reading a row, the time that its age is taken at, naming skipped rows, and the count of kept answers in the report.
+- That a kept "no route" doesn't count toward setting a place aside.
+- Tidying the routes file, keeping other runs out of it, and that it loses nothing else at a kill, a power cut or a disk's failure. Those faults are simulated at the run's file operations, and one real run is killed.
 - That the time of the plan is read after the last lookup.
 - When a lookup or a page is tried again, how long we wait, and when a leg or a server is given up.
 - Servers that fail, stall or refuse, and Ctrl-C. All the servers were fakes.
@@ -114,3 +144,5 @@ These were measured with the demo servers, which answer at once. It takes the mo
 | 2,500 | 2,500 | 16,824 | 8 s |
 
 Straight lines save little if all the trucks are in one town and all the loads in another, since every pair then looks alike: 200 of each took 36,134 lookups. A truck that no road reaches is soon set aside: one took the 2,000 above from 3,945 lookups to 3,949. But one whose routes are all too slow is tried against every load that it suits, since a route isn't a miss: that took 14,891. `--max-lookups` caps those bills.
+
+A routes file of 200,000 rows adds 0.3 s of computing to a run of 200 trucks and 2,000 loads. With 2,000 and 20,000, and every row a kept answer, it adds about 1 s and 90 MB. Each group of lookups also waits for the disk once, which took up to 3 ms.
