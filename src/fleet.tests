@@ -31,3 +31,13 @@ test "a bad cell is refused, with its line and column" {
   )
   expect problem(row).contains("line 2") and problem(row).contains(column)
 }
+
+test "a booking is read as an id, and a cell that looks blank is no booking" {
+  (cell, booked_load): (Str, Id?) = each(
+    (each("L1", " L1 ", "\" L1\"", "L\u{200b}1\u{a0}"), Id("L1")),
+    ("l1", Id("l1")),
+    (each("", " ", "\"\"", "\u{a0}\u{200b}"), none),
+  )
+  text = header.replace("\n", ",booked_load\n") + "T1,0,0,van,45000,2027-03-01T09:00:00Z,{cell}\n"
+  expect parse(text) == [Truck { ..truck("T1", 0.0), booked_load }]
+}

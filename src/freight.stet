@@ -26,7 +26,15 @@ pub type Trailer { key: Text }
 
 pub fn Trailer.new(name: Str) -> Trailer { Trailer { key: unicode.name_key(as_seen(name)) } }
 
-pub data Truck { id: Id, place: Place, trailer: Trailer, max_weight: Pounds, free_at: Moment }
+// `booked_load` is the load that its driver has been told to take, which may have left the board.
+pub data Truck {
+  id: Id,
+  place: Place,
+  trailer: Trailer,
+  max_weight: Pounds,
+  free_at: Moment,
+  booked_load: Id? = none,
+}
 
 // A load with a fixed appointment opens and closes at the same time.
 pub data Load {
