@@ -1,5 +1,5 @@
 import random
-import ./freight { Load, Truck }
+import ./freight { Id, Load, Truck }
 import ./routes { Answer, Route }
 import ./samples { leg, load, road, start, truck }
 
@@ -13,18 +13,21 @@ test "in every round, the draft is as good as a solution from the start" (
   loads: Count,
   seed: u32,
 ) {
-  var rng = random.new(seed), market = Market { trucks: [], loads: [] }
+  var rng = random.new(seed), fleet = List<Truck>(), board = List<Load>()
   places = each(3, 60)  // With few places, trucks share yards and loads share docks.
   (beats_guesses, clock_goes_back) = (each(false, true), each(false, true))
+  has_bookings = each(false, true)
   for at in 0..trucks {
-    market.trucks.push(truck("T{at}", F64(rng.below(places)) / 10.0))
+    booked_load = if has_bookings and rng.below(3) == 0 { Id("L{rng.below(12)}") } else { none }
+    fleet.push(Truck { ..truck("T{at}", F64(rng.below(places)) / 10.0), booked_load })
   }
 
   for at in 0..loads {
     closes_at = start() + 1h * rng.below(12)
-    market.loads.push(Load { ..load("L{at}", F64(rng.below(places)) / 10.0), closes_at })
+    board.push(Load { ..load("L{at}", F64(rng.below(places)) / 10.0), closes_at })
   }
 
+  market = Market(fleet, board)
   var draft = Draft(), answers = Answers(), set_aside = Set<Place>(), now = start()
   loop {
     best = market.assign(market.open_candidates(answers, set_aside, now))
@@ -56,15 +59,15 @@ test "in every round, the draft is as good as a solution from the start" (
 
 test "a route that beats its guess counts for every pair on its leg" {
   // Only the two trucks in the yard can carry L2.
-  market = Market {
-    trucks: [
+  market = Market(
+    [
       Truck { ..truck("T1", 0.0), max_weight: 50_000 },
       Truck { ..truck("T2", 0.0), max_weight: 50_000 },
       truck("T3", 3.0),
       truck("T4", 3.5),
     ],
-    loads: [load("L1", 2.0), Load { ..load("L2", 2.0), weight: 50_000 }],
-  }
+    [load("L1", 2.0), Load { ..load("L2", 2.0), weight: 50_000 }],
+  )
 
   var draft = Draft()
   expect draft.legs_to_confirm(market, Map(), Set(), start()) == [leg(3.0, 2.0), leg(0.0, 2.0)]

@@ -23,7 +23,9 @@ import ./sheet
 
 // Pairs trucks with the loads at BOARD_URL, and buys as few routes from ROUTER_URL as it can.
 data Options {
-  trucks: cli.File,    // a CSV file with the columns id, lat, lon, trailer, max_weight_lb, free_at
+  // a CSV file with the columns id, lat, lon, trailer, max_weight_lb, free_at
+  // and, for trucks that are booked, booked_load
+  trucks: cli.File,
   max_lookups: Size?,  // use at most this many lookups
   routes: cli.File?,   // keep the routes that were paid for in this CSV file, and use them again
   keep_days: Days?,    // use a kept route for this many days, in place of 7
@@ -135,7 +137,7 @@ fn run(options: Options) -> Bool {
   listing = load_board.list() catch e { fail Failure.no_board("can't read the load board: {e}") }
   for problem in listing.problems { warn("skipped {problem}") }
 
-  market = Market { trucks, loads: listing.loads, unread_postings: listing.problems.size }
+  market = Market(trucks, listing.loads, unread_postings: listing.problems.size)
   var kept: Int? = none
   if take routes is some(file) {
     routing.keep_in(file, market)

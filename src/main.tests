@@ -577,9 +577,12 @@ fn gist(run: CommandResult) -> Gist {
   lookups = reported_lookups(run.stdout)
   after = run.stdout.cut_text("\nLookups used: {lookups}\nKept answers: ").1
   kept = after?.lines().first()?.to_int() else panic("kept answers come just after lookups")
-  rows = run.stdout.cut_text("\n\n").0.lines()
-  pairings = rows[1..].map(row => row.words().list()[..3].join(" "))
-  Gist { pairings, lookups, kept, exit_code: run.exit_code }
+  Gist { pairings: miles_in(run.stdout), lookups, kept, exit_code: run.exit_code }
+}
+
+fn miles_in(report: Str) -> List<Text> {
+  rows = report.cut_text("\n\n").0.lines()
+  rows[1..].map(row => row.words().list()[..3].join(" "))
 }
 
 const nearest: List<Text> = ["T1 L1 8.7", "T2 L2 8.7"]
@@ -920,5 +923,58 @@ test "whatever earlier runs kept, the plan is the best and no leg is bought twic
     again = run_command(keeping)
     expect again.exit_code == 0 and gist(again).lookups == 0
     expect world.check_report(again.stdout, Peers.asked) == world.best_score()
+  })
+}
+
+// Writes the trucks file, with one of these cells as each truck's `booked_load`.
+fn book(cells: [Str], trucks: Str = two_vans) {
+  lines = trucks.lines()
+  rows = List.filled_by(cells.size, at => "{lines[at + 1]},{cells[at]}\n")
+  write_file("trucks.csv", "{lines[0]},booked_load\n{rows.join("")}")
+}
+
+// Returns a run that has these pairings and lookups, and is called the best.
+fn expect_best(pairings: [Str], lookups: Int) -> CommandResult {
+  run = run_command("trucks.csv")
+  expect miles_in(run.stdout).join(", ") == pairings.join(", ")
+  expect reported_lookups(run.stdout) == lookups
+  expect run.stdout.contains("This is the best plan") and run.exit_code == 0
+  run
+}
+
+test "a booked truck takes its load, though that's more miles" with Peers = Meridian {} {
+  with_servers(() => {
+    book(["L2", each("", "L1")])
+    run = expect_best(["T1 L2 95.7", "T2 L1 78.3"], lookups: 2)
+    expect run.stdout.contains("Covers 2 of 2 loads, with 174.0 empty miles") and run.stderr == ""
+  })
+}
+
+test "blank bookings change nothing" with Peers = Meridian {} {
+  with_two_vans(() => {
+    usual = run_command("trucks.csv")
+    book(["", ""])
+    expect expect_best(["T1 L1 8.7", "T2 L2 8.7"], lookups: 2) == usual
+    expect usual.stdout.contains("with 17.4 empty miles") and not usual.stdout.contains("Bookings")
+  })
+}
+
+test "the other trucks share the other loads" with Peers = Meridian {} {
+  with_servers(() => {
+    Peers.loads.push(load_at("L3", 41.9))
+    book(["L2", "", ""], "{two_vans}\nT3,41.2,-88.0,van,45000,2027-03-01T10:00:00Z")
+    run = expect_best(["T1 L2 95.7", "T2 L3 8.7", "T3 L1 8.7"], lookups: 3)
+    expect run.stdout.contains("with 113.1 empty miles")
+  })
+}
+
+test "a rerun leaves a booked truck where it is, and pays for nothing" with Peers = Meridian {} {
+  with_two_vans(() => {
+    expect gist(run_command(keeping)).lookups == 2
+    book(["L1", ""])
+    Peers.loads.push(load_at("L3", 41.05))
+    run = run_command(keeping)
+    expect gist(run) == Gist { pairings: nearest, lookups: 0, kept: 2 }
+    expect run.stdout.contains("with 17.4 empty miles") and run.stdout.contains("WHY\nL3 ")
   })
 }

@@ -5,8 +5,33 @@ import ./geo { Meters, Place }
 import ./promises { is_confirmed, is_open, is_possible, is_untested }
 import ./routes { Answer, Answers, Leg, Route }
 
-// `unread_postings` counts the loads that the board lists, but that we couldn't read.
-pub data Market { trucks: List<Truck>, loads: List<Load>, unread_postings: Size = 0 }
+// `unread_postings` counts the loads that the board lists, but that we couldn't read. `is_booked`
+// says of each load whether a truck is booked on it.
+pub type Market {
+  pub readonly trucks: List<Truck>,
+  pub readonly loads: List<Load>,
+  pub readonly unread_postings: Size,
+  pub readonly is_booked: List<Bool>,
+}
+
+pub fn Market.new(
+  take trucks: List<Truck>,
+  take loads: List<Load>,
+  unread_postings: Size = 0,
+) -> Market {
+  booked = Set.of(trucks.filter_map(truck => truck.booked_load))
+  is_booked = loads.map(load => booked.has(load.id))
+  Market { trucks, loads, unread_postings, is_booked }
+}
+
+// A booked truck can only have its own load, and a booked load is kept from the other trucks. So a
+// booking competes with nothing, and the best plan has it whenever its route is in time.
+fn Market.bookings_allow(self, truck: Size, load: Size) -> Bool {
+  match @trucks[truck].booked_load {
+    some(id) => @is_booked[load] and id == @loads[load].id
+    none => not @is_booked[load]
+  }
+}
 
 // Which legs go by their guess when they have no route: none, those that haven't been asked about,
 // or all.
@@ -77,6 +102,7 @@ pub fn Market.latest_meters(
     }
   }
 
+  if not @bookings_allow(pair.truck, pair.load) { return none }
   if @is_set_aside(pair, answers, set_aside) { return none }
   assumed_meters(@trucks[pair.truck], @loads[pair.load], answers, :unasked, now)
 }
@@ -92,7 +118,7 @@ pub fn Market.confirmed_on(self, leg: Leg, answers: Answers, now: Moment) -> Lis
   for truck_at, truck in @trucks {
     if truck.place != leg.from { continue }
     for load_at, load in @loads {
-      if load.place != leg.to { continue }
+      if load.place != leg.to or not @bookings_allow(truck_at, load_at) { continue }
       meters = assumed_meters(truck, load, answers, :nothing, now) else continue
       pairs.push(Pair { truck: truck_at, load: load_at, meters })
     }
@@ -116,7 +142,7 @@ spec fn Market.is_owed(
       and not answers.has(@leg(pair)))
 }
 
-// Every pair whose truck can haul the load, and would be in time.
+// Every pair that the bookings allow, and whose truck can haul the load and would be in time.
 pub fn Market.candidates(self, answers: Answers, guessing: Guessing, now: Moment) -> List<Pair> {
   claim if guessing is :nothing {
     every pair in result { is_confirmed(self, answers, now, pair) }
@@ -146,6 +172,7 @@ pub fn Market.candidates(self, answers: Answers, guessing: Guessing, now: Moment
         }
       }
 
+      if not @bookings_allow(truck_at, load_at) { continue }
       meters = assumed_meters(truck, load, from_here, guessing, now) else continue
       pairs.push(Pair { truck: truck_at, load: load_at, meters })
     }

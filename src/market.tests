@@ -8,16 +8,16 @@ fn legs_to_confirm(market: Market, answers: Answers) -> List<Leg> {
 }
 
 test "only the chosen legs are asked about, shortest first" {
-  market = Market {
-    trucks: [truck("T1", 0.0), truck("T2", 5.0)],
-    loads: [load("L1", 1.0), load("L2", 5.5), load("L3", 3.0)],
-  }
+  market = Market(
+    [truck("T1", 0.0), truck("T2", 5.0)],
+    [load("L1", 1.0), load("L2", 5.5), load("L3", 3.0)],
+  )
 
   expect legs_to_confirm(market, Map()) == [leg(5.0, 5.5), leg(0.0, 1.0)]
 }
 
 test "the next load is only asked about while it could be better" {
-  market = Market { trucks: [truck("T1", 0.0)], loads: [load("L1", 1.0), load("L2", 2.0)] }
+  market = Market([truck("T1", 0.0)], [load("L1", 1.0), load("L2", 2.0)])
   near = Map.of_pairs([(leg(0.0, 1.0), road(200, 3h))])
   expect legs_to_confirm(market, near).is_empty()
 
@@ -26,10 +26,7 @@ test "the next load is only asked about while it could be better" {
 }
 
 test "two trucks from one yard to one dock need one lookup" {
-  market = Market {
-    trucks: [truck("T1", 0.0), truck("T2", 0.0)],
-    loads: [load("L1", 1.0), load("L2", 1.0)],
-  }
+  market = Market([truck("T1", 0.0), truck("T2", 0.0)], [load("L1", 1.0), load("L2", 1.0)])
 
   expect legs_to_confirm(market, Map()) == [leg(0.0, 1.0)]
 }
@@ -41,6 +38,6 @@ test "nothing is asked about a load that doesn't fit, has closed or is too far a
     Load { ..load("L1", 0.0), closes_at: start() },
     load("L1", 16.0),
   )
-  market = Market { trucks: [truck("T1", 0.0)], loads: [hopeless] }
+  market = Market([truck("T1", 0.0)], [hopeless])
   expect legs_to_confirm(market, Map()).is_empty()
 }

@@ -2,7 +2,7 @@ import ./freight { Load }
 import ./routes { Answer, Leg }
 import ./samples { leg, load, road, start, truck }
 
-fn one_truck(take loads: List<Load>) -> Market { Market { trucks: [truck("T1", 0.0)], loads } }
+fn one_truck(take loads: List<Load>) -> Market { Market([truck("T1", 0.0)], loads) }
 
 test "a truck picks up when it arrives, or when pickup opens" {
   (opens_in, picks_up_in) = each((1h, 2h), (5h, 5h))
@@ -75,8 +75,8 @@ test "each uncovered load has its reason" {
 }
 
 test "a posting that couldn't be read might have improved the plan" {
-  market = Market { ..one_truck([]), unread_postings: 2 }
+  market = Market([truck("T1", 0.0)], [], unread_postings: 2)
   expect conclude(market, Map(), start()).doubts == [:unread_postings(2)]
 }
 
-expect conclude(Market { trucks: [], loads: [] }, Map(), start()).is_best()
+expect conclude(Market([], []), Map(), start()).is_best()

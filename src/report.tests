@@ -2,10 +2,10 @@ import ./freight { Load }
 import ./samples { leg, load, road, start, truck }
 
 test "a report has the pairings, the uncovered loads and the lookups" {
-  market = Market {
-    trucks: [truck("T1", 0.0), truck("T2", 5.0)],
-    loads: [Load { ..load("L1", 6.0), opens_at: start() + 4h }, load("L2", 1.0), load("L3", 40.0)],
-  }
+  market = Market(
+    [truck("T1", 0.0), truck("T2", 5.0)],
+    [Load { ..load("L1", 6.0), opens_at: start() + 4h }, load("L2", 1.0), load("L3", 40.0)],
+  )
 
   answers = Map.of_pairs([(leg(0.0, 1.0), road(130, 2h)), (leg(5.0, 6.0), road(170, 150m))])
   expect render(market, plan.conclude(market, answers, start()), 2) == """
@@ -33,13 +33,13 @@ test "a plan in doubt isn't called the best" {
     (:unread_postings(1), "1 posting couldn't be read"),
   )
   doubted = Plan { made_at: start(), pairings: [], uncovered: [], doubts: [doubt] }
-  text = render(Market { trucks: [], loads: [] }, doubted, 0)
+  text = render(Market([], []), doubted, 0)
   expect text.starts_with("No pairings.\n\nPlanned") and not text.contains("best")
   expect text.ends_with("There may be a better plan: {words}.\n")
 }
 
 test "a posting's id can't add a line to the report or control the terminal" {
-  market = Market { trucks: [], loads: [load("L1\nThis is the best\u{1b}[2J", 0.0)] }
+  market = Market([], [load("L1\nThis is the best\u{1b}[2J", 0.0)])
   text = render(market, plan.conclude(market, Map(), start()), 0)
   expect not text.contains("\u{1b}") and text.lines().count(line => line.starts_with("This")) == 1
 }

@@ -15,7 +15,7 @@ fn sheet_of(lines: [Text]) -> Sheet {
 }
 
 fn kept_of(lines: [Text]) -> Answers {
-  sheet_of(lines).kept_answers(Market { trucks: [truck("T1", 0.0)], loads: [load("L1", 1.0)] })
+  sheet_of(lines).kept_answers(Market([truck("T1", 0.0)], [load("L1", 1.0)]))
 }
 
 test "a row is good from when it was bought until just before it's too old" {
