@@ -978,3 +978,62 @@ test "a rerun leaves a booked truck where it is, and pays for nothing" with Peer
     expect run.stdout.contains("with 17.4 empty miles") and run.stdout.contains("WHY\nL3 ")
   })
 }
+
+const trucks_taken = "each truck that might get there has another load"
+
+fn reason_in(report: Str, load: Str) -> Text {
+  row = report.lines().first_where(line => line.starts_with("{load} "))
+  row?.trim_prefix(load).trim() else panic("{load} isn't listed as uncovered")
+}
+
+test "a booking isn't given up to cover more loads" with Peers = Meridian {} {
+  with_servers(() => {
+    Peers.loads[1].weight = 44_000
+    trucks = two_vans.replace("42.0,-88.0,van,45000", "42.0,-88.0,van,40000")
+    book(["", ""], trucks)
+    _ = expect_best(["T1 L2 95.7", "T2 L1 78.3"], lookups: 2)
+
+    book(["L1", ""], trucks)
+    run = expect_best(["T1 L1 8.7"], lookups: 1)
+    expect reason_in(run.stdout, "L2") == trucks_taken
+  })
+}
+
+test "a truck whose load has left the board gets no other" with Peers = Meridian {} {
+  with_servers(() => {
+    book([each("L9", "l1"), ""])
+    run = expect_best(["T2 L2 8.7"], lookups: 1)
+    expect reason_in(run.stdout, "L1") == trucks_taken
+
+    book([" L1 ", ""])
+    _ = expect_best(["T1 L1 8.7", "T2 L2 8.7"], lookups: 2)
+  })
+}
+
+test "a truck that can't take its booked load isn't sent anywhere" with Peers = Meridian {} {
+  with_servers(() => {
+    // The last of these would arrive just as pickup closes, which only its route shows.
+    (truck, lookups) = each(
+      ("T1,41.0,-88.0,reefer,45000,2027-03-01T10:00:00Z", 1),
+      ("T1,41.0,-88.0,van,29999,2027-03-01T10:00:00Z", 1),
+      ("T1,41.0,-88.0,van,45000,2027-03-02T09:00:00Z", 1),
+      ("T1,41.0,-88.0,van,45000,2027-03-02T06:51:40Z", 2),
+    )
+
+    // T2 is nearest to L2, but it's kept for T1.
+    book(["L2", ""], two_vans.replace(two_vans.lines()[1], truck))
+    run = expect_best(["T2 L1 78.3"], lookups)
+    expect reason_in(run.stdout, "L2") == "it's booked for a truck that can't take it"
+  })
+}
+
+test "a load that two trucks are booked on only gets one" with Peers = Meridian {} {
+  with_servers(() => {
+    book(["L2", "L2"])
+    run = expect_best(["T2 L2 8.7"], lookups: 1)
+    expect reason_in(run.stdout, "L1") == trucks_taken
+
+    Peers.blocked = [(42.0, 42.1)]
+    _ = expect_best(["T1 L2 95.7"], lookups: 2)
+  })
+}

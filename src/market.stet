@@ -24,6 +24,8 @@ pub fn Market.new(
   Market { trucks, loads, unread_postings, is_booked }
 }
 
+pub fn Market.bookings(self) -> Int { @trucks.count(truck => truck.booked_load is not none) }
+
 // A booked truck can only have its own load, and a booked load is kept from the other trucks. So a
 // booking competes with nothing, and the best plan has it whenever its route is in time.
 fn Market.bookings_allow(self, truck: Size, load: Size) -> Bool {
@@ -61,6 +63,11 @@ fn assumed_meters(
   if not truck.can_haul(load) { return none }
   route = try assumed_route(Leg { from: truck.place, to: load.place }, answers, guessing)
   if truck.is_in_time(load, route.drive, now) { route.meters } else { none }
+}
+
+// Whether a suitable truck might be in time for the load, whatever is booked.
+pub fn Market.is_in_reach(self, load: Load, answers: Answers, now: Moment) -> Bool {
+  @trucks.any(truck => assumed_meters(truck, load, answers, :untested, now) is not none)
 }
 
 // The pair's route hasn't been asked about, and never will be.

@@ -4,7 +4,13 @@ import ./geo { Latitude, Longitude, Place }
 import ./samples { page }
 
 // Where a truck or a load is.
-pub data Spot { id: Text, lat: Latitude, lon: Longitude, trailer: Text = "van" }
+pub data Spot {
+  id: Text,
+  lat: Latitude,
+  lon: Longitude,
+  trailer: Text = "van",
+  weight: Int = 30_000,
+}
 
 pub fn Spot.place(self) -> Place { Place(@lat, @lon) }
 
@@ -44,7 +50,7 @@ fn place_in(request: PeerRequest, name: Str) -> Place {
 pub fn posting(load: Spot) -> Text {
   place = "\"id\":\"{load.id}\",\"lat\":{load.lat},\"lon\":{load.lon}"
   window = `"opens_at":"2027-03-01T09:00:00Z","closes_at":"2027-03-02T09:00:00Z"`
-  "\{{place},\"trailer\":\"{load.trailer}\",\"weight_lb\":30000,{window}\}"
+  "\{{place},\"trailer\":\"{load.trailer}\",\"weight_lb\":{load.weight},{window}\}"
 }
 
 // Each truck is free in an hour.

@@ -15,7 +15,7 @@ pub data Plan {
 pub data Pairing { pair: Pair, arrives_at: Moment, picks_up_at: Moment }
 
 pub data Uncovered { load: Size, reason: Reason }
-pub type Reason = closed | no_truck_fits | out_of_reach | trucks_taken | unconfirmed
+pub type Reason = closed | no_truck_fits | out_of_reach | trucks_taken | booked | unconfirmed
 
 // Why a plan isn't called the best. The first two hold the most that untested pairings could gain.
 pub type Doubt =
@@ -82,7 +82,7 @@ pub fn conclude(market: Market, answers: Answers, now: Moment) -> Plan {
   Plan {
     made_at: now,
     pairings: confirmed.map(pair => schedule(market, answers, pair, now)),
-    uncovered: uncovered_loads(market, confirmed, hopes, now),
+    uncovered: uncovered_loads(market, answers, confirmed, hopes, now),
     doubts,
   }
 }
@@ -99,7 +99,13 @@ fn schedule(market: Market, answers: Answers, pair: Pair, now: Moment) -> Pairin
   Pairing { pair, arrives_at, picks_up_at: max(arrives_at, market.loads[pair.load].opens_at) }
 }
 
-fn uncovered_loads(market: Market, chosen: [Pair], hopes: [Pair], now: Moment) -> List<Uncovered> {
+fn uncovered_loads(
+  market: Market,
+  answers: Answers,
+  chosen: [Pair],
+  hopes: [Pair],
+  now: Moment,
+) -> List<Uncovered> {
   claim every load in 0..market.loads.size {
     result.any(each => each.load == load) != chosen.any(pair => pair.load == load)
   }
@@ -112,6 +118,8 @@ fn uncovered_loads(market: Market, chosen: [Pair], hopes: [Pair], now: Moment) -
     if not busy_trucks.has(pair.truck) { in_reach_of_idle.add(pair.load) }
   }
 
+  // Bookings keep pairs out of `hopes`, though their trucks might get there.
+  has_bookings = market.bookings() > 0
   var uncovered = List<Uncovered>()
   for at, load in market.loads {
     invariant every each in uncovered { each.load < at and not covered.has(each.load) }
@@ -120,8 +128,9 @@ fn uncovered_loads(market: Market, chosen: [Pair], hopes: [Pair], now: Moment) -
     reason = reason_for(
       load.closes_at <= now,
       market.trucks.any(truck => truck.can_haul(load)),
-      in_reach.has(at),
+      in_reach.has(at) or (has_bookings and market.is_in_reach(load, answers, now)),
       in_reach_of_idle.has(at),
+      market.is_booked[at],
     )
     uncovered.push(Uncovered { load: at, reason })
   }
@@ -129,10 +138,17 @@ fn uncovered_loads(market: Market, chosen: [Pair], hopes: [Pair], now: Moment) -
   uncovered
 }
 
-table reason_for(is_closed: Bool, any_fits: Bool, any_in_reach: Bool, any_idle: Bool) -> Reason {
-  true  | _     | _     | _     => :closed
-  false | false | _     | _     => :no_truck_fits
-  false | true  | false | _     => :out_of_reach
-  false | true  | true  | false => :trucks_taken
-  false | true  | true  | true  => :unconfirmed
+table reason_for(
+  is_closed: Bool,
+  any_fits: Bool,
+  any_in_reach: Bool,
+  any_idle: Bool,
+  is_booked: Bool,
+) -> Reason {
+  true  | _     | _     | _     | _     => :closed
+  false | false | _     | _     | _     => :no_truck_fits
+  false | true  | false | _     | _     => :out_of_reach
+  false | true  | true  | false | false => :trucks_taken
+  false | true  | true  | false | true  => :booked
+  false | true  | true  | true  | _     => :unconfirmed
 }

@@ -1,4 +1,5 @@
-import ./freight { Load }
+import ./freight { Id, Load, Truck }
+import ./geo { Longitude }
 import ./routes { Answer, Leg }
 import ./samples { leg, load, road, start, truck }
 
@@ -80,3 +81,37 @@ test "a posting that couldn't be read might have improved the plan" {
 }
 
 expect conclude(Market([], []), Map(), start()).is_best()
+
+fn booked(id: Str, lon: Longitude, load: Str) -> Truck {
+  Truck { ..truck(id, lon), booked_load: Id(load) }
+}
+
+test "a truck that's booked elsewhere has another load, if it might get there" {
+  market = Market(
+    [booked("T1", 0.0, each("gone", "far"))],
+    [
+      load("near", 1.0),
+      Load { ..load("heavy", 0.0), weight: 50_000 },
+      load("far", 20.0),
+      load("island", 0.5),
+    ],
+  )
+  answers = Map.of_pairs([(leg(0.0, 1.0), road(130, 2h)), (leg(0.0, 0.5), Answer.no_road)])
+  plan = conclude(market, answers, start())
+  expect plan.uncovered.map(it => it.reason)
+    == [:trucks_taken, :no_truck_fits, :out_of_reach, :out_of_reach]
+  expect plan.pairings.is_empty() and plan.is_best()
+}
+
+test "a booked load isn't given to another truck, whatever comes of its own route" {
+  market = Market([booked("T1", 0.0, "L1"), truck("T2", 2.0)], [load("L1", 1.0)])
+  (answer, reason): (Answer?, Reason) = each(
+    (each(Answer.no_road, road(130, 12h)), :booked),
+    (each(none, Answer.turned_down, Answer.unanswered), :unconfirmed),
+  )
+  var answers = Map.of_pairs([(leg(2.0, 1.0), road(130, 2h))])
+  if answer is some(known) { answers[leg(0.0, 1.0)] = known }
+  plan = conclude(market, answers, start())
+  expect plan.pairings.is_empty() and plan.uncovered == [Uncovered { load: 0, reason }]
+  expect plan.doubts == if reason is :booked { List<Doubt>() } else { [:could_cover(1)] }
+}

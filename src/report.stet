@@ -47,6 +47,7 @@ table explain(reason: Reason) -> Str {
   :no_truck_fits => "no truck has the trailer and can carry the weight"
   :out_of_reach  => "no suitable truck can get there in time"
   :trucks_taken  => "each truck that might get there has another load"
+  :booked        => "it's booked for a truck that can't take it"
   :unconfirmed   => "an idle truck might get there, but its route isn't confirmed"
 }
 
