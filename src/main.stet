@@ -147,6 +147,7 @@ fn run(options: Options) -> Bool {
   // Ctrl-C only stops the buying, so that the routes that were paid for still make a plan.
   (plan, _) = sockets.until_signal([:int, :term], 1m, () => search.find_plan(market, edit routing))
   warn_of_set_aside(market, routing.misses.set_aside)
+  for unmet in plan.unmet { warn(report.describe_unmet(market, unmet)) }
   warn_about(routing)
   routing.close_file() catch e { warn("the routes file couldn't be tidied: {e}") }
   io.write_stdout(report.render(market, plan, routing.lookups, kept)) catch e {

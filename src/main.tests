@@ -944,9 +944,22 @@ fn expect_best(pairings: [Str], lookups: Int) -> CommandResult {
 
 test "a booked truck takes its load, though that's more miles" with Peers = Meridian {} {
   with_servers(() => {
-    book(["L2", each("", "L1")])
-    run = expect_best(["T1 L2 95.7", "T2 L1 78.3"], lookups: 2)
-    expect run.stdout.contains("Covers 2 of 2 loads, with 174.0 empty miles") and run.stderr == ""
+    (second, bookings) = each(("", 1), ("L1", 2))
+    book(["L2", second])
+    expect run_command("trucks.csv") == CommandResult {
+      stdout: """
+        TRUCK  LOAD  EMPTY MILES  ARRIVES           PICKS UP          CLOSES
+        T1     L2           95.7  2027-03-01 12:08  2027-03-01 12:08  2027-03-02 09:00
+        T2     L1           78.3  2027-03-01 11:45  2027-03-01 11:45  2027-03-02 09:00
+
+        Planned at 2027-03-01 09:00. All times are UTC.
+        Covers 2 of 2 loads, with 174.0 empty miles.
+        Bookings in the plan: {bookings} of {bookings}
+        Lookups used: 2
+        This is the best plan: no untested pairing could improve it.
+
+        """,
+    }
   })
 }
 
@@ -986,6 +999,10 @@ fn reason_in(report: Str, load: Str) -> Text {
   row?.trim_prefix(load).trim() else panic("{load} isn't listed as uncovered")
 }
 
+fn unmet_line(truck: Str, load: Str, obstacle: Str) -> Text {
+  "empty-miles: truck {truck} is booked on load {load}, but {obstacle}\n"
+}
+
 test "a booking isn't given up to cover more loads" with Peers = Meridian {} {
   with_servers(() => {
     Peers.loads[1].weight = 44_000
@@ -1001,29 +1018,38 @@ test "a booking isn't given up to cover more loads" with Peers = Meridian {} {
 
 test "a truck whose load has left the board gets no other" with Peers = Meridian {} {
   with_servers(() => {
-    book([each("L9", "l1"), ""])
+    load = each("L9", "l1")
+    book([load, ""])
     run = expect_best(["T2 L2 8.7"], lookups: 1)
+    expect run.stderr == unmet_line("T1", load, "that load wasn't found on the board")
+    expect run.stdout.contains("\nBookings in the plan: 0 of 1\n")
     expect reason_in(run.stdout, "L1") == trucks_taken
 
     book([" L1 ", ""])
-    _ = expect_best(["T1 L1 8.7", "T2 L2 8.7"], lookups: 2)
+    spaced = expect_best(["T1 L1 8.7", "T2 L2 8.7"], lookups: 2)
+    expect spaced.stdout.contains("\nBookings in the plan: 1 of 1\n") and spaced.stderr == ""
   })
 }
 
 test "a truck that can't take its booked load isn't sent anywhere" with Peers = Meridian {} {
   with_servers(() => {
+    unfit = "doesn't have the trailer or can't carry the weight"
+    late = "can't get there in time"
+
     // The last of these would arrive just as pickup closes, which only its route shows.
-    (truck, lookups) = each(
-      ("T1,41.0,-88.0,reefer,45000,2027-03-01T10:00:00Z", 1),
-      ("T1,41.0,-88.0,van,29999,2027-03-01T10:00:00Z", 1),
-      ("T1,41.0,-88.0,van,45000,2027-03-02T09:00:00Z", 1),
-      ("T1,41.0,-88.0,van,45000,2027-03-02T06:51:40Z", 2),
+    (truck, obstacle, lookups) = each(
+      ("T1,41.0,-88.0,reefer,45000,2027-03-01T10:00:00Z", unfit, 1),
+      ("T1,41.0,-88.0,van,29999,2027-03-01T10:00:00Z", unfit, 1),
+      ("T1,41.0,-88.0,van,45000,2027-03-02T09:00:00Z", late, 1),
+      ("T1,41.0,-88.0,van,45000,2027-03-02T06:51:40Z", late, 2),
     )
 
     // T2 is nearest to L2, but it's kept for T1.
     book(["L2", ""], two_vans.replace(two_vans.lines()[1], truck))
     run = expect_best(["T2 L1 78.3"], lookups)
     expect reason_in(run.stdout, "L2") == "it's booked for a truck that can't take it"
+    expect run.stderr == unmet_line("T1", "L2", obstacle)
+    expect run.stdout.contains("\nBookings in the plan: 0 of 1\n")
   })
 }
 
@@ -1032,8 +1058,30 @@ test "a load that two trucks are booked on only gets one" with Peers = Meridian 
     book(["L2", "L2"])
     run = expect_best(["T2 L2 8.7"], lookups: 1)
     expect reason_in(run.stdout, "L1") == trucks_taken
+    expect run.stdout.contains("\nBookings in the plan: 1 of 2\n")
+    taken = "so is another truck, which has it in the plan"
+    expect run.stderr == unmet_line("T1", "L2", taken)
 
     Peers.blocked = [(42.0, 42.1)]
-    _ = expect_best(["T1 L2 95.7"], lookups: 2)
+    expect expect_best(["T1 L2 95.7"], lookups: 2).stderr == unmet_line("T2", "L2", taken)
+  })
+}
+
+test "a booking whose route isn't confirmed leaves the plan in doubt" with Peers = Meridian {} {
+  with_servers(() => {
+    (Peers.blocked, Peers.blocked_status) = ([(41.0, 42.1)], 400)
+    book(["L2", ""])
+    run = run_command("trucks.csv")
+    expect miles_in(run.stdout) == ["T2 L1 78.3"] and reason_in(run.stdout, "L2") == unconfirmed
+    expect run.stderr.starts_with(unmet_line("T1", "L2", "its route isn't confirmed"))
+    expect run.exit_code == 1 and run.stdout.contains("could cover up to 1 more load")
+  })
+}
+
+test "a booking can't add a line to standard error" with Peers = Meridian {} {
+  with_servers(() => {
+    book(["\"L9\nL8\u{1b}[2J\"", ""])
+    run = expect_best(["T2 L2 8.7"], lookups: 1)
+    expect run.stderr.lines().size == 1 and not run.stderr.contains("\u{1b}")
   })
 }

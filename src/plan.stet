@@ -8,6 +8,7 @@ pub data Plan {
   made_at: Moment,
   pairings: List<Pairing>,
   uncovered: List<Uncovered>,
+  unmet: List<Unmet>,
   doubts: List<Doubt>,
 }
 
@@ -16,6 +17,10 @@ pub data Pairing { pair: Pair, arrives_at: Moment, picks_up_at: Moment }
 
 pub data Uncovered { load: Size, reason: Reason }
 pub type Reason = closed | no_truck_fits | out_of_reach | trucks_taken | booked | unconfirmed
+
+// A booked truck that has no pairing.
+pub data Unmet { truck: Size, obstacle: Obstacle }
+pub type Obstacle = not_posted | double_booked | doesnt_fit | out_of_reach | unconfirmed
 
 // Why a plan isn't called the best. The first two hold the most that untested pairings could gain.
 pub type Doubt =
@@ -83,6 +88,7 @@ pub fn conclude(market: Market, answers: Answers, now: Moment) -> Plan {
     made_at: now,
     pairings: confirmed.map(pair => schedule(market, answers, pair, now)),
     uncovered: uncovered_loads(market, answers, confirmed, hopes, now),
+    unmet: unmet_bookings(market, confirmed, hopes),
     doubts,
   }
 }
@@ -151,4 +157,26 @@ table reason_for(
   false | true  | true  | false | false => :trucks_taken
   false | true  | true  | false | true  => :booked
   false | true  | true  | true  | _     => :unconfirmed
+}
+
+fn unmet_bookings(market: Market, chosen: [Pair], hopes: [Pair]) -> List<Unmet> {
+  paired = Set.of(chosen.map(pair => pair.truck))
+  var unmet = List<Unmet>()
+  for at, truck in market.trucks {
+    if truck.booked_load is none or paired.has(at) { continue }
+    unmet.push(Unmet { truck: at, obstacle: obstacle_for(market, at, chosen, hopes) })
+  }
+
+  unmet
+}
+
+fn obstacle_for(market: Market, truck_at: Size, chosen: [Pair], hopes: [Pair]) -> Obstacle {
+  truck = market.trucks[truck_at]
+  load_at = market.loads.find_where(load => load.id == truck.booked_load) else return :not_posted
+  if chosen.any(pair => pair.load == load_at) { return :double_booked }
+  if not truck.can_haul(market.loads[load_at]) { return :doesnt_fit }
+
+  // There can be millions of hopes, which are in order of their trucks.
+  first = hopes.partition_point(pair => pair.truck < truck_at)
+  if hopes.get(first)?.truck == truck_at { :unconfirmed } else { :out_of_reach }
 }

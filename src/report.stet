@@ -3,7 +3,7 @@ import unicode
 import zone
 import ./geo { format_miles, miles_rounded_up }
 import ./market { Market }
-import ./plan { Doubt, Pairing, Plan, Reason }
+import ./plan { Doubt, Obstacle, Pairing, Plan, Reason, Unmet }
 
 // `kept` counts the kept answers, if there's a routes file.
 pub fn render(market: Market, plan: Plan, lookups: Int, kept: Int? = none) -> Text {
@@ -56,6 +56,12 @@ fn summary(market: Market, plan: Plan, lookups: Int, kept: Int?) -> Text {
   miles = format_miles(plan.pairs().sum(pair => pair.meters))
   var text = "Planned at {format_time(plan.made_at)}. All times are UTC.\n"
   text += "Covers {plan.pairings.size.with_commas()} of {loads}, with {miles} empty miles.\n"
+  bookings = market.bookings()
+  if bookings > 0 {
+    met = bookings - plan.unmet.size
+    text += "Bookings in the plan: {met.with_commas()} of {bookings.with_commas()}\n"
+  }
+
   text += "Lookups used: {lookups.with_commas()}\n"
   if kept is some(count) { text += "Kept answers: {count.with_commas()}\n" }
   if plan.is_best() {
@@ -77,6 +83,21 @@ fn describe(doubt: Doubt) -> Text {
     :guess_was_beaten => "a route beat its straight-line guess, so untested ones may too"
     :unread_postings(count) => "{count.with_noun("posting", "postings")} couldn't be read"
   }
+}
+
+// This is for standard error.
+pub fn describe_unmet(market: Market, unmet: Unmet) -> Text {
+  truck = market.trucks[unmet.truck]
+  load = truck.booked_load else panic("only a booking can be unmet")
+  "truck {truck.id.text} is booked on load {load.text}, but {explain_obstacle(unmet.obstacle)}"
+}
+
+table explain_obstacle(obstacle: Obstacle) -> Str {
+  :not_posted    => "that load wasn't found on the board"
+  :double_booked => "so is another truck, which has it in the plan"
+  :doesnt_fit    => "doesn't have the trailer or can't carry the weight"
+  :out_of_reach  => "can't get there in time"
+  :unconfirmed   => "its route isn't confirmed"
 }
 
 fn format_time(time: Moment) -> Text { zone.format("%Y-%m-%d %H:%M", time) }

@@ -32,7 +32,7 @@ test "a plan in doubt isn't called the best" {
     (:guess_was_beaten, "a route beat its straight-line guess, so untested ones may too"),
     (:unread_postings(1), "1 posting couldn't be read"),
   )
-  doubted = Plan { made_at: start(), pairings: [], uncovered: [], doubts: [doubt] }
+  doubted = Plan { made_at: start(), pairings: [], uncovered: [], unmet: [], doubts: [doubt] }
   text = render(Market([], []), doubted, 0)
   expect text.starts_with("No pairings.\n\nPlanned") and not text.contains("best")
   expect text.ends_with("There may be a better plan: {words}.\n")
