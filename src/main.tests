@@ -1085,3 +1085,11 @@ test "a booking can't add a line to standard error" with Peers = Meridian {} {
     expect run.stderr.lines().size == 1 and not run.stderr.contains("\u{1b}")
   })
 }
+
+test "a small budget goes to the bookings first" with Peers = Meridian {} {
+  with_servers(() => {
+    book(["L2", ""])
+    run = run_command("trucks.csv --max-lookups 1")
+    expect miles_in(run.stdout) == ["T1 L2 95.7"] and run.exit_code == 1
+  })
+}

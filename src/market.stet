@@ -208,7 +208,8 @@ pub fn Market.assign(self, candidates: [Pair]) -> List<Pair> {
   assignment.solve(candidates, @trucks.size, @loads.size)
 }
 
-// The shortest come first, so that a small budget goes to the most promising.
+// Bookings come first, so that a small budget doesn't give one up for a shorter pair. Then the
+// shortest do, as the most promising.
 pub fn Market.unasked_legs(self, pairs: [Pair], answers: Answers) -> List<Leg> {
   claim result.all_distinct(leg => leg)
   claim every leg in result {
@@ -220,7 +221,7 @@ pub fn Market.unasked_legs(self, pairs: [Pair], answers: Answers) -> List<Leg> {
   }
 
   var legs = List<Leg>()
-  for pair in pairs.sorted_by(pair => pair.meters) {
+  for pair in pairs.sorted_by(pair => (not @is_booked[pair.load], pair.meters)) {
     leg = @leg(pair)
     if not answers.has(leg) { legs.push_unique(leg) }
   }
