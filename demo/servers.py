@@ -90,7 +90,7 @@ def run(program, trucks, loads, options=(), stdout=subprocess.PIPE, route=route)
         threading.Thread(target=server.serve_forever, daemon=True).start()
         path = os.path.join(folder, "trucks.csv")
         with open(path, "w", newline="") as file:
-            writer = csv.DictWriter(file, ["id", "lat", "lon", "trailer", "max_weight_lb", "free_at"])
+            writer = csv.DictWriter(file, ["id", "lat", "lon", "trailer", "max_weight_lb", "free_at", "booked_load"])
             writer.writeheader()
             writer.writerows(trucks)
 

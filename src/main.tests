@@ -192,13 +192,17 @@ fn reported_lookups(report: Str) -> Int {
 }
 
 test "the plan is as good as if every route had been bought" (seed: u32) {
-  world = World(seed, first_free: each(60, -90))  // In the second, most trucks are free already.
+  var world = World(seed, first_free: each(60, -90))  // In the second, most are free already.
+  if each(false, true) { world = world.with_bookings(seed) }
   with_servers(() => {
     set_up(world)
     run = run_command("trucks.csv")
     expect run.exit_code == 0 and world.check_report(run.stdout, Peers.asked) == world.best_score()
     expect reported_lookups(run.stdout) == Peers.asked.size
     expect Set.of(Peers.asked.map(leg => "{leg}")).size == Peers.asked.size
+    named = run.stderr.lines().filter(line => line.contains("is booked"))
+    expect named.map(line => "{line.trim_prefix("empty-miles: ").cut(',').0}")
+      == world.unmet_bookings(run.stdout)
   })
 }
 
@@ -208,7 +212,7 @@ test "with a budget and a flaky server, the plan is sound and the bill is no hig
   seed: u32,
   budget: Budget,
 ) {
-  world = World(seed)
+  world = if each(false, true) { World(seed).with_bookings(seed) } else { World(seed) }
   with_servers(() => {
     set_up(world)
     set_peer("router", :flaky(30), optional: true)
@@ -903,7 +907,7 @@ test "whatever earlier runs kept, the plan is the best and no leg is bought twic
   seed: u32,
   budgets: [Budget; 2],
 ) {
-  world = World(seed)
+  world = if each(false, true) { World(seed).with_bookings(seed) } else { World(seed) }
   with_servers(() => {
     set_up(world)
     for at, budget in budgets {

@@ -5,7 +5,7 @@ import ./servers { Road }
 
 // Times are minutes after 09:00. Every pickup closes on half a minute, so the few seconds that a
 // run takes don't change who is in time.
-data ModelTruck { lon: F64, trailer: Text, max_weight: Int, free: Int }
+data ModelTruck { lon: F64, trailer: Text, max_weight: Int, free: Int, booked: Int? = none }
 data ModelLoad { lon: F64, trailer: Text, weight: Int, opens: Int, closes: Int }
 pub type World { trucks: List<ModelTruck>, loads: List<ModelLoad>, pub roads: List<Road> }
 
@@ -77,6 +77,17 @@ pub const towns = 14
 
 pub fn town(number: Int) -> F64 { F64(number * (1250 + number)) / 10_000.0 }
 
+// Books about half of the trucks, with no care for what they can take, for each other's bookings,
+// or for whether the load is posted.
+pub fn World.with_bookings(take self, seed: u32) -> World {
+  var rng = random.new(seed +% 2), world = self
+  for at in 0..world.trucks.size {
+    if rng.below(2) == 0 { world.trucks[at].booked = rng.below(world.loads.size + 1) }
+  }
+
+  world
+}
+
 pub fn World.without_roads_to(self, places: [F64]) -> World {
   World {
     ..self,
@@ -104,9 +115,10 @@ fn clock(minutes: Int, separator: Str = "T") -> Text {
 }
 
 pub fn World.trucks_file(self) -> Text {
-  var text = "id,lat,lon,trailer,max_weight_lb,free_at\n"
+  var text = "id,lat,lon,trailer,max_weight_lb,free_at,booked_load\n"
   for at, truck in @trucks {
-    text += "T{at},0,{truck.lon},{truck.trailer},{truck.max_weight},{clock(truck.free)}:00Z\n"
+    text += "T{at},0,{truck.lon},{truck.trailer},{truck.max_weight},{clock(truck.free)}:00Z,"
+    text += if truck.booked is some(load) { "L{load}\n" } else { "\n" }
   }
 
   text
@@ -144,13 +156,29 @@ fn miles(meters: Int) -> Text { (F64(meters) / 1609.344).to_fixed(1) }
 
 pub data Score { covered: Int = 0, meters: Int = 0 }
 
-pub fn World.best_score(self, truck: Int = 0, taken: [Int] = []) -> Score {
+// The bookings are settled first, and the other trucks share the other loads.
+pub fn World.best_score(self) -> Score {
+  var score = @best_of_unbooked(0, @trucks.filter_map(truck => truck.booked))
+  for load in 0..@loads.size {
+    meters = @booked_on(load).filter_map(truck => @meters(truck, load)).min() else continue
+    score = Score { covered: score.covered + 1, meters: score.meters + meters }
+  }
+
+  score
+}
+
+fn World.booked_on(self, load: Int) -> List<Int> {
+  List.filled_by(@trucks.size, at => at).filter(at => @trucks[at].booked == load)
+}
+
+fn World.best_of_unbooked(self, truck: Int, taken: [Int]) -> Score {
   if truck == @trucks.size { return Score {} }
-  var best = @best_score(truck + 1, taken)
+  var best = @best_of_unbooked(truck + 1, taken)
+  if @trucks[truck].booked is not none { return best }
   for load in 0..@loads.size {
     if taken.has(load) { continue }
     meters = @meters(truck, load) else continue
-    rest = @best_score(truck + 1, taken + [load])
+    rest = @best_of_unbooked(truck + 1, taken + [load])
     score = Score { covered: rest.covered + 1, meters: rest.meters + meters }
     if (-score.covered, score.meters) < (-best.covered, best.meters) { best = score }
   }
@@ -160,13 +188,18 @@ pub fn World.best_score(self, truck: Int = 0, taken: [Int] = []) -> Score {
 
 // Checks what must be true of any report, and returns its plan's score.
 pub fn World.check_report(self, report: Str, asked: [(F64, F64)]) -> Score {
-  var score = Score {}, trucks = Set<Int>(), loads = Set<Int>()
+  var score = Score {}, trucks = Set<Int>(), loads = Set<Int>(), bookings_met = 0
   for line in report.lines() {
     [first, second, ..] = line.words().list() else continue
     if first.strip_prefix("L")?.to_int() is some(uncovered) { expect loads.add(uncovered) }
     truck = first.strip_prefix("T")?.to_int() else continue
     load = second.strip_prefix("L")?.to_int() else panic("a truck is followed by its load")
     expect trucks.add(truck) and loads.add(load)
+    if @trucks[truck].booked is not none or not @booked_on(load).is_empty() {
+      expect @trucks[truck].booked == load
+      bookings_met += 1
+    }
+
     expect asked.has((@trucks[truck].lon, @loads[load].lon))
     meters = @meters(truck, load) else panic("{line} isn't allowed")
     expect line.words().list().join(" ") == @row(truck, load, meters)
@@ -177,6 +210,20 @@ pub fn World.check_report(self, report: Str, asked: [(F64, F64)]) -> Score {
   expect loads.size == @loads.size
   expect report.contains("Covers {score.covered} of {@loads.size} load")
   expect report.contains("with {miles(score.meters)} empty miles")
+  bookings = @trucks.count(truck => truck.booked is not none)
+  line = if bookings > 0 { "Bookings in the plan: {bookings_met} of {bookings}\n" } else { "" }
+  expect report.contains("empty miles.\n{line}Lookups used")
   if report.contains("This is the best plan") { expect score == @best_score() }
   score
+}
+
+// How standard error should begin its line for each booked truck that has no row.
+pub fn World.unmet_bookings(self, report: Str) -> List<Text> {
+  var unmet = List<Text>()
+  for at, truck in @trucks {
+    load = truck.booked else continue
+    if not report.contains("\nT{at} ") { unmet.push("truck T{at} is booked on load L{load}") }
+  }
+
+  unmet
 }
