@@ -13,6 +13,10 @@ pub type Market {
   pub readonly unread_postings: Size,
   pub readonly is_booked: List<Bool>,
 }
+  claim @is_booked.size == @loads.size
+  claim every at, load in @loads {
+    @is_booked[at] == any truck in @trucks { truck.booked_load == load.id }
+  }
 
 pub fn Market.new(
   take trucks: List<Truck>,
@@ -125,6 +129,14 @@ pub fn Market.confirmed_on(self, leg: Leg, answers: Answers, now: Moment) -> Lis
   for truck_at, truck in @trucks {
     if truck.place != leg.from { continue }
     for load_at, load in @loads {
+      invariant every pair: Pair {
+        if (pair.truck < truck_at or (pair.truck == truck_at and pair.load < load_at))
+            and is_confirmed(self, answers, now, pair)
+            and @leg(pair) == leg {
+          pairs.has(pair)
+        }
+      }
+
       if load.place != leg.to or not @bookings_allow(truck_at, load_at) { continue }
       meters = assumed_meters(truck, load, answers, :nothing, now) else continue
       pairs.push(Pair { truck: truck_at, load: load_at, meters })

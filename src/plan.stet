@@ -4,6 +4,8 @@ import ./market { Market }
 import ./promises { could_be_plan, guesses_held, is_confirmed, is_timed_right, is_within }
 import ./routes { Answers }
 
+part proofs/plan
+
 pub data Plan {
   made_at: Moment,
   pairings: List<Pairing>,
@@ -44,6 +46,31 @@ pub fn conclude(market: Market, answers: Answers, now: Moment) -> Plan {
     load.opens_at <= pairing.picks_up_at <= load.closes_at
       and market.trucks[pairing.pair.truck].free_at <= pairing.arrives_at <= pairing.picks_up_at
       and now <= pairing.arrives_at < load.closes_at
+  }
+
+  // A booked truck is never sent to another load, and nobody else is sent to a booked load.
+  claim every pairing in result.pairings {
+    (booking, id) =
+      (market.trucks[pairing.pair.truck].booked_load, market.loads[pairing.pair.load].id)
+    booking == id or (booking is none and every truck in market.trucks { truck.booked_load != id })
+  }
+
+  // A booking that can be kept is never given up, unless another on the same load is kept instead.
+  claim every booking: Pair {
+    if is_confirmed(market, answers, now, booking)
+        and market.trucks[booking.truck].booked_load is some(id) {
+      any pair in result.pairs() {
+        market.loads[pair.load].id == id and market.trucks[pair.truck].booked_load == id
+      }
+    }
+  } by {
+    booking_is_kept(market, answers, now, result.pairs(), booking)
+  }
+
+  // A truck is listed as unmet just if it's booked and has no pairing.
+  claim every at, truck in market.trucks {
+    result.unmet.any(each => each.truck == at)
+      == (truck.booked_load is not none and not result.pairs().any(pair => pair.truck == at))
   }
 
   // However the search ended, the routes that were paid for are put to their best use.
@@ -160,6 +187,11 @@ table reason_for(
 }
 
 fn unmet_bookings(market: Market, chosen: [Pair], hopes: [Pair]) -> List<Unmet> {
+  claim every at, truck in market.trucks {
+    result.any(each => each.truck == at)
+      == (truck.booked_load is not none and not chosen.any(pair => pair.truck == at))
+  }
+
   paired = Set.of(chosen.map(pair => pair.truck))
   var unmet = List<Unmet>()
   for at, truck in market.trucks {

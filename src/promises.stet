@@ -13,9 +13,20 @@ pub spec fn suits(market: Market, pair: Pair) -> Bool {
     and market.trucks[pair.truck].max_weight >= market.loads[pair.load].weight
 }
 
+// The pair suits, and either it's a booking or neither its truck nor its load has one.
+pub spec fn is_allowed(market: Market, pair: Pair) -> Bool {
+  if not suits(market, pair) { return false }
+  id = market.loads[pair.load].id
+  if market.trucks[pair.truck].booked_load is some(booked) {
+    booked == id
+  } else {
+    every truck in market.trucks { truck.booked_load != id }
+  }
+}
+
 // The pair has its bought route's meters, and on that route it arrives before pickup closes.
 pub spec fn is_confirmed(market: Market, answers: Answers, now: Moment, pair: Pair) -> Bool {
-  if not suits(market, pair) { return false }
+  if not is_allowed(market, pair) { return false }
   truck = market.trucks[pair.truck]
   load = market.loads[pair.load]
   answers.get(Leg { from: truck.place, to: load.place }) is some(:road(route))
@@ -63,7 +74,7 @@ pub spec fn none_given_up(answers: Answers) -> Bool {
 
 // The pair has no route yet, and could turn out to be this long and in time.
 pub spec fn is_untested(market: Market, answers: Answers, now: Moment, pair: Pair) -> Bool {
-  if not suits(market, pair) { return false }
+  if not is_allowed(market, pair) { return false }
   truck = market.trucks[pair.truck]
   load = market.loads[pair.load]
   leg = Leg { from: truck.place, to: load.place }
@@ -85,7 +96,7 @@ pub spec fn is_open(
   now: Moment,
   pair: Pair,
 ) -> Bool {
-  if not suits(market, pair) { return false }
+  if not is_allowed(market, pair) { return false }
   (from, to) = (market.trucks[pair.truck].place, market.loads[pair.load].place)
   can_be_bought =
     not answers.has(Leg { from, to }) and not set_aside.has(from) and not set_aside.has(to)
