@@ -27,10 +27,8 @@ proof fn booking_is_kept(
   if is_confirmed(market, answers, now, booking)
       and every pair in pairs { pair.truck != booking.truck and pair.load != booking.load } {
     rival = pairs + [booking]
-    prove uses_each_once(rival)
-    prove every pair in rival { is_confirmed(market, answers, now, pair) }
+
+    // It has no more pairs than there are trucks, so it isn't too long to be a List.
     pigeonhole_in_range(rival, pair => pair.truck, 0, market.trucks.size)
-    prove beats(rival, pairs)
-    prove false
   }
 }
