@@ -30,10 +30,11 @@ A truck's position or a dock is sometimes wrong, and lands in a lake. A leg that
 
     empty-miles: set aside truck TX: no route in 5 lookups in a row
 
-trucks.csv has a row for each truck:
+trucks.csv has a row for each truck. The column `booked_load` is optional.
 
-    id,lat,lon,trailer,max_weight_lb,free_at
-    T1,41.8781,-87.6298,van,45000,2027-03-01T08:00:00-06:00
+    id,lat,lon,trailer,max_weight_lb,free_at,booked_load
+    T1,41.8781,-87.6298,van,45000,2027-03-01T08:00:00-06:00,L2
+    T2,39.7684,-86.1581,van,45000,2027-03-01T08:00:00-06:00,
 
 | Exit code | Meaning |
 |-|-|
@@ -42,6 +43,19 @@ trucks.csv has a row for each truck:
 | 2 | An option, a setting or the trucks file is wrong, or the routes file can't be used. No lookups were used. |
 | 3 | The load board couldn't be read. No lookups were used. |
 | 4 | The plan couldn't be printed. |
+
+## Bookings
+Once you've told a driver to take a load, put its id in that truck's `booked_load`, and a rerun won't move them. A blank cell is no booking.
+
+- A booked truck is paired with its load, even if another plan would have fewer miles or cover more loads. It never gets another load, and its load never goes to a truck that isn't booked on it. "The best plan" is the best one around your bookings.
+- A booked pairing has a row like any other, so it has to suit the truck and have a confirmed route that's in time. Booked legs are bought first.
+- If any truck is booked, the report says how many have a row, as in `Bookings in the plan: 1 of 2`.
+- A booked truck gets no row if its load has left the board, or if it can't take it. If two are booked on one load, only one gets it. Standard error names each booked truck that has no row, and says why:
+
+      empty-miles: truck T1 is booked on load L9, but that load wasn't found on the board
+
+  The plan can still be the best, and exit with 0, unless an untested route might put that booking in it. Clear the cell to free the truck and the load.
+- In the reason for an uncovered load, a truck that's booked elsewhere has another load, whether or not that one is still posted. A booked load that only other trucks might reach has the reason "it's booked for a truck that can't take it".
 
 ## Keeping routes between runs
 With `--routes FILE`, a rerun only pays for the legs that are new. Without it, nothing is kept.
@@ -86,11 +100,13 @@ The file is made if it's missing or empty. Each route and each "no route" gets a
 - Setting a place aside is a guess. A good place whose five nearest partners are all bad is set aside too. It isn't kept between runs, so a truck that's still in a lake costs five more lookups each time.
 
 ## What's proved
-These hold for any trucks, any loads, any rows and any replies from the routing server, in a run that doesn't panic. Under "The plan", a bought route may be a kept one.
+These hold for any trucks, any loads, any rows and any replies from the routing server, in a run that doesn't panic. Under "The plan", a bought route may be a kept one. Wherever plans are compared, they're those that pair a booked truck only with its load, and a booked load only with a truck that's booked on it.
 
 **The plan** (src/plan.stet and src/search.stet, in the terms of src/promises.stet):
 - No truck or load is in two pairings. No two trucks that were read share an id, and no two loads. A load is listed as uncovered just if it has no truck.
 - Each pairing has the right trailer, is within the truck's weight, and has a bought route that arrives before pickup closes.
+- A booked truck is never sent to another load, and no truck is sent to a booked load unless it's booked on it.
+- If a booked truck suits its load and has a bought route that's in time, the load goes to it, or to another truck that's booked on it too. A truck is listed as having an unmet booking just if it's booked and has no pairing.
 - A truck's arrival is that route's drive after it's free, or after the time of the plan if that's later. It picks up then, or when pickup opens.
 - No other plan of confirmed routes covers more loads, or as many in fewer miles.
 - The plan is called the best just if every posting was read, no bought route beat its guess, and no plan with untested pairings could beat it. If it says how much more could be gained, no such plan gains more. Both take it that no untested route is shorter or quicker than its guess.
@@ -124,6 +140,7 @@ The proofs start from the values that were read, and stop at those that are hand
 - The report's text, and the reason that it gives for each uncovered load. Its rows are compared with a model's, on small random markets.
 - That the search ends, that the solver passes its check, and that few lookups are used. The plan is compared with trying every plan, on those markets.
 - Naming the trucks and loads that were set aside.
+- The report's count of bookings, what standard error says of those that have no row, and that booked legs are bought first.
 - Splitting the routes file into lines, writing and reading a row, the time that its age is taken at, naming skipped rows, and the count of kept answers in the report.
 - That a kept "no route" doesn't count toward setting a place aside.
 - Tidying the routes file, keeping other runs out of it, and that it loses nothing else at a kill, a power cut or a disk's failure. Those faults are simulated at the run's file operations, and one real run is killed.
@@ -144,5 +161,7 @@ These were measured with the demo servers, which answer at once. It takes the mo
 | 2,500 | 2,500 | 16,824 | 8 s |
 
 Straight lines save little if all the trucks are in one town and all the loads in another, since every pair then looks alike: 200 of each took 36,134 lookups. A truck that no road reaches is soon set aside: one took the 2,000 above from 3,945 lookups to 3,949. But one whose routes are all too slow is tried against every load that it suits, since a route isn't a miss: that took 14,891. `--max-lookups` caps those bills.
+
+Bookings make a run smaller. With half of the 2,000 trucks booked on their loads from the run above, it took 2,841 lookups, and with all of them 2,000.
 
 A routes file of 200,000 rows adds 0.3 s of computing to a run of 200 trucks and 2,000 loads. With 2,000 and 20,000, and every row a kept answer, it adds about 1 s and 90 MB. Each group of lookups also waits for the disk once, which took up to 3 ms.
