@@ -100,35 +100,41 @@ The file is made if it's missing or empty. Each route and each "no route" gets a
 - Setting a place aside is a guess. A good place whose five nearest partners are all bad is set aside too. It isn't kept between runs, so a truck that's still in a lake costs five more lookups each time.
 
 ## What's proved
-These hold for any trucks, any loads, any rows and any replies from the routing server, in a run that doesn't panic. Under "The plan", a bought route may be a kept one. Wherever plans are compared, they're those that pair a booked truck only with its load, and a booked load only with a truck that's booked on it.
+These rules hold for any trucks, any loads, any rows and any replies from the routing server, in a run that doesn't panic. They share these limits:
+- The proofs start from the values that were read, and stop at those that are handed to the report. Reading and printing are only tested. So a booking is only protected if its column is headed exactly `booked_load`: under any other heading, such as `Booked_Load`, it's ignored with no warning.
+- That no truck or load is used twice, and that no other plan is better, rest on a check of each of the solver's answers. See "What's checked as it runs".
+- Wherever plans are compared, they all respect your bookings, and an untested route is taken to be no shorter or quicker than its guess.
+- They rely on the claims of Stet's own HTTP client.
+
+A *leg* is the way from a truck's place to a load's. Its route is *confirmed* if it was bought in this run or is a kept answer. A leg is *untested* if it has neither a route nor a "no route". One plan is *better* than another if it covers more loads, or as many in fewer empty miles.
 
 **The plan** (src/plan.stet and src/search.stet, in the terms of src/promises.stet):
-- No truck or load is in two pairings. No two trucks that were read share an id, and no two loads. A load is listed as uncovered just if it has no truck.
-- Each pairing has the right trailer, is within the truck's weight, and has a bought route that arrives before pickup closes.
-- A booked truck is never sent to another load, and no truck is sent to a booked load unless it's booked on it.
-- If a booked truck suits its load and has a bought route that's in time, the load goes to it, or to another truck that's booked on it too. A truck is listed as having an unmet booking just if it's booked and has no pairing.
-- A truck's arrival is that route's drive after it's free, or after the time of the plan if that's later. It picks up then, or when pickup opens.
-- No other plan of confirmed routes covers more loads, or as many in fewer miles.
-- The plan is called the best just if every posting was read, no bought route beat its guess, and no plan with untested pairings could beat it. If it says how much more could be gained, no such plan gains more. Both take it that no untested route is shorter or quicker than its guess.
+- No truck or load is in two pairings. No two trucks share an id, and no two loads do. The uncovered loads are exactly those that have no truck.
+- Each pairing has the right trailer, is within the truck's weight, and has a confirmed route that arrives before pickup closes.
+- A truck leaves when it's free, or at the time of the plan if that's later, and its drive takes as long as its route says. It picks up when it arrives, or waits until pickup opens.
+- A booked truck is never sent to another load, and a booked load only goes to a truck that's booked on it.
+- If a booked truck suits its load and has a confirmed route that's in time, the load goes to it, or to another truck that's booked on it too. The unmet bookings are exactly those whose truck has no pairing.
+- No other plan of confirmed routes is better.
+- The plan is called the best exactly when no posting was skipped, no confirmed route beat its guess, and untested legs couldn't make a better plan. If it says how much more could be gained, they can't gain more than that.
 - A guess is the straight line between two points less 400 m, driven at 40 m/s.
-- If the search ends and buying wasn't stopped, no plan beats it without an untested leg that was given up or is at a place that was set aside. If there were none of those legs or places, no guess was beaten and every posting was read, then it's called the best.
+- Unless buying is stopped early, the search doesn't end while a leg that it could still buy might make a better plan. It can't buy a leg that it has given up, or one at a place that's set aside. If there are no such legs or places, no posting was skipped and no guess was beaten, the plan is called the best.
 
 **The lookups** (src/router.stet, src/misses.stet and src/search.stet, in the terms of src/metering.stet and src/promises.stet):
 - Each route and each "no route" is a kept answer, or else was read from a reply with status 200 to a lookup of that very leg.
-- A leg is only asked about if the best plan so far chose it, for a truck that suits the load and could be in time. That's a plan that no other beats, going by the routes that were known as the round began and the guesses for those that could still be bought. This rests on the solver's check, below.
-- Once a place is set aside it stays so, and no lookup begins that's to or from it. Given the answers in order, a place is set aside just at its fifth miss in a row. That each answer is counted, and in the order asked, is only tested.
-- A leg that has a kept answer is never asked about. If there are kept answers, and they make a plan that no other could beat, the first round chooses no leg to buy.
-- A leg is never asked about twice at once, nor again after a whole response with any status but 401, 402, 403, 408, 429 or 5xx.
-- A lookup is at most one request. Each counts unless the HTTP client says that it never left. That count is what goes into the report, and it never passes `--max-lookups`.
+- A leg is only asked about if the best plan so far chose it, for a truck that suits the load and could be in time. That plan is made before each round of lookups, from the confirmed routes and the guesses for the legs that can still be bought.
+- A place is set aside exactly at its fifth miss in a row. It stays so, and no new lookup to or from it begins. That every answer is counted toward this, in the order asked, is only tested.
+- A leg that has a kept answer is never asked about. If the kept answers already make a plan that nothing could better, the first round buys nothing.
+- A leg is never asked about twice at once. Once it gets a whole response, it's never asked about again, unless the status was 401, 402, 403, 408, 429 or 5xx.
+- A lookup is at most one request, and counts unless the HTTP client says that it never left. That count is what goes into the report, and it never passes `--max-lookups`.
 
 **The routes file** (src/sheet.stet and src/search.stet):
-- The row that counts for a leg is a line of the file that reads as that very leg, isn't in the future and is under `--keep-days` old. Of those, it's the newest, and on a tie the later. If there's such a line, the leg has a row that counts.
-- The kept answers are just the rows that count from a truck's place to a load's.
-- With `--routes`, each route and each "no route" that's bought is handed to the file before any more lookups begin, and before the search ends unless saving failed. Each time, the write and its sync have succeeded. What's written is only tested.
+- A row only counts for its own leg, and only if it's under `--keep-days` old and isn't dated in the future. If a leg has such rows, the newest counts, and on a tie the later.
+- The kept answers are exactly the rows that count from a truck's place to a load's.
+- With `--routes`, the routes and "no route"s from each group of lookups are written and synced before any more lookups begin. So are the last group's, unless saving fails. That the text which is written says the right thing is only tested.
 
-**The command** (src/main.stet) searches with all the trucks and loads that were read, starts from just the kept answers, and the report is of that plan. Once its options are accepted, it exits with 0 just if it printed that report and the plan is called the best.
-
-The proofs start from the values that were read, and stop at those that are handed to the report. They rely on the claims of Stet's own HTTP client.
+**The command** (src/main.stet):
+- It searches with all the trucks and loads that were read, starts from the kept answers alone, and reports the plan that it found.
+- Once its options are accepted, it exits with 0 only if it printed that report and the plan is called the best.
 
 ## What's checked as it runs
 - The solver itself isn't proved. Its answer is checked in every round, before any route is bought for it, and so is each answer that goes into the plan. The check is for using each truck and load once and for being the best, and the program panics if it fails. What's proved is that an answer which passes has those properties.
