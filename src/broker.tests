@@ -20,10 +20,12 @@ pub shared type Meridian {
   pub blocked_status: Int = 200,
   pub holds_after: Int? = none,
   pub asked: List<(F64, F64)> = [],
+  pub requests: Int = 0,  // to either server
 }
 
 pub Meridian is Peers {
   fn respond(edit self, request: PeerRequest) -> FakeResponse {
+    @requests += 1
     if request.peer == "board" { return FakeResponse { body: page(@loads.map(posting)) } }
 
     (from, to) = (latitude(request, "from"), latitude(request, "to"))

@@ -1097,3 +1097,63 @@ test "a small budget goes to the bookings first" with Peers = Meridian {} {
     expect miles_in(run.stdout) == ["T1 L2 95.7"] and run.exit_code == 1
   })
 }
+
+// The two vans, with more columns.
+fn write_vans_with(headings: Str, first: Str, second: Str) {
+  lines = two_vans.lines()
+  write_file("trucks.csv", "{lines[0]},{headings}\n{lines[1]},{first}\n{lines[2]},{second}\n")
+}
+
+fn expect_crossed() {
+  run = expect_best(["T1 L2 95.7", "T2 L1 78.3"], lookups: 2)
+  expect run.stdout.contains("with 174.0 empty miles.\nBookings in the plan: 1 of 1\n")
+}
+
+fn expect_straight() {
+  run = expect_best(["T1 L1 8.7", "T2 L2 8.7"], lookups: 2)
+  expect run.stdout.contains("with 17.4 empty miles") and not run.stdout.contains("Bookings")
+}
+
+fn expect_trucks_refused(problem: Str) {
+  run = run_command("trucks.csv")
+  expect run.exit_code == 2 and run.stdout == "" and run.stderr.contains(problem)
+}
+
+test "a booking is kept however its heading is written" with Peers = Meridian {} {
+  with_servers(() => {
+    heading = each(
+      "Booked_Load",
+      "Booked Load",
+      "booked-load",
+      "BookedLoad",
+      "booked_load\u{a0}",
+      "booked_load\u{200b}",
+    )
+    write_vans_with(heading, "L2", "")
+    expect_crossed()
+  })
+}
+
+test "all the headings can be written as a spreadsheet has them" with Peers = Meridian {} {
+  with_servers(() => {
+    lines = two_vans.lines()
+    headings = "ID,Lat,Lon,Trailer,Max Weight LB,Free At,Booked Load"
+    write_file("trucks.csv", "{headings}\n{lines[1]},L2\n{lines[2]},\n")
+    expect_crossed()
+  })
+}
+
+test "any other heading is ignored" with Peers = Meridian {} {
+  with_servers(() => {
+    write_vans_with("booked", "L2", "")
+    expect_straight()
+  })
+}
+
+test "two columns for the bookings are refused" with Peers = Meridian {} {
+  with_servers(() => {
+    write_vans_with("booked_load,Booked_Load", "L2,", ",")
+    expect_trucks_refused("two columns have the same name")
+    expect Peers.requests == 0
+  })
+}
