@@ -1,4 +1,5 @@
-import ./samples { truck }
+import random
+import ./samples { spaces, truck }
 
 const header = "id,lat,lon,trailer,max_weight_lb,free_at\n"
 
@@ -40,4 +41,61 @@ test "a booking is read as an id, and a cell that looks blank is no booking" {
   )
   text = header.replace("\n", ",booked_load\n") + "T1,0,0,van,45000,2027-03-01T09:00:00Z,{cell}\n"
   expect parse(text) == [Truck { ..truck("T1", 0.0), booked_load }]
+}
+
+const headings: List<Text> = [
+  "id", "lat", "lon", "trailer", "max_weight_lb", "free_at", "booked_load",
+]
+
+const booked_row = "T1,0,0,van,45000,2027-03-01T09:00:00Z,L1"
+
+fn booked_truck() -> Truck { Truck { ..truck("T1", 0.0), booked_load: Id("L1") } }
+
+// A quoted cell that has the heading's letters in any case, with anything that doesn't count
+// before, between and after them.
+fn respelled(heading: Str, edit rng: random.Rng) -> Text {
+  invisible = "\u{ad}\u{34f}\u{200b}\u{200d}\u{200e}\u{2060}\u{fe0f}\u{feff}"
+  fillers = "{spaces}{invisible}-\u{2010}\u{2011}\u{2013}_\u{ff3f}".char_list()
+  var cell = ""
+  for char in "\"{heading.replace("_", "")}\"".chars {
+    while not cell.is_empty() and rng.below(5) == 0 {
+      cell.push_char(fillers[rng.below(fillers.size)])
+    }
+
+    cell += if rng.below(2) == 0 { "{char}" } else { "{char}".upper_ascii() }
+  }
+
+  cell
+}
+
+test "how the headings are capitalized or spaced makes no difference to a truck" (seed: u32) {
+  var rng = random.new(seed)
+  cells = headings.map(heading => respelled(heading, edit rng))
+  expect parse("{cells.join(",")}\n{booked_row}\n") == [booked_truck()]
+}
+
+test "a second column for any heading is refused, however it's written" (seed: u32) {
+  var rng = random.new(seed)
+  header_row = "{headings.join(",")},{respelled(headings[each(0..7)], edit rng)}\n"
+  expect parse(header_row + each("", booked_row + ",")) fails csv.ParseError {
+    line: 1,
+    kind: :duplicate_column,
+  }
+}
+
+test "other columns are ignored, even if they nearly match ours or each other" {
+  others = "booked,booked_loads,id.,notes,Notes,no-tes,-,_,,"
+  expect parse("{headings.join(",")},{others}\n{booked_row},L2,L2,T2,,,,,,,\n") == [booked_truck()]
+}
+
+test "a missing column is named, even if there are no trucks" {
+  expect parse("\n" + header.replace("lon", "long")) fails csv.RecordError {
+    column: "lon",
+    line: 2,
+    ..,
+  }
+}
+
+test "a spreadsheet's blank row is skipped" {
+  expect parse("{headings.join(",")}\n,,,,,,\n{booked_row}\n,,,,,,\n") == [booked_truck()]
 }
