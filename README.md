@@ -36,6 +36,8 @@ trucks.csv has a row for each truck. The column `booked_load` is optional.
     T1,41.8781,-87.6298,van,45000,2027-03-01T08:00:00-06:00,L2
     T2,39.7684,-86.1581,van,45000,2027-03-01T08:00:00-06:00,
 
+In those seven headings, case, spaces, invisible characters, hyphens and underscores don't count, so `Booked Load` will do. If two columns match the same one, the run exits with 2. A column with any other heading, such as `booked`, is ignored with no warning.
+
 | Exit code | Meaning |
 |-|-|
 | 0 | The plan is the best. |
@@ -101,7 +103,7 @@ The file is made if it's missing or empty. Each route and each "no route" gets a
 
 ## What's proved
 These rules hold for any trucks, any loads, any rows and any replies from the routing server, in a run that doesn't panic. They share these limits:
-- The proofs start from the values that were read, and stop at those that are handed to the report. Reading and printing are only tested. So a booking is only protected if its column is headed exactly `booked_load`: under any other heading, such as `Booked_Load`, it's ignored with no warning.
+- The proofs start from the values that were read, and stop at those that are handed to the report. Reading and printing are only tested.
 - That no truck or load is used twice, and that no other plan is better, rest on a check of each of the solver's answers. See "What's checked as it runs".
 - Wherever plans are compared, they all respect your bookings, and an untested route is taken to be no shorter or quicker than its guess.
 - They rely on the claims of Stet's own HTTP client.
@@ -142,7 +144,7 @@ A *leg* is the way from a truck's place to a load's. Its route is *confirmed* if
 
 ## What's only tested
 - Turning a latitude and a longitude into a point, so that a straight line is no longer than the way over the ground, and places that agree to six places share their routes.
-- Reading the options, the trucks, the board and the body of a route, telling which spellings are the same id or trailer, and writing a leg into a URL.
+- Reading the options, the trucks, the board and the body of a route, telling which spellings are the same heading, id or trailer, and writing a leg into a URL.
 - The report's text, and the reason that it gives for each uncovered load. Its rows are compared with a model's, on small random markets.
 - That the search ends, that the solver passes its check, and that few lookups are used. The plan is compared with trying every plan, on those markets.
 - Naming the trucks and loads that were set aside.

@@ -1,5 +1,6 @@
 // Reads the available trucks from a CSV file.
 import csv
+import unicode
 import ./freight { Id, Name, Pounds, Trailer, Truck }
 import ./geo { Latitude, Longitude, Place }
 
@@ -13,6 +14,10 @@ data Row is csv.Csv {
   booked_load: Text?,
 }
 
+fn row_options() -> csv.RecordOptions {
+  csv.RecordOptions { allow_missing: ["booked_load"], trim_cells: true }
+}
+
 pub data RepeatedTruck { id: Text }
 
 RepeatedTruck is Shown {
@@ -23,11 +28,16 @@ pub fn parse(text: Str) -> List<Truck> {
   // A truck that was listed twice could be sent to two loads.
   claim if succeeds { result.all_distinct(truck => truck.id) }
 
-  options = csv.RecordOptions { allow_missing: ["booked_load"], trim_cells: true }
+  var reader = csv.named_reader(text, ',')
+  reader.rename_columns(column_for)
+  check_columns(reader)
+
   var trucks = List<Truck>(), ids = Set<Id>()
-  for row in csv.decode<Row>(text, ',', options) {
+  while reader.next() {
     invariant every truck in trucks { ids.has(truck.id) }
 
+    if reader.row.all(cell => cell.is_empty()) { continue }  // It's a spreadsheet's blank row.
+    row = reader.decode<Row>(row_options())
     id = Id(row.id)
     if not ids.add(id) { fail RepeatedTruck { id: id.text } }
     trucks.push(Truck {
@@ -41,6 +51,33 @@ pub fn parse(text: Str) -> List<Truck> {
   }
 
   trucks
+}
+
+// The column of a Row that the heading matches, or else the heading as it is.
+fn column_for(heading: Str) -> Text {
+  key = heading_key(heading)
+  columns = csv.column_names<Row>()
+  columns.first_where(column => heading_key(column) == key) else heading
+}
+
+fn heading_key(heading: Str) -> Text {
+  var key = ""
+  for char in heading.chars {
+    is_filler = char.is_space()
+      or unicode.is_default_ignorable(char)
+      or unicode.category(char) is :control | :format | :dash_punctuation | :connector_punctuation
+    if not is_filler { key.push_char(char) }
+  }
+
+  unicode.name_key(key)
+}
+
+// A Reader only notices a missing column in a row, and there may be none. So the header is decoded
+// by itself, on the line that it has in the file.
+fn check_columns(reader: csv.Reader) {
+  var header = csv.Writer.for_programs(',')
+  header.write_row(reader.names)
+  _ = csv.decode<Row>("\n".repeat(reader.line - 1) + header.take_text(), ',', row_options())
 }
 
 // A cell that only looks blank is blank too.

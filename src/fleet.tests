@@ -92,6 +92,7 @@ test "a missing column is named, even if there are no trucks" {
   expect parse("\n" + header.replace("lon", "long")) fails csv.RecordError {
     column: "lon",
     line: 2,
+    hint: "no field matches 'long'",
     ..,
   }
 }
