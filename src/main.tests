@@ -1157,3 +1157,20 @@ test "two columns for the bookings are refused" with Peers = Meridian {} {
     expect Peers.requests == 0
   })
 }
+
+test "two stray quotes don't hide a truck" with Peers = Meridian {} {
+  with_servers(() => {
+    (first, second) = each((`"`, `"`), (`"Big Al`, `doors 102"`))
+    write_vans_with("booked_load,notes", ",{first}", "L1,{second}")
+    expect_trucks_refused("line 2")
+    expect Peers.requests == 0
+  })
+}
+
+test "a quoted note can have a line break, or many commas" with Peers = Meridian {} {
+  with_servers(() => {
+    note = each("\"a, b, c\nd, e, f\"", `"a, b, c, d, e, f, g"`)
+    write_vans_with("booked_load,notes", ",{note}", "L1,{note}")
+    expect_crossed()
+  })
+}
