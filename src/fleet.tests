@@ -100,3 +100,53 @@ test "a missing column is named, even if there are no trucks" {
 test "a spreadsheet's blank row is skipped" {
   expect parse("{headings.join(",")}\n,,,,,,\n{booked_row}\n,,,,,,\n") == [booked_truck()]
 }
+
+// A header and four booked trucks, as cells. With notes, there are some at each end and between.
+fn fleet_cells(has_notes: Bool) -> List<List<Text>> {
+  var rows: List<List<Text>> = [headings]
+  for at in 1..=4 {
+    rows.push(booked_row.replace("T1", "T{at}").replace("L1", "L{at}").split(',').map(c => "{c}"))
+  }
+
+  if not has_notes { return rows }
+  rows.map(row => ["a"] + row[..3] + ["b"] + row[3..] + ["c"])
+}
+
+test "wherever stray quotes are, the file is refused or has every truck and booking" (seed: u32) {
+  var rng = random.new(seed), rows = fleet_cells(has_notes: each(false, true))
+  line_ending = each("\n", "\r\n")
+  expect parse(rows.map(row => row.join(",")).join(line_ending)).size == 4
+
+  // Quotes in one column are the likeliest to pair up into a valid cell.
+  usual_column = rng.below(rows[0].size)
+  for _ in 0..each(1..=4) {
+    column = if rng.below(4) == 0 { rng.below(rows[0].size) } else { usual_column }
+    edit cell = rows[rng.below(rows.size)][column]
+    cell = if rng.below(2) == 0 { "\"{cell}" } else { "{cell}\"" }
+  }
+
+  trucks = parse(rows.map(row => row.join(",")).join(line_ending)) catch _ { return }
+  expect trucks.size == 4 and trucks.all(truck => truck.booked_load is not none)
+}
+
+test "a stray quote in a heading, as a spreadsheet saves it, doesn't drop the bookings" {
+  heading = each(`"""booked_load"`, `"booked_load"""`)
+  expect parse(header.replace("\n", ",{heading}\n") + booked_row) == [booked_truck()]
+}
+
+test "a cell is refused just if it has a line break and five commas, with its row's line" {
+  (line_break, commas) = (each("", "\n", "\r\n", "\r"), each(0, 4, 5, 6))
+  cell = "\"a{line_break}{",".repeat(commas)}b\""
+  (heading, note, line) = each((cell[..], "", 2), ("notes", cell[..], 6))
+
+  // The blank lines and the first truck's note all count as lines.
+  other_row = booked_row.replace("T1", "T2")
+  text = "\n{headings.join(",")},{heading}\n{other_row},\"a\nb\"\n\n{booked_row},{note}\n"
+  is_refused = line_break != "" and commas >= 5
+  trucks = parse(text) catch e {
+    expect is_refused and "{e}".contains("line {line} ")
+    return
+  }
+
+  expect not is_refused and trucks.size == 2
+}
