@@ -91,6 +91,7 @@ The file is made if it's missing or empty. Each route and each "no route" gets a
 ## Limits
 - The best plan covers the most loads, and then has the fewest empty miles. So a truck may be sent a long way for one more load.
 - Waiting doesn't count against a load. One that opens next month beats one that opens today and is a mile farther.
+- A trucks file is refused if one cell holds both a line break and five or more commas, since that's how two stray quotes hide a truck. The run exits with 2 before any request, and gives the line on which that row begins. A real note like that has to lose its line breaks or some commas.
 - It only speaks the two APIs above.
 - It takes it that no route averages over 40 m/s (89 mph) along its straight line, so a pairing that would be late even then is never paid for.
 - It takes it that no route is more than 400 m shorter than its straight line. One can be, if a truck or a dock is far from any road that the routing server knows. If that route is never bought, a plan can be wrongly called the best.

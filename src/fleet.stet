@@ -24,11 +24,25 @@ RepeatedTruck is Shown {
   fn text(self) -> LogLine { "truck {@id} is listed twice" }
 }
 
+// Two stray quotes make one cell of all that's between them, which is valid CSV. If that takes in
+// a truck's row, it takes in a line break and the commas between a row's six or more cells.
+const commas_in_a_row = 5
+
+pub data StrayQuotes { line: Size }
+
+StrayQuotes is Shown {
+  fn text(self) -> LogLine {
+    problem: LogLine = "a cell with a line break and {commas_in_a_row} or more commas"
+    "the row that begins on line {@line} has {problem}, so stray quotes may be hiding a truck"
+  }
+}
+
 pub fn parse(text: Str) -> List<Truck> {
   // A truck that was listed twice could be sent to two loads.
   claim if succeeds { result.all_distinct(truck => truck.id) }
 
   var reader = csv.named_reader(text, ',')
+  check_quotes(reader.names, reader.line)
   reader.rename_columns(column_for)
   check_columns(reader)
 
@@ -36,6 +50,7 @@ pub fn parse(text: Str) -> List<Truck> {
   while reader.next() {
     invariant every truck in trucks { ids.has(truck.id) }
 
+    check_quotes(reader.row, reader.line)
     if reader.row.all(cell => cell.is_empty()) { continue }  // It's a spreadsheet's blank row.
     row = reader.decode<Row>(row_options())
     id = Id(row.id)
@@ -53,6 +68,13 @@ pub fn parse(text: Str) -> List<Truck> {
   trucks
 }
 
+fn check_quotes(cells: [Text], line: Size) {
+  for cell in cells {
+    has_line_break = cell.has('\n') or cell.has('\r')
+    if has_line_break and cell.count(",") >= commas_in_a_row { fail StrayQuotes { line } }
+  }
+}
+
 // The column of a Row that the heading matches, or else the heading as it is.
 fn column_for(heading: Str) -> Text {
   key = heading_key(heading)
@@ -64,6 +86,7 @@ fn heading_key(heading: Str) -> Text {
   var key = ""
   for char in heading.chars {
     is_filler = char.is_space()
+      or char == '"'
       or unicode.is_default_ignorable(char)
       or unicode.category(char) is :control | :format | :dash_punctuation | :connector_punctuation
     if not is_filler { key.push_char(char) }
