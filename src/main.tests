@@ -1174,3 +1174,25 @@ test "a quoted note can have a line break, or many commas" with Peers = Meridian
     expect_crossed()
   })
 }
+
+// The simulated clock doesn't count computing, so a slow disk stands in for a large market.
+test "whenever Ctrl-C comes, and however long the rest takes, there's a sound plan" (seed: u32) {
+  world = World.lopsided(seed, [])
+  with_servers(() => {
+    set_up(world)
+    _ = run_command("trucks.csv")
+    needed = replace(edit Peers.asked, []).size
+    if needed == 0 { return }
+
+    // The signal comes during this lookup.
+    Peers.delays_ms = List.filled(Int(seed) % needed, 0) + [5000]
+    process = start_command(keeping)
+    wait(2s)
+    set_disk_fault(:slow(each(2m, 1h)), optional: true)
+    process.signal(each(:int, :term))
+    exit_code = process.wait_for_exit(24h)
+    expect exit_code == if process.stdout().contains("is the best") { 0 } else { 1 }
+    _ = world.check_report(process.stdout(), Peers.asked)
+    expect reported_lookups(process.stdout()) == Peers.asked.size
+  })
+}
