@@ -18,6 +18,7 @@ The ticket on bookings says that a booked truck is paired with its load, but tha
 9. A booked truck is never sent to another load.
 10. A booking is never given up to save miles or to cover more loads. So a booked load never goes to a truck that isn't booked on it.
 11. How a heading is capitalized or spaced, or a stray quote, never silently costs a truck or a booking.
+12. After one Ctrl-C during the buying, we print a sound plan and the count of all the lookups used, however long that takes.
 
 ## Other rules
 - A truck leaves when it's free, or at the time of the plan if that's later. Arriving just as pickup closes is too late. A truck that's early waits, and drivers' rest breaks aren't counted.
@@ -39,6 +40,7 @@ The ticket on bookings says that a booked truck is paired with its load, but tha
 - Misses are counted in the order that the lookups were sent, whichever reply comes first, and a retry takes its turn when it's sent again. A leg from a place to itself is one miss.
 - When a place is set aside, lookups that are under way are finished, counted and used, but not tried again. A route among them doesn't bring the place back. The rest of that round's legs are still bought.
 - A leg that got 400 is untested, also once its place is set aside, and the reason for an uncovered load treats it so.
+- SIGTERM stops the buying as Ctrl-C does.
 - The trucks and then the loads that were set aside are named when the buying ends. The booked trucks that have no row come next, in the file's order.
 - Buying stops after eight legs in a row are given up, at a 401, 402 or 403, or if the server asks for a wait of over two minutes. A leg that got 400 isn't counted among the eight if it shares a place with an earlier leg of that row that got 400, whether or not that one was counted. Legs that aren't sent because their place is set aside don't count, and don't end the row.
 - The routes file is opened after the trucks are read and before the board is. It stays in use until just before the plan is printed. A run that can't read the board removes no rows.

@@ -24,7 +24,7 @@ With servers of your own:
 
     BOARD_URL=https://… ROUTER_URL=https://… tmp/main trucks.csv --max-lookups 500
 
-`BOARD_TOKEN` and `ROUTER_TOKEN` are sent as bearer tokens if they're set. Without `--max-lookups`, it buys as many routes as it takes. If it reaches that limit, the routing server fails, or you press Ctrl-C while it's buying, it prints the best plan that the confirmed routes allow, and how much more might be gained.
+`BOARD_TOKEN` and `ROUTER_TOKEN` are sent as bearer tokens if they're set. Without `--max-lookups`, it buys as many routes as it takes. If it reaches that limit, the routing server fails, or you press Ctrl-C while it's buying, it prints the best plan that the confirmed routes allow, and how much more might be gained. A second Ctrl-C ends the run at once, with no plan.
 
 A truck's position or a dock is sometimes wrong, and lands in a lake. A leg that gets "no route" or status 400 is a *miss*, and counts against the places at both its ends. At its fifth miss in a row, a place is *set aside* for the rest of the run. Only a route to or from it starts its count again. No more lookups are sent for it, its confirmed routes can still be recommended, and its other pairings stay untested. Standard error names each truck and load that's there:
 

@@ -145,7 +145,9 @@ fn run(options: Options) -> Bool {
   }
 
   // Ctrl-C only stops the buying, so that the routes that were paid for still make a plan.
-  (plan, _) = sockets.until_signal([:int, :term], 1m, () => search.find_plan(market, edit routing))
+  // That has no time limit, but a second Ctrl-C ends the run.
+  (plan, _) =
+    sockets.until_signal([:int, :term], forever, () => search.find_plan(market, edit routing))
   warn_of_set_aside(market, routing.misses.set_aside)
   for unmet in plan.unmet { warn(report.describe_unmet(market, unmet)) }
   warn_about(routing)

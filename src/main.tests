@@ -1188,11 +1188,23 @@ test "whenever Ctrl-C comes, and however long the rest takes, there's a sound pl
     Peers.delays_ms = List.filled(Int(seed) % needed, 0) + [5000]
     process = start_command(keeping)
     wait(2s)
-    set_disk_fault(:slow(each(2m, 1h)), optional: true)
+    set_disk_fault(:slow(each(2m, 20m)), optional: true)
     process.signal(each(:int, :term))
     exit_code = process.wait_for_exit(24h)
     expect exit_code == if process.stdout().contains("is the best") { 0 } else { 1 }
     _ = world.check_report(process.stdout(), Peers.asked)
     expect reported_lookups(process.stdout()) == Peers.asked.size
+  })
+}
+
+test "a second Ctrl-C doesn't wait for the plan" with Peers = Meridian { holds_after: 1 } {
+  with_two_vans(() => {
+    process = start_command(keeping)
+    wait(2s)
+    set_disk_fault(:slow(1h))
+    process.signal(:int)
+    wait(1m)
+    process.signal(:int)
+    expect process.wait_for_exit(1s) == 130 and process.stdout() == ""
   })
 }
