@@ -3,9 +3,11 @@
 //
 // It keeps a price for each truck and each load. No candidate earns more than its two prices, and
 // each chosen one earns exactly that much. The difference is called a candidate's slack. The pairs
-// are the best once all that's left out has a price of 0.
+// are the best once all that's left out has a price of 0. Until then, such a member is unsettled.
 import ./assignment { Pair }
 import ./geo { Meters }
+
+part auction
 
 pub type Matching { reward: Int, trucks: Side, loads: Side }
 
@@ -57,10 +59,7 @@ pub fn Matching.new(candidates: [Pair], trucks: Size, loads: Size, reward: Int) 
     matching.loads.offers[pair.load].push(Offer(pair.truck, pair.meters))
   }
 
-  for truck in 0..trucks {
-    matching.trucks.make_room(truck, edit matching.loads, reward)
-  }
-
+  matching.settle()
   matching
 }
 
@@ -105,10 +104,27 @@ pub fn Matching.revise(edit self, truck: Size, load: Size, meters: Meters?) {
 
   freed = @trucks.release(truck)
   if freed is some(former) { @loads.choices[former] = none }
-  @trucks.make_room(truck, edit @loads, @reward)
+  _ = @trucks.make_room(truck, edit @loads, @reward)
   if freed is some(former) and @loads.choices[former] is none {
-    @loads.make_room(former, edit @trucks, @reward)
+    _ = @loads.make_room(former, edit @trucks, @reward)
   }
+}
+
+// Makes the pairs the best.
+fn Matching.settle(edit self) {
+  if @trucks.size() <= @loads.size() {
+    settle_sides(edit @trucks, edit @loads, @reward)
+  } else {
+    settle_sides(edit @loads, edit @trucks, @reward)
+  }
+}
+
+fn settle_sides(edit few: Side, edit many: Side, reward: Int) {
+  if many.settle_if_quick(edit few, reward) and few.settle_if_quick(edit many, reward) { return }
+
+  hold_auction(edit few, edit many, reward)
+  for member in few.unsettled() { _ = few.make_room(member, edit many, reward) }
+  for member in many.unsettled() { _ = many.make_room(member, edit few, reward) }
 }
 
 fn Offer.new(partner: Size, meters: Int) -> Offer {
@@ -123,6 +139,8 @@ fn Side.new(members: Size, price: Int) -> Side {
   }
 }
 
+fn Side.size(self) -> Size { @prices.size }
+
 fn Side.change_offer(edit self, member: Size, partner: Size, meters: Meters?) {
   edit offers = @offers[member]
   at = offers.partition_point(offer => offer.partner < partner)
@@ -134,11 +152,43 @@ fn Side.change_offer(edit self, member: Size, partner: Size, meters: Meters?) {
   }
 }
 
-// Finds a partner for a member that has none, or else brings its price down to 0.
-fn Side.make_room(edit self, newcomer: Size, edit others: Side, reward: Int) {
+fn Side.unsettled(self) -> List<Size> {
+  var members = List<Size>()
+  for member, price in @prices {
+    if price > 0 and @choices[member] is none { members.push(member) }
+  }
+
+  members
+}
+
+// An auction takes about as long as visiting every member of a side this many times.
+const visits_per_auction = 40
+
+// Makes room for each unsettled member. Returns false if, at the pace of the latest searches, the
+// rest would take longer than an auction.
+fn Side.settle_if_quick(edit self, edit others: Side, reward: Int) -> Bool {
+  newcomers = @unsettled()
+  var searches = 0, visits = 0
+  for at, newcomer in newcomers {
+    if visits >= @size() {
+      if newcomers.size - at > searches * visits_per_auction { return false }
+      (searches, visits) = (0, 0)
+    }
+
+    searches += 1
+    visits += @make_room(newcomer, edit others, reward)
+  }
+
+  true
+}
+
+// Finds a partner for a member that has none, or else brings its price down to 0. Returns how many
+// members it visited.
+fn Side.make_room(edit self, newcomer: Size, edit others: Side, reward: Int) -> Size {
   search = @search_from(newcomer, others, reward)
   @reprice(edit others, search)
   @shift_partners(edit others, search)
+  search.visited.size
 }
 
 fn Side.search_from(self, newcomer: Size, others: Side, reward: Int) -> Search {

@@ -1,0 +1,62 @@
+// An auction, which brings the prices close to their final values.
+//
+// When trucks are close together they all want the same loads, so each search visits every truck
+// that has one. A bid only reads its own member's offers, and raises a price by a step or more, so
+// that rivals soon look elsewhere. The steps begin large and shrink. The prices cover every
+// candidate throughout, so the searches that follow find the best pairs however the bidding went.
+part of hungarian
+
+// Each sale's step is this many times smaller than the last one's.
+const step_ratio = 8
+
+// The best that a member can do at its partners' prices. A cost is a price and a candidate's meters
+// together. Being left out costs the whole reward.
+type Bid { offer: Offer? = none, cost: Int, next_cost: Int }
+
+// Leaves every member without a partner.
+fn hold_auction(edit few: Side, edit many: Side, reward: Int) {
+  var step = reward
+  loop {
+    few.choices.fill(none)
+    many.choices.fill(none)
+    if step == 1 { return }
+
+    step = step.ceil_div(step_ratio)
+    few.bid_until_settled(edit many, reward, step)
+    many.bid_until_settled(edit few, reward, step)
+  }
+}
+
+fn Side.bid_until_settled(edit self, edit others: Side, reward: Int, step: Int) {
+  for newcomer in @unsettled() {
+    var bidder: Size? = newcomer
+    while bidder is some(member) { bidder = @bid(member, edit others, reward, step) }
+  }
+}
+
+// Takes the best partner, at a price that makes it a step worse than the next best. Returns the
+// member that had it.
+fn Side.bid(edit self, member: Size, edit others: Side, reward: Int, step: Int) -> Size? {
+  bid = Bid(@offers[member], others.prices, reward)
+  @prices[member] = reward - bid.next_cost
+  offer = try bid.offer
+  others.prices[offer.partner] += bid.next_cost - bid.cost + step
+
+  outbid = others.release(offer.partner)
+  if outbid is some(rival) { @choices[rival] = none }
+  @choices[member] = offer
+  others.choices[offer.partner] = Offer(member, offer.meters)
+  outbid
+}
+
+fn Bid.new(offers: [Offer], prices: [Int], reward: Int) -> Bid {
+  var bid = Bid { cost: reward, next_cost: reward }
+  for offer in offers {
+    cost = prices[offer.partner] + offer.meters
+    if cost >= bid.next_cost { continue }
+    bid.next_cost = max(cost, bid.cost)
+    if cost < bid.cost { (bid.offer, bid.cost) = (offer, cost) }
+  }
+
+  bid
+}

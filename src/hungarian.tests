@@ -1,0 +1,51 @@
+import random
+import ./geo { max_meters }
+
+type Count = Int where 0 <= it <= 8
+
+fn score(pairs: [Pair]) -> (Int, Int) { (pairs.size, pairs.sum(pair => pair.meters)) }
+
+// Markets this small never call for an auction by themselves.
+test "after an auction, the prices cover every candidate and lead to the best pairs" (
+  trucks: Count,
+  loads: Count,
+  seed: u32,
+) {
+  var rng = random.new(seed), candidates = List<Pair>()
+  (longest, percent) = (each(2, 100, max_meters), each(35, 90))
+  for truck in 0..trucks {
+    for load in 0..loads {
+      if rng.below(100) >= percent { continue }
+      candidates.push(Pair { truck, load, meters: rng.below(longest + 1) })
+    }
+  }
+
+  reward = 8 * max_meters + 1
+  var matching = Matching(candidates, trucks, loads, reward)
+  if each(false, true) {
+    matching.trucks.prices.fill(reward)
+    matching.loads.prices.fill(0)
+  }
+
+  hold_auction(edit matching.trucks, edit matching.loads, reward)
+  (truck_prices, load_prices) = (matching.truck_prices(), matching.load_prices())
+  expect candidates.all(p => reward - p.meters <= truck_prices[p.truck] + load_prices[p.load])
+
+  matching.settle()
+  expect score(matching.pairs()) == score(assignment.solve(candidates, trucks, loads))
+}
+
+// These do call for one. `solve` panics unless its answer passes the check that it's the best.
+test "trucks that all want the same loads get the nearest ones" {
+  (trucks, loads) = each((150, 400), (150, 150), (400, 150))
+  spread = each(0, 1, 1000)
+  var rng = random.new(1), candidates = List<Pair>()
+  for truck in 0..trucks {
+    for load in 0..loads {
+      candidates.push(Pair { truck, load, meters: 1000 * load + rng.below(spread + 1) })
+    }
+  }
+
+  pairs = assignment.solve(candidates, trucks, loads)
+  expect pairs.size == 150 and pairs.all(pair => pair.load < 150)
+}
