@@ -1,4 +1,8 @@
-"""Changes the demo's markets so that their trucks or loads are close together."""
+"""Changes the demo's markets so that their trucks or loads are close together, and times runs."""
+import os
+import resource
+
+import servers
 
 
 def all_vans(trucks, loads):
@@ -20,3 +24,10 @@ def squeezed(group, lat, lon, times=1):
 
 def in_two_towns(trucks, loads):
     return squeezed(trucks, 41.9, -87.9), squeezed(loads, 39.8, -86.2)
+
+
+def measure(trucks, loads, options=()):
+    """Returns the program's seconds of computing, the finished process, and its lookups."""
+    before = resource.getrusage(resource.RUSAGE_CHILDREN).ru_utime
+    process, asked = servers.run(os.environ["PROGRAM"], trucks, loads, options)
+    return resource.getrusage(resource.RUSAGE_CHILDREN).ru_utime - before, process, len(asked)
