@@ -82,7 +82,8 @@ pub fn Solver.new(candidates: [Pair], trucks: Size, loads: Size) -> Solver {
   }
 }
 
-// Makes the pair a candidate with these meters, or withdraws it if there are none.
+// Makes the pair a candidate with these meters, or withdraws it if there are none. The pairs may
+// not be the best again until `settle`.
 pub fn Solver.revise(edit self, truck: Size, load: Size, meters: Meters?) {
   claim every pair: Pair {
     if pair.truck == truck and pair.load == load {
@@ -96,6 +97,12 @@ pub fn Solver.revise(edit self, truck: Size, load: Size, meters: Meters?) {
   if meters is some(length) {
     @covering.trucks[truck] = max(@covering.trucks[truck], @reward - length - @covering.loads[load])
   }
+}
+
+pub fn Solver.settle(edit self) {
+  claim every pair: Pair { @offers(pair) == (old self).offers(pair) }
+
+  @matching.settle()
 }
 
 pub fn Solver.unchecked_pairs(self) -> List<Pair> { @matching.pairs() }
@@ -125,8 +132,8 @@ pub fn Solver.best_pairs(edit self) -> List<Pair> {
   pairs
 }
 
-// A price only falls in a search that reads all of that truck's or load's candidates, so this takes
-// no longer than the searches did.
+// A price only falls when a search or a bid visits that truck or load, so a small revision is quick
+// to check.
 fn Solver.is_covered_by(self, prices: Prices) -> Bool {
   claim if result {
     every pair: Pair {

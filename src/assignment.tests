@@ -56,7 +56,9 @@ test "an answer that's revised is as good as a new one" (trucks: Side, loads: Si
     }
   }
 
-  // Any candidate may get longer or shorter, or be withdrawn, until there are none.
+  // Any candidate may get longer or shorter, or be withdrawn, until there are none. Some revisions
+  // wait to be settled with the next.
+  waiting_percent = each(0, 70)
   var solver = Solver(candidates.filter(p => p.load % 2 == 0), trucks, loads)
   for late in candidates.filter(p => p.load % 2 == 1) {
     solver.revise(late.truck, late.load, late.meters)
@@ -73,6 +75,8 @@ test "an answer that's revised is as good as a new one" (trucks: Side, loads: Si
       solver.revise(truck, load, candidates[at].meters)
     }
 
+    if not candidates.is_empty() and rng.below(100) < waiting_percent { continue }
+    solver.settle()
     (revised, fresh) = (solver.best_pairs(), solve(candidates, trucks, loads))
     expect revised.size == fresh.size and revised.sum(p => p.meters) == fresh.sum(p => p.meters)
     expect revised.all(p => candidates.has(p))

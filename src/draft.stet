@@ -2,14 +2,14 @@
 // of one lookup each, and solving each from the start would take minutes.
 import ./assignment { Pair, Solver }
 import ./geo { Place }
-import ./market { Market }
+import ./market { Batch, Market }
 import ./metering { differ_only_on }
 import ./plan
-import ./promises { are_wanted_for, is_best_so_far, is_confirmed, is_open, is_possible }
+import ./promises { are_wanted_for, is_best_so_far, is_confirmed, is_open }
 import ./routes { Answers, Leg }
 
-// Most candidates in `solver` are only brought up to date once they're chosen, since until then
-// they can only look better than they are. The other fields are from the latest round.
+// A candidate in `solver` that becomes late or is set aside can only look better than it is, so it
+// needn't be brought up to date until it's chosen. The other fields are from the latest round.
 pub type Draft { solver: Solver? = none, made_at: Moment = Moment.epoch(), asked: List<Leg> = [] }
 
 pub fn Draft.new() -> Draft { Draft {} }
@@ -126,81 +126,87 @@ fn Draft.choose(
   @made_at = now
   if not went_back
       and edit @solver is some(solver)
-      and add_shortcuts(edit solver, market, answers, @asked, now)
-      and catch_up(edit solver, market, answers, set_aside, now) is some(pairs) {
+      and catch_up(edit solver, @asked, market, answers, set_aside, now) is some(pairs) {
     return pairs
   }
 
   @solver = none  // This frees its memory first.
   candidates = market.open_candidates(answers, set_aside, now)
   var solver = Solver(candidates, market.trucks.size, market.loads.size)
-  pairs =
-    catch_up(edit solver, market, answers, set_aside, now) else panic("a new draft is up to date")
+  pairs = catch_up(edit solver, [], market, answers, set_aside, now)
+    else panic("a new draft is up to date")
   @solver = solver
   pairs
 }
 
-// It's quicker to start over than to make more revisions than this, as when one route changes the
-// pairs of every truck in a yard.
-fn max_revisions(market: Market) -> Int { min(market.trucks.size, market.loads.size) }
-
-// A route that beat its guess makes each pair on its leg better than it looks, so those can't wait
-// until they're chosen. Returns false if it's quicker to start over.
-fn add_shortcuts(
-  edit solver: Solver,
-  market: Market,
-  answers: Answers,
-  asked: [Leg],
-  now: Moment,
-) -> Bool {
-  claim every pair: Pair {
-    if result
-        and is_confirmed(market, answers, now, pair)
-        and asked.has(market.leg(pair))
-        and market.leg(pair).guess_is_beaten(answers) {
-      solver.offers(pair)
-    }
-  }
-
-  claim every pair: Pair {
-    if is_possible(market, answers, now, pair) and (old solver).offers(pair) { solver.offers(pair) }
-  }
-
-  beaten = asked.filter(leg => leg.guess_is_beaten(answers))
-  shortcuts = beaten.flat_map(leg => market.confirmed_on(leg, answers, now))
-  if shortcuts.size > max_revisions(market) { return false }
-  for at, pair in shortcuts {
-    invariant every done in shortcuts[..at] { solver.offers(done) }
-
-    solver.revise(pair.truck, pair.load, pair.meters)
-  }
-
-  true
+// It's quicker to start over than to revise more pairs than this, as when one route changes those
+// of a whole yard and a busy dock. One truck's and one load's always fit.
+fn max_revisions(market: Market) -> Int {
+  (trucks, loads) = (market.trucks.size, market.loads.size)
+  trucks * loads / 8 + trucks + loads
 }
 
-// Revises the solution until all of its pairs are up to date, checks that they're the best, and
-// returns them. Returns none if it's quicker to start over.
+// Revises the pairs on the legs that were asked about, and then others until all the chosen pairs
+// are up to date. Checks that those are the best, and returns them. Returns none if it's quicker to
+// start over.
 fn catch_up(
   edit solver: Solver,
+  asked: [Leg],
   market: Market,
   answers: Answers,
   set_aside: Set<Place>,
   now: Moment,
 ) -> List<Pair>? {
-  proved require offers_all_but(solver, [], market, answers, set_aside, now)
-  claim offers_all_but(solver, [], market, answers, set_aside, now)
-  claim if result is some(pairs) { is_best_so_far(market, answers, set_aside, now, pairs) }
+  proved require offers_all_but(solver, asked, market, answers, set_aside, now)
+  claim if result is some(pairs) {
+    offers_all_but(solver, [], market, answers, set_aside, now)
+      and is_best_so_far(market, answers, set_aside, now, pairs)
+  }
 
-  var revisions = 0
+  var batches = market.batches_on(asked), revisions = 0
   loop {
-    pairs = solver.unchecked_pairs()
-    stale = pairs.filter(pair => market.latest_meters(pair, answers, set_aside, now) != pair.meters)
+    invariant every pair: Pair {
+      if is_open(market, answers, set_aside, now, pair) {
+        solver.offers(pair) or any batch in batches { batch.has(pair) }
+      }
+    }
+
+    revisions += batches.sum(batch => batch.size())
+    if revisions > max_revisions(market) { return none }
+    for batch in batches { revise(edit solver, batch, market, answers, set_aside, now) }
+    solver.settle()
+
+    stale = solver.unchecked_pairs().filter(pair => {
+      market.latest_meters(pair.truck, pair.load, answers, set_aside, now) != pair.meters
+    })
+
     if stale.is_empty() { return solver.best_pairs() }
 
-    revisions += stale.size
-    if revisions > max_revisions(market) { return none }
-    for pair in stale {
-      solver.revise(pair.truck, pair.load, market.latest_meters(pair, answers, set_aside, now))
+    // Otherwise a load that has closed would be chosen for each truck in turn.
+    batches = market.batches_around(stale)
+  }
+}
+
+fn revise(
+  edit solver: Solver,
+  batch: Batch,
+  market: Market,
+  answers: Answers,
+  set_aside: Set<Place>,
+  now: Moment,
+) {
+  claim every pair: Pair {
+    if is_open(market, answers, set_aside, now, pair)
+        and (batch.has(pair) or (old solver).offers(pair)) {
+      solver.offers(pair)
+    }
+  }
+
+  // The solver's lists are in the same order, and it's quickest to withdraw from their ends.
+  for truck in reverse batch.trucks {
+    for load in reverse batch.loads {
+      if not market.trucks[truck].can_haul(market.loads[load]) { continue }
+      solver.revise(truck, load, market.latest_meters(truck, load, answers, set_aside, now))
     }
   }
 }

@@ -82,8 +82,8 @@ pub fn Matching.truck_offers(self, truck: Size) -> [Offer] { @trucks.offers[truc
 
 pub fn Matching.load_offers(self, load: Size) -> [Offer] { @loads.offers[load] }
 
-// Makes the pair a candidate with these meters, or withdraws it if there are none, and makes the
-// pairs the best again. That takes two searches at most, where a new Matching takes one per truck.
+// Makes the pair a candidate with these meters, or withdraws it if there are none. That may leave
+// the truck and its load unsettled.
 pub fn Matching.revise(edit self, truck: Size, load: Size, meters: Meters?) {
   claim every pair: Pair {
     is_revised = pair.truck == truck and pair.load == load
@@ -98,20 +98,23 @@ pub fn Matching.revise(edit self, truck: Size, load: Size, meters: Meters?) {
 
   @trucks.change_offer(truck, load, meters)
   @loads.change_offer(load, truck, meters)
-  if meters is some(length) {
-    @trucks.prices[truck] = max(@trucks.prices[truck], @reward - length - @loads.prices[load])
+
+  least_price = if meters is some(length) { @reward - length - @loads.prices[load] } else { 0 }
+  is_upset = match @trucks.choices[truck] {
+    some(choice) if choice.partner == load => meters != choice.meters
+    else => least_price > @trucks.prices[truck]
   }
 
-  freed = @trucks.release(truck)
-  if freed is some(former) { @loads.choices[former] = none }
-  _ = @trucks.make_room(truck, edit @loads, @reward)
-  if freed is some(former) and @loads.choices[former] is none {
-    _ = @loads.make_room(former, edit @trucks, @reward)
+  if is_upset {
+    @trucks.prices[truck] = max(@trucks.prices[truck], least_price)
+    if @trucks.release(truck) is some(former) { @loads.choices[former] = none }
   }
 }
 
-// Makes the pairs the best.
-fn Matching.settle(edit self) {
+// Makes the pairs the best. That takes at most one search for each unsettled member, or an auction.
+pub fn Matching.settle(edit self) {
+  claim every pair: Pair { @offers(pair) == (old self).offers(pair) }
+
   if @trucks.size() <= @loads.size() {
     settle_sides(edit @trucks, edit @loads, @reward)
   } else {
@@ -120,6 +123,8 @@ fn Matching.settle(edit self) {
 }
 
 fn settle_sides(edit few: Side, edit many: Side, reward: Int) {
+  // The larger side goes first. If a pair only got longer, its search then ends at once, with the
+  // partner that it lost.
   if many.settle_if_quick(edit few, reward) and few.settle_if_quick(edit many, reward) { return }
 
   hold_auction(edit few, edit many, reward)

@@ -2,21 +2,26 @@
 import ./assignment { Pair, offers }
 import ./freight { Load, Truck }
 import ./geo { Meters, Place }
-import ./promises { is_confirmed, is_open, is_possible, is_untested }
+import ./promises { is_confirmed, is_open, is_possible, is_untested, suits }
 import ./routes { Answer, Answers, Leg, Route }
 
 // `unread_postings` counts the loads that the board lists, but that we couldn't read. `is_booked`
-// says of each load whether a truck is booked on it.
+// says of each load whether a truck is booked on it. `trucks_at` and `loads_at` have their
+// positions.
 pub type Market {
   pub readonly trucks: List<Truck>,
   pub readonly loads: List<Load>,
   pub readonly unread_postings: Size,
   pub readonly is_booked: List<Bool>,
+  trucks_at: Map<Place, List<Size>>,
+  loads_at: Map<Place, List<Size>>,
 }
   claim @is_booked.size == @loads.size
   claim every at, load in @loads {
     @is_booked[at] == any truck in @trucks { truck.booked_load == load.id }
   }
+  claim every at, truck in @trucks { @trucks_at.get(truck.place) is some(all) and all.has(at) }
+  claim every at, load in @loads { @loads_at.get(load.place) is some(all) and all.has(at) }
 
 pub fn Market.new(
   take trucks: List<Truck>,
@@ -25,7 +30,17 @@ pub fn Market.new(
 ) -> Market {
   booked = Set.of(trucks.filter_map(truck => truck.booked_load))
   is_booked = loads.map(load => booked.has(load.id))
-  Market { trucks, loads, unread_postings, is_booked }
+  trucks_at = positions_by_place(trucks.map(truck => truck.place))
+  loads_at = positions_by_place(loads.map(load => load.place))
+  Market { trucks, loads, unread_postings, is_booked, trucks_at, loads_at }
+}
+
+fn positions_by_place(places: [Place]) -> Map<Place, List<Size>> {
+  claim every at, place in places { result.get(place) is some(all) and all.has(at) }
+
+  var positions = Map<Place, List<Size>>()
+  for at, place in places { positions.get_or_insert(place, []).push(at) }
+  positions
 }
 
 pub fn Market.bookings(self) -> Int { @trucks.count(truck => truck.booked_load is not none) }
@@ -75,8 +90,14 @@ pub fn Market.is_in_reach(self, load: Load, answers: Answers, now: Moment) -> Bo
 }
 
 // The pair's route hasn't been asked about, and never will be.
-fn Market.is_set_aside(self, pair: Pair, answers: Answers, set_aside: Set<Place>) -> Bool {
-  leg = @leg(pair)
+fn Market.is_set_aside(
+  self,
+  truck: Size,
+  load: Size,
+  answers: Answers,
+  set_aside: Set<Place>,
+) -> Bool {
+  leg = Leg { from: @trucks[truck].place, to: @loads[load].place }
   leg.touches(set_aside) and not answers.has(leg)
 }
 
@@ -92,58 +113,80 @@ pub fn Market.open_candidates(
   }
 
   var pairs = @candidates(answers, :unasked, now)
-  pairs.retain(pair => not @is_set_aside(pair, answers, set_aside))
+  pairs.retain(pair => not @is_set_aside(pair.truck, pair.load, answers, set_aside))
   pairs
 }
 
-// What a candidate from an earlier round comes to now, or none if it's no longer one.
+// The meters of this truck and load as a candidate now, or none if they aren't one.
 pub fn Market.latest_meters(
   self,
-  pair: Pair,
+  truck: Size,
+  load: Size,
   answers: Answers,
   set_aside: Set<Place>,
   now: Moment,
 ) -> Meters? {
-  claim if result == pair.meters { is_open(self, answers, set_aside, now, pair) }
-  claim every other: Pair {
-    if other.truck == pair.truck
-        and other.load == pair.load
-        and is_open(self, answers, set_aside, now, other) {
-      result is some(meters) and meters <= other.meters
+  claim every pair: Pair {
+    if pair.truck == truck and pair.load == load and result == pair.meters {
+      is_open(self, answers, set_aside, now, pair)
     }
   }
 
-  if not @bookings_allow(pair.truck, pair.load) { return none }
-  if @is_set_aside(pair, answers, set_aside) { return none }
-  assumed_meters(@trucks[pair.truck], @loads[pair.load], answers, :unasked, now)
+  claim every pair: Pair {
+    if pair.truck == truck and pair.load == load and is_open(self, answers, set_aside, now, pair) {
+      result is some(meters) and meters <= pair.meters
+    }
+  }
+
+  if not @bookings_allow(truck, load) { return none }
+  if @is_set_aside(truck, load, answers, set_aside) { return none }
+  assumed_meters(@trucks[truck], @loads[load], answers, :unasked, now)
 }
 
-// The pairs that this leg's bought route confirms.
-pub fn Market.confirmed_on(self, leg: Leg, answers: Answers, now: Moment) -> List<Pair> {
-  claim every pair in result { is_confirmed(self, answers, now, pair) }
+// Each of these trucks with each of these loads. Both lists are in order.
+pub data Batch { trucks: List<Size>, loads: List<Size> }
+
+pub spec fn Batch.has(self, pair: Pair) -> Bool {
+  @trucks.has(pair.truck) and @loads.has(pair.load)
+}
+
+pub fn Batch.size(self) -> Int { @trucks.size * @loads.size }
+
+// All the pairs whose routes are these legs.
+pub fn Market.batches_on(self, legs: [Leg]) -> List<Batch> {
   claim every pair: Pair {
-    if is_confirmed(self, answers, now, pair) and @leg(pair) == leg { result.has(pair) }
-  }
-
-  var pairs = List<Pair>()
-  for truck_at, truck in @trucks {
-    if truck.place != leg.from { continue }
-    for load_at, load in @loads {
-      invariant every pair: Pair {
-        if (pair.truck < truck_at or (pair.truck == truck_at and pair.load < load_at))
-            and is_confirmed(self, answers, now, pair)
-            and @leg(pair) == leg {
-          pairs.has(pair)
-        }
-      }
-
-      if load.place != leg.to or not @bookings_allow(truck_at, load_at) { continue }
-      meters = assumed_meters(truck, load, answers, :nothing, now) else continue
-      pairs.push(Pair { truck: truck_at, load: load_at, meters })
+    if suits(self, pair) and legs.has(@leg(pair)) {
+      any batch in result { batch.has(pair) }
     }
   }
 
-  pairs
+  var loads_from = Map<Place, List<Size>>()
+  for leg in legs {
+    loads = @loads_at.get(leg.to) else continue
+    loads_from.get_or_insert(leg.from, []).extend(loads)
+  }
+
+  var batches = List<Batch>()
+  for place, loads in loads_from {
+    trucks = @trucks_at.get(place) else continue
+    batches.push(Batch { trucks, loads: loads.sorted() })
+  }
+
+  batches
+}
+
+// All the pairs that share a truck or a load with one of these.
+pub fn Market.batches_around(self, pairs: [Pair]) -> List<Batch> {
+  [
+    Batch {
+      trucks: pairs.map(pair => pair.truck).sorted(),
+      loads: List.filled_by(@loads.size, at => at),
+    },
+    Batch {
+      trucks: List.filled_by(@trucks.size, at => at),
+      loads: pairs.map(pair => pair.load).sorted(),
+    },
+  ]
 }
 
 // The pairs that the candidates mustn't leave out.

@@ -13,13 +13,13 @@ import servers
 
 PANIC = 101
 
-# In this copy, Matching.revise skips its second search when there are over 12 trucks.
+# In this copy, the loads are left unsettled when there are over 12 trucks.
 shutil.copytree(PROJECT / "src", "copy/src")
 shutil.copy(PROJECT / "package.stet", "copy")
 solver = pathlib.Path("copy/src/hungarian.stet")
-before, condition, after = solver.read_text().partition("@loads.choices[former] is none")
+before, condition, after = solver.read_text().partition("many.settle_if_quick(edit few, reward)")
 assert condition, "the solver has changed, so this script has to"
-solver.write_text(f"{before}{condition} and @trucks.prices.size <= 12{after}")
+solver.write_text(f"{before}(few.size() > 12 or {condition}){after}")
 subprocess.run(["stet", "build"], cwd="copy", check=True, stdout=subprocess.DEVNULL)
 
 market = servers.make_market(300, 300)
