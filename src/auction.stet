@@ -37,7 +37,12 @@ fn Side.bid_until_settled(edit self, edit others: Side, reward: Int, step: Int) 
 // Takes the best partner, at a price that makes it a step worse than the next best. Returns the
 // member that had it.
 fn Side.bid(edit self, member: Size, edit others: Side, reward: Int, step: Int) -> Size? {
-  bid = Bid(@offers[member], others.prices, reward)
+  var bid = Bid(@shortlists[member].offers, others.prices, reward)
+  if bid.next_cost > @shortlists[member].reach {
+    bid = Bid(@offers[member], others.prices, reward)
+    @widen_shortlist(member, bid.next_cost, others)
+  }
+
   @prices[member] = reward - bid.next_cost
   offer = try bid.offer
   others.prices[offer.partner] += bid.next_cost - bid.cost + step

@@ -13,7 +13,16 @@ pub type Matching { reward: Int, trucks: Side, loads: Side }
 
 // The trucks or the loads. The method treats both alike, and calls each a member of its side. A
 // member's offers are in order of their partners.
-type Side { offers: List<List<Offer>>, choices: List<Offer?>, prices: List<Int> }
+type Side {
+  offers: List<List<Offer>>,
+  shortlists: List<Shortlist>,
+  choices: List<Offer?>,
+  prices: List<Int>,
+}
+
+// A member's offers that are under `reach` meters. No price is negative, so the others needn't be
+// read while one of these costs no more than that.
+type Shortlist { reach: Int = 0, offers: List<Offer> = [] }
 
 // A candidate, as one of its members sees it. There are millions, so it's kept small.
 pub data Offer { partner: u32, meters: u32 }
@@ -139,6 +148,7 @@ fn Offer.new(partner: Size, meters: Int) -> Offer {
 fn Side.new(members: Size, price: Int) -> Side {
   Side {
     offers: List.filled(members, []),
+    shortlists: List.filled(members, Shortlist {}),
     choices: List.filled(members, none),
     prices: List.filled(members, price),
   }
@@ -147,6 +157,7 @@ fn Side.new(members: Size, price: Int) -> Side {
 fn Side.size(self) -> Size { @prices.size }
 
 fn Side.change_offer(edit self, member: Size, partner: Size, meters: Meters?) {
+  @shortlists[member] = Shortlist {}
   edit offers = @offers[member]
   at = offers.partition_point(offer => offer.partner < partner)
   is_listed = at < offers.size and offers[at].partner == partner
@@ -155,6 +166,16 @@ fn Side.change_offer(edit self, member: Size, partner: Size, meters: Meters?) {
     some(length) => offers.insert(at, Offer(partner, length))
     none => if is_listed { _ = offers.remove(at) }
   }
+}
+
+// The new shortlist reaches a little farther than is needed now, so that it lasts. The larger side
+// has no use for one, since any of its few partners may be the best.
+fn Side.widen_shortlist(edit self, member: Size, needed: Int, others: Side) {
+  if @size() > others.size() { return }
+  nearest = @offers[member].min_by(offer => offer.meters) else return
+  reach = needed + max(needed - nearest.meters, 0) / 8
+  offers = @offers[member].filter(offer => offer.meters < reach)
+  @shortlists[member] = Shortlist { reach, offers }
 }
 
 fn Side.unsettled(self) -> List<Size> {
@@ -196,7 +217,7 @@ fn Side.make_room(edit self, newcomer: Size, edit others: Side, reward: Int) -> 
   search.visited.size
 }
 
-fn Side.search_from(self, newcomer: Size, others: Side, reward: Int) -> Search {
+fn Side.search_from(edit self, newcomer: Size, others: Side, reward: Int) -> Search {
   var search = Search {
     reward,
     slacks: List.filled(others.prices.size, Int.max_value()),
@@ -217,7 +238,7 @@ fn Side.search_from(self, newcomer: Size, others: Side, reward: Int) -> Search {
 }
 
 // Tries each way to go on from a chain that leaves this member without a partner.
-fn Side.visit(self, edit search: Search, others: Side, member: Size, chain_slack: Int) {
+fn Side.visit(edit self, edit search: Search, others: Side, member: Size, chain_slack: Int) {
   search.visited.push((chain_slack, member))
   left_out_slack = chain_slack + @prices[member]
   if left_out_slack < search.end_slack {
@@ -225,18 +246,32 @@ fn Side.visit(self, edit search: Search, others: Side, member: Size, chain_slack
     search.end_slack = left_out_slack
   }
 
-  for offer in @offers[member] {
-    partner = offer.partner
-    slack = left_out_slack + others.prices[partner] - (search.reward - offer.meters)
-    if slack >= search.end_slack or slack >= search.slacks[partner] { continue }
+  search.try_offers(@shortlists[member].offers, others, member, left_out_slack)
+  if search.reach(left_out_slack) <= @shortlists[member].reach { return }
+  search.try_offers(@offers[member], others, member, left_out_slack)
 
-    search.slacks[partner] = slack
-    search.reached_by[partner] = Offer(member, offer.meters)
+  // Most searches end at their first visit, and then a shortlist wouldn't pay for itself.
+  if search.visited.size > 1 {
+    @widen_shortlist(member, search.reach(left_out_slack), others)
+  }
+}
+
+// A member's offer can only improve on the best chain if it's shorter than this.
+fn Search.reach(self, left_out_slack: Int) -> Int { @reward + @end_slack - left_out_slack }
+
+fn Search.try_offers(edit self, offers: [Offer], others: Side, member: Size, left_out_slack: Int) {
+  for offer in offers {
+    partner = offer.partner
+    slack = left_out_slack + others.prices[partner] - (@reward - offer.meters)
+    if slack >= @end_slack or slack >= @slacks[partner] { continue }
+
+    @slacks[partner] = slack
+    @reached_by[partner] = Offer(member, offer.meters)
     if others.choices[partner] is none {
-      search.end = :free_partner(partner)
-      search.end_slack = slack
+      @end = :free_partner(partner)
+      @end_slack = slack
     } else {
-      search.held_partners.push((slack, partner), (a, b) => a < b)
+      @held_partners.push((slack, partner), (a, b) => a < b)
     }
   }
 }

@@ -49,3 +49,19 @@ test "trucks that all want the same loads get the nearest ones" {
   pairs = assignment.solve(candidates, trucks, loads)
   expect pairs.size == 150 and pairs.all(pair => pair.load < 150)
 }
+
+test "a shortlist is used until its member's offers change" {
+  candidates = [
+    Pair { truck: 0, load: 0, meters: 10 },
+    Pair { truck: 0, load: 1, meters: 20 },
+    Pair { truck: 0, load: 2, meters: 900 },
+    Pair { truck: 1, load: 0, meters: 15 },
+  ]
+  var matching = Matching(candidates, 2, 3, max_meters)
+  expect matching.trucks.shortlists[0].offers.map(offer => offer.meters) == [10, 20]
+
+  (load, meters, best): (Size, Meters?, Int) = each((1, none, 900), (1, 950, 900), (2, 5, 5))
+  matching.revise(0, load, meters)
+  matching.settle()
+  expect matching.pairs() == [Pair { truck: 0, load: 2, meters: best }, candidates[3]]
+}
