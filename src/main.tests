@@ -1208,3 +1208,32 @@ test "a second Ctrl-C doesn't wait for the plan" with Peers = Meridian { holds_a
     expect process.wait_for_exit(1s) == 130 and process.stdout() == ""
   })
 }
+
+test "a trailer's name matches whichever space it has" with Peers = Meridian {} {
+  with_servers(() => {
+    write_file("trucks.csv", two_vans.replace("van", "dry van"))
+    trailer = each("dry\u{a0}van", "dry\u{2009}van", "dry\u{202f}van")
+    for edit load in Peers.loads { load.trailer = trailer }
+    expect_straight()
+  })
+}
+
+test "a booking matches its load whichever space it has" with Peers = Meridian {} {
+  with_servers(() => {
+    Peers.loads[1].id = "L 2"
+    book(["L\u{a0}2", ""])
+    run = run_command("trucks.csv")
+    expect run.stdout.contains("\nT1     L 2 ") and run.stdout.contains("\nT2     L1 ")
+    expect run.stdout.contains(
+      "174.0 empty miles.\nBookings in the plan: 1 of 1\nLookups used: 2\n"
+    )
+    expect run.exit_code == 0
+  })
+}
+
+test "ids that only differ in their kind of space are one truck" with Peers = Meridian {} {
+  with_servers(() => {
+    write_file("trucks.csv", two_vans.replace("T1", "T 1").replace("T2", "T\u{a0}1"))
+    expect_trucks_refused("is listed twice")
+  })
+}
