@@ -259,7 +259,12 @@ test "a truck or a load whose id is repeated with a stray space isn't used twice
 }
 
 // Ways to change a name that a reader of the report wouldn't see.
-type Disguise = space_before(Space) | space_after(Space) | hidden(Hidden, at: u8) | split_accent
+type Disguise =
+  | space_before(Space)
+  | space_after(Space)
+  | other_space(Space)
+  | hidden(Hidden, at: u8)
+  | split_accent
 
 table Space | text: Str {
   plain     | " "
@@ -282,6 +287,7 @@ fn disguised(name: Str, disguises: [Disguise]) -> Text {
     match disguise {
       :space_before(space) => text = "{space.text}{text}"
       :space_after(space) => text += space.text
+      :other_space(space) => text = text.replace(" ", space.text)
       :hidden(hidden, at) => {
         var chars = text.char_list()
         chars.insert(Int(at) % (chars.size + 1), hidden.char)
