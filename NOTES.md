@@ -17,13 +17,13 @@ The ticket on bookings says that a booked truck is paired with its load, but tha
 8. However a run ends, even if it's killed, the routes file loses no good answer, except those of the last four lookups sent.
 9. A booked truck is never sent to another load.
 10. A booking is never given up to save miles or to cover more loads. So a booked load never goes to a truck that isn't booked on it.
-11. How a heading is capitalized or spaced, or a stray quote, never silently costs a truck or a booking.
+11. How a heading is capitalized or spaced, which space a name was typed with, or a stray quote, never silently costs a truck or a booking.
 12. After one Ctrl-C during the buying, we print a sound plan and the count of all the lookups used, however long that takes.
 
 ## Other rules
 - A truck leaves when it's free, or at the time of the plan if that's later. Arriving just as pickup closes is too late. A truck that's early waits, and drivers' rest breaks aren't counted.
 - The time of the plan is read again for each round, so a pairing that has become late during the lookups is dropped.
-- In ids and trailers' names, spaces at either end, invisible characters and how an accent was typed don't count. Case counts in an id, but not in a trailer's name.
+- In ids and trailers' names, spaces at either end, invisible characters and how an accent was typed don't count. Inside one, each of Unicode's white space characters, including a tab or a line break, counts and is printed as one ordinary space. Case counts in an id, but not in a trailer's name.
 - In a heading, any dash counts as a hyphen, and control characters as invisible. A quote mark doesn't count either, because of rule 11.
 - The limit on a cell with a line break and five commas holds for headings too. A line break is LF or CR.
 - A `booked_load` cell is blank if it has only spaces and invisible characters. A booked load whose posting can't be read counts as not on the board.

@@ -10,7 +10,8 @@ pub type Pounds = Int where it >= 0, "can't be negative"
 fn as_seen(name: Str) -> Text {
   var visible = ""
   for char in name.chars {
-    if not unicode.is_default_ignorable(char) { visible.push_char(char) }
+    if unicode.is_default_ignorable(char) { continue }
+    visible.push_char(if char.is_space() { ' ' } else { char })
   }
 
   unicode.nfc(unicode.trim(visible))
