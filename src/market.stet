@@ -161,13 +161,25 @@ pub fn Market.batches_on(self, legs: [Leg]) -> List<Batch> {
   }
 
   var loads_from = Map<Place, List<Size>>()
-  for leg in legs {
+  for at, leg in legs {
+    invariant every pair: Pair {
+      if suits(self, pair) and legs[..at].has(@leg(pair)) {
+        loads_from.get(@trucks[pair.truck].place) is some(all) and all.has(pair.load)
+      }
+    }
+
     loads = @loads_at.get(leg.to) else continue
     loads_from.get_or_insert(leg.from, []).extend(loads)
   }
 
   var batches = List<Batch>()
   for place, loads in loads_from {
+    invariant every pair: Pair {
+      if suits(self, pair) and legs.has(@leg(pair)) and not _rest.has(@trucks[pair.truck].place) {
+        any batch in batches { batch.has(pair) }
+      }
+    }
+
     trucks = @trucks_at.get(place) else continue
     batches.push(Batch { trucks, loads: loads.sorted() })
   }
