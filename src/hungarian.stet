@@ -187,8 +187,10 @@ fn Side.unsettled(self) -> List<Size> {
   members
 }
 
-// An auction takes about as long as visiting every member of a side this many times.
-const visits_per_auction = 40
+// A pass is as many visits as a side has members. The pace of the searches is judged over several,
+// since a scattered market has a few long ones too.
+const passes_per_auction = 80
+const passes_per_sample = 8
 
 // Makes room for each unsettled member. Returns false if, at the pace of the latest searches, the
 // rest would take longer than an auction.
@@ -196,8 +198,9 @@ fn Side.settle_if_quick(edit self, edit others: Side, reward: Int) -> Bool {
   newcomers = @unsettled()
   var searches = 0, visits = 0
   for at, newcomer in newcomers {
-    if visits >= @size() {
-      if newcomers.size - at > searches * visits_per_auction { return false }
+    if visits >= passes_per_sample * @size() {
+      passes_left = (newcomers.size - at) * passes_per_sample / searches
+      if passes_left > passes_per_auction { return false }
       (searches, visits) = (0, 0)
     }
 

@@ -37,8 +37,7 @@ test "after an auction, the prices cover every candidate and lead to the best pa
 
 // These do call for one. `solve` panics unless its answer passes the check that it's the best.
 test "trucks that all want the same loads get the nearest ones" {
-  (trucks, loads) = each((150, 400), (150, 150), (400, 150))
-  spread = each(0, 1, 1000)
+  (trucks, loads, spread) = each((700, 900, 0), (700, 700, 1), (900, 700, 1000))
   var rng = random.new(1), candidates = List<Pair>()
   for truck in 0..trucks {
     for load in 0..loads {
@@ -47,7 +46,7 @@ test "trucks that all want the same loads get the nearest ones" {
   }
 
   pairs = assignment.solve(candidates, trucks, loads)
-  expect pairs.size == 150 and pairs.all(pair => pair.load < 150)
+  expect pairs.size == 700 and pairs.all(pair => pair.load < 700)
 }
 
 test "a shortlist is used until its member's offers change" {
