@@ -12,9 +12,11 @@ part auction
 pub type Matching { reward: Int, trucks: Side, loads: Side }
 
 // The trucks or the loads. The method treats both alike, and calls each a member of its side. A
-// member's offers are in order of their partners.
+// member's offers are in order of their partners. Members whose offers are the same, as they are
+// for like trucks in one yard, have the same fingerprint.
 type Side {
   offers: List<List<Offer>>,
+  fingerprints: List<u64>,
   shortlists: List<Shortlist>,
   choices: List<Offer?>,
   prices: List<Int>,
@@ -38,6 +40,7 @@ type Search {
   reached_by: List<Offer>,  // the last candidate in that chain, as that partner sees it
   held_partners: Heap<(Int, Size)> = Heap(),
   visited: List<(Int, Size)> = [],  // members, each after the slack of the chain to it
+  tried: Set<u64> = Set(),          // the fingerprints of those members
   end: ChainEnd,
   end_slack: Int,
 }
@@ -64,8 +67,8 @@ pub fn Matching.new(candidates: [Pair], trucks: Size, loads: Size, reward: Int) 
 
   var matching = Matching { reward, trucks: Side(trucks, reward), loads: Side(loads, 0) }
   for pair in candidates {
-    matching.trucks.offers[pair.truck].push(Offer(pair.load, pair.meters))
-    matching.loads.offers[pair.load].push(Offer(pair.truck, pair.meters))
+    matching.trucks.add_offer(pair.truck, Offer(pair.load, pair.meters))
+    matching.loads.add_offer(pair.load, Offer(pair.truck, pair.meters))
   }
 
   matching.settle()
@@ -145,9 +148,18 @@ fn Offer.new(partner: Size, meters: Int) -> Offer {
   Offer { partner: u32(partner), meters: u32(meters) }
 }
 
+// A member's fingerprint is the exclusive or of these. If two members' were equal by chance, the
+// answer might fail its check, but couldn't be wrong and pass.
+fn Offer.fingerprint(self) -> u64 {
+  var bits = (u64(@partner) << 32) | u64(@meters)
+  for _ in 0..2 { bits = (bits ^ (bits >> 31) ^ 1) *% 0x9e37_79b9_7f4a_7c15 }
+  bits ^ (bits >> 32)
+}
+
 fn Side.new(members: Size, price: Int) -> Side {
   Side {
     offers: List.filled(members, []),
+    fingerprints: List.filled(members, 0),
     shortlists: List.filled(members, Shortlist {}),
     choices: List.filled(members, none),
     prices: List.filled(members, price),
@@ -156,11 +168,21 @@ fn Side.new(members: Size, price: Int) -> Side {
 
 fn Side.size(self) -> Size { @prices.size }
 
+fn Side.add_offer(edit self, member: Size, offer: Offer) {
+  @offers[member].push(offer)
+  @fingerprints[member] ^= offer.fingerprint()
+}
+
 fn Side.change_offer(edit self, member: Size, partner: Size, meters: Meters?) {
   @shortlists[member] = Shortlist {}
   edit offers = @offers[member]
   at = offers.partition_point(offer => offer.partner < partner)
   is_listed = at < offers.size and offers[at].partner == partner
+  if is_listed { @fingerprints[member] ^= offers[at].fingerprint() }
+  if meters is some(length) {
+    @fingerprints[member] ^= Offer(partner, length).fingerprint()
+  }
+
   match meters {
     some(length) if is_listed => offers[at] = Offer(partner, length)
     some(length) => offers.insert(at, Offer(partner, length))
@@ -189,7 +211,7 @@ fn Side.unsettled(self) -> List<Size> {
 
 // A pass is as many visits as a side has members. The pace of the searches is judged over several,
 // since a scattered market has a few long ones too.
-const passes_per_auction = 80
+const passes_per_auction = 40
 const passes_per_sample = 8
 
 // Makes room for each unsettled member. Returns false if, at the pace of the latest searches, the
@@ -212,12 +234,12 @@ fn Side.settle_if_quick(edit self, edit others: Side, reward: Int) -> Bool {
 }
 
 // Finds a partner for a member that has none, or else brings its price down to 0. Returns how many
-// members it visited.
+// members' offers it tried.
 fn Side.make_room(edit self, newcomer: Size, edit others: Side, reward: Int) -> Size {
   search = @search_from(newcomer, others, reward)
   @reprice(edit others, search)
   @shift_partners(edit others, search)
-  search.visited.size
+  search.tried.size
 }
 
 fn Side.search_from(edit self, newcomer: Size, others: Side, reward: Int) -> Search {
@@ -248,6 +270,9 @@ fn Side.visit(edit self, edit search: Search, others: Side, member: Size, chain_
     search.end = :left_out(member)
     search.end_slack = left_out_slack
   }
+
+  // An earlier member with the same offers has made each of these chains, with no more slack.
+  if not search.tried.add(@fingerprints[member]) { return }
 
   search.try_offers(@shortlists[member].offers, others, member, left_out_slack)
   if search.reach(left_out_slack) <= @shortlists[member].reach { return }

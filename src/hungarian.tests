@@ -35,7 +35,8 @@ test "after an auction, the prices cover every candidate and lead to the best pa
   expect score(matching.pairs()) == score(assignment.solve(candidates, trucks, loads))
 }
 
-// These do call for one. `solve` panics unless its answer passes the check that it's the best.
+// These call for one, unless the trucks are all alike. `solve` panics unless its answer passes the
+// check that it's the best.
 test "trucks that all want the same loads get the nearest ones" {
   (trucks, loads, spread) = each((700, 900, 0), (700, 700, 1), (900, 700, 1000))
   var rng = random.new(1), candidates = List<Pair>()
@@ -63,4 +64,14 @@ test "a shortlist is used until its member's offers change" {
   matching.revise(0, load, meters)
   matching.settle()
   expect matching.pairs() == [Pair { truck: 0, load: 2, meters: best }, candidates[3]]
+}
+
+test "trucks share a fingerprint just while their offers are the same" (seed: u32) {
+  var rng = random.new(seed), matching = Matching([], 3, 2, max_meters)
+  for _ in 0..30 {
+    meters: Meters? = if rng.below(3) == 0 { none } else { rng.below(2) }
+    matching.revise(rng.below(3), rng.below(2), meters)
+    Side { offers, fingerprints, .. } = matching.trucks
+    expect (offers[0] == offers[1]) == (fingerprints[0] == fingerprints[1])
+  }
 }
