@@ -1,10 +1,7 @@
 # Notes
 
 ## Open questions about the spec
-The ticket on bookings says that a booked truck is paired with its load, but that can clash with rules 1 to 3. Those rules win, and these are the choices that were made:
-- Should a load be offered to other trucks if its booked truck doesn't suit it, can't be in time or has no confirmed route? For now it isn't, since that driver has been told to take it. It stays uncovered until the booking is cleared.
-- Should two bookings on one load be an error? For now the run goes on. Of those trucks that can take the load, the one with the fewest empty miles gets the row, and the others are named on standard error.
-- Should such a booking change the exit code? For now it doesn't, unless an untested route might still put it in the plan.
+None.
 
 ## Rules that must always hold
 1. No truck is sent to two loads, and no load is given to two trucks.
@@ -27,6 +24,7 @@ The ticket on bookings says that a booked truck is paired with its load, but tha
 - In a heading, any dash counts as a hyphen, and control characters as invisible. A quote mark doesn't count either, because of rule 11.
 - The limit on a cell with a line break and five commas holds for headings too. A line break is LF or CR.
 - A `booked_load` cell is blank if it has only spaces and invisible characters. A booked load whose posting can't be read counts as not on the board.
+- Two bookings on one load aren't an error. The nearest of those trucks that can take it gets the row.
 - A load may weigh exactly the truck's limit.
 - If a bought route is shorter or quicker than its guess, it's used, but the plan isn't called the best.
 - Trucks and loads with the same coordinates, to six places, share their routes.
@@ -45,7 +43,7 @@ The ticket on bookings says that a booked truck is paired with its load, but tha
 - Buying stops after eight legs in a row are given up, at a 401, 402 or 403, or if the server asks for a wait of over two minutes. A leg that got 400 isn't counted among the eight if it shares a place with an earlier leg of that row that got 400, whether or not that one was counted. Legs that aren't sent because their place is set aside don't count, and don't end the row.
 - The routes file is opened after the trucks are read and before the board is. It stays in use until just before the plan is printed. A run that can't read the board removes no rows.
 - A row is dated when it's saved, rounded down to a second. That's once all the lookups that were sent with it have ended.
-- Each line of the routes file is one row. Quotes, spaces around a cell, CR LF and a byte-order mark are allowed, and blank lines are ignored. A last row that has all of its date is whole, even with no line ending.
+- The routes file's header has to be its very first line, and each later line is one row. Quotes, spaces around a cell, CR LF and a byte-order mark are allowed, and blank lines after the header are ignored. A last row that has all of its date is whole, even with no line ending.
 - A row's coordinates are rounded to six decimals, and its meters and seconds are rounded up. A row with just one of meters and seconds is skipped. A row that's too old isn't named.
 - Rows that stay keep their order and their spelling. The file is only rewritten if a row has to go.
 - If something else replaces the routes file or changes its size during a run, the next save fails, and the file isn't tidied.

@@ -52,7 +52,7 @@ Once you've told a driver to take a load, put its id in that truck's `booked_loa
 - A booked truck is paired with its load, even if another plan would have fewer miles or cover more loads. It never gets another load, and its load never goes to a truck that isn't booked on it. "The best plan" is the best one around your bookings.
 - A booked pairing has a row like any other, so it has to suit the truck and have a confirmed route that's in time. Booked legs are bought first.
 - If any truck is booked, the report says how many have a row, as in `Bookings in the plan: 1 of 2`.
-- A booked truck gets no row if its load has left the board, or if it can't take it. If two are booked on one load, only one gets it. Standard error names each booked truck that has no row, and says why:
+- A booked truck gets no row if its load has left the board, or if it can't take it. Its load stays held for it. If two are booked on one load, only one gets it. Standard error names each booked truck that has no row, and says why:
 
       empty-miles: truck T1 is booked on load L9, but that load wasn't found on the board
 
@@ -92,9 +92,15 @@ The file is made if it's missing or empty. Each route and each "no route" gets a
 - The best plan covers the most loads, and then has the fewest empty miles. So a truck may be sent a long way for one more load.
 - Waiting doesn't count against a load. One that opens next month beats one that opens today and is a mile farther.
 - A trucks file is refused if one cell holds both a line break and five or more commas, since that's how two stray quotes hide a truck. The run exits with 2 before any request, and gives the line on which that row begins. A real note like that has to lose its line breaks or some commas.
+- A trucks file that's cut off in its last cell can't be told from a whole one. A booking on L12 could be read as one on L1.
 - It only speaks the two APIs above.
+- A load that leaves the board during the paging can hide another, which is then never seen.
+- A reply has 10 seconds, and a page 16 MiB. Invalid JSON anywhere in a page means no plan.
+- Lookups aren't paced to a server's rate limit, and those that it turns away still count.
+- A "no route" is reported as not getting there in time.
 - It takes it that no route averages over 40 m/s (89 mph) along its straight line, so a pairing that would be late even then is never paid for.
 - It takes it that no route is more than 400 m shorter than its straight line. One can be, if a truck or a dock is far from any road that the routing server knows. If that route is never bought, a plan can be wrongly called the best.
+- The routes file's header has to be its very first line, with no blank line above it.
 - The routes file can't tell which routing server a row came from, or whether someone edited it. So keep one file for each server.
 - A kept route may be days old, and the road may have changed since. One that beats its guess keeps the plan from being called the best for as long as it's a kept answer.
 - A run removes the rows that are too old by its own `--keep-days`, even if another run would still use them.
@@ -145,9 +151,11 @@ A *leg* is the way from a truck's place to a load's. Its route is *confirmed* if
 
 ## What's only tested
 - Turning a latitude and a longitude into a point, so that a straight line is no longer than the way over the ground, and places that agree to six places share their routes.
+- Refusing a trucks file whose stray quotes may hide a truck.
 - Reading the options, the trucks, the board and the body of a route, telling which spellings are the same heading, id or trailer, and writing a leg into a URL.
 - The report's text, and the reason that it gives for each uncovered load. Its rows are compared with a model's, on small random markets.
 - That the search ends, that the solver passes its check, and that few lookups are used. The plan is compared with trying every plan, on those markets.
+- How long a run takes, and how soon the report follows Ctrl-C.
 - Naming the trucks and loads that were set aside.
 - The report's count of bookings, what standard error says of those that have no row, and that booked legs are bought first.
 - Splitting the routes file into lines, writing and reading a row, the time that its age is taken at, naming skipped rows, and the count of kept answers in the report.
@@ -158,18 +166,36 @@ A *leg* is the way from a truck's place to a load's. Its route is *confirmed* if
 - Servers that fail, stall or refuse, and Ctrl-C. All the servers were fakes.
 
 ## Size
-These were measured with the demo servers, which answer at once. It takes the most lookups when trucks and loads are about as many, since they then compete.
+These were measured with the demo servers, which answer at once. Times are seconds of computing, and varied by up to half from run to run. It takes the most lookups when trucks and loads are about as many, since they then compete.
 
 | Trucks | Loads | Lookups | Time |
 |-:|-:|-:|-:|
-| 300 | 300 | 1,581 | 0.5 s |
-| 500 | 5,000 | 943 | 0.6 s |
-| 2,000 | 20,000 | 3,945 | 3.5 s, in 740 MB |
-| 1,000 | 1,000 | 5,067 | 1.5 s |
-| 1,500 | 1,500 | 12,992 | 4.5 s |
-| 2,500 | 2,500 | 16,824 | 8 s |
+| 300 | 300 | 1,581 | 0.1 s |
+| 500 | 5,000 | 943 | 0.2 s |
+| 2,000 | 20,000 | 3,945 | 3.0 s, in 720 MB |
+| 1,000 | 1,000 | 5,067 | 0.6 s |
+| 1,500 | 1,500 | 12,992 | 2.1 s |
+| 2,500 | 2,500 | 16,824 | 3.5 s |
 
-Straight lines save little if all the trucks are in one town and all the loads in another, since every pair then looks alike: 200 of each took 36,134 lookups. A truck that no road reaches is soon set aside: one took the 2,000 above from 3,945 lookups to 3,949. But one whose routes are all too slow is tried against every load that it suits, since a route isn't a miss: that took 14,891. `--max-lookups` caps those bills.
+Trucks that are close together take longer. "Vans" means that every truck and load has that trailer, and "unlike" that no two trucks are free at the same time with the same weight limit.
+
+| Trucks | Loads | Where | Lookups | Time | When scattered |
+|-|-:|-|-:|-:|-:|
+| 2,000 | 20,000 | 20 yards | 3,290 | 3.5 s | 3.0 s |
+| 2,000 | 20,000 | 5 yards | 3,229 | 4.0 s | 3.0 s |
+| 2,000 | 20,000 | 1 yard | 3,402 | 6.1 s | 3.0 s |
+| 2,000 unlike | 20,000 | 1 yard | 3,413 | 11 s | 3.1 s |
+| 2,000 vans | 20,000 | 1 yard | 3,395 | 18 s | 6.1 s |
+| 2,000 unlike vans | 20,000 | 1 yard | 3,404 | 27 s | 5.3 s |
+| 2,000 vans | 20,000 | 2 towns, with a budget | 100 | 7.7 s, in 2.2 GB | 5.5 s |
+| 2,500 vans | 2,500 | 25 yards | 7,886 | 7.2 s | 7.2 s |
+| 2,500 vans | 2,500 | 2 towns, with a budget | 100 | 3.6 s | 2.0 s |
+| 20,000 | 2,000 | the loads at 1 dock | 3,050 | 14 s | 3.1 s |
+| 200 vans | 200 | 2 towns, with no budget | 35,875 | 1.6 s | 0.1 s |
+
+Two of those are over five times the scattered market: the unlike vans, by a little, and two towns with no budget, which buys most of its legs. With 2,000 vans and 20,000 loads, in one yard or in two towns, the report came 3 to 5 seconds after Ctrl-C.
+
+Straight lines save little if all the trucks are in one town and all the loads in another, since every pair then looks alike. A truck that no road reaches is soon set aside: one took the 2,000 above from 3,945 lookups to 3,949. But one whose routes are all too slow is tried against every load that it suits, since a route isn't a miss: that took 14,891. `--max-lookups` caps those bills.
 
 Bookings make a run smaller. With half of the 2,000 trucks booked on their loads from the run above, it took 2,841 lookups, and with all of them 2,000.
 
