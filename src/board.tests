@@ -11,21 +11,21 @@ fn serving(pages: [Text]) -> web.FakeHttp {
 
 test "every page is read, even after an empty one" {
   var http = serving([
-    page([posting("L1", 1.0)], `"a&b"`),
+    page([posting("L1", 1.0).json()], `"a&b"`),
     page([], `"c"`),
-    page([posting("L2", 2.0)], each("null", `""`)),
+    page([posting("L2", 2.0).json()], each("null", `""`)),
   ])
   expect list_from(edit http) == Listing { loads: [load("L1", 1.0), load("L2", 2.0)], problems: [] }
   expect http.sent.size == 3 and http.sent[1].url.ends_with("/loads?cursor=a%26b")
 }
 
 test "a load that's on two pages counts once, as it was seen last" {
-  var http = serving([page([posting("L1", 1.0)], `"a"`), page([posting("L1", 1.5)])])
+  var http = serving([page([posting("L1", 1.0).json()], `"a"`), page([posting("L1", 1.5).json()])])
   expect list_from(edit http).loads == [load("L1", 1.5)]
 }
 
 test "a bad posting is reported, and the rest are kept" {
-  good = posting("L1", 1.0)
+  good = posting("L1", 1.0).json()
   bad: Text = each(
     good.replace(`"lat":0`, `"lat":91`),
     good.replace("30000", "-1"),
@@ -34,7 +34,7 @@ test "a bad posting is reported, and the rest are kept" {
     good.replace("L1", ""),
     "7",
   )
-  var http = serving([page([bad, posting("L2", 2.0)])])
+  var http = serving([page([bad, posting("L2", 2.0).json()])])
   listing = list_from(edit http)
   expect listing.loads == [load("L2", 2.0)]
   expect listing.problems.size == 1 and listing.problems[0].starts_with("posting 1 on page 1: ")
@@ -42,7 +42,7 @@ test "a bad posting is reported, and the rest are kept" {
 
 test "a page gets four tries" {
   failure: web.SendResult = each(web.reply(each(429, 500, 502, 503, 504)), :timed_out)
-  good = web.reply(200, page([posting("L1", 1.0)]))
+  good = web.reply(200, page([posting("L1", 1.0).json()]))
   var recovers = web.FakeHttp { replies: List.filled(3, failure) + [good] }
   expect list_from(edit recovers).loads == [load("L1", 1.0)]
 
@@ -51,7 +51,7 @@ test "a page gets four tries" {
 }
 
 test "a load with a fixed appointment is read" {
-  var http = serving([page([posting("L1", 1.0).replace("T09", "T21")])])
+  var http = serving([page([posting("L1", 1.0).json().replace("T09", "T21")])])
   expect list_from(edit http).loads == [Load { ..load("L1", 1.0), opens_at: start() + 12h }]
 }
 
@@ -61,13 +61,13 @@ test "pages that go around in a circle are refused" {
 }
 
 test "a page that isn't a list of loads isn't taken for an empty board" {
-  var http = serving([page([posting("L1", 1.0)], `"a"`), each("\{\}", "<html>")])
+  var http = serving([page([posting("L1", 1.0).json()], `"a"`), each("\{\}", "<html>")])
   expect list_from(edit http) fails error.Error { .. }
 }
 
 test "a load whose latest posting can't be read isn't kept as it used to be" {
-  heavier = posting("L1", 1.0).replace("30000", "60000.5")
-  var http = serving([page([posting("L1", 1.0)], `"a"`), page([heavier])])
+  heavier = posting("L1", 1.0).json().replace("30000", "60000.5")
+  var http = serving([page([posting("L1", 1.0).json()], `"a"`), page([heavier])])
   listing = list_from(edit http)
   expect listing.loads.is_empty() and listing.problems.size == 1
 }
@@ -80,7 +80,7 @@ data Post { load: LoadNumber, flaw: Flaw?, ends_page: Bool }
 fn place_of(post: Int) -> F64 { F64(post % 1000) / 10.0 }
 
 fn Post.json(self, at: Int) -> Text {
-  good = posting("L{@load}", place_of(at))
+  good = posting("L{@load}", place_of(at)).json()
   match @flaw {
     none => good
     some(:place) => good.replace(`"lat":0,`, "")
@@ -112,7 +112,7 @@ test "a load is as its last posting says, or is left out if that can't be read" 
 
 test "a board that asks for a minute's wait is tried again" {
   busy = web.reply(429, headers: [("retry-after", "60")])
-  var http = web.FakeHttp { replies: [busy, web.reply(200, page([posting("L1", 1.0)]))] }
+  var http = web.FakeHttp { replies: [busy, web.reply(200, page([posting("L1", 1.0).json()]))] }
   expect list_from(edit http).loads == [load("L1", 1.0)]
 }
 
@@ -144,7 +144,7 @@ test "the board is read unless a page goes wrong four times, and each wait is ke
       if hiccup is :slow_down(wait) { waits += Duration.from_seconds(wait) }
     }
 
-    http.replies.push(web.reply(200, page([posting("L{at}", 1.0)], "\"{at}\"")))
+    http.replies.push(web.reply(200, page([posting("L{at}", 1.0).json()], "\"{at}\"")))
   }
 
   http.replies.push(web.reply(200, page([])))

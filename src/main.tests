@@ -1,6 +1,5 @@
 // These tests run the real main against fake servers, on a simulated network and clock.
 import file_details
-import json
 import random
 import sim
 import tasks
@@ -9,40 +8,24 @@ import server/scenarios {
   CommandResult, Peers, main_host, power_loss, set_disk_fault, read_file, read_file_bytes,
   remove_file, run_command, set_peer, start_command, wait, write_file,
 }
-import ./broker { Meridian, load_at, two_vans }
-import ./midwest { broken_server, dock_in_the_lake, truck_in_the_lake }
 import ./model { World, town, towns }
-import ./samples { posting }
-import ./servers { Rebuff, Road, Servers, server_settings }
-
-const two_trucks = """
-  id,lat,lon,trailer,max_weight_lb,free_at
-  T1,0,0,van,45000,2027-03-01T10:00:00Z
-  T2,0,5,van,45000,2027-03-01T10:00:00Z
-  """
-
-// L1 looks nearest to T1, but it's across a lake, so L2 is nearer by road.
-fn lake_country() -> Servers {
-  Servers {
-    postings: [posting("L1", 1.0), posting("L2", -1.5), posting("L3", 6.0), posting("L4", 40.0)],
-    roads: [
-      Road { from: 0.0, to: 1.0, meters: 300_000, seconds: 14_400 },
-      Road { from: 0.0, to: -1.5, meters: 200_000, seconds: 9000 },
-      Road { from: 5.0, to: 6.0, meters: 130_000, seconds: 7200 },
-    ],
-  }
+import ./sample_markets {
+  broken_server, dock_in_the_lake, lake, lake_country, load_at, nine_vans, on_meridian,
+  truck_in_the_lake, truck_row, two_vans,
 }
+import ./samples { Point, Posting, on_equator, posting }
+import ./servers { Ends, Lookup, Rebuff, Road, count_legs, server_settings, stalling_after }
 
 with scenarios
 with Peers = lake_country()
 
 fn with_servers(scene: fn()) {
-  variables = server_settings()
+  (variables, trucks) = (server_settings(), Peers.trucks)
   scenarios.run(
     main,
     autostart: false,
     settings: variables.map(variable => variable[..]),
-    files: [("trucks.csv", two_trucks)],
+    files: [("trucks.csv", trucks)],
     scene,
   )
 }
@@ -103,11 +86,8 @@ test "a routing server that's only ever wrong is given up after eight lookups" {
   })
 }
 
-test "four routes are asked for at once" {
+test "four routes are asked for at once" with Peers = nine_vans() {
   with_servers(() => {
-    rows = List.filled_by(9, at => "T{at},0,{at},van,45000,2027-03-01T10:00:00Z\n")
-    write_file("trucks.csv", "{two_trucks.lines()[0]}\n{rows.join("")}")
-    Peers.postings = List.filled_by(9, at => posting("L{at}", F64(at)))
     set_peer("router", :slow(5s))
     process = start_command("trucks.csv")
     wait(2s)
@@ -127,7 +107,7 @@ test "a route that beats its guess leaves the plan in doubt" {
 
 test "a truck that's made late by a slow lookup isn't sent" {
   with_servers(() => {
-    write_file("trucks.csv", two_trucks.replace("T10", "T08"))
+    write_file("trucks.csv", Peers.trucks.replace("T10", "T08"))
     Peers.roads = [Road { from: 0.0, to: 1.0, meters: 300_000, seconds: 43_195 }]
     expect run_command("trucks.csv").stdout.contains("Covers 1 of 4")
 
@@ -149,7 +129,7 @@ test "Ctrl-C prints a plan from the routes that were already bought" {
 
 test "a bad posting is named, and the plan isn't called the best" {
   with_servers(() => {
-    Peers.postings.push(posting("L5", 0.0).replace("30000", "-1"))
+    Peers.postings.push(Posting { ..posting("L5", 0.0), weight: -1 })
     run = run_command("trucks.csv")
     expect run.exit_code == 1 and run.stdout.contains("Covers 2 of 4")
     expect run.stderr.contains("skipped posting 1 on page 3") and run.stderr.contains("weight_lb")
@@ -166,7 +146,7 @@ test "nothing is bought if the board can't be read" {
 
 test "a bad file, option or setting exits with 2" {
   with_servers(() => {
-    write_file("twice.csv", two_trucks.replace("T2", "T1"))
+    write_file("twice.csv", Peers.trucks.replace("T2", "T1"))
     run = run_command(
       each(
         "",
@@ -199,7 +179,7 @@ test "the plan is as good as if every route had been bought" (seed: u32) {
     run = run_command("trucks.csv")
     expect run.exit_code == 0 and world.check_report(run.stdout, Peers.asked) == world.best_score()
     expect reported_lookups(run.stdout) == Peers.asked.size
-    expect Set.of(Peers.asked.map(leg => "{leg}")).size == Peers.asked.size
+    expect count_legs(Peers.asked) == Peers.asked.size
     named = run.stderr.lines().filter(line => line.contains("is booked"))
     expect named.map(line => "{line.trim_prefix("empty-miles: ").cut(',').0}")
       == world.unmet_bookings(run.stdout)
@@ -239,7 +219,7 @@ test "whatever fails, a plan that's called the best is the best" {
 test "two trucks whose places agree to six places share a lookup" {
   with_servers(() => {
     // These are 1 cm apart, but round to 6 m and 7 m east of Greenwich.
-    rows = two_trucks.replace("T1,0,0,", "T1,0,0.0000583,").replace("T2,0,5,", "T2,0,0.0000584,")
+    rows = Peers.trucks.replace("T1,0,0,", "T1,0,0.0000583,").replace("T2,0,5,", "T2,0,0.0000584,")
     write_file("trucks.csv", rows)
     Peers.postings = [posting("L1", 1.0), posting("L2", 1.0)]
     expect run_command("trucks.csv").exit_code == 0 and Peers.asked.size == 1
@@ -252,7 +232,7 @@ test "a truck or a load whose id is repeated with a stray space isn't used twice
     Peers.roads.push(Road { from: 5.0, to: 1.0, meters: 500_000, seconds: 20_000 })
     expect run_command("trucks.csv").stdout.contains("Covers 1 of 1 load,")
 
-    write_file("trucks.csv", two_trucks.replace("T2", "T1\u{a0}"))
+    write_file("trucks.csv", Peers.trucks.replace("T2", "T1\u{a0}"))
     run = run_command("trucks.csv")
     expect run.exit_code == 2 and run.stderr.contains("truck T1 is listed twice")
   })
@@ -304,16 +284,15 @@ test "names that read the same are the same, and those that don't are not" (
   disguises: List<Disguise>,
 ) {
   (id, van) = (disguised("Jos\u{e9} 1", disguises), disguised("van", disguises))
-  trucks = two_trucks.replace("T1,", "Jos\u{e9} 1,")
+  trucks = Peers.trucks.replace("T1,", "Jos\u{e9} 1,")
   with_servers(() => {
     Peers.postings = [posting("Jos\u{e9} 1", 1.0), posting("Jose 1", 6.0)]
     write_file("trucks.csv", trucks)
     plain = run_command("trucks.csv")
     expect plain.stdout.contains("Covers 2 of 2 loads")
 
-    again = posting("ID", 1.0).replace(`"ID"`, json.quote(id)).replace(`"van"`, json.quote(van))
-    Peers.postings.push(again)
-    write_file("trucks.csv", two_trucks.replace("T1,", "{id},").replace("van", van))
+    Peers.postings.push(Posting { ..posting(id, 1.0), trailer: van })
+    write_file("trucks.csv", Peers.trucks.replace("T1,", "{id},").replace("van", van))
     expect run_command("trucks.csv") == plain
 
     write_file("trucks.csv", trucks.replace("T2", id))
@@ -347,13 +326,8 @@ table status_for(mood: Mood) -> Int? {
 
 test "no lookup is sent while the server has told us to wait, or after it has told us to stop" (
   spells: List<Spell>,
-) {
+) with Peers = nine_vans() {
   with_servers(() => {
-    rows = List.filled_by(9, at => "T{at},0,{at},van,45000,2027-03-01T10:00:00Z\n")
-    write_file("trucks.csv", "{two_trucks.lines()[0]}\n{rows.join("")}")
-    Peers.postings = List.filled_by(9, at => posting("L{at}", F64(at)))
-    Peers.roads =
-      List.filled_by(9, at => Road { from: F64(at), to: F64(at), meters: 0, seconds: 0 })
     Peers.rebuffs = spells.flat_map(spell => {
       rebuff = status_for(spell.mood).map(status => {
         Rebuff { status, wait_seconds: spell.wait, is_cut_off: spell.is_cut_off }
@@ -366,11 +340,11 @@ test "no lookup is sent while the server has told us to wait, or after it has to
     set_peer("router", :slow(1s))
     process = start_command("trucks.csv")
     _ = process.wait_for_exit(2h)
-    for at, time in Peers.asked_at {
+    for at, lookup in Peers.asked {
       some(some(rebuff)) = Peers.rebuffs.get(at) else continue
-      next = Peers.asked_at.first_where(later => later >= time + 1s) else continue
+      next = Peers.asked.first_where(later => later.at >= lookup.at + 1s) else continue
       expect rebuff.status != 402 and rebuff.wait_seconds <= 120
-      expect next >= time + Duration.from_seconds(rebuff.wait_seconds)
+      expect next.at >= lookup.at + Duration.from_seconds(rebuff.wait_seconds)
     }
   })
 }
@@ -389,7 +363,6 @@ fn set_aside_line(name: Str) -> Text {
 
 test "a truck in a lake is set aside after five lookups" with Peers = truck_in_the_lake(20) {
   with_servers(() => {
-    write_file("trucks.csv", Peers.trucks_file())
     run = run_command("trucks.csv")
     expect pairings_in(run.stdout) == ["T1 R1"]
     expect reported_lookups(run.stdout) == 6 and Peers.asked.size == 6
@@ -400,9 +373,8 @@ test "a truck in a lake is set aside after five lookups" with Peers = truck_in_t
 
 test "if that truck's legs get 400, they stay untested" with Peers = truck_in_the_lake(20) {
   with_servers(() => {
-    write_file("trucks.csv", Peers.trucks_file())
     usual = run_command("trucks.csv")
-    Peers.lake_status = 400
+    Peers.blocked_status = 400
     stderr = set_aside_line("truck TX") + "empty-miles: the last failed lookup: status 400\n"
     stdout = usual.stdout.replace("no suitable truck can get there in time", unconfirmed)
     expect stdout != usual.stdout
@@ -412,9 +384,9 @@ test "if that truck's legs get 400, they stay untested" with Peers = truck_in_th
 
 test "a load whose only leg got 400 might still be reached" with Peers = truck_in_the_lake(5) {
   with_servers(() => {
-    (Peers.trucks, Peers.loads) = (copy Peers.trucks[..1], copy Peers.loads[..5])
-    Peers.lake_status = 400
-    write_file("trucks.csv", Peers.trucks_file())
+    write_file("trucks.csv", Peers.trucks.lines()[..2].join("\n"))
+    Peers.postings.truncate(5)
+    Peers.blocked_status = 400
     run = run_command("trucks.csv")
     expect run.stdout == """
       No pairings.
@@ -439,14 +411,13 @@ test "a load whose only leg got 400 might still be reached" with Peers = truck_i
 
 test "a plan is the best if setting aside leaves nothing out" with Peers = truck_in_the_lake(5) {
   with_servers(() => {
-    write_file("trucks.csv", Peers.trucks_file())
     run = run_command("trucks.csv")
     expect pairings_in(run.stdout) == ["T1 R1"] and reported_lookups(run.stdout) == 6
     expect run.stdout.contains("This is the best plan")
     expect run.stderr == set_aside_line("truck TX") and run.exit_code == 0
 
     // A 400 doesn't say that there's no route, so it leaves its leg untested.
-    Peers.lake_status = 400
+    Peers.blocked_status = 400
     turned_down = run_command("trucks.csv")
     expect turned_down.exit_code == 1 and turned_down.stdout.contains("up to 1 more load")
   })
@@ -454,8 +425,8 @@ test "a plan is the best if setting aside leaves nothing out" with Peers = truck
 
 test "a route starts the count again, and can still be used" with Peers = truck_in_the_lake(20) {
   with_servers(() => {
-    write_file("trucks.csv", Peers.trucks_file())
-    Peers.ferries = [Peers.loads[15].place()]
+    out_of_reach = Peers.postings.filter(load => load.id != "V16")
+    Peers.blocked = out_of_reach.map(load => :leg(lake, load.place))
     run = run_command("trucks.csv")
     expect pairings_in(run.stdout) == ["TX V16", "T1 R1"] and reported_lookups(run.stdout) == 11
     expect run.stdout.contains("untested pairings could save up to")
@@ -465,10 +436,9 @@ test "a route starts the count again, and can still be used" with Peers = truck_
 
 test "a dock that gets 400 doesn't stop the buying" with Peers = dock_in_the_lake() {
   with_servers(() => {
-    write_file("trucks.csv", Peers.trucks_file())
     run = run_command("trucks.csv")
     expect pairings_in(run.stdout) == ["T0 L1"] and run.exit_code == 1
-    expect Peers.asked.count(ends => ends.has(Peers.lakes[0])) <= 8
+    expect Peers.asked.count(lookup => lookup.ends.has(lake)) <= 8
 
     names = List.filled_by(12, at => set_aside_line("load X{at}"))
     expect run.stderr == names.join("") + "empty-miles: the last failed lookup: status 400\n"
@@ -477,35 +447,40 @@ test "a dock that gets 400 doesn't stop the buying" with Peers = dock_in_the_lak
 
 test "a server that answers 400 to everything stops the buying" with Peers = broken_server() {
   with_servers(() => {
-    write_file("trucks.csv", Peers.trucks_file())
     run = run_command("trucks.csv")
     expect reported_lookups(run.stdout) == 8 and Peers.asked.size == 8 and run.exit_code == 1
     expect run.stderr.contains("keeps failing") and not run.stderr.contains("set aside")
   })
 }
 
-// Positions in the server's log. Lookups that are sent together can reach it in any order, but the
-// shortest was asked first. A reply has to take a second, so that they can be told from the next.
-fn in_order_asked() -> List<Int> {
-  List.filled_by(Peers.asked.size, at => at).sorted_by(at => {
-    (from, to) = Peers.asked[at]
-    (Peers.asked_at.count(time => time < Peers.asked_at[at] - 500ms), (from - to).abs())
+// Lookups that are sent together can reach the server in any order, but the shortest was asked
+// first. A reply has to take a second, so that they can be told from the next.
+fn in_order_asked() -> List<Lookup> {
+  lookups = Peers.asked
+  lookups.sorted_by(lookup => {
+    sent_before = lookups.count(other => other.at < lookup.at - 500ms)
+    (sent_before, (lookup.ends.from.lon - lookup.ends.to.lon).abs())
   })
 }
 
 // When the reply came that was this place's fifth miss in a row, going by the server's own log.
-fn fifth_miss_at(place: F64, order: [Int]) -> Moment? {
+fn fifth_miss_at(place: F64, order: [Lookup]) -> Moment? {
   var misses = 0
-  for at in order {
-    (from, to) = Peers.asked[at]
-    if from != place and to != place { continue }
-    reply = Peers.replies[at]
+  for lookup in order {
+    if not lookup.ends.has(on_equator(place)) { continue }
+    reply = lookup.reply
     if reply.body.contains("meters") { misses = 0 }
     if reply.body.contains("no_route") or reply.status == 400 { misses += 1 }
-    if misses == 5 { return Peers.asked_at[at] + Duration.from_ms(reply.delay_ms) }
+    if misses == 5 { return lookup.at + Duration.from_ms(reply.delay_ms) }
   }
 
   none
+}
+
+// Every leg to or from one of these towns gets 400.
+fn turn_down(places: [F64]) {
+  Peers.blocked = places.map(place => :place(on_equator(place)))
+  Peers.blocked_status = 400
 }
 
 test "wherever the lakes are, nothing is bought for a place after its fifth miss in a row" (
@@ -516,7 +491,7 @@ test "wherever the lakes are, nothing is bought for a place after its fifth miss
   world = World.lopsided(seed, lakes[..] + rejected)
   with_servers(() => {
     set_up(world)
-    Peers.rejected = copy rejected[..]
+    turn_down(rejected)
 
     // Replies overtake each other, and some lookups fail for reasons that aren't a place's fault.
     Peers.delays_ms = List.filled_by(99, _ => 1000 + rng.below(3000))
@@ -531,9 +506,10 @@ test "wherever the lakes are, nothing is bought for a place after its fifth miss
 
     order = in_order_asked()
     set_aside = List.filled_by(towns, town).filter(place => fifth_miss_at(place, order) is not none)
-    for at, (from, to) in Peers.asked {
-      deadlines = [from, to].filter_map(place => fifth_miss_at(place, order))
-      expect deadlines.all(time => Peers.asked_at[at] < time)
+    for lookup in Peers.asked {
+      Ends { from, to } = lookup.ends
+      deadlines = [from.lon, to.lon].filter_map(place => fifth_miss_at(place, order))
+      expect deadlines.all(time => lookup.at < time)
     }
 
     named = process.stderr().lines().filter(line => line.contains("set aside"))
@@ -548,7 +524,7 @@ test "while the server works, a few bad places don't keep a truck from a good lo
   world = World.lopsided(seed, rejected)
   with_servers(() => {
     set_up(world)
-    Peers.rejected = rejected
+    turn_down(rejected)
     Peers.delays_ms = List.filled(99, 1000)
     run = run_command("trucks.csv")
     expect not run.stderr.contains("stopped")
@@ -567,12 +543,8 @@ const header = "from_lat,from_lon,to_lat,to_lon,meters,seconds,bought_at\n"
 const t1_to_l1 = "41.000000,-88.000000,41.100000,-88.000000,14000,700,2027-03-01T09:00:00Z\n"
 const t2_to_l2 = "42.000000,-88.000000,42.100000,-88.000000,14000,700,2027-03-01T09:00:00Z\n"
 
-fn with_two_vans(scene: fn()) {
-  with_servers(() => {
-    write_file("trucks.csv", two_vans)
-    scene()
-  })
-}
+// Gives the leg between these latitudes no route.
+fn block(from: F64, to: F64) { Peers.blocked.push(:leg(on_meridian(from), on_meridian(to))) }
 
 fn saved() -> Text {
   read_file("routes.csv") else panic("the routes file is missing")
@@ -598,8 +570,8 @@ fn miles_in(report: Str) -> List<Text> {
 const nearest: List<Text> = ["T1 L1 8.7", "T2 L2 8.7"]
 const crossed: List<Text> = ["T1 L2 95.7", "T2 L1 78.3"]
 
-test "a second run pays for nothing" with Peers = Meridian {} {
-  with_two_vans(() => {
+test "a second run pays for nothing" with Peers = two_vans() {
+  with_servers(() => {
     if each(false, true) { write_file("routes.csv", "") }
     first = run_command(keeping)
     expect gist(first) == Gist { pairings: nearest, lookups: 2, kept: 0 }
@@ -613,8 +585,8 @@ test "a second run pays for nothing" with Peers = Meridian {} {
   })
 }
 
-test "kept answers use no budget" with Peers = Meridian {} {
-  with_two_vans(() => {
+test "kept answers use no budget" with Peers = two_vans() {
+  with_servers(() => {
     first = gist(run_command("{keeping} --max-lookups 1"))
     expect first.pairings.size == 1 and first.exit_code == 1
     expect gist(run_command("{keeping} --max-lookups 0")) == Gist { ..first, lookups: 0, kept: 1 }
@@ -623,22 +595,23 @@ test "kept answers use no budget" with Peers = Meridian {} {
   })
 }
 
-test "a route is kept by its places, as loads come and go" with Peers = Meridian {} {
-  with_two_vans(() => {
+test "a route is kept by its places, as loads come and go" with Peers = two_vans() {
+  with_servers(() => {
     _ = run_command(keeping)
-    Peers.loads[0] = load_at("L3", 41.3)
+    Peers.postings[0] = load_at("L3", 41.3)
     expect gist(run_command(keeping))
       == Gist { pairings: ["T1 L3 26.1", "T2 L2 8.7"], lookups: 1, kept: 1 }
     expect saved_rows() == 3
 
-    Peers.loads.push(load_at("L4", 41.1))
+    Peers.postings.push(load_at("L4", 41.1))
     expect gist(run_command(keeping))
       == Gist { pairings: ["T1 L4 8.7", "T2 L2 8.7"], lookups: 0, kept: 3 }
   })
 }
 
-test "no route is kept, but a 400 isn't" with Peers = Meridian { blocked: [(41.0, 41.1)] } {
-  with_two_vans(() => {
+test "no route is kept, but a 400 isn't" with Peers = two_vans() {
+  with_servers(() => {
+    block(41.0, 41.1)
     (status, rows, exit_code) = each((200, 4, 0), (400, 3, 1))
     Peers.blocked_status = status
     first = run_command(keeping)
@@ -649,18 +622,18 @@ test "no route is kept, but a 400 isn't" with Peers = Meridian { blocked: [(41.0
   })
 }
 
-test "a kept route can beat its guess, or be too slow" with Peers = Meridian {} {
-  with_two_vans(() => {
+test "a kept route can beat its guess, or be too slow" with Peers = two_vans() {
+  with_servers(() => {
     write_file("routes.csv", header + t2_to_l2 + t1_to_l1.replace("14000", "1000"))
     run = run_command(keeping)
     expect gist(run)
       == Gist { pairings: ["T1 L1 0.6", "T2 L2 8.7"], lookups: 0, kept: 2, exit_code: 1 }
     expect run.stdout.contains("a route beat its straight-line guess")
 
-    first_load = Peers.loads.remove(0)
+    first_load = Peers.postings.remove(0)
     expect gist(run_command(keeping)) == Gist { pairings: ["T2 L2 8.7"], lookups: 0, kept: 1 }
 
-    Peers.loads.insert(0, first_load)
+    Peers.postings.insert(0, first_load)
     write_file("routes.csv", header + t2_to_l2 + t1_to_l1.replace(",700,", ",200000,"))
     expect gist(run_command(keeping)) == Gist { pairings: crossed, lookups: 2, kept: 2 }
   })
@@ -668,7 +641,6 @@ test "a kept route can beat its guess, or be too slow" with Peers = Meridian {} 
 
 test "kept answers don't count toward setting a place aside" with Peers = truck_in_the_lake(20) {
   with_servers(() => {
-    write_file("trucks.csv", Peers.trucks_file())
     expect run_command("{keeping} --max-lookups 4").stderr.count("set aside") == 0
     run = run_command(keeping)
     expect gist(run).kept == 4 and gist(run).lookups == 5
@@ -676,8 +648,8 @@ test "kept answers don't count toward setting a place aside" with Peers = truck_
   })
 }
 
-test "a file that isn't ours is left as it is" with Peers = Meridian {} {
-  with_two_vans(() => {
+test "a file that isn't ours is left as it is" with Peers = two_vans() {
+  with_servers(() => {
     write_file("folder/file", "")
     (name, why) = each(
       ("trucks.csv", "its header isn't from_lat,"),
@@ -686,12 +658,12 @@ test "a file that isn't ours is left as it is" with Peers = Meridian {} {
     )
     run = run_command("trucks.csv --routes {name}")
     expect run.exit_code == 2 and run.stdout == "" and run.stderr.contains(why)
-    expect Peers.asked.is_empty() and read_file("trucks.csv") == two_vans
+    expect Peers.asked.is_empty() and read_file("trucks.csv") == Peers.trucks
   })
 }
 
-test "a row is used for seven days, or as many as asked" with Peers = Meridian {} {
-  with_two_vans(() => {
+test "a row is used for seven days, or as many as asked" with Peers = two_vans() {
+  with_servers(() => {
     eight_days_old = t1_to_l1.replace("14000,700,2027-03-01", "20000,1000,2027-02-21")
     six_days_old = t2_to_l2.replace("2027-03-01", "2027-02-23")
     (option, pairing, kept) = each(
@@ -713,8 +685,8 @@ test "a row is used for seven days, or as many as asked" with Peers = Meridian {
   })
 }
 
-test "--keep-days is from 1 to 365, and needs --routes" with Peers = Meridian {} {
-  with_two_vans(() => {
+test "--keep-days is from 1 to 365, and needs --routes" with Peers = two_vans() {
+  with_servers(() => {
     run = run_command(
       each("{keeping} --keep-days {each("0", "366", "-1", "1.5")}", "trucks.csv --keep-days 7")
     )
@@ -723,8 +695,8 @@ test "--keep-days is from 1 to 365, and needs --routes" with Peers = Meridian {}
   })
 }
 
-test "a row that's cut off is named, bought again and removed" with Peers = Meridian {} {
-  with_two_vans(() => {
+test "a row that's cut off is named, bought again and removed" with Peers = two_vans() {
+  with_servers(() => {
     write_file("routes.csv", header + t1_to_l1 + t2_to_l2[..each(1, 47, 59, 71)])
     run = run_command(keeping)
     expect gist(run) == Gist { pairings: nearest, lookups: 1, kept: 1 }
@@ -736,15 +708,15 @@ test "a row that's cut off is named, bought again and removed" with Peers = Meri
   })
 }
 
-test "a whole row or header doesn't need a line ending" with Peers = Meridian {} {
-  with_two_vans(() => {
+test "a whole row or header doesn't need a line ending" with Peers = two_vans() {
+  with_servers(() => {
     write_file("routes.csv", each(header, header + t1_to_l1).trim_end())
     expect run_command(keeping).stderr == "" and saved() == header + t1_to_l1 + t2_to_l2
   })
 }
 
-test "bad, old and replaced rows go, and the others stay as written" with Peers = Meridian {} {
-  with_two_vans(() => {
+test "bad, old and replaced rows go, and the others stay as written" with Peers = two_vans() {
+  with_servers(() => {
     for_another_day = "1,2,3,4,\"5.5\",6,2027-02-28T03:00:00-06:00\r\n"
     newer = t1_to_l1.replace("T09", "T08")
     lines: List<Text> = [
@@ -769,8 +741,8 @@ test "bad, old and replaced rows go, and the others stay as written" with Peers 
   })
 }
 
-test "a file that's changed during the run isn't saved over" with Peers = Meridian {} {
-  with_two_vans(() => {
+test "a file that's changed during the run isn't saved over" with Peers = two_vans() {
+  with_servers(() => {
     (budget, code, warning) = each((0, 1, "couldn't be tidied"), (2, 0, "routes can't be saved"))
     write_file("routes.csv", header + "junk\n")
     set_peer("board", :slow(2s))
@@ -783,11 +755,11 @@ test "a file that's changed during the run isn't saved over" with Peers = Meridi
   })
 }
 
-test "nothing is bought for a plan that could only tie" with Peers = Meridian {} {
-  with_two_vans(() => {
+test "nothing is bought for a plan that could only tie" with Peers = two_vans() {
+  with_servers(() => {
     // L3 is at T1's own place, and L1 is so near that its guess is no miles either.
-    Peers.loads[0] = load_at("L1", 41.001)
-    Peers.loads.insert(each(0..=2), load_at("L3", 41.0))
+    Peers.postings[0] = load_at("L1", 41.001)
+    Peers.postings.insert(each(0..=2), load_at("L3", 41.0))
     t1_to_l3 = t1_to_l1.replace("41.1", "41.0").replace("14000,700", "0,0")
     write_file("routes.csv", header + t1_to_l3 + t2_to_l2)
     expect gist(run_command(keeping))
@@ -795,9 +767,10 @@ test "nothing is bought for a plan that could only tie" with Peers = Meridian {}
   })
 }
 
-test "a run has the file to itself until it's killed" with Peers = Meridian {} {
-  with_two_vans(() => {
-    (Peers.blocked, Peers.holds_after) = ([(41.0, 41.1)], 2)
+test "a run has the file to itself until it's killed" with Peers = two_vans() {
+  with_servers(() => {
+    block(41.0, 41.1)
+    Peers.delays_ms = stalling_after(2)
     if each(false, true) { write_file("routes.csv", header + t1_to_l1[..20]) }
     first = start_command(keeping)
     wait(2s)
@@ -808,13 +781,13 @@ test "a run has the file to itself until it's killed" with Peers = Meridian {} {
 
     first.signal(:kill)
     _ = first.wait_for_exit(1s)
-    Peers.holds_after = none
+    Peers.delays_ms = []
     expect gist(run_command(keeping)) == Gist { pairings: crossed, lookups: 2, kept: 2 }
   })
 }
 
-test "two runs at once take turns, whenever the second starts" with Peers = Meridian {} {
-  with_two_vans(() => {
+test "two runs at once take turns, whenever the second starts" with Peers = two_vans() {
+  with_servers(() => {
     if each(false, true) { write_file("routes.csv", header + "junk\n") }
     runs = simulate(only: [], () => tasks.map_index(2, _ => run_command(keeping)))
     expect runs.any(run => run.exit_code == 0)
@@ -823,8 +796,9 @@ test "two runs at once take turns, whenever the second starts" with Peers = Meri
   })
 }
 
-test "a reply that came before Ctrl-C is saved" with Peers = Meridian { holds_after: 1 } {
-  with_two_vans(() => {
+test "a reply that came before Ctrl-C is saved" with Peers = two_vans() {
+  with_servers(() => {
+    Peers.delays_ms = stalling_after(1)
     write_file("routes.csv", header + "junk\n")
     process = start_command(keeping)
     wait(2s)
@@ -832,14 +806,14 @@ test "a reply that came before Ctrl-C is saved" with Peers = Meridian { holds_af
     expect process.wait_for_exit(1s) == 1 and process.stderr().ends_with("interrupted\n")
 
     // It's dated when the lookup that was sent with it ended.
-    row = if Peers.asked[0].0 == 41.0 { t1_to_l1 } else { t2_to_l2 }
+    row = if Peers.asked[0].ends.from.lat == 41.0 { t1_to_l1 } else { t2_to_l2 }
     expect saved() == header + row.replace("09:00:00", "09:00:02")
   })
 }
 
-test "if saving fails, buying stops and the plan uses all we have" with Peers = Meridian {} {
-  with_two_vans(() => {
-    Peers.blocked = [(41.0, 41.1)]
+test "if saving fails, buying stops and the plan uses all we have" with Peers = two_vans() {
+  with_servers(() => {
+    block(41.0, 41.1)
     write_file("routes.csv", header + "junk\n")
     set_disk_fault(each(:full, :error_after(0)))
     run = run_command(keeping)
@@ -849,8 +823,8 @@ test "if saving fails, buying stops and the plan uses all we have" with Peers = 
   })
 }
 
-test "a file that can't be read or written is left as it is" with Peers = Meridian {} {
-  with_two_vans(() => {
+test "a file that can't be read or written is left as it is" with Peers = two_vans() {
+  with_servers(() => {
     contents = each("", header + "junk\n")
     write_file("routes.csv", contents)
     mode = each(0o444, 0o200)
@@ -861,23 +835,19 @@ test "a file that can't be read or written is left as it is" with Peers = Meridi
   })
 }
 
-// Whether the file has a whole row for the leg between these latitudes.
-fn has_row(file: [u8], leg: (F64, F64)) -> Bool {
-  tenths = ((leg.0 - leg.1).abs() * 10.0).round()
-  ends = "{leg.0.to_fixed(6)},-88.000000,{leg.1.to_fixed(6)},-88.000000"
-  start = "{ends},{tenths * 14_000.0},{tenths * 700.0},"
+// Whether the file has a whole row for the leg.
+fn has_row(file: [u8], ends: Ends) -> Bool {
+  (meters, seconds) = Peers.drive(ends) else panic("every leg has a road")
+  start = "{ends.from.with_six_places()},{ends.to.with_six_places()},{meters},{seconds},"
   file.split('\n')
     .any(line => line.strip_prefix(start) is some(date) and time.parse(date) is not none)
 }
 
 const machine_faults: List<sim.FaultKind> = [:error, :cut_short, :crash, :power_loss, :slow]
 
-test "however a run ends, only its last four lookups can be lost" with Peers = Meridian {} {
+test "however a run ends, only its last four lookups can be lost" with Peers = nine_vans() {
   set_time_limit(120s)
   with_servers(() => {
-    rows = List.filled_by(9, at => "T{at},{41 + at},-88,van,45000,2027-03-01T10:00:00Z\n")
-    write_file("trucks.csv", "{two_vans.lines()[0]}\n{rows.join("")}")
-    Peers.loads = List.filled_by(9, at => load_at("L{at}", F64(411 + 10 * at) / 10.0))
     has_file = each(false, true)
     if has_file {
       for_another_day = t1_to_l1.replace("41.", "31.")
@@ -894,17 +864,18 @@ test "however a run ends, only its last four lookups can be lost" with Peers = M
       4
     }
 
-    expect Peers.asked.all(leg => has_row(file, leg) or Peers.asked.last_items(at_risk).has(leg))
-    expect has_row(file, (31.0, 31.1)) == has_file
+    last_legs = Peers.asked.last_items(at_risk).map(lookup => lookup.ends)
+    expect Peers.asked.all(lookup => has_row(file, lookup.ends) or last_legs.has(lookup.ends))
+    expect has_row(file, Ends { from: on_meridian(31.0), to: on_meridian(31.1) }) == has_file
 
     // The next run can use the file, and buys just what it lacks.
-    earlier = Peers.asked.filter(leg => has_row(file, leg))
+    earlier = Peers.asked.filter(lookup => has_row(file, lookup.ends))
     Peers.asked = []
     next = run_command(keeping)
     expect next.exit_code == 0 and next.stdout.contains("Covers 9 of 9 loads, with 78.3 empty")
-    expect Peers.asked.all(leg => not has_row(file, leg))
-    expect (earlier + Peers.asked).all(leg => has_row(saved(), leg))
-    expect gist(next).kept == Set.of(earlier.map(leg => "{leg}")).size
+    expect Peers.asked.all(lookup => not has_row(file, lookup.ends))
+    expect (earlier + Peers.asked).all(lookup => has_row(saved(), lookup.ends))
+    expect gist(next).kept == count_legs(earlier)
     expect saved_rows() == gist(next).kept + Peers.asked.size + if has_file { 1 } else { 0 }
   })
 }
@@ -927,7 +898,7 @@ test "whatever earlier runs kept, the plan is the best and no leg is bought twic
     run = run_command(keeping)
     expect run.exit_code == 0 and world.check_report(run.stdout, Peers.asked) == world.best_score()
     expect gist(run).kept == paid and gist(run).lookups == Peers.asked.size - paid
-    expect Set.of(Peers.asked.map(leg => "{leg}")).size == Peers.asked.size
+    expect count_legs(Peers.asked) == Peers.asked.size
     expect saved_rows() == Peers.asked.size
 
     again = run_command(keeping)
@@ -937,7 +908,7 @@ test "whatever earlier runs kept, the plan is the best and no leg is bought twic
 }
 
 // Writes the trucks file, with one of these cells as each truck's `booked_load`.
-fn book(cells: [Str], trucks: Str = two_vans) {
+fn book(cells: [Str], trucks: Str = two_vans().trucks) {
   lines = trucks.lines()
   rows = List.filled_by(cells.size, at => "{lines[at + 1]},{cells[at]}\n")
   write_file("trucks.csv", "{lines[0]},booked_load\n{rows.join("")}")
@@ -952,7 +923,7 @@ fn expect_best(pairings: [Str], lookups: Int) -> CommandResult {
   run
 }
 
-test "a booked truck takes its load, though that's more miles" with Peers = Meridian {} {
+test "a booked truck takes its load, though that's more miles" with Peers = two_vans() {
   with_servers(() => {
     (second, bookings) = each(("", 1), ("L1", 2))
     book(["L2", second])
@@ -973,8 +944,8 @@ test "a booked truck takes its load, though that's more miles" with Peers = Meri
   })
 }
 
-test "blank bookings change nothing" with Peers = Meridian {} {
-  with_two_vans(() => {
+test "blank bookings change nothing" with Peers = two_vans() {
+  with_servers(() => {
     usual = run_command("trucks.csv")
     book(["", ""])
     expect expect_best(["T1 L1 8.7", "T2 L2 8.7"], lookups: 2) == usual
@@ -982,20 +953,20 @@ test "blank bookings change nothing" with Peers = Meridian {} {
   })
 }
 
-test "the other trucks share the other loads" with Peers = Meridian {} {
+test "the other trucks share the other loads" with Peers = two_vans() {
   with_servers(() => {
-    Peers.loads.push(load_at("L3", 41.9))
-    book(["L2", "", ""], "{two_vans}\nT3,41.2,-88.0,van,45000,2027-03-01T10:00:00Z")
+    Peers.postings.push(load_at("L3", 41.9))
+    book(["L2", "", ""], Peers.trucks + truck_row("T3", on_meridian(41.2)))
     run = expect_best(["T1 L2 95.7", "T2 L3 8.7", "T3 L1 8.7"], lookups: 3)
     expect run.stdout.contains("with 113.1 empty miles")
   })
 }
 
-test "a rerun leaves a booked truck where it is, and pays for nothing" with Peers = Meridian {} {
-  with_two_vans(() => {
+test "a rerun leaves a booked truck where it is, and pays for nothing" with Peers = two_vans() {
+  with_servers(() => {
     expect gist(run_command(keeping)).lookups == 2
     book(["L1", ""])
-    Peers.loads.push(load_at("L3", 41.05))
+    Peers.postings.push(load_at("L3", 41.05))
     run = run_command(keeping)
     expect gist(run) == Gist { pairings: nearest, lookups: 0, kept: 2 }
     expect run.stdout.contains("with 17.4 empty miles") and run.stdout.contains("WHY\nL3 ")
@@ -1013,10 +984,10 @@ fn unmet_line(truck: Str, load: Str, obstacle: Str) -> Text {
   "empty-miles: truck {truck} is booked on load {load}, but {obstacle}\n"
 }
 
-test "a booking isn't given up to cover more loads" with Peers = Meridian {} {
+test "a booking isn't given up to cover more loads" with Peers = two_vans() {
   with_servers(() => {
-    Peers.loads[1].weight = 44_000
-    trucks = two_vans.replace("42.0,-88.0,van,45000", "42.0,-88.0,van,40000")
+    Peers.postings[1].weight = 44_000
+    trucks = Peers.trucks.replace("42,-88,van,45000", "42,-88,van,40000")
     book(["", ""], trucks)
     _ = expect_best(["T1 L2 95.7", "T2 L1 78.3"], lookups: 2)
 
@@ -1026,7 +997,7 @@ test "a booking isn't given up to cover more loads" with Peers = Meridian {} {
   })
 }
 
-test "a truck whose load has left the board gets no other" with Peers = Meridian {} {
+test "a truck whose load has left the board gets no other" with Peers = two_vans() {
   with_servers(() => {
     load = each("L9", "l1")
     book([load, ""])
@@ -1041,7 +1012,7 @@ test "a truck whose load has left the board gets no other" with Peers = Meridian
   })
 }
 
-test "a truck that can't take its booked load isn't sent anywhere" with Peers = Meridian {} {
+test "a truck that can't take its booked load isn't sent anywhere" with Peers = two_vans() {
   with_servers(() => {
     unfit = "doesn't have the trailer or can't carry the weight"
     late = "can't get there in time"
@@ -1055,7 +1026,7 @@ test "a truck that can't take its booked load isn't sent anywhere" with Peers = 
     )
 
     // T2 is nearest to L2, but it's kept for T1.
-    book(["L2", ""], two_vans.replace(two_vans.lines()[1], truck))
+    book(["L2", ""], Peers.trucks.replace(Peers.trucks.lines()[1], truck))
     run = expect_best(["T2 L1 78.3"], lookups)
     expect reason_in(run.stdout, "L2") == "it's booked for a truck that can't take it"
     expect run.stderr == unmet_line("T1", "L2", obstacle)
@@ -1063,7 +1034,7 @@ test "a truck that can't take its booked load isn't sent anywhere" with Peers = 
   })
 }
 
-test "a load that two trucks are booked on only gets one" with Peers = Meridian {} {
+test "a load that two trucks are booked on only gets one" with Peers = two_vans() {
   with_servers(() => {
     book(["L2", "L2"])
     run = expect_best(["T2 L2 8.7"], lookups: 1)
@@ -1072,14 +1043,15 @@ test "a load that two trucks are booked on only gets one" with Peers = Meridian 
     taken = "so is another truck, which has it in the plan"
     expect run.stderr == unmet_line("T1", "L2", taken)
 
-    Peers.blocked = [(42.0, 42.1)]
+    block(42.0, 42.1)
     expect expect_best(["T1 L2 95.7"], lookups: 2).stderr == unmet_line("T2", "L2", taken)
   })
 }
 
-test "a booking whose route isn't confirmed leaves the plan in doubt" with Peers = Meridian {} {
+test "a booking whose route isn't confirmed leaves the plan in doubt" with Peers = two_vans() {
   with_servers(() => {
-    (Peers.blocked, Peers.blocked_status) = ([(41.0, 42.1)], 400)
+    block(41.0, 42.1)
+    Peers.blocked_status = 400
     book(["L2", ""])
     run = run_command("trucks.csv")
     expect miles_in(run.stdout) == ["T2 L1 78.3"] and reason_in(run.stdout, "L2") == unconfirmed
@@ -1088,7 +1060,7 @@ test "a booking whose route isn't confirmed leaves the plan in doubt" with Peers
   })
 }
 
-test "a booking can't add a line to standard error" with Peers = Meridian {} {
+test "a booking can't add a line to standard error" with Peers = two_vans() {
   with_servers(() => {
     book(["\"L9\nL8\u{1b}[2J\"", ""])
     run = expect_best(["T2 L2 8.7"], lookups: 1)
@@ -1096,7 +1068,7 @@ test "a booking can't add a line to standard error" with Peers = Meridian {} {
   })
 }
 
-test "a small budget goes to the bookings first" with Peers = Meridian {} {
+test "a small budget goes to the bookings first" with Peers = two_vans() {
   with_servers(() => {
     book(["L2", ""])
     run = run_command("trucks.csv --max-lookups 1")
@@ -1106,7 +1078,7 @@ test "a small budget goes to the bookings first" with Peers = Meridian {} {
 
 // The two vans, with more columns.
 fn write_vans_with(headings: Str, first: Str, second: Str) {
-  lines = two_vans.lines()
+  lines = Peers.trucks.lines()
   write_file("trucks.csv", "{lines[0]},{headings}\n{lines[1]},{first}\n{lines[2]},{second}\n")
 }
 
@@ -1125,7 +1097,7 @@ fn expect_trucks_refused(problem: Str) {
   expect run.exit_code == 2 and run.stdout == "" and run.stderr.contains(problem)
 }
 
-test "a booking is kept however its heading is written" with Peers = Meridian {} {
+test "a booking is kept however its heading is written" with Peers = two_vans() {
   with_servers(() => {
     heading = each(
       "Booked_Load",
@@ -1140,23 +1112,23 @@ test "a booking is kept however its heading is written" with Peers = Meridian {}
   })
 }
 
-test "all the headings can be written as a spreadsheet has them" with Peers = Meridian {} {
+test "all the headings can be written as a spreadsheet has them" with Peers = two_vans() {
   with_servers(() => {
-    lines = two_vans.lines()
+    lines = Peers.trucks.lines()
     headings = "ID,Lat,Lon,Trailer,Max Weight LB,Free At,Booked Load"
     write_file("trucks.csv", "{headings}\n{lines[1]},L2\n{lines[2]},\n")
     expect_crossed()
   })
 }
 
-test "any other heading is ignored" with Peers = Meridian {} {
+test "any other heading is ignored" with Peers = two_vans() {
   with_servers(() => {
     write_vans_with("booked", "L2", "")
     expect_straight()
   })
 }
 
-test "two columns for the bookings are refused" with Peers = Meridian {} {
+test "two columns for the bookings are refused" with Peers = two_vans() {
   with_servers(() => {
     write_vans_with("booked_load,Booked_Load", "L2,", ",")
     expect_trucks_refused("two columns have the same name")
@@ -1164,7 +1136,7 @@ test "two columns for the bookings are refused" with Peers = Meridian {} {
   })
 }
 
-test "two stray quotes don't hide a truck" with Peers = Meridian {} {
+test "two stray quotes don't hide a truck" with Peers = two_vans() {
   with_servers(() => {
     (first, second) = each((`"`, `"`), (`"Big Al`, `doors 102"`))
     write_vans_with("booked_load,notes", ",{first}", "L1,{second}")
@@ -1173,7 +1145,7 @@ test "two stray quotes don't hide a truck" with Peers = Meridian {} {
   })
 }
 
-test "a quoted note can have a line break, or many commas" with Peers = Meridian {} {
+test "a quoted note can have a line break, or many commas" with Peers = two_vans() {
   with_servers(() => {
     note = each("\"a, b, c\nd, e, f\"", `"a, b, c, d, e, f, g"`)
     write_vans_with("booked_load,notes", ",{note}", "L1,{note}")
@@ -1203,8 +1175,9 @@ test "whenever Ctrl-C comes, and however long the rest takes, there's a sound pl
   })
 }
 
-test "a second Ctrl-C doesn't wait for the plan" with Peers = Meridian { holds_after: 1 } {
-  with_two_vans(() => {
+test "a second Ctrl-C doesn't wait for the plan" with Peers = two_vans() {
+  with_servers(() => {
+    Peers.delays_ms = stalling_after(1)
     process = start_command(keeping)
     wait(2s)
     set_disk_fault(:slow(1h))
@@ -1215,18 +1188,18 @@ test "a second Ctrl-C doesn't wait for the plan" with Peers = Meridian { holds_a
   })
 }
 
-test "a trailer's name matches whichever space it has" with Peers = Meridian {} {
+test "a trailer's name matches whichever space it has" with Peers = two_vans() {
   with_servers(() => {
-    write_file("trucks.csv", two_vans.replace("van", "dry van"))
+    write_file("trucks.csv", Peers.trucks.replace("van", "dry van"))
     trailer = each("dry\u{a0}van", "dry\u{2009}van", "dry\u{202f}van")
-    for edit load in Peers.loads { load.trailer = trailer }
+    for edit load in Peers.postings { load.trailer = trailer }
     expect_straight()
   })
 }
 
-test "a booking matches its load whichever space it has" with Peers = Meridian {} {
+test "a booking matches its load whichever space it has" with Peers = two_vans() {
   with_servers(() => {
-    Peers.loads[1].id = "L 2"
+    Peers.postings[1].id = "L 2"
     book(["L\u{a0}2", ""])
     run = run_command("trucks.csv")
     expect run.stdout.contains("\nT1     L 2 ") and run.stdout.contains("\nT2     L1 ")
@@ -1237,9 +1210,9 @@ test "a booking matches its load whichever space it has" with Peers = Meridian {
   })
 }
 
-test "ids that only differ in their kind of space are one truck" with Peers = Meridian {} {
+test "ids that only differ in their kind of space are one truck" with Peers = two_vans() {
   with_servers(() => {
-    write_file("trucks.csv", two_vans.replace("T1", "T 1").replace("T2", "T\u{a0}1"))
+    write_file("trucks.csv", Peers.trucks.replace("T1", "T 1").replace("T2", "T\u{a0}1"))
     expect_trucks_refused("is listed twice")
   })
 }

@@ -1,7 +1,8 @@
 // Small random markets in which every road is known, and a search of every plan for them. This is
 // written from the spec, and calls none of the program's code.
 import random
-import ./servers { Road }
+import ./samples { Posting, on_equator }
+import ./servers { Ends, Lookup, Road }
 
 // Times are minutes after 09:00. Every pickup closes on half a minute, so the few seconds that a
 // run takes don't change who is in time.
@@ -124,13 +125,17 @@ pub fn World.trucks_file(self) -> Text {
   text
 }
 
-pub fn World.postings(self) -> List<Text> {
+pub fn World.postings(self) -> List<Posting> {
   List.filled_by(@loads.size, at => {
     load = @loads[at]
-    place = "\"id\":\"L{at}\",\"lat\":0,\"lon\":{load.lon}"
-    cargo = "\"trailer\":\"{load.trailer}\",\"weight_lb\":{load.weight}"
-    window = "\"opens_at\":\"{clock(load.opens)}:00Z\",\"closes_at\":\"{clock(load.closes)}:30Z\""
-    "\{{place},{cargo},{window}\}"
+    Posting {
+      id: "L{at}",
+      place: on_equator(load.lon),
+      trailer: load.trailer,
+      weight: load.weight,
+      opens_at: "{clock(load.opens)}:00Z",
+      closes_at: "{clock(load.closes)}:30Z",
+    }
   })
 }
 
@@ -187,7 +192,7 @@ fn World.best_of_unbooked(self, truck: Int, taken: [Int]) -> Score {
 }
 
 // Checks what must be true of any report, and returns its plan's score.
-pub fn World.check_report(self, report: Str, asked: [(F64, F64)]) -> Score {
+pub fn World.check_report(self, report: Str, asked: [Lookup]) -> Score {
   var score = Score {}, trucks = Set<Int>(), loads = Set<Int>(), bookings_met = 0
   for line in report.lines() {
     [first, second, ..] = line.words().list() else continue
@@ -200,7 +205,8 @@ pub fn World.check_report(self, report: Str, asked: [(F64, F64)]) -> Score {
       bookings_met += 1
     }
 
-    expect asked.has((@trucks[truck].lon, @loads[load].lon))
+    ends = Ends { from: on_equator(@trucks[truck].lon), to: on_equator(@loads[load].lon) }
+    expect asked.any(lookup => lookup.ends == ends)
     meters = @meters(truck, load) else panic("{line} isn't allowed")
     expect line.words().list().join(" ") == @row(truck, load, meters)
     score.covered += 1

@@ -1,7 +1,8 @@
 // Trucks and loads for tests. They stand on the equator, where a degree is about 111 km.
+import json
 import time
 import ./freight { Id, Load, Trailer, Truck }
-import ./geo { Longitude, Place }
+import ./geo { Latitude, Longitude, Place }
 import ./routes { Answer, Leg, Route }
 
 // This is when a scenario test begins.
@@ -40,11 +41,33 @@ pub fn leg(from: Longitude, to: Longitude) -> Leg {
 
 pub fn road(km: Int, drive: Duration) -> Answer { :road(Route { meters: km * 1000, drive }) }
 
+// A place as the servers see it, which owes nothing to the program's own rounding.
+pub data Point { lat: Latitude, lon: Longitude }
+
+pub fn on_equator(lon: Longitude) -> Point { Point { lat: 0.0, lon } }
+
+pub fn Point.with_six_places(self) -> Text { "{@lat.to_fixed(6)},{@lon.to_fixed(6)}" }
+
+// A load as the board lists it. By default, pickup stays open for a day.
+pub data Posting {
+  id: Text,
+  place: Point,
+  trailer: Text = "van",
+  weight: Int = 30_000,
+  opens_at: Text = "2027-03-01T09:00:00Z",
+  closes_at: Text = "2027-03-02T09:00:00Z",
+}
+
+pub fn Posting.json(self) -> Text {
+  place = "\"lat\":{@place.lat},\"lon\":{@place.lon}"
+  cargo = "\"trailer\":{json.quote(@trailer)},\"weight_lb\":{@weight}"
+  window = "\"opens_at\":\"{@opens_at}\",\"closes_at\":\"{@closes_at}\""
+  "\{\"id\":{json.quote(@id)},{place},{cargo},{window}\}"
+}
+
 // How the board would list `load(id, lon)`.
-pub fn posting(id: Str, lon: Longitude) -> Text {
-  place = "\"id\":\"{id}\",\"lat\":0,\"lon\":{lon}"
-  window = `"opens_at":"2027-03-01T09:00:00Z","closes_at":"2027-03-01T21:00:00Z"`
-  "\{{place},\"trailer\":\"van\",\"weight_lb\":30000,{window}\}"
+pub fn posting(id: Str, lon: Longitude) -> Posting {
+  Posting { id, place: on_equator(lon), closes_at: "2027-03-01T21:00:00Z" }
 }
 
 // `next` is JSON too.
