@@ -14,6 +14,10 @@ import ./sample_markets {
   truck_in_the_lake, truck_row, two_vans,
 }
 import ./samples { Point, Posting, on_equator, posting }
+import ./scenes/output {
+  Gist, crossed, gist, nearest, reason_in, reported_lookups, set_aside_line, trucks_taken,
+  unconfirmed, unmet_line,
+}
 import ./servers { Ends, Lookup, Rebuff, Road, count_legs, server_settings, stalling_after }
 
 with scenarios
@@ -164,11 +168,6 @@ fn set_up(world: World) {
   write_file("trucks.csv", world.trucks_file())
   Peers.postings = world.postings()
   Peers.roads = world.roads
-}
-
-fn reported_lookups(report: Str) -> Int {
-  line = report.lines().first_where(line => line.starts_with("Lookups used: "))
-  line?.trim_prefix("Lookups used: ").to_int() else panic("a report says how many")
 }
 
 test "the plan is as good as if every route had been bought" (seed: u32) {
@@ -349,25 +348,13 @@ test "no lookup is sent while the server has told us to wait, or after it has to
   })
 }
 
-// The truck and the load of each pairing, as in "T1 L2".
-fn pairings_in(report: Str) -> List<Text> {
-  rows = report.cut_text("\n\n").0.lines()
-  rows[1..].map(row => row.words().list()[..2].join(" "))
-}
-
-const unconfirmed = "an idle truck might get there, but its route isn't confirmed"
-
-fn set_aside_line(name: Str) -> Text {
-  "empty-miles: set aside {name}: no route in 5 lookups in a row\n"
-}
-
 test "a truck in a lake is set aside after five lookups" with Peers = truck_in_the_lake(20) {
   with_servers(() => {
     run = run_command("trucks.csv")
-    expect pairings_in(run.stdout) == ["T1 R1"]
-    expect reported_lookups(run.stdout) == 6 and Peers.asked.size == 6
+    expect gist(run) == Gist { pairings: ["T1 R1 8.3"], miles: 8.3, lookups: 6, exit_code: 1 }
+    expect Peers.asked.size == 6
     expect run.stdout.ends_with("untested pairings could cover up to 1 more load.\n")
-    expect run.stderr == set_aside_line("truck TX") and run.exit_code == 1
+    expect run.stderr == set_aside_line("truck TX")
   })
 }
 
@@ -412,9 +399,8 @@ test "a load whose only leg got 400 might still be reached" with Peers = truck_i
 test "a plan is the best if setting aside leaves nothing out" with Peers = truck_in_the_lake(5) {
   with_servers(() => {
     run = run_command("trucks.csv")
-    expect pairings_in(run.stdout) == ["T1 R1"] and reported_lookups(run.stdout) == 6
-    expect run.stdout.contains("This is the best plan")
-    expect run.stderr == set_aside_line("truck TX") and run.exit_code == 0
+    expect gist(run) == Gist { pairings: ["T1 R1 8.3"], miles: 8.3, lookups: 6 }
+    expect run.stderr == set_aside_line("truck TX")
 
     // A 400 doesn't say that there's no route, so it leaves its leg untested.
     Peers.blocked_status = 400
@@ -428,7 +414,7 @@ test "a route starts the count again, and can still be used" with Peers = truck_
     out_of_reach = Peers.postings.filter(load => load.id != "V16")
     Peers.blocked = out_of_reach.map(load => :leg(lake, load.place))
     run = run_command("trucks.csv")
-    expect pairings_in(run.stdout) == ["TX V16", "T1 R1"] and reported_lookups(run.stdout) == 11
+    expect gist(run).pairings == ["TX V16 86.1", "T1 R1 8.3"] and gist(run).lookups == 11
     expect run.stdout.contains("untested pairings could save up to")
     expect run.stderr == set_aside_line("truck TX") and run.exit_code == 1
   })
@@ -437,7 +423,7 @@ test "a route starts the count again, and can still be used" with Peers = truck_
 test "a dock that gets 400 doesn't stop the buying" with Peers = dock_in_the_lake() {
   with_servers(() => {
     run = run_command("trucks.csv")
-    expect pairings_in(run.stdout) == ["T0 L1"] and run.exit_code == 1
+    expect gist(run).pairings == ["T0 L1 82.8"] and run.exit_code == 1
     expect Peers.asked.count(lookup => lookup.ends.has(lake)) <= 8
 
     names = List.filled_by(12, at => set_aside_line("load X{at}"))
@@ -552,35 +538,16 @@ fn saved() -> Text {
 
 fn saved_rows() -> Int { saved().lines().size - 1 }
 
-// Each pairing is its truck, its load and its miles, as in "T1 L1 8.7".
-data Gist { pairings: List<Text>, lookups: Int, kept: Int, exit_code: Int = 0 }
-
-fn gist(run: CommandResult) -> Gist {
-  lookups = reported_lookups(run.stdout)
-  after = run.stdout.cut_text("\nLookups used: {lookups}\nKept answers: ").1
-  kept = after?.lines().first()?.to_int() else panic("kept answers come just after lookups")
-  Gist { pairings: miles_in(run.stdout), lookups, kept, exit_code: run.exit_code }
-}
-
-fn miles_in(report: Str) -> List<Text> {
-  rows = report.cut_text("\n\n").0.lines()
-  rows[1..].map(row => row.words().list()[..3].join(" "))
-}
-
-const nearest: List<Text> = ["T1 L1 8.7", "T2 L2 8.7"]
-const crossed: List<Text> = ["T1 L2 95.7", "T2 L1 78.3"]
-
 test "a second run pays for nothing" with Peers = two_vans() {
   with_servers(() => {
     if each(false, true) { write_file("routes.csv", "") }
     first = run_command(keeping)
-    expect gist(first) == Gist { pairings: nearest, lookups: 2, kept: 0 }
-    expect first.stdout.contains("with 17.4 empty miles") and first.stderr == ""
+    expect gist(first) == Gist { ..nearest, kept: 0 } and first.stderr == ""
     expect saved() == header + t1_to_l1 + t2_to_l2
 
     wait(1m)
     set_peer("router", :down, optional: true)
-    expect gist(run_command(keeping)) == Gist { pairings: nearest, lookups: 0, kept: 2 }
+    expect gist(run_command(keeping)) == Gist { ..nearest, lookups: 0, kept: 2 }
     expect saved() == header + t1_to_l1 + t2_to_l2
   })
 }
@@ -588,10 +555,9 @@ test "a second run pays for nothing" with Peers = two_vans() {
 test "kept answers use no budget" with Peers = two_vans() {
   with_servers(() => {
     first = gist(run_command("{keeping} --max-lookups 1"))
-    expect first.pairings.size == 1 and first.exit_code == 1
+    expect first.pairings.size == 1 and first.kept == 0 and first.exit_code == 1
     expect gist(run_command("{keeping} --max-lookups 0")) == Gist { ..first, lookups: 0, kept: 1 }
-    expect gist(run_command("{keeping} --max-lookups 1"))
-      == Gist { pairings: nearest, lookups: 1, kept: 1 }
+    expect gist(run_command("{keeping} --max-lookups 1")) == Gist { ..nearest, lookups: 1, kept: 1 }
   })
 }
 
@@ -600,12 +566,12 @@ test "a route is kept by its places, as loads come and go" with Peers = two_vans
     _ = run_command(keeping)
     Peers.postings[0] = load_at("L3", 41.3)
     expect gist(run_command(keeping))
-      == Gist { pairings: ["T1 L3 26.1", "T2 L2 8.7"], lookups: 1, kept: 1 }
+      == Gist { pairings: ["T1 L3 26.1", "T2 L2 8.7"], miles: 34.8, lookups: 1, kept: 1 }
     expect saved_rows() == 3
 
     Peers.postings.push(load_at("L4", 41.1))
     expect gist(run_command(keeping))
-      == Gist { pairings: ["T1 L4 8.7", "T2 L2 8.7"], lookups: 0, kept: 3 }
+      == Gist { pairings: ["T1 L4 8.7", "T2 L2 8.7"], miles: 17.4, lookups: 0, kept: 3 }
   })
 }
 
@@ -615,10 +581,10 @@ test "no route is kept, but a 400 isn't" with Peers = two_vans() {
     (status, rows, exit_code) = each((200, 4, 0), (400, 3, 1))
     Peers.blocked_status = status
     first = run_command(keeping)
-    expect gist(first) == Gist { pairings: crossed, lookups: 4, kept: 0, exit_code }
-    expect first.stdout.contains("with 174.0 empty miles") and saved_rows() == rows
+    expect gist(first) == Gist { ..crossed, lookups: 4, kept: 0, exit_code }
+    expect saved_rows() == rows
     expect gist(run_command(keeping))
-      == Gist { pairings: crossed, lookups: 4 - rows, kept: rows, exit_code }
+      == Gist { ..crossed, lookups: 4 - rows, kept: rows, exit_code }
   })
 }
 
@@ -626,16 +592,23 @@ test "a kept route can beat its guess, or be too slow" with Peers = two_vans() {
   with_servers(() => {
     write_file("routes.csv", header + t2_to_l2 + t1_to_l1.replace("14000", "1000"))
     run = run_command(keeping)
-    expect gist(run)
-      == Gist { pairings: ["T1 L1 0.6", "T2 L2 8.7"], lookups: 0, kept: 2, exit_code: 1 }
+    expect gist(run) == Gist {
+      pairings: ["T1 L1 0.6", "T2 L2 8.7"],
+      miles: 9.3,
+      lookups: 0,
+      kept: 2,
+      exit_code: 1,
+    }
+
     expect run.stdout.contains("a route beat its straight-line guess")
 
     first_load = Peers.postings.remove(0)
-    expect gist(run_command(keeping)) == Gist { pairings: ["T2 L2 8.7"], lookups: 0, kept: 1 }
+    expect gist(run_command(keeping))
+      == Gist { pairings: ["T2 L2 8.7"], miles: 8.7, lookups: 0, kept: 1 }
 
     Peers.postings.insert(0, first_load)
     write_file("routes.csv", header + t2_to_l2 + t1_to_l1.replace(",700,", ",200000,"))
-    expect gist(run_command(keeping)) == Gist { pairings: crossed, lookups: 2, kept: 2 }
+    expect gist(run_command(keeping)) == Gist { ..crossed, kept: 2 }
   })
 }
 
@@ -666,15 +639,16 @@ test "a row is used for seven days, or as many as asked" with Peers = two_vans()
   with_servers(() => {
     eight_days_old = t1_to_l1.replace("14000,700,2027-03-01", "20000,1000,2027-02-21")
     six_days_old = t2_to_l2.replace("2027-03-01", "2027-02-23")
-    (option, pairing, kept) = each(
-      ("", "T1 L1 8.7", 1),
-      (" --keep-days 8", "T1 L1 8.7", 1),
-      (each(" --keep-days 9", " --keep-days 365"), "T1 L1 12.4", 2),
-      (" --keep-days 1", "T1 L1 8.7", 0),
+    by_the_old_row = Gist { ..nearest, pairings: ["T1 L1 12.4", "T2 L2 8.7"], miles: 21.1 }
+    (option, plan, kept) = each(
+      ("", nearest, 1),
+      (" --keep-days 8", nearest, 1),
+      (each(" --keep-days 9", " --keep-days 365"), by_the_old_row, 2),
+      (" --keep-days 1", nearest, 0),
     )
     write_file("routes.csv", header + eight_days_old + six_days_old)
     run = run_command(keeping + option)
-    expect gist(run) == Gist { pairings: [pairing, "T2 L2 8.7"], lookups: 2 - kept, kept }
+    expect gist(run) == Gist { ..plan, lookups: 2 - kept, kept }
     expect run.stderr == ""
     expect saved()
       == header + match kept {
@@ -699,12 +673,12 @@ test "a row that's cut off is named, bought again and removed" with Peers = two_
   with_servers(() => {
     write_file("routes.csv", header + t1_to_l1 + t2_to_l2[..each(1, 47, 59, 71)])
     run = run_command(keeping)
-    expect gist(run) == Gist { pairings: nearest, lookups: 1, kept: 1 }
+    expect gist(run) == Gist { ..nearest, lookups: 1, kept: 1 }
     expect run.stderr.starts_with("empty-miles: skipped line 3 of the routes file: ")
     expect saved() == header + t1_to_l1 + t2_to_l2
 
     next = run_command(keeping)
-    expect gist(next) == Gist { pairings: nearest, lookups: 0, kept: 2 } and next.stderr == ""
+    expect gist(next) == Gist { ..nearest, lookups: 0, kept: 2 } and next.stderr == ""
   })
 }
 
@@ -731,7 +705,7 @@ test "bad, old and replaced rows go, and the others stay as written" with Peers 
     ]
     write_file("routes.csv", lines.join(""))
     run = run_command(keeping)
-    expect gist(run) == Gist { pairings: nearest, lookups: 1, kept: 1 }
+    expect gist(run) == Gist { ..nearest, lookups: 1, kept: 1 }
     expect run.stderr == """
       empty-miles: skipped line 4 of the routes file: it's dated in the future
       empty-miles: skipped line 8 of the routes file: seconds: must be from 0 to a billion
@@ -763,7 +737,7 @@ test "nothing is bought for a plan that could only tie" with Peers = two_vans() 
     t1_to_l3 = t1_to_l1.replace("41.1", "41.0").replace("14000,700", "0,0")
     write_file("routes.csv", header + t1_to_l3 + t2_to_l2)
     expect gist(run_command(keeping))
-      == Gist { pairings: ["T1 L3 0.0", "T2 L2 8.7"], lookups: 0, kept: 2 }
+      == Gist { pairings: ["T1 L3 0.0", "T2 L2 8.7"], miles: 8.7, lookups: 0, kept: 2 }
   })
 }
 
@@ -782,7 +756,7 @@ test "a run has the file to itself until it's killed" with Peers = two_vans() {
     first.signal(:kill)
     _ = first.wait_for_exit(1s)
     Peers.delays_ms = []
-    expect gist(run_command(keeping)) == Gist { pairings: crossed, lookups: 2, kept: 2 }
+    expect gist(run_command(keeping)) == Gist { ..crossed, kept: 2 }
   })
 }
 
@@ -817,7 +791,8 @@ test "if saving fails, buying stops and the plan uses all we have" with Peers = 
     write_file("routes.csv", header + "junk\n")
     set_disk_fault(each(:full, :error_after(0)))
     run = run_command(keeping)
-    expect gist(run) == Gist { pairings: ["T2 L2 8.7"], lookups: 2, kept: 0, exit_code: 1 }
+    expect gist(run)
+      == Gist { pairings: ["T2 L2 8.7"], miles: 8.7, lookups: 2, kept: 0, exit_code: 1 }
     expect run.stderr.contains("stopped, because routes can't be saved: \"routes.csv\": ")
     expect saved() == header + "junk\n"
   })
@@ -875,8 +850,9 @@ test "however a run ends, only its last four lookups can be lost" with Peers = n
     expect next.exit_code == 0 and next.stdout.contains("Covers 9 of 9 loads, with 78.3 empty")
     expect Peers.asked.all(lookup => not has_row(file, lookup.ends))
     expect (earlier + Peers.asked).all(lookup => has_row(saved(), lookup.ends))
-    expect gist(next).kept == count_legs(earlier)
-    expect saved_rows() == gist(next).kept + Peers.asked.size + if has_file { 1 } else { 0 }
+    kept = count_legs(earlier)
+    expect gist(next).kept == kept
+    expect saved_rows() == kept + Peers.asked.size + if has_file { 1 } else { 0 }
   })
 }
 
@@ -890,7 +866,8 @@ test "whatever earlier runs kept, the plan is the best and no leg is bought twic
     for at, budget in budgets {
       // Each earlier run sees a different part of the board.
       Peers.postings = world.postings().chunks(3).get(at).map(part => copy part) else []
-      expect gist(run_command("{keeping} --max-lookups {budget}")).lookups <= budget
+      earlier = gist(run_command("{keeping} --max-lookups {budget}"))
+      expect earlier.lookups <= budget and earlier.kept is not none
     }
 
     Peers.postings = world.postings()
@@ -902,25 +879,19 @@ test "whatever earlier runs kept, the plan is the best and no leg is bought twic
     expect saved_rows() == Peers.asked.size
 
     again = run_command(keeping)
-    expect again.exit_code == 0 and gist(again).lookups == 0
+    expect again.exit_code == 0
+      and gist(again).lookups == 0
+      and gist(again).kept == Peers.asked.size
     expect world.check_report(again.stdout, Peers.asked) == world.best_score()
   })
 }
 
-// Writes the trucks file, with one of these cells as each truck's `booked_load`.
-fn book(cells: [Str], trucks: Str = two_vans().trucks) {
+// Writes the trucks file, with these cells added to its rows under these headings.
+fn book(cells: [Str], headings: Str = "booked_load") {
+  trucks = Peers.trucks
   lines = trucks.lines()
   rows = List.filled_by(cells.size, at => "{lines[at + 1]},{cells[at]}\n")
-  write_file("trucks.csv", "{lines[0]},booked_load\n{rows.join("")}")
-}
-
-// Returns a run that has these pairings and lookups, and is called the best.
-fn expect_best(pairings: [Str], lookups: Int) -> CommandResult {
-  run = run_command("trucks.csv")
-  expect miles_in(run.stdout).join(", ") == pairings.join(", ")
-  expect reported_lookups(run.stdout) == lookups
-  expect run.stdout.contains("This is the best plan") and run.exit_code == 0
-  run
+  write_file("trucks.csv", "{lines[0]},{headings}\n{rows.join("")}")
 }
 
 test "a booked truck takes its load, though that's more miles" with Peers = two_vans() {
@@ -948,51 +919,43 @@ test "blank bookings change nothing" with Peers = two_vans() {
   with_servers(() => {
     usual = run_command("trucks.csv")
     book(["", ""])
-    expect expect_best(["T1 L1 8.7", "T2 L2 8.7"], lookups: 2) == usual
-    expect usual.stdout.contains("with 17.4 empty miles") and not usual.stdout.contains("Bookings")
+    expect run_command("trucks.csv") == usual
+    expect gist(usual) == nearest and not usual.stdout.contains("Bookings")
   })
 }
 
 test "the other trucks share the other loads" with Peers = two_vans() {
   with_servers(() => {
     Peers.postings.push(load_at("L3", 41.9))
-    book(["L2", "", ""], Peers.trucks + truck_row("T3", on_meridian(41.2)))
-    run = expect_best(["T1 L2 95.7", "T2 L3 8.7", "T3 L1 8.7"], lookups: 3)
-    expect run.stdout.contains("with 113.1 empty miles")
+    Peers.trucks += truck_row("T3", on_meridian(41.2))
+    book(["L2", "", ""])
+    pairings: List<Text> = ["T1 L2 95.7", "T2 L3 8.7", "T3 L1 8.7"]
+    expect gist(run_command("trucks.csv"))
+      == Gist { pairings, miles: 113.1, bookings: "1 of 1", lookups: 3 }
   })
 }
 
 test "a rerun leaves a booked truck where it is, and pays for nothing" with Peers = two_vans() {
   with_servers(() => {
-    expect gist(run_command(keeping)).lookups == 2
+    expect gist(run_command(keeping)) == Gist { ..nearest, kept: 0 }
     book(["L1", ""])
     Peers.postings.push(load_at("L3", 41.05))
     run = run_command(keeping)
-    expect gist(run) == Gist { pairings: nearest, lookups: 0, kept: 2 }
-    expect run.stdout.contains("with 17.4 empty miles") and run.stdout.contains("WHY\nL3 ")
+    expect gist(run) == Gist { ..nearest, bookings: "1 of 1", lookups: 0, kept: 2 }
+    expect run.stdout.contains("WHY\nL3 ")
   })
-}
-
-const trucks_taken = "each truck that might get there has another load"
-
-fn reason_in(report: Str, load: Str) -> Text {
-  row = report.lines().first_where(line => line.starts_with("{load} "))
-  row?.trim_prefix(load).trim() else panic("{load} isn't listed as uncovered")
-}
-
-fn unmet_line(truck: Str, load: Str, obstacle: Str) -> Text {
-  "empty-miles: truck {truck} is booked on load {load}, but {obstacle}\n"
 }
 
 test "a booking isn't given up to cover more loads" with Peers = two_vans() {
   with_servers(() => {
     Peers.postings[1].weight = 44_000
-    trucks = Peers.trucks.replace("42,-88,van,45000", "42,-88,van,40000")
-    book(["", ""], trucks)
-    _ = expect_best(["T1 L2 95.7", "T2 L1 78.3"], lookups: 2)
+    Peers.trucks = Peers.trucks.replace("42,-88,van,45000", "42,-88,van,40000")
+    book(["", ""])
+    expect gist(run_command("trucks.csv")) == crossed
 
-    book(["L1", ""], trucks)
-    run = expect_best(["T1 L1 8.7"], lookups: 1)
+    book(["L1", ""])
+    run = run_command("trucks.csv")
+    expect gist(run) == Gist { pairings: ["T1 L1 8.7"], miles: 8.7, bookings: "1 of 1", lookups: 1 }
     expect reason_in(run.stdout, "L2") == trucks_taken
   })
 }
@@ -1001,14 +964,14 @@ test "a truck whose load has left the board gets no other" with Peers = two_vans
   with_servers(() => {
     load = each("L9", "l1")
     book([load, ""])
-    run = expect_best(["T2 L2 8.7"], lookups: 1)
+    run = run_command("trucks.csv")
+    expect gist(run) == Gist { pairings: ["T2 L2 8.7"], miles: 8.7, bookings: "0 of 1", lookups: 1 }
     expect run.stderr == unmet_line("T1", load, "that load wasn't found on the board")
-    expect run.stdout.contains("\nBookings in the plan: 0 of 1\n")
     expect reason_in(run.stdout, "L1") == trucks_taken
 
     book([" L1 ", ""])
-    spaced = expect_best(["T1 L1 8.7", "T2 L2 8.7"], lookups: 2)
-    expect spaced.stdout.contains("\nBookings in the plan: 1 of 1\n") and spaced.stderr == ""
+    spaced = run_command("trucks.csv")
+    expect gist(spaced) == Gist { ..nearest, bookings: "1 of 1" } and spaced.stderr == ""
   })
 }
 
@@ -1026,25 +989,29 @@ test "a truck that can't take its booked load isn't sent anywhere" with Peers = 
     )
 
     // T2 is nearest to L2, but it's kept for T1.
-    book(["L2", ""], Peers.trucks.replace(Peers.trucks.lines()[1], truck))
-    run = expect_best(["T2 L1 78.3"], lookups)
+    Peers.trucks = Peers.trucks.replace(Peers.trucks.lines()[1], truck)
+    book(["L2", ""])
+    run = run_command("trucks.csv")
+    expect gist(run) == Gist { pairings: ["T2 L1 78.3"], miles: 78.3, bookings: "0 of 1", lookups }
     expect reason_in(run.stdout, "L2") == "it's booked for a truck that can't take it"
     expect run.stderr == unmet_line("T1", "L2", obstacle)
-    expect run.stdout.contains("\nBookings in the plan: 0 of 1\n")
   })
 }
 
 test "a load that two trucks are booked on only gets one" with Peers = two_vans() {
   with_servers(() => {
     book(["L2", "L2"])
-    run = expect_best(["T2 L2 8.7"], lookups: 1)
+    run = run_command("trucks.csv")
+    expect gist(run) == Gist { pairings: ["T2 L2 8.7"], miles: 8.7, bookings: "1 of 2", lookups: 1 }
     expect reason_in(run.stdout, "L1") == trucks_taken
-    expect run.stdout.contains("\nBookings in the plan: 1 of 2\n")
     taken = "so is another truck, which has it in the plan"
     expect run.stderr == unmet_line("T1", "L2", taken)
 
     block(42.0, 42.1)
-    expect expect_best(["T1 L2 95.7"], lookups: 2).stderr == unmet_line("T2", "L2", taken)
+    next = run_command("trucks.csv")
+    expect gist(next)
+      == Gist { pairings: ["T1 L2 95.7"], miles: 95.7, bookings: "1 of 2", lookups: 2 }
+    expect next.stderr == unmet_line("T2", "L2", taken)
   })
 }
 
@@ -1054,7 +1021,7 @@ test "a booking whose route isn't confirmed leaves the plan in doubt" with Peers
     Peers.blocked_status = 400
     book(["L2", ""])
     run = run_command("trucks.csv")
-    expect miles_in(run.stdout) == ["T2 L1 78.3"] and reason_in(run.stdout, "L2") == unconfirmed
+    expect gist(run).pairings == ["T2 L1 78.3"] and reason_in(run.stdout, "L2") == unconfirmed
     expect run.stderr.starts_with(unmet_line("T1", "L2", "its route isn't confirmed"))
     expect run.exit_code == 1 and run.stdout.contains("could cover up to 1 more load")
   })
@@ -1063,7 +1030,8 @@ test "a booking whose route isn't confirmed leaves the plan in doubt" with Peers
 test "a booking can't add a line to standard error" with Peers = two_vans() {
   with_servers(() => {
     book(["\"L9\nL8\u{1b}[2J\"", ""])
-    run = expect_best(["T2 L2 8.7"], lookups: 1)
+    run = run_command("trucks.csv")
+    expect gist(run) == Gist { pairings: ["T2 L2 8.7"], miles: 8.7, bookings: "0 of 1", lookups: 1 }
     expect run.stderr.lines().size == 1 and not run.stderr.contains("\u{1b}")
   })
 }
@@ -1072,24 +1040,8 @@ test "a small budget goes to the bookings first" with Peers = two_vans() {
   with_servers(() => {
     book(["L2", ""])
     run = run_command("trucks.csv --max-lookups 1")
-    expect miles_in(run.stdout) == ["T1 L2 95.7"] and run.exit_code == 1
+    expect gist(run).pairings == ["T1 L2 95.7"] and run.exit_code == 1
   })
-}
-
-// The two vans, with more columns.
-fn write_vans_with(headings: Str, first: Str, second: Str) {
-  lines = Peers.trucks.lines()
-  write_file("trucks.csv", "{lines[0]},{headings}\n{lines[1]},{first}\n{lines[2]},{second}\n")
-}
-
-fn expect_crossed() {
-  run = expect_best(["T1 L2 95.7", "T2 L1 78.3"], lookups: 2)
-  expect run.stdout.contains("with 174.0 empty miles.\nBookings in the plan: 1 of 1\n")
-}
-
-fn expect_straight() {
-  run = expect_best(["T1 L1 8.7", "T2 L2 8.7"], lookups: 2)
-  expect run.stdout.contains("with 17.4 empty miles") and not run.stdout.contains("Bookings")
 }
 
 fn expect_trucks_refused(problem: Str) {
@@ -1107,8 +1059,8 @@ test "a booking is kept however its heading is written" with Peers = two_vans() 
       "booked_load\u{a0}",
       "booked_load\u{200b}",
     )
-    write_vans_with(heading, "L2", "")
-    expect_crossed()
+    book(["L2", ""], headings: heading)
+    expect gist(run_command("trucks.csv")) == Gist { ..crossed, bookings: "1 of 1" }
   })
 }
 
@@ -1117,20 +1069,20 @@ test "all the headings can be written as a spreadsheet has them" with Peers = tw
     lines = Peers.trucks.lines()
     headings = "ID,Lat,Lon,Trailer,Max Weight LB,Free At,Booked Load"
     write_file("trucks.csv", "{headings}\n{lines[1]},L2\n{lines[2]},\n")
-    expect_crossed()
+    expect gist(run_command("trucks.csv")) == Gist { ..crossed, bookings: "1 of 1" }
   })
 }
 
 test "any other heading is ignored" with Peers = two_vans() {
   with_servers(() => {
-    write_vans_with("booked", "L2", "")
-    expect_straight()
+    book(["L2", ""], headings: "booked")
+    expect gist(run_command("trucks.csv")) == nearest
   })
 }
 
 test "two columns for the bookings are refused" with Peers = two_vans() {
   with_servers(() => {
-    write_vans_with("booked_load,Booked_Load", "L2,", ",")
+    book(["L2,", ","], headings: "booked_load,Booked_Load")
     expect_trucks_refused("two columns have the same name")
     expect Peers.requests == 0
   })
@@ -1139,7 +1091,7 @@ test "two columns for the bookings are refused" with Peers = two_vans() {
 test "two stray quotes don't hide a truck" with Peers = two_vans() {
   with_servers(() => {
     (first, second) = each((`"`, `"`), (`"Big Al`, `doors 102"`))
-    write_vans_with("booked_load,notes", ",{first}", "L1,{second}")
+    book([",{first}", "L1,{second}"], headings: "booked_load,notes")
     expect_trucks_refused("line 2")
     expect Peers.requests == 0
   })
@@ -1148,8 +1100,8 @@ test "two stray quotes don't hide a truck" with Peers = two_vans() {
 test "a quoted note can have a line break, or many commas" with Peers = two_vans() {
   with_servers(() => {
     note = each("\"a, b, c\nd, e, f\"", `"a, b, c, d, e, f, g"`)
-    write_vans_with("booked_load,notes", ",{note}", "L1,{note}")
-    expect_crossed()
+    book([",{note}", "L1,{note}"], headings: "booked_load,notes")
+    expect gist(run_command("trucks.csv")) == Gist { ..crossed, bookings: "1 of 1" }
   })
 }
 
@@ -1193,7 +1145,7 @@ test "a trailer's name matches whichever space it has" with Peers = two_vans() {
     write_file("trucks.csv", Peers.trucks.replace("van", "dry van"))
     trailer = each("dry\u{a0}van", "dry\u{2009}van", "dry\u{202f}van")
     for edit load in Peers.postings { load.trailer = trailer }
-    expect_straight()
+    expect gist(run_command("trucks.csv")) == nearest
   })
 }
 
