@@ -5,25 +5,28 @@ import sim
 import tasks
 import time
 import server/scenarios {
-  CommandResult, Peers, main_host, power_loss, set_disk_fault, read_file, read_file_bytes,
-  remove_file, run_command, set_peer, start_command, wait, write_file,
+  CommandResult, Peers, main_host, power_loss, read_file, read_file_bytes, remove_file, run_command,
+  set_disk_fault, set_peer, start_command, wait, write_file,
 }
 import ./model { World, town, towns }
 import ./sample_markets {
   broken_server, dock_in_the_lake, lake, lake_country, load_at, nine_vans, on_meridian,
-  truck_in_the_lake, truck_row, two_vans,
+  truck_in_the_lake, two_vans,
 }
-import ./samples { Point, Posting, on_equator, posting }
-import ./scenes/output {
-  Gist, crossed, gist, nearest, reason_in, reported_lookups, set_aside_line, trucks_taken,
-  unconfirmed, unmet_line,
-}
+import ./samples { Posting, on_equator, posting }
 import ./servers { Ends, Lookup, Rebuff, Road, count_legs, server_settings, stalling_after }
+import ./scenes/output {
+  Gist, crossed, gist, nearest, reported_lookups, set_aside_line, unconfirmed,
+}
+import ./scenes/setup {
+  Budget, block, book, expect_trucks_refused, header, keeping, saved, saved_rows, set_up, t1_to_l1,
+  t2_to_l2,
+}
 
 with scenarios
 with Peers = lake_country()
 
-fn with_servers(scene: fn()) {
+pub fn with_servers(scene: fn()) {
   (variables, trucks) = (server_settings(), Peers.trucks)
   scenarios.run(
     main,
@@ -164,12 +167,6 @@ test "a bad file, option or setting exits with 2" {
   })
 }
 
-fn set_up(world: World) {
-  write_file("trucks.csv", world.trucks_file())
-  Peers.postings = world.postings()
-  Peers.roads = world.roads
-}
-
 test "the plan is as good as if every route had been bought" (seed: u32) {
   var world = World(seed, first_free: each(60, -90))  // In the second, most are free already.
   if each(false, true) { world = world.with_bookings(seed) }
@@ -184,8 +181,6 @@ test "the plan is as good as if every route had been bought" (seed: u32) {
       == world.unmet_bookings(run.stdout)
   })
 }
-
-type Budget = Int where 0 <= it <= 12
 
 test "with a budget and a flaky server, the plan is sound and the bill is no higher than reported" (
   seed: u32,
@@ -523,20 +518,6 @@ test "while the server works, a few bad places don't keep a truck from a good lo
     expect (-score.covered, score.meters) <= (-rival.covered, rival.meters)
   })
 }
-
-const keeping = "trucks.csv --routes routes.csv"
-const header = "from_lat,from_lon,to_lat,to_lon,meters,seconds,bought_at\n"
-const t1_to_l1 = "41.000000,-88.000000,41.100000,-88.000000,14000,700,2027-03-01T09:00:00Z\n"
-const t2_to_l2 = "42.000000,-88.000000,42.100000,-88.000000,14000,700,2027-03-01T09:00:00Z\n"
-
-// Gives the leg between these latitudes no route.
-fn block(from: F64, to: F64) { Peers.blocked.push(:leg(on_meridian(from), on_meridian(to))) }
-
-fn saved() -> Text {
-  read_file("routes.csv") else panic("the routes file is missing")
-}
-
-fn saved_rows() -> Int { saved().lines().size - 1 }
 
 test "a second run pays for nothing" with Peers = two_vans() {
   with_servers(() => {
@@ -883,225 +864,6 @@ test "whatever earlier runs kept, the plan is the best and no leg is bought twic
       and gist(again).lookups == 0
       and gist(again).kept == Peers.asked.size
     expect world.check_report(again.stdout, Peers.asked) == world.best_score()
-  })
-}
-
-// Writes the trucks file, with these cells added to its rows under these headings.
-fn book(cells: [Str], headings: Str = "booked_load") {
-  trucks = Peers.trucks
-  lines = trucks.lines()
-  rows = List.filled_by(cells.size, at => "{lines[at + 1]},{cells[at]}\n")
-  write_file("trucks.csv", "{lines[0]},{headings}\n{rows.join("")}")
-}
-
-test "a booked truck takes its load, though that's more miles" with Peers = two_vans() {
-  with_servers(() => {
-    (second, bookings) = each(("", 1), ("L1", 2))
-    book(["L2", second])
-    expect run_command("trucks.csv") == CommandResult {
-      stdout: """
-        TRUCK  LOAD  EMPTY MILES  ARRIVES           PICKS UP          CLOSES
-        T1     L2           95.7  2027-03-01 12:08  2027-03-01 12:08  2027-03-02 09:00
-        T2     L1           78.3  2027-03-01 11:45  2027-03-01 11:45  2027-03-02 09:00
-
-        Planned at 2027-03-01 09:00. All times are UTC.
-        Covers 2 of 2 loads, with 174.0 empty miles.
-        Bookings in the plan: {bookings} of {bookings}
-        Lookups used: 2
-        This is the best plan: no untested pairing could improve it.
-
-        """,
-    }
-  })
-}
-
-test "blank bookings change nothing" with Peers = two_vans() {
-  with_servers(() => {
-    usual = run_command("trucks.csv")
-    book(["", ""])
-    expect run_command("trucks.csv") == usual
-    expect gist(usual) == nearest and not usual.stdout.contains("Bookings")
-  })
-}
-
-test "the other trucks share the other loads" with Peers = two_vans() {
-  with_servers(() => {
-    Peers.postings.push(load_at("L3", 41.9))
-    Peers.trucks += truck_row("T3", on_meridian(41.2))
-    book(["L2", "", ""])
-    pairings: List<Text> = ["T1 L2 95.7", "T2 L3 8.7", "T3 L1 8.7"]
-    expect gist(run_command("trucks.csv"))
-      == Gist { pairings, miles: 113.1, bookings: "1 of 1", lookups: 3 }
-  })
-}
-
-test "a rerun leaves a booked truck where it is, and pays for nothing" with Peers = two_vans() {
-  with_servers(() => {
-    expect gist(run_command(keeping)) == Gist { ..nearest, kept: 0 }
-    book(["L1", ""])
-    Peers.postings.push(load_at("L3", 41.05))
-    run = run_command(keeping)
-    expect gist(run) == Gist { ..nearest, bookings: "1 of 1", lookups: 0, kept: 2 }
-    expect run.stdout.contains("WHY\nL3 ")
-  })
-}
-
-test "a booking isn't given up to cover more loads" with Peers = two_vans() {
-  with_servers(() => {
-    Peers.postings[1].weight = 44_000
-    Peers.trucks = Peers.trucks.replace("42,-88,van,45000", "42,-88,van,40000")
-    book(["", ""])
-    expect gist(run_command("trucks.csv")) == crossed
-
-    book(["L1", ""])
-    run = run_command("trucks.csv")
-    expect gist(run) == Gist { pairings: ["T1 L1 8.7"], miles: 8.7, bookings: "1 of 1", lookups: 1 }
-    expect reason_in(run.stdout, "L2") == trucks_taken
-  })
-}
-
-test "a truck whose load has left the board gets no other" with Peers = two_vans() {
-  with_servers(() => {
-    load = each("L9", "l1")
-    book([load, ""])
-    run = run_command("trucks.csv")
-    expect gist(run) == Gist { pairings: ["T2 L2 8.7"], miles: 8.7, bookings: "0 of 1", lookups: 1 }
-    expect run.stderr == unmet_line("T1", load, "that load wasn't found on the board")
-    expect reason_in(run.stdout, "L1") == trucks_taken
-
-    book([" L1 ", ""])
-    spaced = run_command("trucks.csv")
-    expect gist(spaced) == Gist { ..nearest, bookings: "1 of 1" } and spaced.stderr == ""
-  })
-}
-
-test "a truck that can't take its booked load isn't sent anywhere" with Peers = two_vans() {
-  with_servers(() => {
-    unfit = "doesn't have the trailer or can't carry the weight"
-    late = "can't get there in time"
-
-    // The last of these would arrive just as pickup closes, which only its route shows.
-    (truck, obstacle, lookups) = each(
-      ("T1,41.0,-88.0,reefer,45000,2027-03-01T10:00:00Z", unfit, 1),
-      ("T1,41.0,-88.0,van,29999,2027-03-01T10:00:00Z", unfit, 1),
-      ("T1,41.0,-88.0,van,45000,2027-03-02T09:00:00Z", late, 1),
-      ("T1,41.0,-88.0,van,45000,2027-03-02T06:51:40Z", late, 2),
-    )
-
-    // T2 is nearest to L2, but it's kept for T1.
-    Peers.trucks = Peers.trucks.replace(Peers.trucks.lines()[1], truck)
-    book(["L2", ""])
-    run = run_command("trucks.csv")
-    expect gist(run) == Gist { pairings: ["T2 L1 78.3"], miles: 78.3, bookings: "0 of 1", lookups }
-    expect reason_in(run.stdout, "L2") == "it's booked for a truck that can't take it"
-    expect run.stderr == unmet_line("T1", "L2", obstacle)
-  })
-}
-
-test "a load that two trucks are booked on only gets one" with Peers = two_vans() {
-  with_servers(() => {
-    book(["L2", "L2"])
-    run = run_command("trucks.csv")
-    expect gist(run) == Gist { pairings: ["T2 L2 8.7"], miles: 8.7, bookings: "1 of 2", lookups: 1 }
-    expect reason_in(run.stdout, "L1") == trucks_taken
-    taken = "so is another truck, which has it in the plan"
-    expect run.stderr == unmet_line("T1", "L2", taken)
-
-    block(42.0, 42.1)
-    next = run_command("trucks.csv")
-    expect gist(next)
-      == Gist { pairings: ["T1 L2 95.7"], miles: 95.7, bookings: "1 of 2", lookups: 2 }
-    expect next.stderr == unmet_line("T2", "L2", taken)
-  })
-}
-
-test "a booking whose route isn't confirmed leaves the plan in doubt" with Peers = two_vans() {
-  with_servers(() => {
-    block(41.0, 42.1)
-    Peers.blocked_status = 400
-    book(["L2", ""])
-    run = run_command("trucks.csv")
-    expect gist(run).pairings == ["T2 L1 78.3"] and reason_in(run.stdout, "L2") == unconfirmed
-    expect run.stderr.starts_with(unmet_line("T1", "L2", "its route isn't confirmed"))
-    expect run.exit_code == 1 and run.stdout.contains("could cover up to 1 more load")
-  })
-}
-
-test "a booking can't add a line to standard error" with Peers = two_vans() {
-  with_servers(() => {
-    book(["\"L9\nL8\u{1b}[2J\"", ""])
-    run = run_command("trucks.csv")
-    expect gist(run) == Gist { pairings: ["T2 L2 8.7"], miles: 8.7, bookings: "0 of 1", lookups: 1 }
-    expect run.stderr.lines().size == 1 and not run.stderr.contains("\u{1b}")
-  })
-}
-
-test "a small budget goes to the bookings first" with Peers = two_vans() {
-  with_servers(() => {
-    book(["L2", ""])
-    run = run_command("trucks.csv --max-lookups 1")
-    expect gist(run).pairings == ["T1 L2 95.7"] and run.exit_code == 1
-  })
-}
-
-fn expect_trucks_refused(problem: Str) {
-  run = run_command("trucks.csv")
-  expect run.exit_code == 2 and run.stdout == "" and run.stderr.contains(problem)
-}
-
-test "a booking is kept however its heading is written" with Peers = two_vans() {
-  with_servers(() => {
-    heading = each(
-      "Booked_Load",
-      "Booked Load",
-      "booked-load",
-      "BookedLoad",
-      "booked_load\u{a0}",
-      "booked_load\u{200b}",
-    )
-    book(["L2", ""], headings: heading)
-    expect gist(run_command("trucks.csv")) == Gist { ..crossed, bookings: "1 of 1" }
-  })
-}
-
-test "all the headings can be written as a spreadsheet has them" with Peers = two_vans() {
-  with_servers(() => {
-    lines = Peers.trucks.lines()
-    headings = "ID,Lat,Lon,Trailer,Max Weight LB,Free At,Booked Load"
-    write_file("trucks.csv", "{headings}\n{lines[1]},L2\n{lines[2]},\n")
-    expect gist(run_command("trucks.csv")) == Gist { ..crossed, bookings: "1 of 1" }
-  })
-}
-
-test "any other heading is ignored" with Peers = two_vans() {
-  with_servers(() => {
-    book(["L2", ""], headings: "booked")
-    expect gist(run_command("trucks.csv")) == nearest
-  })
-}
-
-test "two columns for the bookings are refused" with Peers = two_vans() {
-  with_servers(() => {
-    book(["L2,", ","], headings: "booked_load,Booked_Load")
-    expect_trucks_refused("two columns have the same name")
-    expect Peers.requests == 0
-  })
-}
-
-test "two stray quotes don't hide a truck" with Peers = two_vans() {
-  with_servers(() => {
-    (first, second) = each((`"`, `"`), (`"Big Al`, `doors 102"`))
-    book([",{first}", "L1,{second}"], headings: "booked_load,notes")
-    expect_trucks_refused("line 2")
-    expect Peers.requests == 0
-  })
-}
-
-test "a quoted note can have a line break, or many commas" with Peers = two_vans() {
-  with_servers(() => {
-    note = each("\"a, b, c\nd, e, f\"", `"a, b, c, d, e, f, g"`)
-    book([",{note}", "L1,{note}"], headings: "booked_load,notes")
-    expect gist(run_command("trucks.csv")) == Gist { ..crossed, bookings: "1 of 1" }
   })
 }
 
