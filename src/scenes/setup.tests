@@ -6,10 +6,11 @@ import ../sample_markets { on_meridian, two_vans }
 with scenarios
 with Peers = two_vans()
 
+// Puts a random world in the place of the sample market.
 pub fn set_up(world: World) {
   write_file("trucks.csv", world.trucks_file())
   Peers.postings = world.postings()
-  Peers.roads = world.roads
+  (Peers.terrain, Peers.roads, Peers.blocked) = (:equator, world.roads, [])
 }
 
 pub type Budget = Int where 0 <= it <= 12
