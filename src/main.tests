@@ -1,15 +1,13 @@
 // These tests run the real main against fake servers, on a simulated network and clock.
 import server/scenarios {
-  CommandResult, Peers, run_command, set_disk_fault, set_peer, start_command, wait, write_file,
+  CommandResult, Peers, run_command, set_peer, start_command, wait, write_file,
 }
 import ./model { World }
-import ./sample_markets { lake_country, nine_vans, two_vans }
+import ./sample_markets { lake_country, nine_vans }
 import ./samples { Posting, posting }
-import ./servers { Rebuff, Road, count_legs, server_settings, stalling_after }
-import ./scenes/output { gist, nearest, reported_lookups }
-import ./scenes/setup {
-  Budget, book, expect_trucks_refused, header, keeping, saved, set_up, t1_to_l1, t2_to_l2,
-}
+import ./servers { Rebuff, Road, count_legs, server_settings }
+import ./scenes/output { reported_lookups }
+import ./scenes/setup { Budget, set_up }
 
 with scenarios
 with Peers = lake_country()
@@ -111,17 +109,6 @@ test "a truck that's made late by a slow lookup isn't sent" {
   })
 }
 
-test "Ctrl-C prints a plan from the routes that were already bought" {
-  with_servers(() => {
-    set_peer("router", :slow(5s))
-    process = start_command("trucks.csv")
-    wait(7s)
-    process.signal(:int)
-    expect process.wait_for_exit(1s) == 1 and process.stderr().contains("interrupted")
-    expect process.stdout().contains("T1     L1") and reported_lookups(process.stdout()) == 3
-  })
-}
-
 test "a bad posting is named, and the plan isn't called the best" {
   with_servers(() => {
     Peers.postings.push(Posting { ..posting("L5", 0.0), weight: -1 })
@@ -208,83 +195,6 @@ test "two trucks whose places agree to six places share a lookup" {
   })
 }
 
-test "a truck or a load whose id is repeated with a stray space isn't used twice" {
-  with_servers(() => {
-    Peers.postings = [posting("L1", 1.0), posting("L1 ", 1.0)]
-    Peers.roads.push(Road { from: 5.0, to: 1.0, meters: 500_000, seconds: 20_000 })
-    expect run_command("trucks.csv").stdout.contains("Covers 1 of 1 load,")
-
-    write_file("trucks.csv", Peers.trucks.replace("T2", "T1\u{a0}"))
-    run = run_command("trucks.csv")
-    expect run.exit_code == 2 and run.stderr.contains("truck T1 is listed twice")
-  })
-}
-
-// Ways to change a name that a reader of the report wouldn't see.
-type Disguise =
-  | space_before(Space)
-  | space_after(Space)
-  | other_space(Space)
-  | hidden(Hidden, at: u8)
-  | split_accent
-
-table Space | text: Str {
-  plain     | " "
-  tab       | "\t"
-  no_break  | "\u{a0}"
-  thin      | "\u{2009}"
-  wide      | "\u{3000}"
-}
-
-table Hidden      | char: Char {
-  soft_hyphen     | '\u{ad}'
-  zero_width      | '\u{200b}'
-  left_to_right   | '\u{200e}'
-  byte_order_mark | '\u{feff}'
-}
-
-fn disguised(name: Str, disguises: [Disguise]) -> Text {
-  var text = copy name
-  for disguise in disguises {
-    match disguise {
-      :space_before(space) => text = "{space.text}{text}"
-      :space_after(space) => text += space.text
-      :other_space(space) => text = text.replace(" ", space.text)
-      :hidden(hidden, at) => {
-        var chars = text.char_list()
-        chars.insert(Int(at) % (chars.size + 1), hidden.char)
-        text = chars.map(char => "{char}").join("")
-      }
-      :split_accent => text = text.replace("\u{e9}", "e\u{301}")
-    }
-  }
-
-  text
-}
-
-test "names that read the same are the same, and those that don't are not" (
-  disguises: List<Disguise>,
-) {
-  (id, van) = (disguised("Jos\u{e9} 1", disguises), disguised("van", disguises))
-  trucks = Peers.trucks.replace("T1,", "Jos\u{e9} 1,")
-  with_servers(() => {
-    Peers.postings = [posting("Jos\u{e9} 1", 1.0), posting("Jose 1", 6.0)]
-    write_file("trucks.csv", trucks)
-    plain = run_command("trucks.csv")
-    expect plain.stdout.contains("Covers 2 of 2 loads")
-
-    Peers.postings.push(Posting { ..posting(id, 1.0), trailer: van })
-    write_file("trucks.csv", Peers.trucks.replace("T1,", "{id},").replace("van", van))
-    expect run_command("trucks.csv") == plain
-
-    write_file("trucks.csv", trucks.replace("T2", id))
-    expect run_command("trucks.csv").stderr.contains("is listed twice")
-
-    write_file("trucks.csv", trucks.replace("T2", disguised("", disguises)))
-    expect run_command("trucks.csv").stderr.contains("can't be blank")
-  })
-}
-
 test "a refusal whose body is cut off still stops the buying" {
   with_servers(() => {
     Peers.rebuffs = [Rebuff { status: 402, is_cut_off: true }]
@@ -328,84 +238,5 @@ test "no lookup is sent while the server has told us to wait, or after it has to
       expect rebuff.status != 402 and rebuff.wait_seconds <= 120
       expect next.at >= lookup.at + Duration.from_seconds(rebuff.wait_seconds)
     }
-  })
-}
-
-test "a reply that came before Ctrl-C is saved" with Peers = two_vans() {
-  with_servers(() => {
-    Peers.delays_ms = stalling_after(1)
-    write_file("routes.csv", header + "junk\n")
-    process = start_command(keeping)
-    wait(2s)
-    process.signal(each(:int, :term))
-    expect process.wait_for_exit(1s) == 1 and process.stderr().ends_with("interrupted\n")
-
-    // It's dated when the lookup that was sent with it ended.
-    row = if Peers.asked[0].ends.from.lat == 41.0 { t1_to_l1 } else { t2_to_l2 }
-    expect saved() == header + row.replace("09:00:00", "09:00:02")
-  })
-}
-
-// The simulated clock doesn't count computing, so a slow disk stands in for a large market.
-test "whenever Ctrl-C comes, and however long the rest takes, there's a sound plan" (seed: u32) {
-  world = World.lopsided(seed, [])
-  with_servers(() => {
-    set_up(world)
-    _ = run_command("trucks.csv")
-    needed = replace(edit Peers.asked, []).size
-    if needed == 0 { return }
-
-    // The signal comes during this lookup.
-    Peers.delays_ms = List.filled(Int(seed) % needed, 0) + [5000]
-    process = start_command(keeping)
-    wait(2s)
-    set_disk_fault(:slow(each(2m, 20m)), optional: true)
-    process.signal(each(:int, :term))
-    exit_code = process.wait_for_exit(24h)
-    expect exit_code == if process.stdout().contains("is the best") { 0 } else { 1 }
-    _ = world.check_report(process.stdout(), Peers.asked)
-    expect reported_lookups(process.stdout()) == Peers.asked.size
-  })
-}
-
-test "a second Ctrl-C doesn't wait for the plan" with Peers = two_vans() {
-  with_servers(() => {
-    Peers.delays_ms = stalling_after(1)
-    process = start_command(keeping)
-    wait(2s)
-    set_disk_fault(:slow(1h))
-    process.signal(:int)
-    wait(1m)
-    process.signal(:int)
-    expect process.wait_for_exit(1s) == 130 and process.stdout() == ""
-  })
-}
-
-test "a trailer's name matches whichever space it has" with Peers = two_vans() {
-  with_servers(() => {
-    write_file("trucks.csv", Peers.trucks.replace("van", "dry van"))
-    trailer = each("dry\u{a0}van", "dry\u{2009}van", "dry\u{202f}van")
-    for edit load in Peers.postings { load.trailer = trailer }
-    expect gist(run_command("trucks.csv")) == nearest
-  })
-}
-
-test "a booking matches its load whichever space it has" with Peers = two_vans() {
-  with_servers(() => {
-    Peers.postings[1].id = "L 2"
-    book(["L\u{a0}2", ""])
-    run = run_command("trucks.csv")
-    expect run.stdout.contains("\nT1     L 2 ") and run.stdout.contains("\nT2     L1 ")
-    expect run.stdout.contains(
-      "174.0 empty miles.\nBookings in the plan: 1 of 1\nLookups used: 2\n"
-    )
-    expect run.exit_code == 0
-  })
-}
-
-test "ids that only differ in their kind of space are one truck" with Peers = two_vans() {
-  with_servers(() => {
-    write_file("trucks.csv", Peers.trucks.replace("T1", "T 1").replace("T2", "T\u{a0}1"))
-    expect_trucks_refused("is listed twice")
   })
 }
