@@ -70,7 +70,8 @@ pub fn posting(id: Str, lon: Longitude) -> Posting {
   Posting { id, place: on_equator(lon), closes_at: "2027-03-01T21:00:00Z" }
 }
 
-// `next` is JSON too.
-pub fn page(postings: [Text], next: Str = "null") -> Text {
-  "\{\"loads\":[{postings.join(",")}],\"next\":{next}\}"
+// `next` is JSON too. If it's none, the page has no such member.
+pub fn page(postings: [Text], next: Str? = "null") -> Text {
+  member = if next is some(cursor) { ",\"next\":{cursor}" } else { "" }
+  "\{\"loads\":[{postings.join(",")}]{member}\}"
 }

@@ -30,6 +30,7 @@ pub data Lookup { ends: Ends, at: Moment, reply: FakeResponse }
 pub shared type Servers {
   pub trucks: Text = "",  // This isn't served. It's what trucks.csv holds as a test begins.
   pub postings: List<Posting> = [],
+  pub last_next: Text? = "null",  // the JSON of the last page's `next`, if it has one
 
   // A leg that's blocked gets "no route", or `blocked_status` if that isn't 200.
   pub terrain: Terrain = :equator,
@@ -81,7 +82,7 @@ pub Servers is Peers {
 fn Servers.loads_page(self, request: PeerRequest) -> FakeResponse {
   first = (request.query.get("cursor") else "0").to_int() else panic("we made that cursor")
   postings = @postings[first..].first_items(2).map(posting => posting.json())
-  next = if first + 2 < @postings.size { "\"{first + 2}\"" } else { "null" }
+  next: Text? = if first + 2 < @postings.size { "\"{first + 2}\"" } else { @last_next }
   FakeResponse { body: page(postings, next) }
 }
 

@@ -1,9 +1,9 @@
 // Trucks that are already booked on a load. How the column is read is in trucks_file.tests.
-import server/scenarios { CommandResult, Peers, run_command }
+import server/scenarios { CommandResult, Peers, run_command, write_file }
 import ../main { with_servers }
 import ../sample_markets { load_at, on_meridian, truck_row, two_vans }
 import ./output { Gist, crossed, gist, nearest, reason_in, trucks_taken, unconfirmed, unmet_line }
-import ./setup { block, book, keeping }
+import ./setup { block, book, header, keeping, t1_to_l1 }
 
 with scenarios
 with Peers = two_vans()
@@ -89,6 +89,27 @@ test "a truck whose load has left the board gets no other" {
   })
 }
 
+test "a booked load whose posting can't be read isn't on the board" {
+  with_servers(() => {
+    Peers.postings[1].weight = -1
+    book(["L2", ""])
+    run = run_command("trucks.csv")
+    (skipped, rest) = run.stderr.cut('\n')
+    expect skipped.starts_with("empty-miles: skipped posting 2 on page 1: ")
+    expect rest == unmet_line("T1", "L2", "that load wasn't found on the board")
+    expect gist(run) == Gist {
+      pairings: ["T2 L1 78.3"],
+      miles: 78.3,
+      bookings: "0 of 1",
+      lookups: 1,
+      exit_code: 1,
+    }
+
+    expect run.stdout.contains("\nCovers 1 of 1 load, with 78.3 empty miles.\n")
+    expect run.stdout.ends_with("\nThere may be a better plan: 1 posting couldn't be read.\n")
+  })
+}
+
 test "a truck that can't take its booked load isn't sent anywhere" {
   with_servers(() => {
     unfit = "doesn't have the trailer or can't carry the weight"
@@ -109,6 +130,31 @@ test "a truck that can't take its booked load isn't sent anywhere" {
     expect gist(run) == Gist { pairings: ["T2 L1 78.3"], miles: 78.3, bookings: "0 of 1", lookups }
     expect reason_in(run.stdout, "L2") == "it's booked for a truck that can't take it"
     expect run.stderr == unmet_line("T1", "L2", obstacle)
+  })
+}
+
+test "a truck can't be in time for a booked load that has closed" {
+  with_servers(() => {
+    Peers.postings[1].opens_at = "2027-02-28T09:00:00Z"
+    Peers.postings[1].closes_at = "2027-02-28T21:00:00Z"
+    book(["L2", ""])
+    run = run_command("trucks.csv")
+    expect gist(run)
+      == Gist { pairings: ["T2 L1 78.3"], miles: 78.3, bookings: "0 of 1", lookups: 1 }
+    expect run.stderr == unmet_line("T1", "L2", "can't get there in time")
+    expect reason_in(run.stdout, "L2") == "pickup has closed"
+  })
+}
+
+test "a booked leg that's kept as having no route isn't asked about" {
+  with_servers(() => {
+    book(["L1", ""])
+    write_file("routes.csv", header + t1_to_l1.replace("14000,700", ",").replace("T09", "T08"))
+    run = run_command(keeping)
+    expect gist(run)
+      == Gist { pairings: ["T2 L2 8.7"], miles: 8.7, bookings: "0 of 1", lookups: 1, kept: 1 }
+    expect run.stderr == unmet_line("T1", "L1", "can't get there in time")
+    expect reason_in(run.stdout, "L1") == "it's booked for a truck that can't take it"
   })
 }
 

@@ -1,11 +1,20 @@
 // Reading the load board.
 import server/scenarios { Peers, run_command, set_peer }
 import ../main { with_servers }
-import ../sample_markets { lake_country }
+import ../sample_markets { lake_country, two_vans }
 import ../samples { Posting, posting }
+import ./output { gist, nearest }
 
 with scenarios
 with Peers = lake_country()
+
+test "a page with no `next` at all is the last" with Peers = two_vans() {
+  with_servers(() => {
+    Peers.last_next = none
+    expect gist(run_command("trucks.csv")) == nearest
+    expect Peers.asked.size == 2 and Peers.requests == 3
+  })
+}
 
 test "a bad posting is named, and the plan isn't called the best" {
   with_servers(() => {

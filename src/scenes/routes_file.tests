@@ -30,6 +30,21 @@ test "a file that isn't ours is left as it is" {
   })
 }
 
+test "a file with an empty line above its header is left as it is" {
+  with_servers(() => {
+    contents = "\n{header}{t1_to_l1}"
+    write_file("routes.csv", contents)
+    expect run_command(keeping).exit_code == 2 and Peers.requests == 0 and saved() == contents
+  })
+}
+
+test "no file is made if the trucks are refused" {
+  with_servers(() => {
+    write_file("trucks.csv", Peers.trucks.replace("T2", "T1"))
+    expect run_command(keeping).exit_code == 2 and read_file("routes.csv") is none
+  })
+}
+
 test "a file that can't be read or written is left as it is" {
   with_servers(() => {
     contents = each("", header + "junk\n")
@@ -85,6 +100,24 @@ test "bad, old and replaced rows go, and the others stay as written" {
 
       """
     expect saved() == "\u{feff}{header}{for_another_day}{newer}{t2_to_l2}"
+  })
+}
+
+test "a bad row is only removed by a run that can read the board" {
+  with_servers(() => {
+    contents = header + t1_to_l1.replace(",700,", ",,").replace("T09", "T08")
+    warning =
+      "empty-miles: skipped line 2 of the routes file: it has just one of meters and seconds\n"
+    write_file("routes.csv", contents)
+    set_peer("board", :status(401))
+    first = run_command(keeping)
+    expect first.exit_code == 3 and first.stderr.starts_with(warning)
+    expect Peers.asked.is_empty() and saved() == contents
+
+    set_peer("board", :ok)
+    next = run_command(keeping)
+    expect gist(next) == Gist { ..nearest, kept: 0 } and next.stderr == warning
+    expect saved() == header + t1_to_l1 + t2_to_l2
   })
 }
 

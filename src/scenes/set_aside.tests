@@ -3,11 +3,15 @@ import random
 import server/scenarios { CommandResult, Peers, main_host, run_command, start_command, write_file }
 import ../main { with_servers }
 import ../model { World, town, towns }
-import ../sample_markets { broken_server, dock_in_the_lake, lake, truck_in_the_lake }
+import ../sample_markets {
+  broken_server, dock_in_the_lake, lake, load_at, truck_in_the_lake, two_vans,
+}
 import ../samples { on_equator }
 import ../servers { Ends, Lookup, Rebuff }
-import ./output { Gist, gist, reported_lookups, set_aside_line, unconfirmed }
-import ./setup { set_up }
+import ./output {
+  Gist, gist, reason_in, reported_lookups, set_aside_line, trucks_taken, unconfirmed, unmet_line,
+}
+import ./setup { book, set_up }
 
 with scenarios
 with Peers = truck_in_the_lake(20)
@@ -81,6 +85,22 @@ test "a route starts the count again, and can still be used" {
     expect gist(run).pairings == ["TX V16 86.1", "T1 R1 8.3"] and gist(run).lookups == 11
     expect run.stdout.contains("untested pairings could save up to")
     expect run.stderr == set_aside_line("truck TX") and run.exit_code == 1
+  })
+}
+
+test "a truck that's set aside is named before an unmet booking" with Peers = two_vans() {
+  with_servers(() => {
+    Peers.postings = List.filled_by(6, at => load_at("L{at + 1}", F64(421 + at) / 10.0))
+    Peers.blocked = Peers.postings.map(load => :place(load.place))
+    book(["L9", ""])
+    run = run_command("trucks.csv")
+    expect run.stderr
+      == set_aside_line("truck T2") + unmet_line("T1", "L9", "that load wasn't found on the board")
+    expect gist(run)
+      == Gist { pairings: [], miles: 0.0, bookings: "0 of 1", lookups: 5, exit_code: 1 }
+    for number in 1..=5 { expect reason_in(run.stdout, "L{number}") == trucks_taken }
+    expect reason_in(run.stdout, "L6") == unconfirmed
+    expect run.stdout.ends_with("untested pairings could cover up to 1 more load.\n")
   })
 }
 

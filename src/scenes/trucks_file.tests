@@ -1,8 +1,8 @@
-// The trucks file's headings and quotes.
+// The trucks file's headings, rows and quotes.
 import server/scenarios { Peers, run_command, write_file }
 import ../main { with_servers }
 import ../sample_markets { two_vans }
-import ./output { Gist, crossed, gist, nearest }
+import ./output { Gist, crossed, gist, nearest, reason_in }
 import ./setup { book, expect_trucks_refused }
 
 with scenarios
@@ -44,6 +44,18 @@ test "two columns for the bookings are refused" {
     book(["L2,", ","], headings: "booked_load,Booked_Load")
     expect_trucks_refused("two columns have the same name")
     expect Peers.requests == 0
+  })
+}
+
+test "a file with no rows covers nothing, and that's the best plan" {
+  with_servers(() => {
+    write_file("trucks.csv", "{Peers.trucks.lines()[0]}\n")
+    run = run_command("trucks.csv")
+    expect run.stdout.starts_with("No pairings.\n")
+    expect gist(run) == Gist { pairings: [], miles: 0.0, lookups: 0 } and Peers.asked.is_empty()
+    for load in ["L1", "L2"] {
+      expect reason_in(run.stdout, load) == "no truck has the trailer and can carry the weight"
+    }
   })
 }
 
