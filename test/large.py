@@ -2,17 +2,15 @@
 """Runs the built program on large markets over real sockets, and checks its plans."""
 import datetime
 import os
-import pathlib
 import sys
 
 sys.dont_write_bytecode = True
-sys.path.insert(0, str(pathlib.Path(__file__).resolve().parent.parent / "demo"))
-import servers
+from helpers import PROGRAM, servers
 
 
 def check(trucks, loads, options=()):
     """Returns the exit code, the number of lookups, and the load of each truck that has one."""
-    process, asked = servers.run(os.environ["PROGRAM"], trucks, loads, options)
+    process, asked = servers.run(PROGRAM, trucks, loads, options)
     bought = set(asked)
     assert len(bought) == len(asked), "a route was bought twice"
     assert f"Lookups used: {len(asked):,}\n" in process.stdout
@@ -61,5 +59,5 @@ for truck in trucks:
 # A plan that nobody could read doesn't count as a success.
 reader, writer = os.pipe()
 os.close(reader)
-process, _ = servers.run(os.environ["PROGRAM"], *servers.make_market(8, 12), stdout=writer)
+process, _ = servers.run(PROGRAM, *servers.make_market(8, 12), stdout=writer)
 assert process.returncode == 4, process.returncode

@@ -1,33 +1,23 @@
 #!/usr/bin/env python3
 """Checks that a search of thousands of rounds doesn't take thousands of times the work."""
-import os
-import pathlib
-import resource
 import sys
 
 sys.dont_write_bytecode = True
-sys.path.insert(0, str(pathlib.Path(__file__).resolve().parent.parent / "demo"))
-import servers
-
-
-def measure(trucks, loads, route=servers.route, exit_code=0):
-    """Returns the program's seconds of computing, and its lookups."""
-    before = resource.getrusage(resource.RUSAGE_CHILDREN).ru_utime
-    process, asked = servers.run(os.environ["PROGRAM"], trucks, loads, route=route)
-    assert process.returncode == exit_code, process.returncode
-    return resource.getrusage(resource.RUSAGE_CHILDREN).ru_utime - before, len(asked)
+from helpers import measure, servers
 
 
 def is_quick(name, trucks, loads, place, reply, exit_code):
     """The awkward market may take ten times the work of the same one with ordinary roads."""
-    usual_seconds, usual_lookups = measure(trucks, loads)
-    seconds, lookups = measure(trucks, loads, cut_off(place, reply), exit_code)
+    usual, awkward = measure(trucks, loads), measure(trucks, loads, route=cut_off(place, reply))
+    codes = usual.process.returncode, awkward.process.returncode
+    assert codes == (0, exit_code), codes
+    usual_lookups, lookups = len(usual.asked), len(awkward.asked)
     if reply["status"] == "no_route":
         assert lookups < usual_lookups + 20, f"{name} ran up the bill: {lookups} lookups"
     else:
         assert lookups > usual_lookups + 1000, f"{name} isn't awkward: {lookups} lookups"
-    print(f"{name} took {seconds:.1f} s, against {usual_seconds:.1f} s")
-    return seconds < 10 * usual_seconds
+    print(f"{name} took {awkward.seconds:.1f} s, against {usual.seconds:.1f} s")
+    return awkward.seconds < 10 * usual.seconds
 
 
 def cut_off(place, reply):

@@ -1,15 +1,12 @@
 #!/usr/bin/env python3
 """Plants a slip in the solver, and checks that the run stops before it pays for a useless route."""
-import os
 import pathlib
 import shutil
 import subprocess
 import sys
 
-PROJECT = pathlib.Path(__file__).resolve().parent.parent
 sys.dont_write_bytecode = True
-sys.path.insert(0, str(PROJECT / "demo"))
-import servers
+from helpers import PROGRAM, PROJECT, servers
 
 PANIC = 101
 
@@ -23,7 +20,7 @@ solver.write_text(f"{before}(few.size() > 12 or {condition}){after}")
 subprocess.run(["stet", "build"], cwd="copy", check=True, stdout=subprocess.DEVNULL)
 
 market = servers.make_market(300, 300)
-sound, needed = servers.run(os.environ["PROGRAM"], *market)
+sound, needed = servers.run(PROGRAM, *market)
 slipped, bought = servers.run("copy/tmp/main", *market)
 useless = set(bought) - set(needed)
 assert not useless, f"it paid for {len(useless)} routes that the best plan never chose"

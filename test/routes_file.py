@@ -1,24 +1,22 @@
 #!/usr/bin/env python3
 """Tries the routes file on a real disk: its lock, a run that's killed, and 200,000 rows."""
 import datetime
-import os
 import pathlib
-import resource
 import signal
 import sys
 import threading
 
 sys.dont_write_bytecode = True
-sys.path.insert(0, str(pathlib.Path(__file__).resolve().parent.parent / "demo"))
-import servers
+from helpers import PROGRAM, measure, send_signal, servers, signalable_program
 
 HEADER = "from_lat,from_lon,to_lat,to_lon,meters,seconds,bought_at\n"
 FILE = pathlib.Path("routes.csv")
+KEEPING = ["--routes", str(FILE)]
 MARKET = servers.make_market(200, 2000)
 
 
-def run(program=os.environ["PROGRAM"], route=servers.route):
-    return servers.run(program, *MARKET, ["--routes", str(FILE)], route=route)
+def run(program=PROGRAM, route=servers.route):
+    return servers.run(program, *MARKET, KEEPING, route=route)
 
 
 def saved_legs():
@@ -27,10 +25,6 @@ def saved_legs():
 
 
 def check_killed_run():
-    # The shell leaves its process id behind, and then becomes the program.
-    wrapper = pathlib.Path("wrapper").resolve()
-    wrapper.write_text(f'#!/bin/sh\necho $$ > pid\nexec "{os.environ["PROGRAM"]}" "$@"\n')
-    wrapper.chmod(0o700)
     lookups, rivals, turn = [], [], threading.Lock()
 
     def route(*leg):
@@ -38,10 +32,10 @@ def check_killed_run():
             lookups.append(leg)
             if len(lookups) == 50:
                 rivals.append(run())
-                os.kill(int(pathlib.Path("pid").read_text()), signal.SIGKILL)
+                send_signal(signal.SIGKILL)
         return servers.route(*leg)
 
-    killed, asked = run(wrapper, route)
+    killed, asked = run(signalable_program(), route)
     [(rival, rival_asked)] = rivals
     assert (killed.returncode, rival.returncode, rival_asked) == (-signal.SIGKILL, 2, [])
     kept = saved_legs()
@@ -50,11 +44,6 @@ def check_killed_run():
     process, asked = run()
     assert process.returncode == 0 and f"Kept answers: {len(kept)}\n" in process.stdout
     assert not set(asked) & set(kept) and sorted(saved_legs()) == sorted(kept + asked)
-
-
-def computing_seconds():
-    usage = resource.getrusage(resource.RUSAGE_CHILDREN)
-    return usage.ru_utime + usage.ru_stime
 
 
 def check_large_file():
@@ -71,16 +60,13 @@ def check_large_file():
     good = "".join(rows)
     FILE.write_text(f"{HEADER}1,2,3,4,,,2020-01-01T00:00:00Z\n{good}")
 
-    began = computing_seconds()
-    usual, _ = servers.run(os.environ["PROGRAM"], *MARKET)
-    halfway = computing_seconds()
-    process, asked = run()
-    added = (computing_seconds() - halfway) - (halfway - began)
+    usual, kept = measure(*MARKET), measure(*MARKET, KEEPING)
+    added = (kept.seconds + kept.system_seconds) - (usual.seconds + usual.system_seconds)
     print(f"{len(rows):,} rows added {added:.1f} s")
     assert len(rows) == 200_000 and added < 2
-    assert process.returncode == 0 and "Kept answers: 100,000\n" in process.stdout
-    assert process.stdout.split("\n\n")[0] == usual.stdout.split("\n\n")[0]
-    assert FILE.read_text().startswith(HEADER + good) and len(saved_legs()) == len(rows) + len(asked)
+    assert kept.process.returncode == 0 and "Kept answers: 100,000\n" in kept.process.stdout
+    assert kept.process.stdout.split("\n\n")[0] == usual.process.stdout.split("\n\n")[0]
+    assert FILE.read_text().startswith(HEADER + good) and len(saved_legs()) == len(rows) + len(kept.asked)
 
 
 check_killed_run()
