@@ -14,7 +14,7 @@ pub spec fn uses_each_once(pairs: [Pair]) -> Bool {
 }
 
 // The pair is one of the candidates, though it may be longer than that candidate says.
-pub spec fn offers(candidates: [Pair], pair: Pair) -> Bool {
+pub spec fn includes(candidates: [Pair], pair: Pair) -> Bool {
   any candidate in candidates {
     candidate.truck == pair.truck
       and candidate.load == pair.load
@@ -23,7 +23,7 @@ pub spec fn offers(candidates: [Pair], pair: Pair) -> Bool {
 }
 
 pub spec fn is_drawn_from(pairs: [Pair], candidates: [Pair]) -> Bool {
-  every pair in pairs { offers(candidates, pair) }
+  every pair in pairs { includes(candidates, pair) }
 }
 
 pub spec fn beats(rival: [Pair], pairs: [Pair]) -> Bool {
@@ -63,15 +63,15 @@ spec fn Prices.cover(self, pair: Pair, reward: Int) -> Bool {
 pub type Solver { matching: Matching, reward: Int, covering: Prices }
   claim @reward > min(@covering.trucks.size, @covering.loads.size) * max_meters
   claim every pair: Pair {
-    if @matching.offers(pair) { @covering.cover(pair, @reward) }
+    if @matching.includes(pair) { @covering.cover(pair, @reward) }
   }
 
-pub spec fn Solver.offers(self, pair: Pair) -> Bool { @matching.offers(pair) }
+pub spec fn Solver.includes(self, pair: Pair) -> Bool { @matching.includes(pair) }
 
 // The candidates have to be in order, as for `solve`.
 pub fn Solver.new(candidates: [Pair], trucks: Size, loads: Size) -> Solver {
   claim every pair: Pair {
-    if offers(candidates, pair) { result.offers(pair) }
+    if includes(candidates, pair) { result.includes(pair) }
   }
 
   reward = reward_for(trucks, loads)
@@ -87,9 +87,9 @@ pub fn Solver.new(candidates: [Pair], trucks: Size, loads: Size) -> Solver {
 pub fn Solver.revise(edit self, truck: Size, load: Size, meters: Meters?) {
   claim every pair: Pair {
     if pair.truck == truck and pair.load == load {
-      if meters is some(length) and pair.meters >= length { @offers(pair) }
+      if meters is some(length) and pair.meters >= length { @includes(pair) }
     } else {
-      @offers(pair) == (old self).offers(pair)
+      @includes(pair) == (old self).includes(pair)
     }
   }
 
@@ -100,7 +100,7 @@ pub fn Solver.revise(edit self, truck: Size, load: Size, meters: Meters?) {
 }
 
 pub fn Solver.settle(edit self) {
-  claim every pair: Pair { @offers(pair) == (old self).offers(pair) }
+  claim every pair: Pair { @includes(pair) == (old self).includes(pair) }
 
   @matching.settle()
 }
@@ -112,7 +112,9 @@ pub fn Solver.unchecked_pairs(self) -> List<Pair> { @matching.pairs() }
 pub fn Solver.best_pairs(edit self) -> List<Pair> {
   claim result == (old self).unchecked_pairs() and uses_each_once(result)
   claim every rival: List<Pair> {
-    if uses_each_once(rival) and every pair in rival { @offers(pair) } { not beats(rival, result) }
+    if uses_each_once(rival) and every pair in rival { @includes(pair) } {
+      not beats(rival, result)
+    }
   }
 
   claim identical(@matching, old @matching)
@@ -123,7 +125,7 @@ pub fn Solver.best_pairs(edit self) -> List<Pair> {
   if not is_best { panic("the solver's answer failed its check") }
 
   prove every rival: List<Pair> {
-    if uses_each_once(rival) and every pair in rival { @offers(pair) } { not beats(rival, pairs) }
+    if uses_each_once(rival) and every pair in rival { @includes(pair) } { not beats(rival, pairs) }
   } by {
     prices_rule_out(rival, pairs, prices, @reward)
   }
@@ -137,7 +139,7 @@ pub fn Solver.best_pairs(edit self) -> List<Pair> {
 fn Solver.is_covered_by(self, prices: Prices) -> Bool {
   claim if result {
     every pair: Pair {
-      if @offers(pair) { prices.cover(pair, @reward) }
+      if @includes(pair) { prices.cover(pair, @reward) }
     }
   }
 

@@ -23,14 +23,14 @@ pub spec fn Draft.is_hopeful(
   set_aside: Set<Place>,
 ) -> Bool {
   if @solver is some(solver) {
-    offers_all_but(solver, @asked, market, answers, set_aside, @made_at)
+    includes_all_but(solver, @asked, market, answers, set_aside, @made_at)
   } else {
     true
   }
 }
 
 // The solver has every open pair, except perhaps on those of these legs that beat their guess.
-spec fn offers_all_but(
+spec fn includes_all_but(
   solver: Solver,
   legs: [Leg],
   market: Market,
@@ -40,7 +40,7 @@ spec fn offers_all_but(
 ) -> Bool {
   every pair: Pair {
     if is_open(market, answers, set_aside, now, pair) {
-      solver.offers(pair)
+      solver.includes(pair)
         or (legs.has(market.leg(pair)) and market.leg(pair).guess_is_beaten(answers))
     }
   }
@@ -119,7 +119,7 @@ fn Draft.choose(
   claim is_best_so_far(market, answers, set_aside, now, result)
   claim @made_at == now
     and @solver is some(solver)
-    and offers_all_but(solver, [], market, answers, set_aside, now)
+    and includes_all_but(solver, [], market, answers, set_aside, now)
 
   // If the clock goes back, pairs that were too late may be in time.
   went_back = now < @made_at
@@ -157,9 +157,9 @@ fn catch_up(
   set_aside: Set<Place>,
   now: Moment,
 ) -> List<Pair>? {
-  proved require offers_all_but(solver, asked, market, answers, set_aside, now)
+  proved require includes_all_but(solver, asked, market, answers, set_aside, now)
   claim if result is some(pairs) {
-    offers_all_but(solver, [], market, answers, set_aside, now)
+    includes_all_but(solver, [], market, answers, set_aside, now)
       and is_best_so_far(market, answers, set_aside, now, pairs)
   }
 
@@ -167,7 +167,7 @@ fn catch_up(
   loop {
     invariant every pair: Pair {
       if is_open(market, answers, set_aside, now, pair) {
-        solver.offers(pair) or any batch in batches { batch.has(pair) }
+        solver.includes(pair) or any batch in batches { batch.has(pair) }
       }
     }
 
@@ -197,8 +197,8 @@ fn revise(
 ) {
   claim every pair: Pair {
     if is_open(market, answers, set_aside, now, pair)
-        and (batch.has(pair) or (old solver).offers(pair)) {
-      solver.offers(pair)
+        and (batch.has(pair) or (old solver).includes(pair)) {
+      solver.includes(pair)
     }
   }
 

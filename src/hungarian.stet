@@ -46,23 +46,23 @@ type Search {
 }
 
 // Both the truck and the load have the pair as a candidate, though it may be longer than they say.
-pub spec fn Matching.offers(self, pair: Pair) -> Bool {
-  @trucks.lists(pair.truck, pair.load, pair.meters)
-    and @loads.lists(pair.load, pair.truck, pair.meters)
+pub spec fn Matching.includes(self, pair: Pair) -> Bool {
+  @trucks.includes(pair.truck, pair.load, pair.meters)
+    and @loads.includes(pair.load, pair.truck, pair.meters)
 }
 
-spec fn Side.lists(self, member: Int, partner: Int, meters: Int) -> Bool {
+spec fn Side.includes(self, member: Int, partner: Int, meters: Int) -> Bool {
   0 <= member < @offers.size
     and any offer in @offers[member] { offer.partner == partner and offer.meters <= meters }
 }
 
 pub fn Matching.new(candidates: [Pair], trucks: Size, loads: Size, reward: Int) -> Matching {
   claim every pair: Pair {
-    if assignment.offers(candidates, pair) { result.offers(pair) }
+    if assignment.includes(candidates, pair) { result.includes(pair) }
   }
 
   claim every pair: Pair {
-    if result.offers(pair) { pair.truck < trucks and pair.load < loads }
+    if result.includes(pair) { pair.truck < trucks and pair.load < loads }
   }
 
   var matching = Matching { reward, trucks: Side(trucks, reward), loads: Side(loads, 0) }
@@ -100,11 +100,11 @@ pub fn Matching.revise(edit self, truck: Size, load: Size, meters: Meters?) {
   claim every pair: Pair {
     is_revised = pair.truck == truck and pair.load == load
     if is_revised and meters is some(length) and pair.meters >= length {
-      @offers(pair)
+      @includes(pair)
     } else if is_revised {
-      not @offers(pair) or (old self).offers(pair)
+      not @includes(pair) or (old self).includes(pair)
     } else {
-      @offers(pair) == (old self).offers(pair)
+      @includes(pair) == (old self).includes(pair)
     }
   }
 
@@ -125,7 +125,7 @@ pub fn Matching.revise(edit self, truck: Size, load: Size, meters: Meters?) {
 
 // Makes the pairs the best. That takes at most one search for each unsettled member, or an auction.
 pub fn Matching.settle(edit self) {
-  claim every pair: Pair { @offers(pair) == (old self).offers(pair) }
+  claim every pair: Pair { @includes(pair) == (old self).includes(pair) }
 
   if @trucks.size() <= @loads.size() {
     settle_sides(edit @trucks, edit @loads, @reward)

@@ -1,5 +1,5 @@
 // The pairings that are open to the broker, given the routes that have been bought so far.
-import ./assignment { Pair, offers }
+import ./assignment { Pair, includes }
 import ./freight { Load, Truck }
 import ./geo { Meters, Place }
 import ./promises { is_confirmed, is_open, is_possible, is_untested, suits }
@@ -109,7 +109,7 @@ pub fn Market.open_candidates(
   now: Moment,
 ) -> List<Pair> {
   claim every pair: Pair {
-    if is_open(self, answers, set_aside, now, pair) { offers(result, pair) }
+    if is_open(self, answers, set_aside, now, pair) { includes(result, pair) }
   }
 
   var pairs = @candidates(answers, :unasked, now)
@@ -224,7 +224,7 @@ pub fn Market.candidates(self, answers: Answers, guessing: Guessing, now: Moment
 
   claim every pair in result { is_possible(self, answers, now, pair) }
   claim every pair: Pair {
-    if @is_owed(answers, guessing, now, pair) { offers(result, pair) }
+    if @is_owed(answers, guessing, now, pair) { includes(result, pair) }
   }
 
   (by_start, no_answers) = (group_by_start(answers), Answers())
@@ -242,7 +242,7 @@ pub fn Market.candidates(self, answers: Answers, guessing: Guessing, now: Moment
       invariant every pair: Pair {
         if (pair.truck < truck_at or (pair.truck == truck_at and pair.load < load_at))
             and @is_owed(answers, guessing, now, pair) {
-          offers(pairs, pair)
+          includes(pairs, pair)
         }
       }
 
