@@ -2,7 +2,7 @@
 // The Hungarian method proposes an answer, and the prices that come with it show that none is
 // better. Only that check is proved, so the method is free to change.
 import ./geo { Meters, max_meters }
-import ./hungarian { Matching, Offer }
+import ./hungarian { Matching, Offer, reward_for }
 
 part proofs/assignment
 
@@ -31,9 +31,6 @@ pub spec fn beats(rival: [Pair], pairs: [Pair]) -> Bool {
     or (rival.size == pairs.size and rival.sum(p => p.meters) < pairs.sum(p => p.meters))
 }
 
-// This is more than any assignment's meters, so no saving makes up for one pair fewer.
-fn reward_for(trucks: Size, loads: Size) -> Int { min(trucks, loads) * max_meters + 1 }
-
 // The candidates have to be in order of their trucks, and then of their loads.
 pub fn solve(candidates: [Pair], trucks: Size, loads: Size) -> List<Pair> {
   claim uses_each_once(result)
@@ -59,7 +56,8 @@ spec fn Prices.cover(self, pair: Pair, reward: Int) -> Bool {
 }
 
 // An answer that can be revised as the candidates change. `covering` holds prices that are known to
-// cover every candidate, so a check only has to look where a price has fallen below those.
+// cover every candidate, so a check only has to look where a price has fallen below those. The
+// check goes by its own `reward`, so that its proof takes nothing from the method on trust.
 pub type Solver { matching: Matching, reward: Int, covering: Prices }
   claim @reward > min(@covering.trucks.size, @covering.loads.size) * max_meters
   claim every pair: Pair {
@@ -76,7 +74,7 @@ pub fn Solver.new(candidates: [Pair], trucks: Size, loads: Size) -> Solver {
 
   reward = reward_for(trucks, loads)
   Solver {
-    matching: Matching(candidates, trucks, loads, reward),
+    matching: Matching(candidates, trucks, loads),
     reward,
     covering: Prices { trucks: List.filled(trucks, reward), loads: List.filled(loads, 0) },
   }

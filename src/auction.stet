@@ -14,29 +14,30 @@ const step_ratio = 8
 type Bid { offer: Offer? = none, cost: Int, next_cost: Int }
 
 // Leaves every member without a partner.
-fn hold_auction(edit few: Side, edit many: Side, reward: Int) {
-  var step = reward
+fn hold_auction(edit few: Side, edit many: Side) {
+  var step = few.reward(many)
   loop {
     few.choices.fill(none)
     many.choices.fill(none)
     if step == 1 { return }
 
     step = step.ceil_div(step_ratio)
-    few.bid_until_settled(edit many, reward, step)
-    many.bid_until_settled(edit few, reward, step)
+    few.bid_until_settled(edit many, step)
+    many.bid_until_settled(edit few, step)
   }
 }
 
-fn Side.bid_until_settled(edit self, edit others: Side, reward: Int, step: Int) {
+fn Side.bid_until_settled(edit self, edit others: Side, step: Int) {
   for newcomer in @unsettled() {
     var bidder: Size? = newcomer
-    while bidder is some(member) { bidder = @bid(member, edit others, reward, step) }
+    while bidder is some(member) { bidder = @bid(member, edit others, step) }
   }
 }
 
 // Takes the best partner, at a price that makes it a step worse than the next best. Returns the
 // member that had it.
-fn Side.bid(edit self, member: Size, edit others: Side, reward: Int, step: Int) -> Size? {
+fn Side.bid(edit self, member: Size, edit others: Side, step: Int) -> Size? {
+  reward = @reward(others)
   var bid = Bid(@shortlists[member].offers, others.prices, reward)
   if bid.next_cost > @shortlists[member].reach {
     bid = Bid(@offers[member], others.prices, reward)

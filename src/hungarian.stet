@@ -5,11 +5,11 @@
 // each chosen one earns exactly that much. The difference is called a candidate's slack. The pairs
 // are the best once all that's left out has a price of 0. Until then, such a member is unsettled.
 import ./assignment { Pair }
-import ./geo { Meters }
+import ./geo { Meters, max_meters }
 
 part auction
 
-pub type Matching { reward: Int, trucks: Side, loads: Side }
+pub type Matching { trucks: Side, loads: Side }
 
 // The trucks or the loads. The method treats both alike, and calls each a member of its side. A
 // member's offers are in order of their partners. Members whose offers are the same, as they are
@@ -35,7 +35,6 @@ type ChainEnd = free_partner(Size) | left_out(Size)
 
 // The state of Dijkstra's search for the chain that has the least slack.
 type Search {
-  reward: Int,
   slacks: List<Int>,        // the least that's known of a chain to each partner
   reached_by: List<Offer>,  // the last candidate in that chain, as that partner sees it
   held_partners: Heap<(Int, Size)> = Heap(),
@@ -44,6 +43,9 @@ type Search {
   end: ChainEnd,
   end_slack: Int,
 }
+
+// This is more than any assignment's meters, so no saving makes up for one pair fewer.
+pub fn reward_for(trucks: Size, loads: Size) -> Int { min(trucks, loads) * max_meters + 1 }
 
 // Both the truck and the load have the pair as a candidate, though it may be longer than they say.
 pub spec fn Matching.includes(self, pair: Pair) -> Bool {
@@ -56,7 +58,7 @@ spec fn Side.includes(self, member: Int, partner: Int, meters: Int) -> Bool {
     and any offer in @offers[member] { offer.partner == partner and offer.meters <= meters }
 }
 
-pub fn Matching.new(candidates: [Pair], trucks: Size, loads: Size, reward: Int) -> Matching {
+pub fn Matching.new(candidates: [Pair], trucks: Size, loads: Size) -> Matching {
   claim every pair: Pair {
     if assignment.includes(candidates, pair) { result.includes(pair) }
   }
@@ -65,7 +67,7 @@ pub fn Matching.new(candidates: [Pair], trucks: Size, loads: Size, reward: Int) 
     if result.includes(pair) { pair.truck < trucks and pair.load < loads }
   }
 
-  var matching = Matching { reward, trucks: Side(trucks, reward), loads: Side(loads, 0) }
+  var matching = Matching { trucks: Side(trucks, reward_for(trucks, loads)), loads: Side(loads, 0) }
   for pair in candidates {
     matching.trucks.add_offer(pair.truck, Offer(pair.load, pair.meters))
     matching.loads.add_offer(pair.load, Offer(pair.truck, pair.meters))
@@ -111,7 +113,8 @@ pub fn Matching.revise(edit self, truck: Size, load: Size, meters: Meters?) {
   @trucks.change_offer(truck, load, meters)
   @loads.change_offer(load, truck, meters)
 
-  least_price = if meters is some(length) { @reward - length - @loads.prices[load] } else { 0 }
+  reward = @trucks.reward(@loads)
+  least_price = if meters is some(length) { reward - length - @loads.prices[load] } else { 0 }
   is_upset = match @trucks.choices[truck] {
     some(choice) if choice.partner == load => meters != choice.meters
     else => least_price > @trucks.prices[truck]
@@ -128,20 +131,20 @@ pub fn Matching.settle(edit self) {
   claim every pair: Pair { @includes(pair) == (old self).includes(pair) }
 
   if @trucks.size() <= @loads.size() {
-    settle_sides(edit @trucks, edit @loads, @reward)
+    settle_sides(edit @trucks, edit @loads)
   } else {
-    settle_sides(edit @loads, edit @trucks, @reward)
+    settle_sides(edit @loads, edit @trucks)
   }
 }
 
-fn settle_sides(edit few: Side, edit many: Side, reward: Int) {
+fn settle_sides(edit few: Side, edit many: Side) {
   // The larger side goes first. If a pair only got longer, its search then ends at once, with the
   // partner that it lost.
-  if many.settle_if_quick(edit few, reward) and few.settle_if_quick(edit many, reward) { return }
+  if many.settle_if_quick(edit few) and few.settle_if_quick(edit many) { return }
 
-  hold_auction(edit few, edit many, reward)
-  for member in few.unsettled() { _ = few.make_room(member, edit many, reward) }
-  for member in many.unsettled() { _ = many.make_room(member, edit few, reward) }
+  hold_auction(edit few, edit many)
+  for member in few.unsettled() { _ = few.make_room(member, edit many) }
+  for member in many.unsettled() { _ = many.make_room(member, edit few) }
 }
 
 fn Offer.new(partner: Size, meters: Int) -> Offer {
@@ -167,6 +170,8 @@ fn Side.new(members: Size, price: Int) -> Side {
 }
 
 fn Side.size(self) -> Size { @prices.size }
+
+fn Side.reward(self, others: Side) -> Int { reward_for(@size(), others.size()) }
 
 fn Side.add_offer(edit self, member: Size, offer: Offer) {
   @offers[member].push(offer)
@@ -216,7 +221,7 @@ const passes_per_sample = 8
 
 // Makes room for each unsettled member. Returns false if, at the pace of the latest searches, the
 // rest would take longer than an auction.
-fn Side.settle_if_quick(edit self, edit others: Side, reward: Int) -> Bool {
+fn Side.settle_if_quick(edit self, edit others: Side) -> Bool {
   newcomers = @unsettled()
   var searches = 0, visits = 0
   for at, newcomer in newcomers {
@@ -227,7 +232,7 @@ fn Side.settle_if_quick(edit self, edit others: Side, reward: Int) -> Bool {
     }
 
     searches += 1
-    visits += @make_room(newcomer, edit others, reward)
+    visits += @make_room(newcomer, edit others)
   }
 
   true
@@ -235,16 +240,15 @@ fn Side.settle_if_quick(edit self, edit others: Side, reward: Int) -> Bool {
 
 // Finds a partner for a member that has none, or else brings its price down to 0. Returns how many
 // members' offers it tried.
-fn Side.make_room(edit self, newcomer: Size, edit others: Side, reward: Int) -> Size {
-  search = @search_from(newcomer, others, reward)
+fn Side.make_room(edit self, newcomer: Size, edit others: Side) -> Size {
+  search = @search_from(newcomer, others)
   @reprice(edit others, search)
   @shift_partners(edit others, search)
   search.tried.size
 }
 
-fn Side.search_from(edit self, newcomer: Size, others: Side, reward: Int) -> Search {
+fn Side.search_from(edit self, newcomer: Size, others: Side) -> Search {
   var search = Search {
-    reward,
     slacks: List.filled(others.prices.size, Int.max_value()),
     reached_by: List.filled(others.prices.size, Offer(0, 0)),
     end: :left_out(newcomer),
@@ -274,23 +278,24 @@ fn Side.visit(edit self, edit search: Search, others: Side, member: Size, chain_
   // An earlier member with the same offers has made each of these chains, with no more slack.
   if not search.tried.add(@fingerprints[member]) { return }
 
-  search.try_offers(@shortlists[member].offers, others, member, left_out_slack)
-  if search.reach(left_out_slack) <= @shortlists[member].reach { return }
-  search.try_offers(@offers[member], others, member, left_out_slack)
+  base_slack = left_out_slack - @reward(others)
+  search.try_offers(@shortlists[member].offers, others, member, base_slack)
+  if search.reach(base_slack) <= @shortlists[member].reach { return }
+  search.try_offers(@offers[member], others, member, base_slack)
 
   // Most searches end at their first visit, and then a shortlist wouldn't pay for itself.
-  if search.visited.size > 1 {
-    @widen_shortlist(member, search.reach(left_out_slack), others)
-  }
+  if search.visited.size > 1 { @widen_shortlist(member, search.reach(base_slack), others) }
 }
 
 // A member's offer can only improve on the best chain if it's shorter than this.
-fn Search.reach(self, left_out_slack: Int) -> Int { @reward + @end_slack - left_out_slack }
+fn Search.reach(self, base_slack: Int) -> Int { @end_slack - base_slack }
 
-fn Search.try_offers(edit self, offers: [Offer], others: Side, member: Size, left_out_slack: Int) {
+// The slack of a chain that goes on by an offer is `base_slack`, its meters and its partner's
+// price.
+fn Search.try_offers(edit self, offers: [Offer], others: Side, member: Size, base_slack: Int) {
   for offer in offers {
     partner = offer.partner
-    slack = left_out_slack + others.prices[partner] - (@reward - offer.meters)
+    slack = base_slack + others.prices[partner] + offer.meters
     if slack >= @end_slack or slack >= @slacks[partner] { continue }
 
     @slacks[partner] = slack

@@ -20,14 +20,14 @@ test "after an auction, the prices cover every candidate and lead to the best pa
     }
   }
 
-  reward = 8 * max_meters + 1
-  var matching = Matching(candidates, trucks, loads, reward)
+  reward = reward_for(trucks, loads)
+  var matching = Matching(candidates, trucks, loads)
   if each(false, true) {
     matching.trucks.prices.fill(reward)
     matching.loads.prices.fill(0)
   }
 
-  hold_auction(edit matching.trucks, edit matching.loads, reward)
+  hold_auction(edit matching.trucks, edit matching.loads)
   (truck_prices, load_prices) = (matching.truck_prices(), matching.load_prices())
   expect candidates.all(p => reward - p.meters <= truck_prices[p.truck] + load_prices[p.load])
 
@@ -57,7 +57,7 @@ test "a shortlist is used until its member's offers change" {
     Pair { truck: 0, load: 2, meters: 900 },
     Pair { truck: 1, load: 0, meters: 15 },
   ]
-  var matching = Matching(candidates, 2, 3, max_meters)
+  var matching = Matching(candidates, 2, 3)
   expect matching.trucks.shortlists[0].offers.map(offer => offer.meters) == [10, 20]
 
   (load, meters, best): (Size, Meters?, Int) = each((1, none, 900), (1, 950, 900), (2, 5, 5))
@@ -67,7 +67,7 @@ test "a shortlist is used until its member's offers change" {
 }
 
 test "trucks share a fingerprint just while their offers are the same" (seed: u32) {
-  var rng = random.new(seed), matching = Matching([], 3, 2, max_meters)
+  var rng = random.new(seed), matching = Matching([], 3, 2)
   for _ in 0..30 {
     meters: Meters? = if rng.below(3) == 0 { none } else { rng.below(2) }
     matching.revise(rng.below(3), rng.below(2), meters)

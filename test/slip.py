@@ -14,7 +14,7 @@ PANIC = 101
 shutil.copytree(PROJECT / "src", "copy/src")
 shutil.copy(PROJECT / "package.stet", "copy")
 solver = pathlib.Path("copy/src/hungarian.stet")
-before, condition, after = solver.read_text().partition("many.settle_if_quick(edit few, reward)")
+before, condition, after = solver.read_text().partition("many.settle_if_quick(edit few)")
 assert condition, "the solver has changed, so this script has to"
 solver.write_text(f"{before}(few.size() > 12 or {condition}){after}")
 subprocess.run(["stet", "build"], cwd="copy", check=True, stdout=subprocess.DEVNULL)
