@@ -4,27 +4,28 @@
 // It keeps a price for each truck and each load. No candidate earns more than its two prices, and
 // each chosen one earns exactly that much. The difference is called a candidate's slack. The pairs
 // are the best once all that's left out has a price of 0. Until then, such a member is unsettled.
+// For each of those, `make_room` finds the chain of swaps that has the least slack, changes the
+// prices until it has none, and makes the swaps.
+//
+// This file has that plain method. It's slow when trucks are close together, so it has speedups,
+// each of which says why it's safe. The answer is checked in assignment.stet all the same.
+// - hungarian/shortcuts.stet has two ways for a search to skip offers that can't matter.
+// - hungarian/auction.stet finds rough prices first, if the searches are getting long.
 import ./assignment { Pair }
 import ./geo { Meters, max_meters }
 
-part auction
+part hungarian/shortcuts, hungarian/auction
 
 pub type Matching { trucks: Side, loads: Side }
 
 // The trucks or the loads. The method treats both alike, and calls each a member of its side. A
-// member's offers are in order of their partners. Members whose offers are the same, as they are
-// for like trucks in one yard, have the same fingerprint.
+// member's offers are in order of their partners.
 type Side {
   offers: List<List<Offer>>,
-  fingerprints: List<u64>,
-  shortlists: List<Shortlist>,
   choices: List<Offer?>,
   prices: List<Int>,
+  shortcuts: Shortcuts,
 }
-
-// A member's offers that are under `reach` meters. No price is negative, so the others needn't be
-// read while one of these costs no more than that.
-type Shortlist { reach: Int = 0, offers: List<Offer> = [] }
 
 // A candidate, as one of its members sees it. There are millions, so it's kept small.
 pub data Offer { partner: u32, meters: u32 }
@@ -39,9 +40,9 @@ type Search {
   reached_by: List<Offer>,  // the last candidate in that chain, as that partner sees it
   held_partners: Heap<(Int, Size)> = Heap(),
   visited: List<(Int, Size)> = [],  // members, each after the slack of the chain to it
-  tried: Set<u64> = Set(),          // the fingerprints of those members
   end: ChainEnd,
   end_slack: Int,
+  tried: Set<u64> = Set(),  // the visited members' fingerprints, which only the speedups use
 }
 
 // This is more than any assignment's meters, so no saving makes up for one pair fewer.
@@ -143,29 +144,20 @@ fn settle_sides(edit few: Side, edit many: Side) {
   if many.settle_if_quick(edit few) and few.settle_if_quick(edit many) { return }
 
   hold_auction(edit few, edit many)
-  for member in few.unsettled() { _ = few.make_room(member, edit many) }
-  for member in many.unsettled() { _ = many.make_room(member, edit few) }
+  few.settle(edit many)
+  many.settle(edit few)
 }
 
 fn Offer.new(partner: Size, meters: Int) -> Offer {
   Offer { partner: u32(partner), meters: u32(meters) }
 }
 
-// A member's fingerprint is the exclusive or of these. If two members' were equal by chance, the
-// answer might fail its check, but couldn't be wrong and pass.
-fn Offer.fingerprint(self) -> u64 {
-  var bits = (u64(@partner) << 32) | u64(@meters)
-  for _ in 0..2 { bits = (bits ^ (bits >> 31) ^ 1) *% 0x9e37_79b9_7f4a_7c15 }
-  bits ^ (bits >> 32)
-}
-
 fn Side.new(members: Size, price: Int) -> Side {
   Side {
     offers: List.filled(members, []),
-    fingerprints: List.filled(members, 0),
-    shortlists: List.filled(members, Shortlist {}),
     choices: List.filled(members, none),
     prices: List.filled(members, price),
+    shortcuts: Shortcuts(members),
   }
 }
 
@@ -175,34 +167,21 @@ fn Side.reward(self, others: Side) -> Int { reward_for(@size(), others.size()) }
 
 fn Side.add_offer(edit self, member: Size, offer: Offer) {
   @offers[member].push(offer)
-  @fingerprints[member] ^= offer.fingerprint()
+  @shortcuts.note_offer(member, offer)
 }
 
 fn Side.change_offer(edit self, member: Size, partner: Size, meters: Meters?) {
-  @shortlists[member] = Shortlist {}
   edit offers = @offers[member]
   at = offers.partition_point(offer => offer.partner < partner)
-  is_listed = at < offers.size and offers[at].partner == partner
-  if is_listed { @fingerprints[member] ^= offers[at].fingerprint() }
-  if meters is some(length) {
-    @fingerprints[member] ^= Offer(partner, length).fingerprint()
+  former = if at < offers.size and offers[at].partner == partner { offers[at] } else { none }
+  latest = meters.map(length => Offer(partner, length))
+  match latest {
+    some(offer) if former is none => offers.insert(at, offer)
+    some(offer) => offers[at] = offer
+    none => if former is not none { _ = offers.remove(at) }
   }
 
-  match meters {
-    some(length) if is_listed => offers[at] = Offer(partner, length)
-    some(length) => offers.insert(at, Offer(partner, length))
-    none => if is_listed { _ = offers.remove(at) }
-  }
-}
-
-// The new shortlist reaches a little farther than is needed now, so that it lasts. The larger side
-// has no use for one, since any of its few partners may be the best.
-fn Side.widen_shortlist(edit self, member: Size, needed: Int, others: Side) {
-  if @size() > others.size() { return }
-  nearest = @offers[member].min_by(offer => offer.meters) else return
-  reach = needed + max(needed - nearest.meters, 0) / 8
-  offers = @offers[member].filter(offer => offer.meters < reach)
-  @shortlists[member] = Shortlist { reach, offers }
+  @shortcuts.note_change(member, former, latest)
 }
 
 fn Side.unsettled(self) -> List<Size> {
@@ -214,37 +193,17 @@ fn Side.unsettled(self) -> List<Size> {
   members
 }
 
-// A pass is as many visits as a side has members. The pace of the searches is judged over several,
-// since a scattered market has a few long ones too.
-const passes_per_auction = 40
-const passes_per_sample = 8
-
-// Makes room for each unsettled member. Returns false if, at the pace of the latest searches, the
-// rest would take longer than an auction.
-fn Side.settle_if_quick(edit self, edit others: Side) -> Bool {
-  newcomers = @unsettled()
-  var searches = 0, visits = 0
-  for at, newcomer in newcomers {
-    if visits >= passes_per_sample * @size() {
-      passes_left = (newcomers.size - at) * passes_per_sample / searches
-      if passes_left > passes_per_auction { return false }
-      (searches, visits) = (0, 0)
-    }
-
-    searches += 1
-    visits += @make_room(newcomer, edit others)
-  }
-
-  true
+fn Side.settle(edit self, edit others: Side) {
+  for member in @unsettled() { _ = @make_room(member, edit others) }
 }
 
-// Finds a partner for a member that has none, or else brings its price down to 0. Returns how many
-// members' offers it tried.
-fn Side.make_room(edit self, newcomer: Size, edit others: Side) -> Size {
+// Finds a partner for a member that has none, or else brings its price down to 0. Returns the
+// search that it took.
+fn Side.make_room(edit self, newcomer: Size, edit others: Side) -> Search {
   search = @search_from(newcomer, others)
   @reprice(edit others, search)
   @shift_partners(edit others, search)
-  search.tried.size
+  search
 }
 
 fn Side.search_from(edit self, newcomer: Size, others: Side) -> Search {
@@ -275,20 +234,9 @@ fn Side.visit(edit self, edit search: Search, others: Side, member: Size, chain_
     search.end_slack = left_out_slack
   }
 
-  // An earlier member with the same offers has made each of these chains, with no more slack.
-  if not search.tried.add(@fingerprints[member]) { return }
-
-  base_slack = left_out_slack - @reward(others)
-  search.try_offers(@shortlists[member].offers, others, member, base_slack)
-  if search.reach(base_slack) <= @shortlists[member].reach { return }
-  search.try_offers(@offers[member], others, member, base_slack)
-
-  // Most searches end at their first visit, and then a shortlist wouldn't pay for itself.
-  if search.visited.size > 1 { @widen_shortlist(member, search.reach(base_slack), others) }
+  // Without the shortcuts, this would be `search.try_offers` on all of the member's offers.
+  @try_offers_that_matter(edit search, others, member, left_out_slack - @reward(others))
 }
-
-// A member's offer can only improve on the best chain if it's shorter than this.
-fn Search.reach(self, base_slack: Int) -> Int { @end_slack - base_slack }
 
 // The slack of a chain that goes on by an offer is `base_slack`, its meters and its partner's
 // price.

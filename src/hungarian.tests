@@ -58,7 +58,7 @@ test "a shortlist is used until its member's offers change" {
     Pair { truck: 1, load: 0, meters: 15 },
   ]
   var matching = Matching(candidates, 2, 3)
-  expect matching.trucks.shortlists[0].offers.map(offer => offer.meters) == [10, 20]
+  expect matching.trucks.shortcuts.shortlists[0].offers.map(offer => offer.meters) == [10, 20]
 
   (load, meters, best): (Size, Meters?, Int) = each((1, none, 900), (1, 950, 900), (2, 5, 5))
   matching.revise(0, load, meters)
@@ -71,7 +71,7 @@ test "trucks share a fingerprint just while their offers are the same" (seed: u3
   for _ in 0..30 {
     meters: Meters? = if rng.below(3) == 0 { none } else { rng.below(2) }
     matching.revise(rng.below(3), rng.below(2), meters)
-    Side { offers, fingerprints, .. } = matching.trucks
+    (offers, fingerprints) = (matching.trucks.offers, matching.trucks.shortcuts.fingerprints)
     expect (offers[0] == offers[1]) == (fingerprints[0] == fingerprints[1])
   }
 }

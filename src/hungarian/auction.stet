@@ -6,6 +6,30 @@
 // candidate throughout, so the searches that follow find the best pairs however the bidding went.
 part of hungarian
 
+// A pass is as many visits as a side has members. The pace of the searches is judged over several,
+// since a scattered market has a few long ones too.
+const passes_per_auction = 40
+const passes_per_sample = 8
+
+// Does what `Side.settle` does, but stops and returns false if, at the pace of the latest searches,
+// the rest would take longer than an auction.
+fn Side.settle_if_quick(edit self, edit others: Side) -> Bool {
+  newcomers = @unsettled()
+  var searches = 0, visits = 0
+  for at, newcomer in newcomers {
+    if visits >= passes_per_sample * @size() {
+      passes_left = (newcomers.size - at) * passes_per_sample / searches
+      if passes_left > passes_per_auction { return false }
+      (searches, visits) = (0, 0)
+    }
+
+    searches += 1
+    visits += @make_room(newcomer, edit others).tried.size
+  }
+
+  true
+}
+
 // Each sale's step is this many times smaller than the last one's.
 const step_ratio = 8
 
@@ -38,8 +62,8 @@ fn Side.bid_until_settled(edit self, edit others: Side, step: Int) {
 // member that had it.
 fn Side.bid(edit self, member: Size, edit others: Side, step: Int) -> Size? {
   reward = @reward(others)
-  var bid = Bid(@shortlists[member].offers, others.prices, reward)
-  if bid.next_cost > @shortlists[member].reach {
+  var bid = Bid(@shortcuts.shortlists[member].offers, others.prices, reward)
+  if bid.next_cost > @shortcuts.shortlists[member].reach {
     bid = Bid(@offers[member], others.prices, reward)
     @widen_shortlist(member, bid.next_cost, others)
   }
