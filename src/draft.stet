@@ -1,8 +1,9 @@
 // The latest solution, which is revised as routes are bought. A search can take thousands of rounds
 // of one lookup each, and solving each from the start would take minutes.
 import ./assignment { Pair, Solver }
+import ./batches { Batch, batches_around, batches_on }
 import ./geo { Place }
-import ./market { Batch, Market }
+import ./market { Market }
 import ./metering { differ_only_on }
 import ./plan
 import ./promises { are_wanted_for, is_best_so_far, is_confirmed, is_open }
@@ -92,7 +93,7 @@ pub fn Draft.legs_to_confirm(
   starts_from_kept = @solver is none and not answers.is_empty()
   var chosen = @choose(market, answers, set_aside, now)
   if starts_from_kept { chosen = prefer_confirmed(chosen, market, answers, now) }
-  legs = market.unasked_legs(chosen, answers)
+  legs = unasked_legs(market, chosen, answers)
 
   // So a pair that one of these legs confirms was open already, and the solver has it.
   prove every leg in legs { not leg.touches(set_aside) }
@@ -106,6 +107,27 @@ pub fn Draft.legs_to_confirm(
 fn prefer_confirmed(chosen: [Pair], market: Market, answers: Answers, now: Moment) -> List<Pair> {
   confirmed = market.assign(market.candidates(answers, :nothing, now))
   if plan.gain(chosen, confirmed) is none { confirmed } else { copy chosen }
+}
+
+// Bookings come first, so that a small budget doesn't give one up for a shorter pair. Then the
+// shortest do, as the most promising.
+fn unasked_legs(market: Market, pairs: [Pair], answers: Answers) -> List<Leg> {
+  claim result.all_distinct(leg => leg)
+  claim every leg in result {
+    not answers.has(leg) and any pair in pairs { leg == market.leg(pair) }
+  }
+
+  claim if result.is_empty() {
+    every pair in pairs { answers.has(market.leg(pair)) }
+  }
+
+  var legs = List<Leg>()
+  for pair in pairs.sorted_by(pair => (not market.is_booked[pair.load], pair.meters)) {
+    leg = market.leg(pair)
+    if not answers.has(leg) { legs.push_unique(leg) }
+  }
+
+  legs
 }
 
 fn Draft.choose(
@@ -139,11 +161,16 @@ fn Draft.choose(
   pairs
 }
 
+// Revising a pair looks up its answer and edits two sorted lists, where starting over only adds to
+// their ends. So one revision is reckoned to cost as much as this many pairs of a new draft. The
+// figure only decides which way is taken, and both ways find a best plan.
+const revision_cost = 8
+
 // It's quicker to start over than to revise more pairs than this, as when one route changes those
 // of a whole yard and a busy dock. One truck's and one load's always fit.
 fn max_revisions(market: Market) -> Int {
   (trucks, loads) = (market.trucks.size, market.loads.size)
-  trucks * loads / 8 + trucks + loads
+  trucks * loads / revision_cost + trucks + loads
 }
 
 // Revises the pairs on the legs that were asked about, and then others until all the chosen pairs
@@ -163,7 +190,7 @@ fn catch_up(
       and is_best_so_far(market, answers, set_aside, now, pairs)
   }
 
-  var batches = market.batches_on(asked), revisions = 0
+  var batches = batches_on(market, asked), revisions = 0
   loop {
     invariant every pair: Pair {
       if is_open(market, answers, set_aside, now, pair) {
@@ -183,7 +210,7 @@ fn catch_up(
     if stale.is_empty() { return solver.best_pairs() }
 
     // Otherwise a load that has closed would be chosen for each truck in turn.
-    batches = market.batches_around(stale)
+    batches = batches_around(market, stale)
   }
 }
 

@@ -2,7 +2,7 @@
 import ./assignment { Pair, includes }
 import ./freight { Load, Truck }
 import ./geo { Meters, Place }
-import ./promises { is_confirmed, is_open, is_possible, is_untested, suits }
+import ./promises { is_confirmed, is_open, is_possible, is_untested }
 import ./routes { Answer, Answers, Leg, Route }
 
 // `unread_postings` counts the loads that the board lists, but that we couldn't read. `is_booked`
@@ -13,8 +13,8 @@ pub type Market {
   pub readonly loads: List<Load>,
   pub readonly unread_postings: Size,
   pub readonly is_booked: List<Bool>,
-  trucks_at: Map<Place, List<Size>>,
-  loads_at: Map<Place, List<Size>>,
+  pub readonly trucks_at: Map<Place, List<Size>>,
+  pub readonly loads_at: Map<Place, List<Size>>,
 }
   claim @is_booked.size == @loads.size
   claim every at, load in @loads {
@@ -143,64 +143,6 @@ pub fn Market.latest_meters(
   assumed_meters(@trucks[truck], @loads[load], answers, :unasked, now)
 }
 
-// Each of these trucks with each of these loads. Both lists are in order.
-pub data Batch { trucks: List<Size>, loads: List<Size> }
-
-pub spec fn Batch.has(self, pair: Pair) -> Bool {
-  @trucks.has(pair.truck) and @loads.has(pair.load)
-}
-
-pub fn Batch.size(self) -> Int { @trucks.size * @loads.size }
-
-// All the pairs whose routes are these legs.
-pub fn Market.batches_on(self, legs: [Leg]) -> List<Batch> {
-  claim every pair: Pair {
-    if suits(self, pair) and legs.has(@leg(pair)) {
-      any batch in result { batch.has(pair) }
-    }
-  }
-
-  var loads_from = Map<Place, List<Size>>()
-  for at, leg in legs {
-    invariant every pair: Pair {
-      if suits(self, pair) and legs[..at].has(@leg(pair)) {
-        loads_from.get(@trucks[pair.truck].place) is some(all) and all.has(pair.load)
-      }
-    }
-
-    loads = @loads_at.get(leg.to) else continue
-    loads_from.get_or_insert(leg.from, []).extend(loads)
-  }
-
-  var batches = List<Batch>()
-  for place, loads in loads_from {
-    invariant every pair: Pair {
-      if suits(self, pair) and legs.has(@leg(pair)) and not _rest.has(@trucks[pair.truck].place) {
-        any batch in batches { batch.has(pair) }
-      }
-    }
-
-    trucks = @trucks_at.get(place) else continue
-    batches.push(Batch { trucks, loads: loads.sorted() })
-  }
-
-  batches
-}
-
-// All the pairs that share a truck or a load with one of these.
-pub fn Market.batches_around(self, pairs: [Pair]) -> List<Batch> {
-  [
-    Batch {
-      trucks: pairs.map(pair => pair.truck).sorted(),
-      loads: List.filled_by(@loads.size, at => at),
-    },
-    Batch {
-      trucks: List.filled_by(@trucks.size, at => at),
-      loads: pairs.map(pair => pair.load).sorted(),
-    },
-  ]
-}
-
 // The pairs that the candidates mustn't leave out.
 spec fn Market.is_owed(
   self,
@@ -273,25 +215,4 @@ fn group_by_start(answers: Answers) -> Map<Place, Answers> {
 
 pub fn Market.assign(self, candidates: [Pair]) -> List<Pair> {
   assignment.solve(candidates, @trucks.size, @loads.size)
-}
-
-// Bookings come first, so that a small budget doesn't give one up for a shorter pair. Then the
-// shortest do, as the most promising.
-pub fn Market.unasked_legs(self, pairs: [Pair], answers: Answers) -> List<Leg> {
-  claim result.all_distinct(leg => leg)
-  claim every leg in result {
-    not answers.has(leg) and any pair in pairs { leg == @leg(pair) }
-  }
-
-  claim if result.is_empty() {
-    every pair in pairs { answers.has(@leg(pair)) }
-  }
-
-  var legs = List<Leg>()
-  for pair in pairs.sorted_by(pair => (not @is_booked[pair.load], pair.meters)) {
-    leg = @leg(pair)
-    if not answers.has(leg) { legs.push_unique(leg) }
-  }
-
-  legs
 }
