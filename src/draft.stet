@@ -5,8 +5,9 @@ import ./batches { Batch, batches_around, batches_on }
 import ./geo { Place }
 import ./market { Market }
 import ./metering { differ_only_on }
+import ./outlook { Outlook }
 import ./plan
-import ./promises { are_wanted_for, is_best_so_far, is_confirmed, is_open }
+import ./promises { are_wanted_for }
 import ./routes { Answers, Leg }
 
 // A candidate in `solver` that becomes late or is set aside can only look better than it is, so it
@@ -24,79 +25,66 @@ pub spec fn Draft.is_hopeful(
   set_aside: Set<Place>,
 ) -> Bool {
   if @solver is some(solver) {
-    includes_all_but(solver, @asked, market, answers, set_aside, @made_at)
+    includes_all_but(solver, @asked, Outlook { market, answers, set_aside, now: @made_at })
   } else {
     true
   }
 }
 
 // The solver has every open pair, except perhaps on those of these legs that beat their guess.
-spec fn includes_all_but(
-  solver: Solver,
-  legs: [Leg],
-  market: Market,
-  answers: Answers,
-  set_aside: Set<Place>,
-  now: Moment,
-) -> Bool {
+spec fn includes_all_but(solver: Solver, legs: [Leg], outlook: Outlook) -> Bool {
   every pair: Pair {
-    if is_open(market, answers, set_aside, now, pair) {
-      solver.includes(pair)
-        or (legs.has(market.leg(pair)) and market.leg(pair).guess_is_beaten(answers))
+    if outlook.is_open(pair) {
+      leg = outlook.market.leg(pair)
+      solver.includes(pair) or (legs.has(leg) and leg.guess_is_beaten(outlook.answers))
     }
   }
 }
 
 // Returns the chosen legs that nobody has asked about.
-pub fn Draft.legs_to_confirm(
-  edit self,
-  market: Market,
-  answers: Answers,
-  set_aside: Set<Place>,
-  now: Moment,
-) -> List<Leg> {
-  proved require @is_hopeful(market, answers, set_aside)
+pub fn Draft.legs_to_confirm(edit self, outlook: Outlook) -> List<Leg> {
+  proved require @is_hopeful(outlook.market, outlook.answers, outlook.set_aside)
   claim result.all_distinct(leg => leg)
-  claim every leg in result { not answers.has(leg) }
+  claim every leg in result { not outlook.answers.has(leg) }
 
   // We only pay for routes that the best plan so far chose.
   claim any pairs: List<Pair> {
-    is_best_so_far(market, answers, set_aside, now, pairs)
-      and are_wanted_for(market, answers, now, result, pairs)
+    outlook.is_best_so_far(pairs)
+      and are_wanted_for(outlook.market, outlook.answers, outlook.now, result, pairs)
   }
 
   // It doesn't stop asking too soon.
   claim if result.is_empty() {
     any pairs: List<Pair> {
-      is_best_so_far(market, answers, set_aside, now, pairs)
-        and every pair in pairs { is_confirmed(market, answers, now, pair) }
+      outlook.is_best_so_far(pairs) and every pair in pairs { outlook.is_confirmed(pair) }
     }
   }
 
   // If kept answers make a plan that nothing could beat, it asks for nothing.
   claim every pairs: List<Pair> {
     if old @solver is none
-        and not answers.is_empty()
-        and is_best_so_far(market, answers, set_aside, now, pairs)
-        and every pair in pairs { is_confirmed(market, answers, now, pair) } {
+        and not outlook.answers.is_empty()
+        and outlook.is_best_so_far(pairs)
+        and every pair in pairs { outlook.is_confirmed(pair) } {
       result.is_empty()
     }
   }
 
   // It's ready for the next round, whatever comes of these legs.
   claim every later: Answers, more: Set<Place> {
-    if differ_only_on(result, later, answers) and every place in set_aside { more.has(place) } {
-      @is_hopeful(market, later, more)
+    if differ_only_on(result, later, outlook.answers)
+        and every place in outlook.set_aside { more.has(place) } {
+      @is_hopeful(outlook.market, later, more)
     }
   }
 
-  starts_from_kept = @solver is none and not answers.is_empty()
-  var chosen = @choose(market, answers, set_aside, now)
-  if starts_from_kept { chosen = prefer_confirmed(chosen, market, answers, now) }
-  legs = unasked_legs(market, chosen, answers)
+  starts_from_kept = @solver is none and not outlook.answers.is_empty()
+  var chosen = @choose(outlook)
+  if starts_from_kept { chosen = prefer_confirmed(chosen, outlook) }
+  legs = unasked_legs(chosen, outlook.market, outlook.answers)
 
   // So a pair that one of these legs confirms was open already, and the solver has it.
-  prove every leg in legs { not leg.touches(set_aside) }
+  prove every leg in legs { not leg.touches(outlook.set_aside) }
 
   if legs.is_empty() { @solver = none }  // Making the plan needs its memory.
   @asked = legs
@@ -104,14 +92,14 @@ pub fn Draft.legs_to_confirm(
 }
 
 // On a tie the solver may choose an untested pair, though kept answers already make as good a plan.
-fn prefer_confirmed(chosen: [Pair], market: Market, answers: Answers, now: Moment) -> List<Pair> {
-  confirmed = market.assign(market.candidates(answers, :nothing, now))
+fn prefer_confirmed(chosen: [Pair], outlook: Outlook) -> List<Pair> {
+  confirmed = plan.best_confirmed(outlook)
   if plan.gain(chosen, confirmed) is none { confirmed } else { copy chosen }
 }
 
 // Bookings come first, so that a small budget doesn't give one up for a shorter pair. Then the
 // shortest do, as the most promising.
-fn unasked_legs(market: Market, pairs: [Pair], answers: Answers) -> List<Leg> {
+fn unasked_legs(pairs: [Pair], market: Market, answers: Answers) -> List<Leg> {
   claim result.all_distinct(leg => leg)
   claim every leg in result {
     not answers.has(leg) and any pair in pairs { leg == market.leg(pair) }
@@ -130,33 +118,26 @@ fn unasked_legs(market: Market, pairs: [Pair], answers: Answers) -> List<Leg> {
   legs
 }
 
-fn Draft.choose(
-  edit self,
-  market: Market,
-  answers: Answers,
-  set_aside: Set<Place>,
-  now: Moment,
-) -> List<Pair> {
-  proved require @is_hopeful(market, answers, set_aside)
-  claim is_best_so_far(market, answers, set_aside, now, result)
-  claim @made_at == now
+fn Draft.choose(edit self, outlook: Outlook) -> List<Pair> {
+  proved require @is_hopeful(outlook.market, outlook.answers, outlook.set_aside)
+  claim outlook.is_best_so_far(result)
+  claim @made_at == outlook.now
     and @solver is some(solver)
-    and includes_all_but(solver, [], market, answers, set_aside, now)
+    and includes_all_but(solver, [], outlook)
 
   // If the clock goes back, pairs that were too late may be in time.
-  went_back = now < @made_at
-  @made_at = now
+  went_back = outlook.now < @made_at
+  @made_at = outlook.now
   if not went_back
       and edit @solver is some(solver)
-      and catch_up(edit solver, @asked, market, answers, set_aside, now) is some(pairs) {
+      and catch_up(edit solver, @asked, outlook) is some(pairs) {
     return pairs
   }
 
   @solver = none  // This frees its memory first.
-  candidates = market.open_candidates(answers, set_aside, now)
-  var solver = Solver(candidates, market.trucks.size, market.loads.size)
-  pairs = catch_up(edit solver, [], market, answers, set_aside, now)
-    else panic("a new draft is up to date")
+  candidates = outlook.candidates(:buyable)
+  var solver = Solver(candidates, outlook.market.trucks.size, outlook.market.loads.size)
+  pairs = catch_up(edit solver, [], outlook) else panic("a new draft is up to date")
   @solver = solver
   pairs
 }
@@ -176,35 +157,28 @@ fn max_revisions(market: Market) -> Int {
 // Revises the pairs on the legs that were asked about, and then others until all the chosen pairs
 // are up to date. Checks that those are the best, and returns them. Returns none if it's quicker to
 // start over.
-fn catch_up(
-  edit solver: Solver,
-  asked: [Leg],
-  market: Market,
-  answers: Answers,
-  set_aside: Set<Place>,
-  now: Moment,
-) -> List<Pair>? {
-  proved require includes_all_but(solver, asked, market, answers, set_aside, now)
+fn catch_up(edit solver: Solver, asked: [Leg], outlook: Outlook) -> List<Pair>? {
+  proved require includes_all_but(solver, asked, outlook)
   claim if result is some(pairs) {
-    includes_all_but(solver, [], market, answers, set_aside, now)
-      and is_best_so_far(market, answers, set_aside, now, pairs)
+    includes_all_but(solver, [], outlook) and outlook.is_best_so_far(pairs)
   }
 
+  market = outlook.market
   var batches = batches_on(market, asked), revisions = 0
   loop {
     invariant every pair: Pair {
-      if is_open(market, answers, set_aside, now, pair) {
+      if outlook.is_open(pair) {
         solver.includes(pair) or any batch in batches { batch.has(pair) }
       }
     }
 
     revisions += batches.sum(batch => batch.size())
     if revisions > max_revisions(market) { return none }
-    for batch in batches { revise(edit solver, batch, market, answers, set_aside, now) }
+    for batch in batches { revise(edit solver, batch, outlook) }
     solver.settle()
 
     stale = solver.unchecked_pairs().filter(pair => {
-      market.latest_meters(pair.truck, pair.load, answers, set_aside, now) != pair.meters
+      outlook.meters(pair.truck, pair.load, :buyable) != pair.meters
     })
 
     if stale.is_empty() { return solver.best_pairs() }
@@ -214,26 +188,20 @@ fn catch_up(
   }
 }
 
-fn revise(
-  edit solver: Solver,
-  batch: Batch,
-  market: Market,
-  answers: Answers,
-  set_aside: Set<Place>,
-  now: Moment,
-) {
+fn revise(edit solver: Solver, batch: Batch, outlook: Outlook) {
   claim every pair: Pair {
-    if is_open(market, answers, set_aside, now, pair)
-        and (batch.has(pair) or (old solver).includes(pair)) {
+    if outlook.is_open(pair) and (batch.has(pair) or (old solver).includes(pair)) {
       solver.includes(pair)
     }
   }
+
+  market = outlook.market
 
   // The solver's lists are in the same order, and it's quickest to withdraw from their ends.
   for truck in reverse batch.trucks {
     for load in reverse batch.loads {
       if not market.trucks[truck].can_haul(market.loads[load]) { continue }
-      solver.revise(truck, load, market.latest_meters(truck, load, answers, set_aside, now))
+      solver.revise(truck, load, outlook.meters(truck, load, :buyable))
     }
   }
 }

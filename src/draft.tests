@@ -5,7 +5,7 @@ import ./samples { leg, load, road, start, truck }
 
 fn first_legs(market: Market, answers: Answers) -> List<Leg> {
   var draft = Draft()
-  draft.legs_to_confirm(market, answers, Set(), start())
+  draft.legs_to_confirm(Outlook { market, answers, now: start() })
 }
 
 test "only the chosen legs are asked about, shortest first" {
@@ -70,10 +70,11 @@ test "in every round, the draft is as good as a solution from the start" (
   market = Market(fleet, board)
   var draft = Draft(), answers = Answers(), set_aside = Set<Place>(), now = start()
   loop {
-    best = market.assign(market.open_candidates(answers, set_aside, now))
-    expect score(draft.choose(market, answers, set_aside, now)) == score(best)
+    outlook = Outlook { market, answers, set_aside, now }
+    best = assignment.solve(outlook.candidates(:buyable), trucks, loads)
+    expect score(draft.choose(outlook)) == score(best)
 
-    legs = draft.legs_to_confirm(market, answers, set_aside, now)
+    legs = draft.legs_to_confirm(outlook)
     if legs.is_empty() { break }
     for leg in legs {
       if rng.below(20) == 0 {
@@ -110,9 +111,10 @@ test "a route that beats its guess counts for every pair on its leg" {
   )
 
   var draft = Draft()
-  expect draft.legs_to_confirm(market, Map(), Set(), start()) == [leg(3.0, 2.0), leg(0.0, 2.0)]
+  expect draft.legs_to_confirm(Outlook { market, answers: Map(), now: start() })
+    == [leg(3.0, 2.0), leg(0.0, 2.0)]
 
   // The yard turns out to be nearer than T4 could be, so T4's route is of no use.
   answers = Map.of_pairs([(leg(3.0, 2.0), Answer.no_road), (leg(0.0, 2.0), road(50, 1h))])
-  expect draft.legs_to_confirm(market, answers, Set(), start()).is_empty()
+  expect draft.legs_to_confirm(Outlook { market, answers, now: start() }).is_empty()
 }

@@ -1,6 +1,7 @@
 // The plan to recommend, given the routes that were bought, and whether it's known to be the best.
 import ./assignment { Pair, beats, uses_each_once }
 import ./market { Market }
+import ./outlook { Outlook }
 import ./promises { could_be_plan, guesses_held, is_confirmed, is_timed_right, is_within }
 import ./routes { Answers }
 
@@ -99,13 +100,14 @@ pub fn conclude(market: Market, answers: Answers, now: Moment) -> Plan {
     result.uncovered.any(each => each.load == load) != result.pairs().any(pair => pair.load == load)
   }
 
-  confirmed = market.assign(market.candidates(answers, :nothing, now))
-  hopes = market.candidates(answers, :untested, now)
+  outlook = Outlook { market, answers, now }
+  confirmed = best_confirmed(outlook)
+  hopes = outlook.candidates(:untested)
 
   var doubts = List<Doubt>()
   if routes.any_beats_its_guess(answers) {
     doubts.push(:guess_was_beaten)
-  } else if gain(market.assign(hopes), confirmed) is some(doubt) {
+  } else if gain(best_of(hopes, market), confirmed) is some(doubt) {
     doubts.push(doubt)
   }
 
@@ -114,10 +116,18 @@ pub fn conclude(market: Market, answers: Answers, now: Moment) -> Plan {
   Plan {
     made_at: now,
     pairings: confirmed.map(pair => schedule(market, answers, pair, now)),
-    uncovered: uncovered_loads(market, answers, confirmed, hopes, now),
+    uncovered: uncovered_loads(outlook, confirmed, hopes),
     unmet: unmet_bookings(market, confirmed, hopes),
     doubts,
   }
+}
+
+pub fn best_confirmed(outlook: Outlook) -> List<Pair> {
+  best_of(outlook.candidates(:nothing), outlook.market)
+}
+
+fn best_of(candidates: [Pair], market: Market) -> List<Pair> {
+  assignment.solve(candidates, market.trucks.size, market.loads.size)
 }
 
 pub fn gain(hoped: [Pair], confirmed: [Pair]) -> Doubt? {
@@ -132,17 +142,12 @@ fn schedule(market: Market, answers: Answers, pair: Pair, now: Moment) -> Pairin
   Pairing { pair, arrives_at, picks_up_at: max(arrives_at, market.loads[pair.load].opens_at) }
 }
 
-fn uncovered_loads(
-  market: Market,
-  answers: Answers,
-  chosen: [Pair],
-  hopes: [Pair],
-  now: Moment,
-) -> List<Uncovered> {
-  claim every load in 0..market.loads.size {
+fn uncovered_loads(outlook: Outlook, chosen: [Pair], hopes: [Pair]) -> List<Uncovered> {
+  claim every load in 0..outlook.market.loads.size {
     result.any(each => each.load == load) != chosen.any(pair => pair.load == load)
   }
 
+  market = outlook.market
   busy_trucks = Set.of(chosen.map(pair => pair.truck))
   covered = Set.of(chosen.map(pair => pair.load))
   var in_reach = Set<Size>(), in_reach_of_idle = Set<Size>()
@@ -159,9 +164,9 @@ fn uncovered_loads(
 
     if covered.has(at) { continue }
     reason = reason_for(
-      load.closes_at <= now,
+      load.closes_at <= outlook.now,
       market.trucks.any(truck => truck.can_haul(load)),
-      in_reach.has(at) or (has_bookings and market.is_in_reach(load, answers, now)),
+      in_reach.has(at) or (has_bookings and outlook.is_in_reach(load)),
       in_reach_of_idle.has(at),
       market.is_booked[at],
     )

@@ -3,6 +3,7 @@ import ./assignment { Pair, beats, uses_each_once }
 import ./draft { Draft }
 import ./market { Market }
 import ./metering { are_all_bought, are_all_kept, are_all_saved, billed, was_answered }
+import ./outlook { Outlook }
 import ./plan { Plan }
 import ./promises { are_wanted_for, guesses_held, is_best_so_far, is_open, none_given_up }
 import ./router as routing { Router }
@@ -61,11 +62,11 @@ pub fn find_plan(market: Market, edit router: Router) -> Plan {
 
   // That solution is the best on all that's known as its round begins.
   claim before Router.buy(buyer, legs) {
-    last Draft.legs_to_confirm(_, _, _, _, now) returned chosen
+    last Draft.legs_to_confirm(_, known) returned chosen
       and legs == chosen
       and any pairs: List<Pair> {
-        is_best_so_far(market, buyer.answers, buyer.misses.set_aside, now, pairs)
-          and are_wanted_for(market, buyer.answers, now, legs, pairs)
+        is_best_so_far(market, buyer.answers, buyer.misses.set_aside, known.now, pairs)
+          and are_wanted_for(market, buyer.answers, known.now, legs, pairs)
       }
   }
 
@@ -87,7 +88,12 @@ pub fn find_plan(market: Market, edit router: Router) -> Plan {
     // Lookups take time, and a truck that could have made it when we began may not now.
     now = Clock.now()
     legs = if router.stop is none {
-      solution.legs_to_confirm(market, router.answers, router.misses.set_aside, now)
+      solution.legs_to_confirm(Outlook {
+        market,
+        answers: router.answers,
+        set_aside: router.misses.set_aside,
+        now,
+      })
     } else {
       []
     }
