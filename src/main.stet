@@ -12,6 +12,7 @@ import web
 import ./board { Board }
 import ./fleet
 import ./geo { Place }
+import ./lookup
 import ./market { Market }
 import ./metering { billed }
 import ./misses { max_misses }
@@ -96,7 +97,7 @@ fn run(options: Options) -> Bool {
   }
 
   // Every request that may be billed is within --max-lookups, and is reported.
-  claim never uses network except [Board.list, router.look_up]
+  claim never uses network except [Board.list, lookup.look_up]
   claim if options.max_lookups is some(limit) { billed() <= limit }
   claim before report.render(_, _, lookups, _) { lookups == billed() }
 
@@ -112,7 +113,7 @@ fn run(options: Options) -> Bool {
     }
   }
 
-  claim never uses router.look_up except [search.find_plan]
+  claim never uses lookup.look_up except [search.find_plan]
 
   // The report is of the plan that was found.
   claim before report.render(market, plan, _, _) {

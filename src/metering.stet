@@ -1,8 +1,8 @@
 // The terms in which claims about lookups are made. They're about the requests themselves, and not
 // about what the router notes of them.
 import web
+import ./lookup
 import ./route_file { RouteFile }
-import ./router
 import ./routes { Answer, Answers, Leg }
 
 // Only a request that's known not to have left is free.
@@ -12,7 +12,7 @@ pub spec fn may_be_billed(result: web.SendResult?) -> Bool {
 
 // How many of the requests so far may be on the bill.
 pub spec fn billed() -> Int {
-  router.look_up.calls.count(call => may_be_billed(call.result))
+  lookup.look_up.calls.count(call => may_be_billed(call.result))
 }
 
 // The server gave its verdict on the leg, so asking again would only cost money.
@@ -21,19 +21,19 @@ pub spec fn is_final(result: web.SendResult) -> Bool {
 }
 
 pub spec fn was_answered(leg: Leg) -> Bool {
-  any router.look_up(_, asked) returned result { asked == leg and is_final(result) }
+  any lookup.look_up(_, asked) returned result { asked == leg and is_final(result) }
 }
 
 // Each leg that the server has answered so far is among these.
 pub spec fn are_all_kept(answers: Answers) -> Bool {
-  every router.look_up(_, leg) returned result {
+  every lookup.look_up(_, leg) returned result {
     if is_final(result) { answers.has(leg) }
   }
 }
 
 // The server said this of that very leg.
 pub spec fn was_given(leg: Leg, answer: Answer) -> Bool {
-  any router.look_up(_, asked) returned result { asked == leg and router.says(result, answer) }
+  any lookup.look_up(_, asked) returned result { asked == leg and lookup.says(result, answer) }
 }
 
 // No route or lack of one has been added to `before` unless the server gave it.

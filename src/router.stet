@@ -1,17 +1,16 @@
 // The routing server, which charges for each lookup.
-import json { Json }
 import tasks
 import web
 import ./geo { Place }
+import ./lookup { Outcome, interpret, is_counted, look_up, look_up_all }
 import ./market { Market }
 import ./metering {
-  are_all_bought, are_all_kept, billed, differ_only_on, is_final, may_be_billed, was_saved,
-  are_all_saved,
+  are_all_bought, are_all_kept, billed, differ_only_on, is_final, was_saved, are_all_saved,
 }
 import ./misses { Misses }
 import ./route_file { RouteFile }
 import ./rows { Row }
-import ./routes { Answer, Answers, Leg, Route, RouteMeters, RouteSeconds }
+import ./routes { Answer, Answers, Leg }
 
 const legs_at_once = 4
 
@@ -20,9 +19,6 @@ const max_fruitless_tries = 3
 
 // The server is given up after this many legs in a row.
 const max_failed_legs = 8
-
-// A server that asks for a longer wait has probably cut us off for the day.
-const max_wait = 2m
 
 // A Ctrl-C that came while we were solving is only seen at a real wait, and a sleep of 0s is too
 // short. If that wait were a request's, it would count as a lookup.
@@ -170,7 +166,7 @@ fn Router.try_once(edit self, legs: [Leg]) {
 
   @pause = 0s
   results = look_up_all(@api, affordable)
-  @lookups += results.count(result => result is not :not_sent(_) | :invalid(_))
+  @lookups += results.count(is_counted)
 
   for at, result in results {
     invariant are_all_bought(@answers, old @answers)
@@ -179,29 +175,20 @@ fn Router.try_once(edit self, legs: [Leg]) {
       if is_final(results[done]) { @answers.has(affordable[done]) }
     }
 
-    match interpret(result, Clock.now()) {
-      :answered(answer) => @record(affordable[at], answer)
-      :turned_down(problem) => {
-        @last_problem = problem
-        @record(affordable[at], :turned_down)
-      }
-      :useless(problem) => {
-        @last_problem = problem
-        @record(affordable[at], :unanswered)
-      }
-      :try_again(problem, wait) => {
-        @last_problem = problem
-        @pause = max(@pause, wait)
-      }
-      :refused(problem) => {
-        @last_problem = problem
-        @stop = :refused
-      }
-      :canceled => @stop = :interrupted
-    }
+    @act_on(affordable[at], interpret(result, Clock.now()))
   }
 
   @save(affordable)
+}
+
+fn Router.act_on(edit self, leg: Leg, outcome: Outcome) {
+  if outcome.problem is some(problem) { @last_problem = problem }
+  match outcome.verdict {
+    :settled(answer) => @record(leg, answer)
+    :try_again(wait) => @pause = max(@pause, wait)
+    :refused => @stop = :refused
+    :canceled => @stop = :interrupted
+  }
 }
 
 // Gives a row to each of these legs that got a route or "no route".
@@ -246,96 +233,4 @@ fn Failures.note(edit self, leg: Leg, answer: Answer) {
     }
     :unanswered => @counted += 1
   }
-}
-
-fn look_up_all(api: web.Client, legs: [Leg]) -> List<web.SendResult> {
-  // It asks about each leg once, and each result is in its leg's position.
-  claim result.size == legs.size
-  claim if succeeds { look_up.calls.size == legs.size }
-  claim if succeeds { billed() == result.count(each => may_be_billed(each)) }
-  claim every look_up(_, asked) returned sent {
-    any at, leg in legs { asked == leg and sent == result[at] }
-  }
-
-  claim every at, leg in legs {
-    any look_up(_, asked) returned sent { asked == leg and sent == result[at] }
-  }
-
-  tasks.map(legs, leg => look_up(api, leg))
-}
-
-// With `:once`, the client never repeats a request by itself, which we couldn't count. With
-// `truncate_body`, an error keeps its status and its Retry-After even if its body breaks off.
-fn look_up(api: web.Client, leg: Leg) -> web.SendResult {
-  // It's one request at most, and it's only said to be free if it didn't leave.
-  claim web.Http.send.calls.size <= 1
-  claim every web.Http.send returned answer {
-    may_be_billed(result) or not may_be_billed(web.outcome_of(answer))
-  }
-
-  // What it returns is what the client said, and nothing made up.
-  claim any web.Client.send returned sent { result == sent }
-
-  path: Url = "/route?from={leg.from.coordinates.text()}&to={leg.to.coordinates.text()}"
-  api.send(path, web.Request { effect: :once, truncate_body: true })
-}
-
-// A reply that's `turned_down` or `useless` would be the same if we paid for it again.
-type Outcome =
-  | answered(Answer)
-  | turned_down(problem: Text)
-  | useless(problem: Text)
-  | try_again(problem: Text, wait: Duration)
-  | refused(problem: Text)
-  | canceled
-
-fn interpret(result: web.SendResult, now: Moment) -> Outcome {
-  match result {
-    :response(response) => interpret_response(response, now)
-    :canceled(_) => :canceled
-    :too_large(_, _) => :useless(result.describe())
-    :invalid(_) => :refused(result.describe())
-    :not_sent(reason) if reason.is_lasting() => :refused(result.describe())
-    :not_sent(_) | :lost(_) | :truncated(_, _) | :timed_out => :try_again(result.describe(), 0s)
-  }
-}
-
-fn interpret_response(response: web.Response, now: Moment) -> Outcome {
-  claim if result is :answered(answer) { says(:response(response), answer) }
-  claim (result is :turned_down(_)) == (response.status == 400)
-
-  problem = "status {response.status}"
-  match response.status {
-    200 => :answered(read_answer(response.body) catch e { return :useless("a bad reply: {e}") })
-    400 => :turned_down(problem)
-    401 | 402 | 403 => :refused(problem)
-    408 | 429 | 500..=599 => {
-      wait = response.retry_after(now) else 0s
-      if wait > max_wait {
-        :refused("{problem}, and a wait of {wait}")
-      } else {
-        :try_again(problem, wait)
-      }
-    }
-    else => :useless(problem)
-  }
-}
-
-// "No route" has to be said in so many words. If a bare 404 could mean it, a wrong URL would make
-// an empty plan the best.
-type Reply = ok(Found) | no_route
-Reply is Json { tag = :member("status") }
-
-data Found is Json { meters: RouteMeters, seconds: RouteSeconds }
-
-// It's a response with status 200, whose body reads as this answer.
-pub spec fn says(sent: web.SendResult, answer: Answer) -> Bool {
-  sent is :response(response)
-    and response.status == 200
-    and read_answer(response.body) returns answer
-}
-
-fn read_answer(body: [u8]) -> Answer {
-  :ok(found) = json.decode<Reply>(body) else return :no_road
-  :road(Route.rounded_up(found.meters, found.seconds))
 }

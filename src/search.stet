@@ -1,12 +1,13 @@
 // Solves, buys the chosen routes, and solves again.
 import ./assignment { Pair, beats, uses_each_once }
 import ./draft { Draft }
+import ./lookup
 import ./market { Market }
 import ./metering { are_all_bought, are_all_kept, are_all_saved, billed, was_answered }
 import ./outlook { Outlook }
 import ./plan { Plan }
 import ./promises { are_wanted_for, guesses_held, is_best_so_far, is_open, none_given_up }
-import ./router as routing { Router }
+import ./router { Router }
 
 // Ends when every chosen pairing is confirmed, or when the router has to stop. Each round settles
 // at least one leg, so one of those comes.
@@ -39,17 +40,17 @@ pub fn find_plan(market: Market, edit router: Router) -> Plan {
   claim router.max_lookups == old router.max_lookups
 
   // Each route that's asked for was chosen by the latest solution, and we don't have it yet.
-  claim never uses routing.look_up except [routing.look_up_all]
-  claim before routing.look_up_all(_, legs) {
+  claim never uses lookup.look_up except [lookup.look_up_all]
+  claim before lookup.look_up_all(_, legs) {
     last Draft.legs_to_confirm returned chosen and every leg in legs { chosen.has(leg) }
   }
 
-  claim before routing.look_up_all(_, legs) {
+  claim before lookup.look_up_all(_, legs) {
     legs.all_distinct(leg => leg) and every leg in legs { not was_answered(leg) }
   }
 
   // We never pay for a leg that has a kept answer.
-  claim before routing.look_up_all(_, legs) {
+  claim before lookup.look_up_all(_, legs) {
     every leg in legs { not (old router.answers).has(leg) }
   }
 
@@ -71,7 +72,7 @@ pub fn find_plan(market: Market, edit router: Router) -> Plan {
   }
 
   // Once a place is set aside, no lookup begins that's to or from it.
-  claim never uses routing.look_up except [Router.try_once]
+  claim never uses lookup.look_up except [Router.try_once]
   claim before Router.try_once(buyer, legs) {
     every leg in legs {
       not buyer.misses.set_aside.has(leg.from) and not buyer.misses.set_aside.has(leg.to)
