@@ -153,7 +153,7 @@ fn run(options: Options) -> Bool {
   for unmet in plan.unmet { warn(report.describe_unmet(market, unmet)) }
   warn_about(routing)
   routing.close_file() catch e { warn("the routes file couldn't be tidied: {e}") }
-  io.write_stdout(report.render(market, plan, routing.lookups, kept)) catch e {
+  io.write_stdout(report.render(market, plan, routing.budget.used, kept)) catch e {
     fail Failure.output_lost("the plan couldn't be printed: {e}")
   }
 

@@ -1,7 +1,10 @@
-// The routing server, which charges for each lookup.
+// Buys routes from the routing server, a group at a time, and tries again after a failure. Other
+// modules read the replies (lookup), count the cost (budget), and say when to give up on a place
+// (misses) or on the server (failures).
 import tasks
 import web
-import ./geo { Place }
+import ./budget { Budget }
+import ./failures { Failures }
 import ./lookup { Outcome, interpret, is_counted, look_up, look_up_all }
 import ./market { Market }
 import ./metering {
@@ -17,31 +20,25 @@ const legs_at_once = 4
 // A group of legs is given up after this many tries in a row that brought no answer.
 const max_fruitless_tries = 3
 
-// The server is given up after this many legs in a row.
-const max_failed_legs = 8
-
 // A Ctrl-C that came while we were solving is only seen at a real wait, and a sleep of 0s is too
 // short. If that wait were a request's, it would count as a lookup.
 const least_pause = 100us
 
 // Only this module can add to `answers`, so nothing else can pass off a guess as a bought route.
-// `lookups` counts every request that may have reached the server, answered or not, since any of
-// them may be billed. `last_problem` says why the latest one failed. `pause` is how long to wait
-// before the next one, whichever leg it's for. `file` is where answers are saved, until that fails.
+// `last_problem` says why the latest lookup failed. `pause` is how long to wait before the next
+// one, whichever leg it's for. `file` is where answers are saved, until that fails.
 pub type Router {
   api: web.Client,
-  failures: Failures = Failures {},
+  failures: Failures = Failures(),
   pause: Duration = 0s,
   file: RouteFile? = none,
-  pub readonly max_lookups: Size?,
+  pub readonly budget: Budget,
   pub readonly answers: Answers = Answers(),
   pub readonly misses: Misses = Misses(),
-  pub readonly lookups: Size = 0,
   pub readonly last_problem: Text? = none,
   pub readonly stop: Stop? = none,
 }
-  claim if @max_lookups is some(limit) { @lookups <= limit }
-  claim every method { @max_lookups == old @max_lookups }
+  claim every method { @budget.limit == old @budget.limit }
   // An answer is never forgotten.
   claim every method {
     every leg, _ in old @answers { @answers.has(leg) }
@@ -55,7 +52,7 @@ pub type Router {
 pub type Stop = out_of_lookups | refused | keeps_failing | interrupted | cant_save(problem: Text)
 
 pub fn Router.new(site: web.Site, auth: web.Auth?, max_lookups: Size?) -> Router {
-  Router { api: web.Client { site, auth }, max_lookups }
+  Router { api: web.Client { site, auth }, budget: Budget(max_lookups) }
 }
 
 // Starts from the file's kept answers, and saves new ones there. Kept answers aren't recorded as
@@ -88,7 +85,7 @@ pub fn Router.buy(edit self, legs: [Leg]) {
   proved require legs.all_distinct(leg => leg), every leg in legs { not @answers.has(leg) }
   claim are_all_kept(@answers), are_all_bought(@answers, old @answers)
   claim differ_only_on(legs, @answers, old @answers)
-  claim @lookups == old @lookups + billed()
+  claim @budget.used == old @budget.used + billed()
   claim @has_saved_since(old self)
 
   for first in 0..legs.size by legs_at_once {
@@ -107,7 +104,7 @@ fn Router.buy_group(edit self, group: [Leg]) {
   proved require group.all_distinct(leg => leg), every leg in group { not @answers.has(leg) }
   claim are_all_kept(@answers), are_all_bought(@answers, old @answers)
   claim differ_only_on(group, @answers, old @answers)
-  claim @lookups == old @lookups + billed()
+  claim @budget.used == old @budget.used + billed()
   claim @has_saved_since(old self)
 
   var waiting = group.filter(leg => not leg.touches(@misses.set_aside)), fruitless_tries = 0
@@ -115,7 +112,7 @@ fn Router.buy_group(edit self, group: [Leg]) {
 
   loop {
     invariant are_all_kept(@answers), are_all_bought(@answers, old @answers)
-    invariant @lookups == old @lookups + billed()
+    invariant @budget.used == old @budget.used + billed()
     invariant @has_saved_since(old self), @stop is none
     invariant waiting.all_distinct(leg => leg)
     invariant every leg in waiting { not leg.touches(@misses.set_aside) }
@@ -150,10 +147,10 @@ fn Router.try_once(edit self, legs: [Leg]) {
   claim are_all_kept(@answers), are_all_bought(@answers, old @answers)
   claim every look_up(_, leg) returned _ { legs.has(leg) }
   claim differ_only_on(legs, @answers, old @answers)
-  claim @lookups == old @lookups + billed()
+  claim @budget.used == old @budget.used + billed()
   claim @has_saved_since(old self)
 
-  affordable = if @max_lookups is some(limit) { legs.first_items(limit - @lookups) } else { legs }
+  affordable = @budget.affordable(legs)
   if affordable.is_empty() {
     @stop = :out_of_lookups
     return
@@ -166,7 +163,7 @@ fn Router.try_once(edit self, legs: [Leg]) {
 
   @pause = 0s
   results = look_up_all(@api, affordable)
-  @lookups += results.count(is_counted)
+  @budget.spend(results.count(is_counted))
 
   for at, result in results {
     invariant are_all_bought(@answers, old @answers)
@@ -217,20 +214,5 @@ fn Router.record(edit self, leg: Leg, answer: Answer) {
   @answers[leg] = answer
   @misses.note(leg, answer)
   @failures.note(leg, answer)
-  if @failures.counted >= max_failed_legs { @stop = :keeps_failing }
-}
-
-// The legs that were given up since the last answer. One that's turned down isn't counted if it
-// shares an end with an earlier one that was, since one bad place could explain both.
-type Failures { counted: Size = 0, turned_down_ends: Set<Place> = Set() }
-
-fn Failures.note(edit self, leg: Leg, answer: Answer) {
-  match answer {
-    :road(_) | :no_road => self = Failures {}
-    :turned_down => {
-      if not leg.touches(@turned_down_ends) { @counted += 1 }
-      @turned_down_ends.extend([leg.from, leg.to])
-    }
-    :unanswered => @counted += 1
-  }
+  if @failures.are_too_many() { @stop = :keeps_failing }
 }

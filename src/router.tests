@@ -22,7 +22,7 @@ fn purchase(legs: Int, take replies: List<web.SendResult>, max_lookups: Size? = 
 
 test "a route is rounded up, and no route is an answer too" {
   bought = purchase(2, [web.reply(200, found), web.reply(200, `{"status":"no_route"}`)])
-  expect bought.answers == [road(130, 2h), :no_road] and bought.router.lookups == 2
+  expect bought.answers == [road(130, 2h), :no_road] and bought.router.budget.used == 2
   expect bought.urls[0].ends_with("/route?from=0.000000%2C-1.000000&to=0.000000%2C0.000000")
 }
 
@@ -54,7 +54,7 @@ test "a failed lookup is tried again, and counts unless it was never sent" {
     (:not_sent(:timed_out), 1),
   )
   bought = purchase(1, [failure, web.reply(200, found)])
-  expect bought.answers == [road(130, 2h)] and bought.router.lookups == lookups
+  expect bought.answers == [road(130, 2h)] and bought.router.budget.used == lookups
 }
 
 test "only the leg that failed is tried again, and not the rest of its group" {
@@ -63,7 +63,7 @@ test "only the leg that failed is tried again, and not the rest of its group" {
     List.filled_by(5, at => if at == failing { web.reply(500) } else { web.reply(200, found) })
   bought = purchase(4, replies)
   expect bought.urls.size == 5 and bought.urls[4] == bought.urls[failing]
-  expect bought.answers == List.filled(4, road(130, 2h)) and bought.router.lookups == 5
+  expect bought.answers == List.filled(4, road(130, 2h)) and bought.router.budget.used == 5
 }
 
 test "we wait as long as the server asks, within reason" {
@@ -80,7 +80,7 @@ test "the longest wait in a group is kept to, and two minutes is the most" {
 
 test "a server that can never be reached stops the buying, and costs nothing" {
   bought = purchase(1, [each(:not_sent(:denied), :invalid("a bad header"))])
-  expect bought.router.stop == :refused and bought.urls.size == 1 and bought.router.lookups == 0
+  expect bought.router.stop == :refused and bought.urls.size == 1 and bought.router.budget.used == 0
 }
 
 test "a group is tried for as long as it makes progress" {
@@ -110,7 +110,7 @@ test "eight failures in a row stop the buying, even over several rounds" {
 
 test "a leg is given up after three tries, and the server after eight legs" {
   one = purchase(1, List.filled(3, web.reply(503)))
-  expect one.answers == [:unanswered] and one.router.lookups == 3 and one.router.stop is none
+  expect one.answers == [:unanswered] and one.router.budget.used == 3 and one.router.stop is none
 
   many = purchase(20, List.filled(24, web.reply(503)))
   expect many.router.stop == :keeps_failing and many.urls.size == 24
@@ -120,7 +120,7 @@ test "lookups that are under way as a place is set aside are kept and counted, b
   replies = List.filled(5, web.reply(400)) + [web.reply(503), web.reply(200, found), web.reply(400)]
   bought = purchase(20, replies)
   expect bought.router.misses.set_aside.size == 1 and bought.router.stop is none
-  expect bought.urls.size == 8 and bought.router.lookups == 8
+  expect bought.urls.size == 8 and bought.router.budget.used == 8
   expect bought.answers.size == 7 and bought.answers[5] == road(130, 2h)
 }
 
@@ -141,7 +141,7 @@ test "the budget holds, retries included" {
   replies =
     List.filled_by(12, at => if at % 3 == 0 { web.reply(500) } else { web.reply(200, found) })
   bought = purchase(9, replies, limit)
-  expect bought.urls.size == limit and bought.router.lookups == limit
+  expect bought.urls.size == limit and bought.router.budget.used == limit
   expect bought.router.stop == :out_of_lookups
 }
 
@@ -152,7 +152,7 @@ test "a budget that's just enough isn't a reason to stop" {
 // What one request comes to.
 type Fate = route | no_route | junk | busy | lost | not_sent | refusal
 type LegCount = Int where 0 <= it <= 14
-type Budget = Int where 0 <= it <= 30
+type Limit = Int where 0 <= it <= 30
 
 // A route is as many kilometers long as there were requests before it, so that it can be traced.
 fn reply_for(fate: Fate, request: Int) -> web.SendResult {
@@ -170,7 +170,7 @@ fn reply_for(fate: Fate, request: Int) -> web.SendResult {
 test "whatever the replies, each goes to its own leg, and is paid for once and counted" (
   legs: LegCount,
   fates: List<Fate>,
-  budget: Budget?,
+  budget: Limit?,
 ) {
   script = fates + List.filled(legs, Fate.route)
   bought = purchase(legs, List.filled_by(script.size, at => reply_for(script[at], at)), budget)
@@ -192,7 +192,7 @@ test "whatever the replies, each goes to its own leg, and is paid for once and c
     if misses == 5 { is_set_aside = true }
   }
 
-  expect bought.router.lookups == billed and billed <= (budget else billed)
+  expect bought.router.budget.used == billed and billed <= (budget else billed)
   expect settled.all((asked, _) => bought.router.answers.has(asked))
   expect bought.router.answers.all(
     (asked, answer) => answer == (settled.get(asked) else :unanswered)
@@ -225,7 +225,7 @@ test "after Ctrl-C, lookups that haven't begun aren't sent or counted" {
     )
   }
 
-  expect router.lookups == 0 and http.sent.is_empty() and router.stop == :interrupted
+  expect router.budget.used == 0 and http.sent.is_empty() and router.stop == :interrupted
 }
 
 test "buying stops just when eight legs in a row fail for reasons that no place explains" (

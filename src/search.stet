@@ -36,8 +36,8 @@ pub fn find_plan(market: Market, edit router: Router) -> Plan {
     }
   }
 
-  claim router.lookups == old router.lookups + billed()
-  claim router.max_lookups == old router.max_lookups
+  claim router.budget.used == old router.budget.used + billed()
+  claim router.budget.limit == old router.budget.limit
 
   // Each route that's asked for was chosen by the latest solution, and we don't have it yet.
   claim never uses lookup.look_up except [lookup.look_up_all]
