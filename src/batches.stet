@@ -4,7 +4,7 @@ import ./assignment { Pair }
 import ./geo { Place }
 import ./market { Market }
 import ./promises { suits }
-import ./routes { Leg }
+import ./roads { Leg }
 
 // Each of these trucks with each of these loads. Both lists are in order.
 pub data Batch { trucks: List<Size>, loads: List<Size> }

@@ -1,5 +1,5 @@
 // How many lookups were used, and how many may be.
-import ./routes { Leg }
+import ./roads { Leg }
 
 // `used` counts every request that may have reached the server, answered or not, since any of them
 // may be billed.

@@ -8,7 +8,7 @@ import ./metering { differ_only_on }
 import ./outlook { Outlook }
 import ./plan
 import ./promises { are_wanted_for }
-import ./routes { Answers, Leg }
+import ./roads { Answers, Leg }
 
 // A candidate in `solver` that becomes late or is set aside can only look better than it is, so it
 // needn't be brought up to date until it's chosen. The other fields are from the latest round.

@@ -1,6 +1,6 @@
 import random
 import ./freight { Id, Load, Trailer, Truck }
-import ./routes { Answer, Route }
+import ./roads { Answer, Route }
 import ./samples { leg, load, road, start, truck }
 
 fn first_legs(market: Market, answers: Answers) -> List<Leg> {

@@ -1,6 +1,6 @@
 // Whether the routing server is failing. misses.stet asks the same of a place.
 import ./geo { Place }
-import ./routes { Answer, Leg }
+import ./roads { Answer, Leg }
 
 // The server is given up after this many legs in a row.
 const max_failed_legs = 8

@@ -4,7 +4,7 @@ import unicode
 import ./freight { Id, Name, Pounds, Trailer, Truck }
 import ./geo { Latitude, Longitude, Place }
 
-data Row is csv.Csv {
+data TruckRow is csv.Csv {
   id: Name,
   lat: Latitude,
   lon: Longitude,
@@ -52,7 +52,7 @@ pub fn parse(text: Str) -> List<Truck> {
 
     check_quotes(reader.row, reader.line)
     if reader.row.all(cell => cell.is_empty()) { continue }  // It's a spreadsheet's blank row.
-    row = reader.decode<Row>(row_options())
+    row = reader.decode<TruckRow>(row_options())
     id = Id(row.id)
     if not ids.add(id) { fail RepeatedTruck { id: id.text } }
     trucks.push(Truck {
@@ -75,10 +75,10 @@ fn check_quotes(cells: [Text], line: Size) {
   }
 }
 
-// The column of a Row that the heading matches, or else the heading as it is.
+// The column of a TruckRow that the heading matches, or else the heading as it is.
 fn column_for(heading: Str) -> Text {
   key = heading_key(heading)
-  columns = csv.column_names<Row>()
+  columns = csv.column_names<TruckRow>()
   columns.first_where(column => heading_key(column) == key) else heading
 }
 
@@ -100,7 +100,7 @@ fn heading_key(heading: Str) -> Text {
 fn check_columns(reader: csv.Reader) {
   var header = csv.Writer.for_programs(',')
   header.write_row(reader.names)
-  _ = csv.decode<Row>("\n".repeat(reader.line - 1) + header.take_text(), ',', row_options())
+  _ = csv.decode<TruckRow>("\n".repeat(reader.line - 1) + header.take_text(), ',', row_options())
 }
 
 // A cell that only looks blank is blank too.

@@ -3,7 +3,7 @@ import json { Json }
 import tasks
 import web
 import ./metering { billed, may_be_billed }
-import ./routes { Answer, Leg, Route, RouteMeters, RouteSeconds }
+import ./roads { Answer, Leg, Route, RouteMeters, RouteSeconds }
 
 // A server that asks for a longer wait has probably cut us off for the day.
 const max_wait = 2m

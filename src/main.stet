@@ -17,10 +17,10 @@ import ./market { Market }
 import ./metering { billed }
 import ./misses { max_misses }
 import ./report
-import ./route_file { RouteFile }
 import ./router { Router }
+import ./routes_file/contents
+import ./routes_file/file { RoutesFile }
 import ./search
-import ./sheet
 
 // Pairs trucks with the loads at BOARD_URL, and buys as few routes from ROUTER_URL as it can.
 data Options {
@@ -53,10 +53,10 @@ fn connect_router(max_lookups: Size?) -> Router {
 
 fn warn(message: Str) { Log.line("empty-miles: {system.unquoted_line(message)}") }
 
-fn open_routes(options: Options) -> RouteFile? {
+fn open_routes(options: Options) -> RoutesFile? {
   routes = try options.routes
-  file = RouteFile.open(routes.path(), 24h * (options.keep_days else default_keep_days))
-  for skipped in file.sheet.skipped {
+  file = RoutesFile.open(routes.path(), 24h * (options.keep_days else default_keep_days))
+  for skipped in file.contents.skipped {
     warn("skipped line {skipped.at + 1} of the routes file: {skipped.why}")
   }
 
@@ -107,7 +107,7 @@ fn run(options: Options) -> Bool {
     if options.routes is none {
       buyer.answers.is_empty()
     } else {
-      buyer.has_file() and any sheet.read(_, _, max_age) returned found {
+      buyer.has_file() and any contents.read(_, _, max_age) returned found {
         max_age == 24h * (options.keep_days else 7) and buyer.answers == found.kept_answers(market)
       }
     }

@@ -2,7 +2,7 @@
 import ./assignment { Pair }
 import ./freight { Load, Truck }
 import ./geo { Place }
-import ./routes { Leg }
+import ./roads { Leg }
 
 // `unread_postings` counts the loads that the board lists, but that we couldn't read. `is_booked`
 // says of each load whether a truck is booked on it. `trucks_at` and `loads_at` have their

@@ -2,8 +2,8 @@
 // about what the router notes of them.
 import web
 import ./lookup
-import ./route_file { RouteFile }
-import ./routes { Answer, Answers, Leg }
+import ./roads { Answer, Answers, Leg }
+import ./routes_file/file { RoutesFile }
 
 // Only a request that's known not to have left is free.
 pub spec fn may_be_billed(result: web.SendResult?) -> Bool {
@@ -50,7 +50,7 @@ pub spec fn differ_only_on(legs: [Leg], answers: Answers, before: Answers) -> Bo
 
 // A row with this answer for this leg was written and synced.
 pub spec fn was_saved(leg: Leg, answer: Answer) -> Bool {
-  any RouteFile.add(_, bought) returned _ {
+  any RoutesFile.add(_, bought) returned _ {
     any row in bought { row.leg == leg and row.answer() == answer }
   }
 }

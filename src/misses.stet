@@ -1,6 +1,6 @@
 // Which places are probably wrong, such as a truck whose position is in a lake.
 import ./geo { Place }
-import ./routes { Answer, Leg }
+import ./roads { Answer, Leg }
 
 // A place is set aside at this many misses in a row.
 pub const max_misses = 5

@@ -4,7 +4,7 @@ import ./freight { Load, Truck }
 import ./geo { Meters, Place }
 import ./market { Market }
 import ./promises
-import ./routes { Answers, Leg, Route }
+import ./roads { Answers, Leg, Route }
 
 pub data Outlook {
   market: read Market,

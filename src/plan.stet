@@ -3,7 +3,7 @@ import ./assignment { Pair, beats, uses_each_once }
 import ./market { Market }
 import ./outlook { Outlook }
 import ./promises { could_be_plan, guesses_held, is_confirmed, is_timed_right, is_within }
-import ./routes { Answers }
+import ./roads { Answers }
 
 part proofs/plan
 
@@ -105,7 +105,7 @@ pub fn conclude(market: Market, answers: Answers, now: Moment) -> Plan {
   hopes = outlook.candidates(:untested)
 
   var doubts = List<Doubt>()
-  if routes.any_beats_its_guess(answers) {
+  if roads.any_beats_its_guess(answers) {
     doubts.push(:guess_was_beaten)
   } else if gain(best_of(hopes, market), confirmed) is some(doubt) {
     doubts.push(doubt)

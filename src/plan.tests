@@ -1,6 +1,6 @@
 import ./freight { Id, Load, Truck }
 import ./geo { Longitude }
-import ./routes { Answer, Leg }
+import ./roads { Answer, Leg }
 import ./samples { leg, load, road, start, truck }
 
 fn one_truck(take loads: List<Load>) -> Market { Market([truck("T1", 0.0)], loads) }
@@ -33,7 +33,7 @@ test "a guess is never recommended" {
 test "a plan is the best until an untested pairing could be shorter" {
   market = one_truck([load("L1", 1.0), load("L2", 2.0)])
   extra = each(0, 1)
-  route = routes.Route { meters: leg(0.0, 2.0).guess().meters + extra, drive: 3h }
+  route = roads.Route { meters: leg(0.0, 2.0).guess().meters + extra, drive: 3h }
   plan = conclude(market, Map.of_pairs([(leg(0.0, 1.0), Answer.road(route))]), start())
   expect plan.pairings.size == 1
   expect plan.doubts == if extra == 0 { List<Doubt>() } else { [:could_save(1)] }

@@ -4,7 +4,7 @@ import ./assignment { Pair, beats, uses_each_once }
 import ./geo { Place }
 import ./market { Market }
 import ./plan { Doubt, Pairing }
-import ./routes { Answers, Leg }
+import ./roads { Answers, Leg }
 
 pub spec fn suits(market: Market, pair: Pair) -> Bool {
   pair.truck < market.trucks.size

@@ -11,9 +11,9 @@ import ./metering {
   are_all_bought, are_all_kept, billed, differ_only_on, is_final, was_saved, are_all_saved,
 }
 import ./misses { Misses }
-import ./route_file { RouteFile }
-import ./rows { Row }
-import ./routes { Answer, Answers, Leg }
+import ./roads { Answer, Answers, Leg }
+import ./routes_file/file { RoutesFile }
+import ./routes_file/rows { RouteRow }
 
 const legs_at_once = 4
 
@@ -31,7 +31,7 @@ pub type Router {
   api: web.Client,
   failures: Failures = Failures(),
   pause: Duration = 0s,
-  file: RouteFile? = none,
+  file: RoutesFile? = none,
   pub readonly budget: Budget,
   pub readonly answers: Answers = Answers(),
   pub readonly misses: Misses = Misses(),
@@ -57,10 +57,10 @@ pub fn Router.new(site: web.Site, auth: web.Auth?, max_lookups: Size?) -> Router
 
 // Starts from the file's kept answers, and saves new ones there. Kept answers aren't recorded as
 // bought ones are, since they count neither for nor against a place or the server.
-pub fn Router.keep_in(edit self, take file: RouteFile, market: Market) {
+pub fn Router.keep_in(edit self, take file: RoutesFile, market: Market) {
   proved require @answers.is_empty()
 
-  @answers = file.sheet.kept_answers(market)
+  @answers = file.contents.kept_answers(market)
   @file = file
 }
 
@@ -200,8 +200,8 @@ fn Router.save(edit self, legs: [Leg]) {
 
   now = Clock.now()
   bought = legs.filter_map(leg => match @answers.get(leg) {
-    some(:road(route)) => Row { leg, route, bought_at: now }
-    some(:no_road) => Row { leg, route: none, bought_at: now }
+    some(:road(route)) => RouteRow { leg, route, bought_at: now }
+    some(:no_road) => RouteRow { leg, route: none, bought_at: now }
     some(:turned_down | :unanswered) | none => none
   })
 

@@ -3,7 +3,7 @@ import json
 import time
 import ./freight { Id, Load, Trailer, Truck }
 import ./geo { Latitude, Longitude, Place }
-import ./routes { Answer, Leg, Route }
+import ./roads { Answer, Leg, Route }
 
 // This is when a scenario test begins.
 pub fn start() -> Moment {

@@ -1,28 +1,28 @@
-import ./routes { Answer, Route }
-import ./samples { leg, load, road, start, truck }
+import ../roads { Answer, Route }
+import ../samples { leg, load, road, start, truck }
 
 const week = 24h * 7
 
 // The line for a route of this many kilometers, which takes an hour.
 fn line(leg: Leg, km: Int, age: Duration) -> Text {
   route = Route { meters: km * 1000, drive: 1h }
-  copy Row { leg, route, bought_at: start() - age }.line().trim_end()
+  copy RouteRow { leg, route, bought_at: start() - age }.line().trim_end()
 }
 
-fn sheet_of(lines: [Text]) -> Sheet {
+fn contents_of(lines: [Text]) -> Contents {
   text = "{rows.header}\n{lines.join("\n")}"
   read(text.bytes.split('\n').list(), start(), week)
 }
 
 fn kept_of(lines: [Text]) -> Answers {
-  sheet_of(lines).kept_answers(Market([truck("T1", 0.0)], [load("L1", 1.0)]))
+  contents_of(lines).kept_answers(Market([truck("T1", 0.0)], [load("L1", 1.0)]))
 }
 
 test "a row is good from when it was bought until just before it's too old" {
   (age, kept, skipped) =
     each((-1s, 0, 1), (0s, 1, 0), (week - 1s, 1, 0), (week, 0, 0), (week * 9999, 0, 0))
   lines: List<Text> = [line(leg(0.0, 1.0), 130, age)]
-  expect kept_of(lines).size == kept and sheet_of(lines).skipped.size == skipped
+  expect kept_of(lines).size == kept and contents_of(lines).skipped.size == skipped
 }
 
 test "the newest good row counts, and on a tie the later" {
@@ -43,7 +43,7 @@ test "no route is an answer too" {
 
 test "a bad line is skipped and spoils no other, and a blank one isn't a row" {
   lines: List<Text> = [`0,0,"0`, "", " \r", line(leg(0.0, 1.0), 130, 1h), `1",2`, ""]
-  expect sheet_of(lines).skipped.map(skipped => skipped.at) == [1, 5]
+  expect contents_of(lines).skipped.map(skipped => skipped.at) == [1, 5]
   expect kept_of(lines).values() == [road(130, 1h)]
 }
 

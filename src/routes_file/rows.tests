@@ -1,9 +1,9 @@
-import ./samples { start }
+import ../samples { start }
 
 const sample = "41.000000,-88.000000,41.100000,-88.000000,14000,700,2027-03-01T09:00:00Z"
 
-fn sample_row() -> Row {
-  Row {
+fn sample_row() -> RouteRow {
+  RouteRow {
     leg: Leg { from: Place(41.0, -88.0), to: Place(41.1, -88.0) },
     route: Route { meters: 14_000, drive: 700s },
     bought_at: start(),
@@ -11,8 +11,8 @@ fn sample_row() -> Row {
 }
 
 test "a row has six decimals and whole seconds, and no route has empty cells" {
-  expect Row { ..sample_row(), bought_at: start() + 999ms }.line() == "{sample}\n"
-  expect Row { ..sample_row(), route: none }.line() == "{sample.replace("14000,700", ",")}\n"
+  expect RouteRow { ..sample_row(), bought_at: start() + 999ms }.line() == "{sample}\n"
+  expect RouteRow { ..sample_row(), route: none }.line() == "{sample.replace("14000,700", ",")}\n"
 }
 
 type Seconds = Int where 0 <= it <= 1_000_000_000
@@ -23,7 +23,7 @@ test "a row reads back as it was written, and no part of it does" (
   length: (geo.Meters, Seconds)?,
   bought_after: Seconds,
 ) {
-  row = Row {
+  row = RouteRow {
     leg: Leg { from: Place(from.0, from.1), to: Place(to.0, to.1) },
     route: length.map(((meters, seconds)) => Route { meters, drive: 1s * seconds }),
     bought_at: start() + 1s * bought_after,

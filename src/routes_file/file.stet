@@ -1,22 +1,23 @@
-// The file of `--routes`, which is one run's alone while it's open.
+// The file of `--routes`, which is one run's alone while it's open. This locks it and writes it,
+// contents.stet says which of its rows count, and rows.stet has the format of one.
 import error
 import io
-import ./rows { Row }
-import ./sheet { Sheet }
+import ./contents { Contents }
+import ./rows { RouteRow }
 
 // The system drops the lock in `log` however the run ends. `is_mid_line` says that the last line
 // has no ending, as when it was cut off. `tidied` is what the file should hold in the end, if it
 // has rows that have to go.
-pub type RouteFile {
+pub type RoutesFile {
   path: Path,
   log: io.Appender,
   is_mid_line: Bool,
   tidied: List<u8>?,
-  pub readonly sheet: Sheet,
+  pub readonly contents: Contents,
 }
 
 // Changes nothing unless the file is missing or empty.
-pub fn RouteFile.open(path: Path, max_age: Duration) -> RouteFile {
+pub fn RoutesFile.open(path: Path, max_age: Duration) -> RoutesFile {
   var log = lock(path)
   if log.size == 0 {
     // A power cut can't leave part of a save, which would count as another header.
@@ -24,14 +25,14 @@ pub fn RouteFile.open(path: Path, max_age: Duration) -> RouteFile {
     log = lock(path)
   }
 
-  contents = log.file.read_all()
-  lines = contents.split('\n').list()
+  bytes = log.file.read_all()
+  lines = bytes.split('\n').list()
   if not rows.is_header(lines[0]) { fail error.bad_request("its header isn't {rows.header}") }
 
   // The time is read after the lock is taken, so no other run's rows are in the future.
-  found = sheet.read(lines, Clock.now(), max_age)
-  is_mid_line = not contents.ends_with("\n")
-  RouteFile { path, log, is_mid_line, tidied: found.tidied(lines), sheet: found }
+  found = contents.read(lines, Clock.now(), max_age)
+  is_mid_line = not bytes.ends_with("\n")
+  RoutesFile { path, log, is_mid_line, tidied: found.tidied(lines), contents: found }
 }
 
 fn lock(path: Path) -> io.Appender {
@@ -41,7 +42,7 @@ fn lock(path: Path) -> io.Appender {
 }
 
 // The rows are on the disk when this returns, even after Ctrl-C.
-pub fn RouteFile.add(edit self, bought: [Row]) {
+pub fn RoutesFile.add(edit self, bought: [RouteRow]) {
   claim if succeeds { io.Appender.add returned _ and @log.synced_size == @log.size }
 
   lines = bought.map(row => row.line()).join("")
@@ -56,7 +57,7 @@ pub fn RouteFile.add(edit self, bought: [Row]) {
 
 // Removes the rows that don't count. That has to come last, since it puts a new file in the place
 // of the one that's locked.
-pub fn RouteFile.close(take self) {
+pub fn RoutesFile.close(take self) {
   tidied = @tidied else return
 
   // This fails if someone has replaced the file or added to it, so we don't save over their rows.

@@ -1,13 +1,13 @@
 // One row of the routes file. Each line is read by itself, so a damaged one can't spoil others.
 import csv
 import zone
-import ./geo { Latitude, Longitude, Place }
-import ./routes { Answer, Leg, Route, RouteMeters, RouteSeconds }
+import ../geo { Latitude, Longitude, Place }
+import ../roads { Answer, Leg, Route, RouteMeters, RouteSeconds }
 
 pub const header = "from_lat,from_lon,to_lat,to_lon,meters,seconds,bought_at"
 
 // `route` is none if the server said that there's no route.
-pub data Row { leg: Leg, route: Route?, bought_at: Moment }
+pub data RouteRow { leg: Leg, route: Route?, bought_at: Moment }
 
 // The date comes last, and no part of one is a date. So a row that's cut off can't pass as whole.
 data Cells {
@@ -24,12 +24,12 @@ Cells is csv.Csv { is_saved = true }
 
 pub data BadRow { why: Text }
 
-pub fn Row.answer(self) -> Answer {
+pub fn RouteRow.answer(self) -> Answer {
   if @route is some(route) { :road(route) } else { :no_road }
 }
 
 // The time is rounded down to a second, so that the next run doesn't find it in the future.
-pub fn Row.line(self) -> Text {
+pub fn RouteRow.line(self) -> Text {
   length = if @route is some(route) { "{route.meters},{route.drive.seconds()}" } else { "," }
   bought_at = zone.format("%Y-%m-%dT%H:%M:%SZ", @bought_at)
   "{@leg.from.coordinates.text()},{@leg.to.coordinates.text()},{length},{bought_at}\n"
@@ -41,7 +41,7 @@ pub fn is_header(line: [u8]) -> Bool {
   names.map(name => copy name.trim()) == csv.column_names<Cells>()
 }
 
-pub fn parse(line: [u8]) -> Row {
+pub fn parse(line: [u8]) -> RouteRow {
   cells = read_cells(line)
   route: Route? = match (cells.meters, cells.seconds) {
     (some(meters), some(seconds)) => Route.rounded_up(meters, seconds)
@@ -50,7 +50,7 @@ pub fn parse(line: [u8]) -> Row {
   }
 
   (from, to) = (Place(cells.from_lat, cells.from_lon), Place(cells.to_lat, cells.to_lon))
-  Row { leg: Leg { from, to }, route, bought_at: cells.bought_at }
+  RouteRow { leg: Leg { from, to }, route, bought_at: cells.bought_at }
 }
 
 fn read_cells(line: [u8]) -> Cells {

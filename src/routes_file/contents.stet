@@ -1,27 +1,27 @@
 // What the routes file held when it was read, and which of its rows count.
-import ./market { Market }
-import ./routes { Answers, Leg }
-import ./rows { Row }
+import ../market { Market }
+import ../roads { Answers, Leg }
+import ./rows { RouteRow }
 
 // `counted` has the row that counts for each leg.
-pub data Sheet { counted: Map<Leg, Entry> = Map(), skipped: List<Skipped> = [] }
+pub data Contents { counted: Map<Leg, Entry> = Map(), skipped: List<Skipped> = [] }
 
 // `at` is a position among the file's lines, where the header's is 0.
-pub data Entry { row: Row, at: Size }
+pub data Entry { row: RouteRow, at: Size }
 pub data Skipped { at: Size, why: Text }
 
-spec fn is_good(row: Row, now: Moment, max_age: Duration) -> Bool {
+spec fn is_good(row: RouteRow, now: Moment, max_age: Duration) -> Bool {
   row.bought_at <= now and now - row.bought_at < max_age
 }
 
-spec fn counts_or_gives_way(row: Row, at: Int, counted: Map<Leg, Entry>) -> Bool {
+spec fn counts_or_gives_way(row: RouteRow, at: Int, counted: Map<Leg, Entry>) -> Bool {
   counted.get(row.leg) is some(entry)
     and (entry.row.bought_at > row.bought_at
       or (entry.row.bought_at == row.bought_at and entry.at >= at))
 }
 
 // The first line is the header, which isn't looked at.
-pub fn read(lines: [[u8]], now: Moment, max_age: Duration) -> Sheet {
+pub fn read(lines: [[u8]], now: Moment, max_age: Duration) -> Contents {
   // What counts for a leg is a good row of the file, for that very leg.
   claim every leg, entry in result.counted {
     1 <= entry.at < lines.size
@@ -66,11 +66,11 @@ pub fn read(lines: [[u8]], now: Moment, max_age: Duration) -> Sheet {
     if now - row.bought_at < max_age and not is_replaced { counted[row.leg] = Entry { row, at } }
   }
 
-  Sheet { counted, skipped }
+  Contents { counted, skipped }
 }
 
 // Other rows are left out, since one that beat its guess would put this market's plan in doubt.
-pub fn Sheet.kept_answers(self, market: Market) -> Answers {
+pub fn Contents.kept_answers(self, market: Market) -> Answers {
   claim every leg: Leg {
     result.has(leg)
       == (@counted.has(leg)
@@ -98,16 +98,16 @@ pub fn Sheet.kept_answers(self, market: Market) -> Answers {
 
 // The header and the rows that count, as they were written and in their order. It's none if there
 // are no other rows.
-pub fn Sheet.tidied(self, lines: [[u8]]) -> List<u8>? {
+pub fn Contents.tidied(self, lines: [[u8]]) -> List<u8>? {
   if lines.count(line => not is_blank(line)) == 1 + @counted.size { return none }
 
-  var contents = concat([lines[0], "\n"])
+  var text = concat([lines[0], "\n"])
   for at in @counted.map((_, entry) => entry.at).sorted() {
-    contents.extend(lines[at])
-    contents.push('\n')
+    text.extend(lines[at])
+    text.push('\n')
   }
 
-  contents
+  text
 }
 
 fn is_blank(line: [u8]) -> Bool { line.trim().is_empty() }
