@@ -156,12 +156,11 @@ fn Router.try_once(edit self, legs: [Leg]) {
     return
   }
 
-  if tasks.sleep(max(@pause, least_pause)) is not :woke {
+  if not @wait_for_turn() {
     @stop = :interrupted
     return
   }
 
-  @pause = 0s
   results = look_up_all(@api, affordable)
   @budget.spend(results.count(is_counted))
 
@@ -176,6 +175,13 @@ fn Router.try_once(edit self, legs: [Leg]) {
   }
 
   @save(affordable)
+}
+
+// Returns false if it was interrupted.
+fn Router.wait_for_turn(edit self) -> Bool {
+  if tasks.sleep(max(@pause, least_pause)) is not :woke { return false }
+  @pause = 0s
+  true
 }
 
 fn Router.act_on(edit self, leg: Leg, outcome: Outcome) {
@@ -199,12 +205,7 @@ fn Router.save(edit self, legs: [Leg]) {
   }
 
   now = Clock.now()
-  bought = legs.filter_map(leg => match @answers.get(leg) {
-    some(:road(route)) => RouteRow { leg, route, bought_at: now }
-    some(:no_road) => RouteRow { leg, route: none, bought_at: now }
-    some(:turned_down | :unanswered) | none => none
-  })
-
+  bought = legs.filter_map(leg => RouteRow.for_answer(leg, try @answers.get(leg), now))
   if bought.is_empty() { return }
   edit file = @file else return
   file.add(bought) catch e { (@file, @stop) = (none, :cant_save("{e}")) }

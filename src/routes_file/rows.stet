@@ -24,6 +24,15 @@ Cells is csv.Csv { is_saved = true }
 
 pub data BadRow { why: Text }
 
+// A failure gets no row, so that the next run asks again.
+pub fn RouteRow.for_answer(leg: Leg, answer: Answer, bought_at: Moment) -> RouteRow? {
+  match answer {
+    :road(route) => RouteRow { leg, route, bought_at }
+    :no_road => RouteRow { leg, route: none, bought_at }
+    :turned_down | :unanswered => none
+  }
+}
+
 pub fn RouteRow.answer(self) -> Answer {
   if @route is some(route) { :road(route) } else { :no_road }
 }
