@@ -93,6 +93,14 @@ pub fn Draft.legs_to_confirm(edit self, outlook: Outlook) -> List<Leg> {
 
 // On a tie the solver may choose an untested pair, though kept answers already make as good a plan.
 fn prefer_confirmed(chosen: [Pair], outlook: Outlook) -> List<Pair> {
+  proved require outlook.is_best_so_far(chosen)
+  claim outlook.is_best_so_far(result)
+  claim every pairs: List<Pair> {
+    if outlook.is_best_so_far(pairs) and every pair in pairs { outlook.is_confirmed(pair) } {
+      every pair in result { outlook.is_confirmed(pair) }
+    }
+  }
+
   confirmed = plan.best_confirmed(outlook)
   if plan.gain(chosen, confirmed) is none { confirmed } else { copy chosen }
 }
