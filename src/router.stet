@@ -122,6 +122,10 @@ fn Router.buy_group(edit self, group: [Leg]) {
 
     answered = @answers.size
     @try_once(waiting)
+
+    // It only answers the waiting legs, which are all in the group.
+    prove differ_only_on(group, @answers, old @answers)
+
     waiting.retain(leg => not @answers.has(leg) and not leg.touches(@misses.set_aside))
     if waiting.is_empty() or @stop is not none { return }
 
