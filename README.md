@@ -1,42 +1,57 @@
 # Fewest Empty Miles
-Pairs a freight broker's trucks with the loads on a load board. It covers as many loads as it can, with the fewest empty miles. It solves with straight lines as guesses, buys the real routes of the chosen pairs from a metered routing server, and solves again until all are confirmed.
+This command helps a freight broker decide which truck should pick up which load. It reads your trucks from a file, and the loads from a load board. It then covers as many loads as it can, with the fewest *empty miles*, which are those that a truck drives to get to its pickup.
 
-    TRUCK  LOAD  EMPTY MILES  ARRIVES           PICKS UP          CLOSES
-    T1     L2          124.3  2027-03-01 12:30  2027-03-01 12:30  2027-03-01 21:00
-    T2     L3           80.8  2027-03-01 12:00  2027-03-01 12:00  2027-03-01 21:00
+Road distances come from a routing server that charges for each one, so the program buys as few as it can. It makes a plan with straight lines as guesses, buys the real routes of the pairings that it chose, and plans again until all of them have real routes.
 
-    UNCOVERED  WHY
-    L1         each truck that might get there has another load
-    L4         no suitable truck can get there in time
-
-    Planned at 2027-03-01 09:00. All times are UTC.
-    Covers 2 of 4 loads, with 205.1 empty miles.
-    Lookups used: 3
-    This is the best plan: no untested pairing could improve it.
-
-## Running it
-Build it, and try it on 8 trucks and 12 loads, with made-up servers:
+## A first run
+You need Stet and Python 3. From the top of this project, build the program, and run it on 4 trucks and 5 loads that the demo makes up. The demo also plays both servers, so nothing is paid for.
 
     stet build
-    python3 demo/servers.py tmp/main 8 12
+    python3 demo/servers.py tmp/main 4 5
 
-With servers of your own:
+It prints this report. Your dates and times will differ, since the demo's day begins when you run it.
 
-    BOARD_URL=https://… ROUTER_URL=https://… tmp/main trucks.csv --max-lookups 500
+    TRUCK  LOAD  EMPTY MILES  ARRIVES           PICKS UP          CLOSES
+    T1     L2          163.7  2027-01-09 22:02  2027-01-10 07:00  2027-01-10 12:00
+    T4     L3          245.3  2027-01-10 01:34  2027-01-10 01:34  2027-01-10 04:00
 
-`BOARD_TOKEN` and `ROUTER_TOKEN` are sent as bearer tokens if they're set. Without `--max-lookups`, it buys as many routes as it takes. If it reaches that limit, the routing server fails, or you press Ctrl-C while it's buying, it prints the best plan that the confirmed routes allow, and how much more might be gained. A second Ctrl-C ends the run at once, with no plan.
+    UNCOVERED  WHY
+    L1         no truck has the trailer and can carry the weight
+    L4         each truck that might get there has another load
+    L5         each truck that might get there has another load
 
-A truck's position or a dock is sometimes wrong, and lands in a lake. A leg that gets "no route" or status 400 is a *miss*, and counts against the places at both its ends. At its fifth miss in a row, a place is *set aside* for the rest of the run. Only a route to or from it starts its count again. No more lookups are sent for it, its confirmed routes can still be recommended, and its other pairings stay untested. Standard error names each truck and load that's there:
+    Planned at 2027-01-09 15:44. All times are UTC.
+    Covers 2 of 5 loads, with 409.0 empty miles.
+    Lookups used: 2
+    This is the best plan: no untested pairing could improve it.
 
-    empty-miles: set aside truck TX: no route in 5 lookups in a row
+T1 drives 163.7 miles to L2, and waits there until pickup opens. T4 takes L3, and the other three loads get no truck. The program paid for two routes, and no route that it didn't buy could make a better plan.
 
-trucks.csv has a row for each truck. The column `booked_load` is optional.
+It's proved that a plan uses each truck and load at most once, that each pairing has a real route that arrives in time, and that a plan is only called the best if nothing untested could improve it. The proofs rely on a check of the plan as the program runs, and on no road being much shorter or quicker than a straight line. Reading the input, printing the report and speed are only tested. "What's proved" and the two sections after it have the details.
+
+## The words on this page
+- A *posting* is the board's entry for one load. One that can't be read is skipped, and the plan then isn't called the best.
+- A *pairing* is a truck and the load that it's sent to, and a *plan* is a set of pairings. One plan is *better* than another if it covers more loads, or as many in fewer empty miles.
+- A *leg* is the way from a truck's place to a load's, and its *route* is its length and driving time by road.
+- A *lookup* is one request to the routing server, about one leg. It counts even if it fails or is a retry. A *round* is one plan and the lookups for it, which are sent in *groups* of up to four.
+- A route is *confirmed* if it was bought in this run, or was kept from an earlier one.
+- A leg is *untested* if it has neither a route nor the server's word that there's "no route". A pairing is untested if its leg is.
+- A *guess* stands in for an untested leg's route. It's the straight line less 400 m, driven at 40 m/s. If a real route *beats its guess*, by being shorter or quicker, it's still used, but the plan isn't called the best.
+
+## Running it on your own trucks
+Write a file such as trucks.csv, with a row for each truck. The column `booked_load` is optional, and "Bookings" explains it.
 
     id,lat,lon,trailer,max_weight_lb,free_at,booked_load
     T1,41.8781,-87.6298,van,45000,2027-03-01T08:00:00-06:00,L2
     T2,39.7684,-86.1581,van,45000,2027-03-01T08:00:00-06:00,
 
 In those seven headings, case, spaces, invisible characters, hyphens and underscores don't count, so `Booked Load` will do. If two columns match the same one, the run exits with 2. A column with any other heading, such as `booked`, is ignored with no warning.
+
+Then run the program, with your own two addresses in place of these. "The servers" says what each has to answer. `BOARD_TOKEN` and `ROUTER_TOKEN` are sent as bearer tokens if they're set.
+
+    BOARD_URL=https://board.example ROUTER_URL=https://router.example tmp/main trucks.csv --max-lookups 500
+
+`--max-lookups` is the run's *budget*. Without it, the program buys as many routes as it takes. If it reaches that limit, the routing server fails, or you press Ctrl-C while it's buying, it prints the best plan that the confirmed routes allow, and how much more might be gained. A second Ctrl-C ends the run at once, with no plan.
 
 | Exit code | Meaning |
 |-|-|
@@ -59,10 +74,15 @@ Once you've told a driver to take a load, put its id in that truck's `booked_loa
   The plan can still be the best, and exit with 0, unless an untested route might put that booking in it. Clear the cell to free the truck and the load.
 - In the reason for an uncovered load, a truck that's booked elsewhere has another load, whether or not that one is still posted. A booked load that only other trucks might reach has the reason "it's booked for a truck that can't take it".
 
-## Keeping routes between runs
-With `--routes FILE`, a rerun only pays for the legs that are new. Without it, nothing is kept.
+## Places that no road reaches
+A truck's position or a dock is sometimes wrong, and lands in a lake. A leg that gets "no route" or status 400 is a *miss*, and counts against the places at both its ends. At its fifth miss in a row, a place is *set aside* for the rest of the run. Only a route to or from it starts its count again. No more lookups are sent for it, its confirmed routes can still be recommended, and its other pairings stay untested. Standard error names each truck and load that's there:
 
-    tmp/main trucks.csv --routes routes.csv
+    empty-miles: set aside truck TX: no route in 5 lookups in a row
+
+## Keeping routes between runs
+With `--routes FILE`, the program saves what it buys in that *routes file*, so a rerun only pays for the legs that are new. Without it, nothing is kept. If you run this twice, the second run uses no lookups.
+
+    python3 demo/servers.py tmp/main 4 5 --routes tmp/routes.csv
 
 The file is made if it's missing or empty. Each route and each "no route" gets a row, before any further lookup is sent. Failures, including 400, aren't saved. For "no route", meters and seconds are empty.
 
@@ -89,35 +109,42 @@ The file is made if it's missing or empty. Each route and each "no route" gets a
     {"status": "no_route"}
 
 ## Limits
+**The plan**
 - The best plan covers the most loads, and then has the fewest empty miles. So a truck may be sent a long way for one more load.
 - Waiting doesn't count against a load. One that opens next month beats one that opens today and is a mile farther.
+- A "no route" is reported as not getting there in time.
+- The program assumes that no route averages over 40 m/s (89 mph) along its straight line, so a pairing that would be late even then is never paid for.
+- The program assumes that no route is more than 400 m shorter than its straight line. One can be, if a truck or a dock is far from any road that the routing server knows. If that route is never bought, a plan can be wrongly called the best.
+
+**The trucks file**
 - A trucks file is refused if one cell holds both a line break and five or more commas, since that's how two stray quotes hide a truck. The run exits with 2 before any request, and gives the line on which that row begins. A real note like that has to lose its line breaks or some commas.
 - A trucks file that's cut off in its last cell can't be told from a whole one. A booking on L12 could be read as one on L1.
-- It only speaks the two APIs above.
+
+**The servers**
+- The program only speaks the two APIs above.
 - A load that leaves the board during the paging can hide another, which is then never seen.
-- A reply has 10 seconds, and a page 16 MiB. Invalid JSON anywhere in a page means no plan.
+- A reply has to come within 10 seconds, and a page has to fit in 16 MiB. Invalid JSON anywhere in a page means no plan.
+
+**The bill**
 - Lookups aren't paced to a server's rate limit, and those that it turns away still count.
-- A "no route" is reported as not getting there in time.
-- It takes it that no route averages over 40 m/s (89 mph) along its straight line, so a pairing that would be late even then is never paid for.
-- It takes it that no route is more than 400 m shorter than its straight line. One can be, if a truck or a dock is far from any road that the routing server knows. If that route is never bought, a plan can be wrongly called the best.
+- There's no default budget. See "Size and speed" for how large a bill can get.
+- Setting a place aside is a guess. A good place whose five nearest partners are all bad is set aside too. It isn't kept between runs, so a truck that's still in a lake costs five more lookups each time.
+
+**The routes file**
 - The routes file's header has to be its very first line, with no blank line above it.
 - The routes file can't tell which routing server a row came from, or whether someone edited it. So keep one file for each server.
 - A kept route may be days old, and the road may have changed since. One that beats its guess keeps the plan from being called the best for as long as it's a kept answer.
 - A run removes the rows that are too old by its own `--keep-days`, even if another run would still use them.
 - The routes file is made and tidied by putting a new one in its place, so its folder has to be writable too.
-- There's no default budget. See "Size" for how large a bill can get.
-- Setting a place aside is a guess. A good place whose five nearest partners are all bad is set aside too. It isn't kept between runs, so a truck that's still in a lake costs five more lookups each time.
 
 ## What's proved
 These rules hold for any trucks, any loads, any rows and any replies from the routing server, in a run that doesn't panic. They share these limits:
 - The proofs start from the values that were read, and stop at those that are handed to the report. Reading and printing are only tested.
-- That no truck or load is used twice, and that no other plan is better, rest on a check of each of the solver's answers. See "What's checked as it runs".
+- That no truck or load is used twice, and that no other plan is better, rest on a check of each plan as it's made. See "What's checked as it runs".
 - Wherever plans are compared, they all respect your bookings, and an untested route is taken to be no shorter or quicker than its guess.
 - They rely on the claims of Stet's own HTTP client.
 
-A *leg* is the way from a truck's place to a load's. Its route is *confirmed* if it was bought in this run or is a kept answer. A leg is *untested* if it has neither a route nor a "no route". One plan is *better* than another if it covers more loads, or as many in fewer empty miles.
-
-**The plan** (src/plan.stet and src/search.stet, in the terms of src/promises.stet):
+**The plan** (src/plan.stet, src/outlook.stet and src/search.stet, in the terms of src/promises.stet):
 - No truck or load is in two pairings. No two trucks share an id, and no two loads do. The uncovered loads are exactly those that have no truck.
 - Each pairing has the right trailer, is within the truck's weight, and has a confirmed route that arrives before pickup closes.
 - A truck leaves when it's free, or at the time of the plan if that's later, and its drive takes as long as its route says. It picks up when it arrives, or waits until pickup opens.
@@ -126,9 +153,9 @@ A *leg* is the way from a truck's place to a load's. Its route is *confirmed* if
 - No other plan of confirmed routes is better.
 - The plan is called the best exactly when no posting was skipped, no confirmed route beat its guess, and untested legs couldn't make a better plan. If it says how much more could be gained, they can't gain more than that.
 - A guess is the straight line between two points less 400 m, driven at 40 m/s.
-- Unless buying is stopped early, the search doesn't end while a leg that it could still buy might make a better plan. It can't buy a leg that it has given up, or one at a place that's set aside. If there are no such legs or places, no posting was skipped and no guess was beaten, the plan is called the best.
+- Unless buying is stopped early, the search doesn't end while a leg that it could still buy might make a better plan. It can't buy a leg that it has given up after failed lookups, or one at a place that's set aside. If there are no such legs or places, no posting was skipped and no guess was beaten, the plan is called the best.
 
-**The lookups** (src/router.stet, src/misses.stet and src/search.stet, in the terms of src/metering.stet and src/promises.stet):
+**The lookups** (src/router.stet, src/lookup.stet, src/budget.stet, src/misses.stet and src/search.stet, in the terms of src/metering.stet and src/promises.stet):
 - Each route and each "no route" is a kept answer, or else was read from a reply with status 200 to a lookup of that very leg.
 - A leg is only asked about if the best plan so far chose it, for a truck that suits the load and could be in time. That plan is made before each round of lookups, from the confirmed routes and the guesses for the legs that can still be bought.
 - A place is set aside exactly at its fifth miss in a row. It stays so, and no new lookup to or from it begins. That every answer is counted toward this, in the order asked, is only tested.
@@ -136,7 +163,7 @@ A *leg* is the way from a truck's place to a load's. Its route is *confirmed* if
 - A leg is never asked about twice at once. Once it gets a whole response, it's never asked about again, unless the status was 401, 402, 403, 408, 429 or 5xx.
 - A lookup is at most one request, and counts unless the HTTP client says that it never left. That count is what goes into the report, and it never passes `--max-lookups`.
 
-**The routes file** (src/sheet.stet and src/search.stet):
+**The routes file** (src/routes_file/ and src/search.stet):
 - A row only counts for its own leg, and only if it's under `--keep-days` old and isn't dated in the future. If a leg has such rows, the newest counts, and on a tie the later.
 - The kept answers are exactly the rows that count from a truck's place to a load's.
 - With `--routes`, the routes and "no route"s from each group of lookups are written and synced before any more lookups begin. So are the last group's, unless saving fails. That the text which is written says the right thing is only tested.
@@ -146,26 +173,25 @@ A *leg* is the way from a truck's place to a load's. Its route is *confirmed* if
 - Once its options are accepted, it exits with 0 only if it printed that report and the plan is called the best.
 
 ## What's checked as it runs
-- The solver itself isn't proved. Its answer is checked in every round, before any route is bought for it, and so is each answer that goes into the plan. The check is for using each truck and load once and for being the best, and the program panics if it fails. What's proved is that an answer which passes has those properties.
+- The *solver*, which picks the best plan from a list of possible pairings, isn't itself proved. Its answer is checked in every round, before any route is bought for it, and so is each answer that goes into the plan. The check is for using each truck and load once and for being the best, and the program panics if it fails. What's proved is that an answer which passes has those properties.
 - Nothing can show that your routing server never beats a guess, so that's checked on each route that's bought.
 
 ## What's only tested
-- Turning a latitude and a longitude into a point, so that a straight line is no longer than the way over the ground, and places that agree to six places share their routes.
-- Refusing a trucks file whose stray quotes may hide a truck.
-- Reading the options, the trucks, the board and the body of a route, telling which spellings are the same heading, id or trailer, and writing a leg into a URL.
-- The report's text, and the reason that it gives for each uncovered load. Its rows are compared with a model's, on small random markets.
-- That the search ends, that the solver passes its check, and that few lookups are used. The plan is compared with trying every plan, on those markets.
-- How long a run takes, and how soon the report follows Ctrl-C.
-- Naming the trucks and loads that were set aside.
-- The report's count of bookings, what standard error says of those that have no row, and that booked legs are bought first.
-- Splitting the routes file into lines, writing and reading a row, the time that its age is taken at, naming skipped rows, and the count of kept answers in the report.
-- That a kept "no route" doesn't count toward setting a place aside.
-- Tidying the routes file, keeping other runs out of it, and that it loses nothing else at a kill, a power cut or a disk's failure. Those faults are simulated at the run's file operations, and one real run is killed.
-- That the time of the plan is read after the last lookup.
-- When a lookup or a page is tried again, how long we wait, and when a leg or a server is given up.
-- Servers that fail, stall or refuse, and Ctrl-C. All the servers were fakes.
+No proof covers these jobs. Their tests all use fake servers.
 
-## Size
+**Reading and printing.** Tests cover how the options, the trucks, the board and the body of a route are read, and how a leg is written into a URL. That includes telling which spellings are the same heading, id or trailer, and refusing a trucks file whose stray quotes may hide a truck. They cover the report's text, its reason for each uncovered load, and its counts of bookings and kept answers. They also cover what standard error says of the trucks and loads that were set aside, and of the bookings that have no row.
+
+**Places.** Tests check that a latitude and a longitude are turned into a point so that a straight line is no longer than the way over the ground, and so that places which agree to six decimals share their routes.
+
+**The search.** Tests check that it ends, that the solver passes its check, that few lookups are used, that booked legs are bought first, and that the time of the plan is read after the last lookup. On small random markets, they compare the plan with the best of all possible plans, and the report's rows with a simple model's.
+
+**Failures.** Tests try servers that fail, stall or refuse, and Ctrl-C. They check when a lookup or a page is tried again, how long the program waits, and when it gives up on a leg or a server.
+
+**The routes file.** Tests cover splitting it into lines, writing and reading a row, the time that a row's age is taken at, and naming skipped rows. They check that a kept "no route" doesn't count toward setting a place aside, that the file is tidied, and that other runs are kept out of it. They check that it loses no more than the last four answers at a kill, a power cut or a disk's failure. Those faults are simulated at the run's file operations, and one real run is killed.
+
+**Speed.** Scripts time whole runs, and how soon the report follows Ctrl-C.
+
+## Size and speed
 These were measured with the demo servers, which answer at once. Times are seconds of computing, and varied by up to half from run to run. It takes the most lookups when trucks and loads are about as many, since they then compete.
 
 | Trucks | Loads | Lookups | Time |
@@ -200,3 +226,19 @@ Straight lines save little if all the trucks are in one town and all the loads i
 Bookings make a run smaller. With half of the 2,000 trucks booked on their loads from the run above, it took 2,841 lookups, and with all of them 2,000.
 
 A routes file of 200,000 rows adds 0.3 s of computing to a run of 200 trucks and 2,000 loads. With 2,000 and 20,000, and every row a kept answer, it adds about 1 s and 90 MB. Each group of lookups also waits for the disk once, which took up to 3 ms.
+
+## Finding your way in the code
+`stet test` runs the tests, `stet test --scripts` also runs the scripts in test/ on the built program, and `stet prove` proves the claims. NOTES.md has the rules that must always hold, and the finer ones that this page leaves out.
+
+| For | Look in src/ at |
+|-|-|
+| The command, and the loop of planning and buying | main, search |
+| Reading the trucks and the board, and writing the report | fleet, board, report |
+| Trucks, loads, places, legs and guesses | freight, market, geo, roads |
+| Which pairings are possible, the plan so far and the final plan | outlook, draft, batches, plan |
+| The solver, its speedups and its check | hungarian, hungarian/, assignment |
+| Buying routes | router, lookup, budget, misses, failures |
+| The routes file | routes_file/ |
+| The terms of the claims, and their lemmas | promises, metering, proofs/ |
+| Tests of the whole command, by subject | main.tests, scenes/ |
+| The fake servers, their markets and the slow model | servers.tests, sample_markets.tests, model.tests |
