@@ -23,11 +23,11 @@
 - In a heading, any dash counts as a hyphen, and control characters as invisible. A quote mark doesn't count either, because of rule 9.
 - The limit on a cell with a line break and five commas holds for headings too. A line break is LF or CR.
 - A truck that's listed twice is an error. A load that's on the board twice counts once, as it was seen last.
-- A posting that can't be read is named on standard error. If it's a load's last posting, that load counts as not on the board, even if a truck is booked on it.
+- A skipped posting is named on standard error. If it's a load's last posting, that load counts as not on the board, even if a truck is booked on it.
 - If a whole page can't be read in four tries, or a cursor comes around again, there's no plan. A page isn't tried again after a 4xx other than 408 or 429, or if the board asks for a wait of over two minutes.
 
 ### Buying routes
-- Up to four routes are asked for at once. A round's booked legs go from the shortest up, and then so do its others. A reply that comes during the round doesn't change which legs it buys, unless it sets a place aside or stops the buying.
+- A round's booked legs go from the shortest up, and then so do its others. A reply that comes during the round doesn't change which legs it buys, unless it sets a place aside or stops the buying.
 - A route's meters and seconds are rounded up, whether they come from a reply or from the routes file. One that's negative, or over 100,000 km or a billion seconds, is a bad reply.
 - A lookup that times out, is lost, or gets 408, 429 or 5xx is tried again, until three tries in a row bring its group nothing. A Retry-After holds up every lookup. An error's status counts even if its body breaks off. Any other bad reply isn't tried again. The search goes on without such a leg.
 - A leg that got 400 or was given up is still untested, also once its place is set aside, and the reason for an uncovered load treats it so.

@@ -33,7 +33,7 @@ It's proved that a plan uses each truck and load at most once, that each pairing
 - A *posting* is the board's entry for one load. One that can't be read is skipped, and the plan then isn't called the best.
 - A *pairing* is a truck and the load that it's sent to, and a *plan* is a set of pairings. One plan is *better* than another if it covers more loads, or as many in fewer empty miles.
 - A *leg* is the way from a truck's place to a load's, and its *route* is its length and driving time by road.
-- A *lookup* is one request to the routing server, about one leg. It counts even if it fails or is a retry. A *round* is one plan and the lookups for it, which are sent in *groups* of up to four.
+- A *lookup* is one request to the routing server, about one leg. It counts even if it fails or is a retry. A *round* is one plan and the lookups for it, which are sent in *groups* of up to four at once.
 - A route is *confirmed* if it was bought in this run, or was kept from an earlier one.
 - A leg is *untested* if it has neither a route nor the server's word that there's "no route". A pairing is untested if its leg is.
 - A *guess* stands in for an untested leg's route. It's the straight line less 400 m, driven at 40 m/s. If a real route *beats its guess*, by being shorter or quicker, it's still used, but the plan isn't called the best.
@@ -128,7 +128,7 @@ The file is made if it's missing or empty. Each route and each "no route" gets a
 **The bill**
 - Lookups aren't paced to a server's rate limit, and those that it turns away still count.
 - There's no default budget. See "Size and speed" for how large a bill can get.
-- Setting a place aside is a guess. A good place whose five nearest partners are all bad is set aside too. It isn't kept between runs, so a truck that's still in a lake costs five more lookups each time.
+- Setting a place aside can be a mistake. A good place whose five nearest partners are all bad is set aside too. It isn't kept between runs, so a truck that's still in a lake costs five more lookups each time.
 
 **The routes file**
 - The routes file's header has to be its very first line, with no blank line above it.
